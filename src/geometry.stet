@@ -1,0 +1,45 @@
+// Points, boxes and distances that work for coordinates of any size.
+
+import vectors { Vec3 }
+
+pub type Point = Vec3<F64>
+
+// A triangle's outward side is the one from which its corners run counterclockwise.
+pub type Triangle = [Point; 3]
+
+// Returns the power of two that brings the vector's largest component near 1. Dividing by it loses
+// no precision, and keeps products of components from overflowing or vanishing.
+pub fn scale_of(vector: Point) -> F64 {
+  power = F64.from_bits(vector.max_abs_component().bits() & 0x7ff0_0000_0000_0000)
+  power.clamp(F64.smallest_normal(), F64.max_value())
+}
+
+// Unlike Vec3.length, this isn't 0 for a tiny vector, or infinite for a merely huge one.
+pub fn length(vector: Point) -> F64 {
+  squared = vector.length_squared()
+  if 1e-280 < squared < 1e280 { return squared.sqrt() }
+  scale = scale_of(vector)
+  (vector / scale).length() * scale
+}
+
+pub fn distance(a: Point, b: Point) -> F64 { length(a - b) }
+
+// A box whose sides are parallel to the axes.
+pub data Bounds { low: Point, high: Point }
+
+pub fn Bounds.at(point: Point) -> Bounds { Bounds { low: point, high: point } }
+
+pub fn Bounds.include(edit self, point: Point) {
+  @low = @low.min(point)
+  @high = @high.max(point)
+}
+
+// Halving comes first in these two, so that they can't overflow.
+pub fn Bounds.center(self) -> Point { @low * 0.5 + @high * 0.5 }
+pub fn Bounds.half_size(self) -> Point { @high * 0.5 - @low * 0.5 }
+
+// Whether the two boxes are at most `reach` apart along every axis.
+pub fn Bounds.is_near(self, other: Bounds, reach: F64) -> Bool {
+  gap = (@low - other.high).max(other.low - @high)
+  gap.x <= reach and gap.y <= reach and gap.z <= reach
+}
