@@ -1,0 +1,71 @@
+// Collects a mesh's faces, and keeps account of what became of each triangle.
+
+import ./mesh { Face, is_collapsed }
+
+// What became of a triangle. The numbers are positions in the mesh's faces.
+pub type Fate =
+  | kept(Size)
+  // This leaves out any part that repeats a face of an earlier triangle.
+  | split(List<Size>)
+  | dropped(Reason)
+
+pub type Reason =
+  // A coordinate was NaN or infinite.
+  | not_finite
+  // The triangle shrank to a line or a point.
+  | collapsed
+  // This earlier triangle already has a face with the same three vertices, in either winding.
+  | duplicate_of(Size)
+  // The triangle was split, and earlier triangles already have all of its parts.
+  | covered
+
+pub type Ledger {
+  pub readonly faces: List<Face> = [],
+  // The triangle that each face came from.
+  pub readonly sources: List<Size> = [],
+  pub readonly fates: List<Fate> = [],
+  // The source of each face, by its sorted vertices.
+  owners: Map<Face, Size> = Map(),
+}
+
+pub fn Ledger.new() -> Ledger { Ledger {} }
+
+// Each of drop, keep and split records the next triangle.
+pub fn Ledger.drop(edit self, reason: Reason) { @fates.push(:dropped(reason)) }
+
+// Keeps the triangle as one face, unless that's collapsed or a duplicate.
+pub fn Ledger.keep(edit self, face: Face) {
+  if is_collapsed(face) {
+    @drop(:collapsed)
+  } else if @owners.get(sorted(face)) is some(owner) {
+    @drop(:duplicate_of(owner))
+  } else {
+    @owners[sorted(face)] = @fates.size
+    @sources.push(@fates.size)
+    @fates.push(:kept(@faces.size))
+    @faces.push(face)
+  }
+}
+
+// Replaces the triangle by those of its parts that aren't duplicates.
+pub fn Ledger.split(edit self, parts: [Face]) {
+  require parts.all(part => not is_collapsed(part))
+
+  var added = List<Size>()
+  for part in parts {
+    if @owners.has(sorted(part)) { continue }
+    @owners[sorted(part)] = @fates.size
+    @sources.push(@fates.size)
+    added.push(@faces.size)
+    @faces.push(part)
+  }
+
+  reason: Reason = if parts.is_empty() { :collapsed } else { :covered }
+  @fates.push(if added.is_empty() { :dropped(reason) } else { :split(added) })
+}
+
+fn sorted(face: Face) -> Face {
+  [a, b, c] = face
+  (low, high) = (min(a, b), max(a, b))
+  if c < low { [c, low, high] } else if c < high { [low, c, high] } else { [low, high, c] }
+}
