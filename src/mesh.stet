@@ -18,3 +18,26 @@ pub fn Mesh.triangles(self) -> List<Triangle> { @faces.map(face => @triangle(fac
 pub fn is_collapsed(face: Face) -> Bool {
   face[0] == face[1] or face[1] == face[2] or face[2] == face[0]
 }
+
+// Builds a mesh from just the vertices that the faces use, numbered in the order of their first
+// use.
+pub fn compact(vertices: [Point], faces: [Face]) -> Mesh {
+  var used = List<Point>(), new_ids = List<Size?>.filled(vertices.size, none)
+  var renumbered = List<Face>()
+  for face in faces {
+    a = renumber(face[0], vertices, edit used, edit new_ids)
+    b = renumber(face[1], vertices, edit used, edit new_ids)
+    c = renumber(face[2], vertices, edit used, edit new_ids)
+    renumbered.push([a, b, c])
+  }
+
+  Mesh { vertices: used, faces: renumbered }
+}
+
+// Returns a vertex's position in `used`, and adds it there the first time.
+fn renumber(id: Size, vertices: [Point], edit used: List<Point>, edit new_ids: [Size?]) -> Size {
+  if new_ids[id] is some(new_id) { return new_id }
+  new_ids[id] = used.size
+  used.push(vertices[id])
+  used.size - 1
+}

@@ -1,0 +1,56 @@
+// Models for the tests to mend.
+
+import mend { Point, Triangle, point }
+import random { Rng }
+
+pub fn flat(x: F64, y: F64) -> Point { point(x, y, 0.0) }
+
+pub fn quad(a: Point, b: Point, c: Point, d: Point) -> List<Triangle> { [[a, b, c], [a, c, d]] }
+
+// A rectangle that faces up.
+pub fn tile(left: F64, bottom: F64, right: F64, top: F64) -> List<Triangle> {
+  quad(flat(left, bottom), flat(right, bottom), flat(right, top), flat(left, top))
+}
+
+// A cube that faces outward. Each side is a grid with its own number of rows, so sides whose
+// numbers differ meet in T-junctions.
+pub fn cube(low: Point, size: F64, rows: [Int; 6] = [1; 6]) -> List<Triangle> {
+  axes = [point(size, 0.0, 0.0), point(0.0, size, 0.0), point(0.0, 0.0, size)]
+  var triangles = List<Triangle>()
+  for axis in 0..3 {
+    (u, v) = (axes[(axis + 1) % 3], axes[(axis + 2) % 3])
+    triangles += grid(low, v, u, rows[2 * axis])
+    triangles += grid(low + axes[axis], u, v, rows[2 * axis + 1])
+  }
+
+  triangles
+}
+
+pub fn unit_cube() -> List<Triangle> { cube(flat(0.0, 0.0), 1.0) }
+
+pub fn grid(origin: Point, u: Point, v: Point, rows: Int) -> List<Triangle> {
+  surface(rows, rows, (s, t) => origin + u * s + v * t)
+}
+
+// Covers the image of the unit square with quads.
+pub fn surface(columns: Int, rows: Int, at: fn(F64, F64) -> Point) -> List<Triangle> {
+  var triangles = List<Triangle>()
+  for i in 0..columns {
+    for j in 0..rows {
+      (left, right) = (F64(i) / F64(columns), F64(i + 1) / F64(columns))
+      (bottom, top) = (F64(j) / F64(rows), F64(j + 1) / F64(rows))
+      triangles += quad(at(left, bottom), at(right, bottom), at(right, top), at(left, top))
+    }
+  }
+
+  triangles
+}
+
+pub fn moved(triangles: [Triangle], move: fn(Point) -> Point) -> List<Triangle> {
+  triangles.map(([a, b, c]) => [move(a), move(b), move(c)])
+}
+
+// Moves each corner separately, by less than `amount`.
+pub fn jittered(triangles: [Triangle], amount: F64, edit rng: Rng) -> List<Triangle> {
+  moved(triangles, corner => corner + (point(rng.float(), rng.float(), rng.float()) - 0.5) * amount)
+}
