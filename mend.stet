@@ -4,6 +4,8 @@
 
 pub module
 
+import ./src/defects
+import ./src/edges { Edges }
 import ./src/geometry
 import ./src/ledger { Ledger }
 import ./src/mesh { compact }
@@ -15,6 +17,9 @@ pub type Face = mesh.Face
 pub type Mesh = mesh.Mesh
 pub type Fate = ledger.Fate
 pub type Reason = ledger.Reason
+pub type Report = defects.Report
+pub type Border = defects.Border
+pub type OversharedEdge = defects.OversharedEdge
 
 // A "triangle" is always one of the input's, and a "face" is one of the mesh's.
 pub data Mended {
@@ -23,6 +28,7 @@ pub data Mended {
   fates: List<Fate>,
   // The triangle that each face came from.
   sources: List<Size>,
+  report: Report,
 }
 
 pub data InvalidDistance { distance: F64 }
@@ -42,7 +48,14 @@ pub fn repair(triangles: [Triangle], weld_distance: F64) -> Mended fails Invalid
   }
 
   (vertices, account) = weld_triangles(triangles, weld_distance)
-  Mended { mesh: compact(vertices, account.faces), fates: account.fates, sources: account.sources }
+  mended = compact(vertices, account.faces)
+  edges = Edges(mended.faces, mended.vertices.size)
+  report = Report {
+    borders: defects.borders(edges),
+    overshared_edges: defects.overshared_edges(edges),
+  }
+
+  Mended { mesh: mended, fates: account.fates, sources: account.sources, report }
 }
 
 fn weld_triangles(triangles: [Triangle], reach: F64) -> (List<Point>, Ledger) {
