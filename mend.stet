@@ -8,7 +8,9 @@ import ./src/defects
 import ./src/edges { Edges }
 import ./src/geometry
 import ./src/ledger { Ledger }
-import ./src/mesh { compact }
+import ./src/mesh
+import ./src/outward
+import ./src/pieces { Pieces }
 import ./src/weld
 
 pub type Point = geometry.Point
@@ -20,6 +22,7 @@ pub type Reason = ledger.Reason
 pub type Report = defects.Report
 pub type Border = defects.Border
 pub type OversharedEdge = defects.OversharedEdge
+pub type OneSidedPiece = defects.OneSidedPiece
 
 // A "triangle" is always one of the input's, and a "face" is one of the mesh's.
 pub data Mended {
@@ -28,6 +31,8 @@ pub data Mended {
   fates: List<Fate>,
   // The triangle that each face came from.
   sources: List<Size>,
+  // Whether each face winds against the triangle that it came from.
+  flipped: List<Bool>,
   report: Report,
 }
 
@@ -48,14 +53,15 @@ pub fn repair(triangles: [Triangle], weld_distance: F64) -> Mended fails Invalid
   }
 
   (vertices, account) = weld_triangles(triangles, weld_distance)
-  mended = compact(vertices, account.faces)
-  edges = Edges(mended.faces, mended.vertices.size)
-  report = Report {
-    borders: defects.borders(edges),
-    overshared_edges: defects.overshared_edges(edges),
-  }
+  var mended = mesh.compact(vertices, account.faces)
+  var edges = Edges(mended.faces, mended.vertices.size)
+  pieces = Pieces(edges, mended.faces.size)
+  flipped = outward.flips(mended, pieces)
+  mesh.flip(edit mended.faces, flipped)
+  edges.flip(flipped)
 
-  Mended { mesh: mended, fates: account.fates, sources: account.sources, report }
+  report = defects.report(edges, pieces)
+  Mended { mesh: mended, fates: account.fates, sources: account.sources, flipped, report }
 }
 
 fn weld_triangles(triangles: [Triangle], reach: F64) -> (List<Point>, Ledger) {

@@ -1,9 +1,14 @@
 // Lists the defects that remain in a mesh.
 
 import ./edges { Edges, Side }
+import ./pieces { Pieces }
 import ./walks
 
-pub data Report { borders: List<Border>, overshared_edges: List<OversharedEdge> }
+pub data Report {
+  borders: List<Border>,
+  overshared_edges: List<OversharedEdge>,
+  one_sided_pieces: List<OneSidedPiece>,
+}
 
 // A run of edges that have only one face. A loop also has an edge from its last vertex to its
 // first, and any other border ends at overshared edges. If its faces all wind the same way along
@@ -13,10 +18,29 @@ pub data Border { vertices: List<Size>, is_loop: Bool }
 // An edge that has three or more faces. The lower vertex comes first.
 pub data OversharedEdge { vertices: [Size; 2], faces: List<Size> }
 
-// Whether there's nothing to report, so that the mesh is watertight.
-pub fn Report.is_clean(self) -> Bool { @borders.is_empty() and @overshared_edges.is_empty() }
+// A connected piece whose faces can't all agree, such as a Möbius strip. None of them was flipped.
+pub data OneSidedPiece { faces: List<Size> }
 
-pub fn overshared_edges(edges: Edges) -> List<OversharedEdge> {
+// Whether there's nothing to report, so that every edge has two faces, and they agree.
+pub fn Report.is_clean(self) -> Bool {
+  @borders.is_empty() and @overshared_edges.is_empty() and @one_sided_pieces.is_empty()
+}
+
+pub fn report(edges: Edges, pieces: Pieces) -> Report {
+  Report {
+    borders: borders(edges),
+    overshared_edges: overshared_edges(edges),
+    one_sided_pieces: one_sided_pieces(pieces),
+  }
+}
+
+fn one_sided_pieces(pieces: Pieces) -> List<OneSidedPiece> {
+  pieces.all
+    .filter(piece => piece.kind is :one_sided)
+    .map(piece => OneSidedPiece { faces: piece.faces })
+}
+
+fn overshared_edges(edges: Edges) -> List<OversharedEdge> {
   var found = List<OversharedEdge>()
   for edge in 0..edges.count() {
     sides = edges.sides_of(edge)
@@ -29,7 +53,7 @@ pub fn overshared_edges(edges: Edges) -> List<OversharedEdge> {
 }
 
 // Puts each open edge in exactly one border.
-pub fn borders(edges: Edges) -> List<Border> {
+fn borders(edges: Edges) -> List<Border> {
   var open = OpenSides(edges), found = List<Border>()
   starts = open.ends.keys()
 

@@ -34,6 +34,19 @@ pub fn Edges.sides_of(self, edge: Size) -> [Side] { @sides[@starts[edge]..@start
 // Returns the edge that leaves each of a face's corners.
 pub fn Edges.around(self, face: Size) -> [Size; 3] { @by_face[face] }
 
+// Makes the same change as mesh.flip, which is cheaper than finding the edges again.
+pub fn Edges.flip(edit self, flipped: [Bool]) {
+  for edit side in @sides {
+    if flipped[side.face] {
+      side = Side { ..side, corner: 2 - side.corner, from: side.to, to: side.from }
+    }
+  }
+
+  for face, is_flipped in flipped {
+    if is_flipped { @by_face[face].reverse() }
+  }
+}
+
 // A counting sort by the lower vertex leaves only a few sides to sort by the higher one.
 fn sorted_sides(faces: [Face], vertex_count: Size) -> List<Side> {
   var next = List<Size>.filled(vertex_count + 1, 0)

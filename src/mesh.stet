@@ -41,3 +41,11 @@ fn renumber(id: Size, vertices: [Point], edit used: List<Point>, edit new_ids: [
   used.push(vertices[id])
   used.size - 1
 }
+
+// Reverses the chosen faces, each of which keeps its first corner.
+pub fn flip(edit faces: [Face], flipped: [Bool]) {
+  for id in 0..faces.size {
+    [a, b, c] = faces[id]
+    if flipped[id] { faces[id] = [a, c, b] }
+  }
+}

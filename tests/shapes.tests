@@ -1,5 +1,6 @@
 // Models for the tests to mend.
 
+import math { pi, tau }
 import mend { Point, Triangle, point }
 import random { Rng }
 
@@ -44,6 +45,28 @@ pub fn surface(columns: Int, rows: Int, at: fn(F64, F64) -> Point) -> List<Trian
   }
 
   triangles
+}
+
+// A ring-shaped strip, which is one-sided if it has an odd number of half twists.
+pub fn band(half_twists: Int) -> List<Triangle> {
+  surface(24, 2, (s, t) => {
+    (angle, tilt) = (tau * s, pi * F64(half_twists) * s)
+    radius = 5.0 + (t - 0.5) * tilt.cos()
+    point(radius * angle.cos(), radius * angle.sin(), (t - 0.5) * tilt.sin())
+  })
+}
+
+pub fn inverted(triangles: [Triangle]) -> List<Triangle> { triangles.map(([a, b, c]) => [a, c, b]) }
+
+// Shuffles the triangles, and the corners of each.
+pub fn scrambled(take triangles: List<Triangle>, edit rng: Rng) -> List<Triangle> {
+  rng.shuffle(edit triangles)
+  for edit triangle in triangles { rng.shuffle(edit triangle) }
+  triangles
+}
+
+pub fn volume(triangles: [Triangle]) -> F64 {
+  math.sum_of(triangles, ([a, b, c]) => a.dot(b.cross(c))) / 6.0
 }
 
 pub fn moved(triangles: [Triangle], move: fn(Point) -> Point) -> List<Triangle> {

@@ -1,0 +1,57 @@
+// Chooses the outward side of each piece.
+
+import ./geometry { Bounds, scale_of }
+import ./mesh { Mesh }
+import ./pieces { Piece, Pieces }
+
+// How a piece lies once all its faces wind like its first one.
+type Survey {
+  // Whether most of its area came in with the other winding.
+  is_outvoted: Bool,
+  // Whether it's closed, and the winding that most of its area came in with faces inward.
+  is_inside_out: Bool,
+}
+
+// Returns whether each face has to be flipped. A closed piece faces away from what it encloses. An
+// open one has no inside, so it keeps the winding of most of its area.
+pub fn flips(mesh: Mesh, pieces: Pieces) -> List<Bool> {
+  turns = first_face_flips(mesh, pieces)
+  List.filled_by(pieces.piece_of.size, face => {
+    piece = pieces.piece_of[face]
+    pieces.all[piece].kind is not :one_sided and pieces.is_opposed[face] != turns[piece]
+  })
+}
+
+fn first_face_flips(mesh: Mesh, pieces: Pieces) -> List<Bool> {
+  surveys = pieces.all.map(piece => Survey(mesh, piece, pieces.is_opposed))
+  surveys.map(survey => survey.is_outvoted != survey.is_inside_out)
+}
+
+fn Survey.new(mesh: Mesh, piece: Piece, is_opposed: [Bool]) -> Survey {
+  // Measuring from the piece's center, in units of its size, keeps the sums accurate for a piece
+  // that's tiny, huge or far from the origin. Only their signs matter.
+  bounds = bounds_of(mesh, piece)
+  (center, scale) = (bounds.center(), scale_of(bounds.half_size()))
+  var vote = 0.0, volume = 0.0
+  for face in piece.faces {
+    [a, b, c] = mesh.triangle(mesh.faces[face])
+    (p, q, r) = ((a - center) / scale, (b - center) / scale, (c - center) / scale)
+    normal = (q - p).cross(r - p)
+    sign = if is_opposed[face] { -1.0 } else { 1.0 }
+    vote += sign * normal.length()
+    volume += sign * normal.dot(p)
+  }
+
+  is_outvoted = vote < 0.0
+  faces_inward = if is_outvoted { volume > 0.0 } else { volume < 0.0 }
+  Survey { is_outvoted, is_inside_out: piece.kind is :closed and faces_inward }
+}
+
+fn bounds_of(mesh: Mesh, piece: Piece) -> Bounds {
+  var bounds = Bounds.at(mesh.vertices[mesh.faces[piece.faces[0]][0]])
+  for face in piece.faces {
+    for vertex in mesh.faces[face] { bounds.include(mesh.vertices[vertex]) }
+  }
+
+  bounds
+}
