@@ -43,3 +43,8 @@ pub fn Bounds.is_near(self, other: Bounds, reach: F64) -> Bool {
   gap = (@low - other.high).max(other.low - @high)
   gap.x <= reach and gap.y <= reach and gap.z <= reach
 }
+
+// Whether this box holds all of the other, and more.
+pub fn Bounds.surrounds(self, other: Bounds) -> Bool {
+  @low.min(other.low) == @low and @high.max(other.high) == @high and self != other
+}

@@ -2,6 +2,7 @@
 
 import ./geometry { Bounds, scale_of }
 import ./mesh { Mesh }
+import ./nesting
 import ./pieces { Piece, Pieces }
 
 // How a piece lies once all its faces wind like its first one.
@@ -23,14 +24,22 @@ pub fn flips(mesh: Mesh, pieces: Pieces) -> List<Bool> {
 }
 
 fn first_face_flips(mesh: Mesh, pieces: Pieces) -> List<Bool> {
-  surveys = pieces.all.map(piece => Survey(mesh, piece, pieces.is_opposed))
-  surveys.map(survey => survey.is_outvoted != survey.is_inside_out)
+  bounds = pieces.all.map(piece => bounds_of(mesh, piece))
+  surveys =
+    List.filled_by(bounds.size, id => Survey(mesh, pieces.all[id], bounds[id], pieces.is_opposed))
+  outermost = nesting.outermost(mesh, pieces.all, bounds)
+
+  // Only its winding tells a cavity from a solid inside another. So an enclosed piece keeps that,
+  // unless the whole object is inside out.
+  List.filled_by(
+    surveys.size,
+    id => surveys[id].is_outvoted != surveys[outermost[id] else id].is_inside_out,
+  )
 }
 
-fn Survey.new(mesh: Mesh, piece: Piece, is_opposed: [Bool]) -> Survey {
+fn Survey.new(mesh: Mesh, piece: Piece, bounds: Bounds, is_opposed: [Bool]) -> Survey {
   // Measuring from the piece's center, in units of its size, keeps the sums accurate for a piece
   // that's tiny, huge or far from the origin. Only their signs matter.
-  bounds = bounds_of(mesh, piece)
   (center, scale) = (bounds.center(), scale_of(bounds.half_size()))
   var vote = 0.0, volume = 0.0
   for face in piece.faces {

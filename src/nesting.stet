@@ -1,0 +1,81 @@
+// Finds which closed pieces lie inside others, by counting how often a ray crosses them.
+
+import ./geometry { Bounds, Point, Triangle, scale_of }
+import ./mesh { Mesh }
+import ./pieces { Piece }
+import ./point_tree { Entry, PointTree }
+
+// Returns the outermost closed piece around each closed piece. `bounds` has each piece's box.
+pub fn outermost(mesh: Mesh, pieces: [Piece], bounds: [Bounds]) -> List<Size?> {
+  // One point stands for each piece. It isn't a vertex, since other pieces may share those.
+  var samples = List<Entry>()
+  for id, piece in pieces {
+    if piece.kind is not :closed { continue }
+    [a, b, c] = mesh.triangle(mesh.faces[piece.faces[0]])
+    samples.push(Entry { point: a * 0.5 + b * 0.25 + c * 0.25, id })
+  }
+
+  tree = PointTree(samples)
+  var found = List<Size?>.filled(pieces.size, none)
+  for outer, piece in pieces {
+    if piece.kind is not :closed or found[outer] is not none { continue }
+    if not may_hold_another(bounds[outer], bounds, tree) { continue }
+    for inner in samples_inside(mesh, piece, bounds[outer], tree) {
+      is_farther_out = found[inner] is not some(other) or bounds[outer].surrounds(bounds[other])
+      if is_farther_out and bounds[outer].surrounds(bounds[inner]) { found[inner] = outer }
+    }
+  }
+
+  found
+}
+
+// A quick test that spares most pieces a search for each of their faces.
+fn may_hold_another(outer: Bounds, bounds: [Bounds], tree: PointTree) -> Bool {
+  var is_found = false
+  tree.search(
+    box => box.is_near(outer, 0.0),
+    sample => {
+      if outer.surrounds(bounds[sample.id]) { is_found = true }
+    },
+  )
+
+  is_found
+}
+
+// Returns the samples whose rays, which run along the x axis, cross the piece an odd number of
+// times.
+fn samples_inside(mesh: Mesh, piece: Piece, bounds: Bounds, tree: PointTree) -> Set<Size> {
+  scale = scale_of(bounds.half_size())
+  var inside = Set<Size>()
+  for face in piece.faces {
+    [a, b, c] = mesh.triangle(mesh.faces[face])
+    var shadow = Bounds.at(Point { ..a, x: bounds.low.x })
+    for corner in [a, b, c] { shadow.include(corner) }
+    tree.search(
+      box => box.is_near(shadow, 0.0),
+      sample => {
+        origin = sample.point
+        if is_hit([(a - origin) / scale, (b - origin) / scale, (c - origin) / scale]) {
+          if not inside.swap_remove(sample.id) { inside.add(sample.id) }
+        }
+      },
+    )
+  }
+
+  inside
+}
+
+// Whether the positive x axis crosses the triangle.
+fn is_hit(triangle: Triangle) -> Bool {
+  [a, b, c] = triangle
+  surrounds_axis = (passes_beside(a, b) != passes_beside(b, c)) != passes_beside(c, a)
+  surrounds_axis and a.x * turn(b, c).abs() + b.x * turn(c, a).abs() + c.x * turn(a, b).abs() > 0.0
+}
+
+// Whether an edge crosses z = 0 at a positive y. Both of an edge's faces get the same answer, so a
+// ray that goes exactly through an edge or a vertex is still counted correctly.
+fn passes_beside(p: Point, q: Point) -> Bool {
+  (p.z <= 0.0 < q.z and turn(p, q) > 0.0) or (q.z <= 0.0 < p.z and turn(q, p) > 0.0)
+}
+
+fn turn(p: Point, q: Point) -> F64 { p.y * q.z - p.z * q.y }

@@ -1,0 +1,45 @@
+import mend { Triangle, point, repair }
+import random
+import ./shapes { cube, inverted, moved }
+
+fn centered_cube(size: F64, rows: Int = 1) -> List<Triangle> {
+  cube(point(size, size, size) / -2.0, size, [rows; 6])
+}
+
+test "a cavity keeps facing inward, even if the whole object is inside out" {
+  // With 16 rows, the ray from the cavity goes exactly through a vertex.
+  shells = centered_cube(4.0, each(1, 3, 16)) + inverted(centered_cube(2.0))
+  scale = each(1.0, 1e-200, 1e200)
+  hollow = moved(shells, corner => corner * scale)
+  expect repair(each(hollow, inverted(hollow)), 0.0).mesh.triangles() == hollow
+}
+
+test "a stray face in a cavity follows the others" {
+  (outer, inner) = (centered_cube(4.0), centered_cube(2.0))
+  soup = outer + inner[..1] + inverted(inner[1..])
+  expect repair(soup, 0.0).mesh.triangles() == outer + inverted(inner)
+}
+
+test "a solid inside another keeps facing outward" {
+  solids = centered_cube(2.0) + centered_cube(4.0)
+  expect repair(each(solids, inverted(solids)), 0.0).mesh.triangles() == solids
+}
+
+test "a solid in a cavity follows the outermost piece, in any order" (seed: u8) {
+  var rng = random.new(seed)
+  var shells = [centered_cube(1.0), inverted(centered_cube(2.0)), centered_cube(4.0)]
+  rng.shuffle(edit shells)
+  rattle = shells[0] + shells[1] + shells[2]
+  expect repair(each(rattle, inverted(rattle)), 0.0).mesh.triangles() == rattle
+}
+
+test "a solid that's only inside another's bounding box isn't a cavity" {
+  leaning = moved(centered_cube(4.0), p => point(p.x + 3.0 * p.y, p.y, p.z))
+  small = cube(point(each(-6.0, 5.0), 0.0, 0.0), 0.5)
+  expect repair(leaning + inverted(small), 0.0).mesh.triangles() == leaning + small
+}
+
+test "a solid that sticks out of another isn't a cavity" {
+  (large, peg) = (centered_cube(4.0), cube(point(1.5, 0.1, 0.2), 1.0))
+  expect repair(large + inverted(peg), 0.0).mesh.triangles() == large + peg
+}
