@@ -7,6 +7,7 @@ pub module
 import ./src/defects
 import ./src/edges { Edges }
 import ./src/geometry
+import ./src/junctions
 import ./src/ledger { Ledger }
 import ./src/mesh
 import ./src/outward
@@ -52,7 +53,8 @@ pub fn repair(triangles: [Triangle], weld_distance: F64) -> Mended fails Invalid
     fail InvalidDistance { distance: weld_distance }
   }
 
-  (vertices, account) = weld_triangles(triangles, weld_distance)
+  (vertices, welded) = weld_triangles(triangles, weld_distance)
+  account = junctions.close(welded, vertices, weld_distance)
   var mended = mesh.compact(vertices, account.faces)
   var edges = Edges(mended.faces, mended.vertices.size)
   pieces = Pieces(edges, mended.faces.size)

@@ -1,0 +1,26 @@
+import random { Rng }
+import vectors { vec3 }
+
+fn grid_point(edit rng: Rng) -> Point {
+  vec3(F64(rng.below(7)), F64(rng.below(7)), F64(rng.below(7)))
+}
+
+test "no box is passed over if it holds a point that lands" (seed: u32) {
+  var rng = random.new(seed)
+  unit = each(1.0, 0.1, 1e-250, 1e250)
+  for _ in 0..200 {
+    (from, to, point) =
+      (grid_point(edit rng) * unit, grid_point(edit rng) * unit, grid_point(edit rng) * unit)
+    if from == to { continue }
+    segment = Segment(from, to)
+    reach = segment.offset(point)
+    var box = Bounds.at(point)
+    if rng.chance(0.5) { box.include(grid_point(edit rng) * unit) }
+    if segment.passes_by(point, reach) { expect segment.may_reach(box, reach) }
+  }
+}
+
+test "a long diagonal passes over a box that's beside it" {
+  diagonal = Segment(vec3(0.0, 0.0, 0.0), vec3(9.0, 9.0, 9.0))
+  expect not diagonal.may_reach(Bounds { low: vec3(6.0, 1.0, 1.0), high: vec3(8.0, 3.0, 8.0) }, 0.5)
+}

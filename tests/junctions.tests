@@ -1,0 +1,70 @@
+import mend { Triangle, point, repair }
+import random
+import ./shapes { cube, flat, jittered, moved, scrambled, tile, unit_cube, volume }
+
+// One triangle above the x axis, and two below it that meet `gap` under the middle of its base.
+fn tee(gap: F64) -> List<Triangle> {
+  (left, middle, right, bottom) = (flat(0.0, 0.0), flat(4.0, -gap), flat(8.0, 0.0), flat(4.0, -4.0))
+  [[left, right, flat(4.0, 4.0)], [left, bottom, middle], [middle, bottom, right]]
+}
+
+test "an edge is split at a corner that's within the welding distance" {
+  mended = repair(tee(each(0.0, 0.25, -0.25)), 0.25)
+  expect mended.fates == [:split([0, 1]), :kept(2), :kept(3)] and mended.sources == [0, 0, 1, 2]
+  expect mended.report.borders.map(border => border.vertices.size) == [4]
+}
+
+test "a wider crack is left open and reported" {
+  mended = repair(tee(0.2501), 0.25)
+  expect mended.fates == [:kept(0), :kept(1), :kept(2)]
+  expect mended.report.borders.sum(border => border.vertices.size) == 7
+}
+
+test "a distance of zero closes an exact junction on a slanted edge, at any scale" {
+  scale = F64(1).ldexp(each(-900, 0, 900))
+  slanted = moved(tee(0.0), p => point(3.0 * p.x + p.y, 7.0 * p.x - p.y, 11.0 * p.x) * scale)
+  expect repair(slanted, 0.0).fates[0] == :split([0, 1])
+}
+
+test "edges that overlap like bricks split each other" {
+  report = repair(tile(0.0, 0.0, 2.0, 1.0) + tile(1.0, 1.0, 3.0, 2.0), 0.01).report
+  expect report.borders.map(border => border.vertices.size) == [8]
+}
+
+test "a corner on a shared edge splits both of its faces" {
+  spike = [flat(1.0, 1.0), point(1.0, 0.0, 3.0), point(0.0, 1.0, 3.0)]
+  mended = repair(tile(0.0, 0.0, 2.0, 2.0) + [spike], 0.01)
+  expect mended.fates == [:split([0, 1]), :split([2, 3]), :kept(4)]
+}
+
+test "a triangle that welding collapsed doesn't split an edge" {
+  speck = [flat(1.0, 0.0); 3]
+  expect repair(tile(0.0, 0.0, 2.0, 2.0) + [speck], 0.01).mesh.faces.size == 2
+}
+
+test "a loose triangle that's no thicker than the welding distance collapses" {
+  (base, tip) = each((8.0, flat(3.0, 0.0)), (8.0, flat(3.0, 1.0)), (1.12, flat(0.56, 0.9)))
+  expect repair([[flat(0.0, 0.0), flat(base, 0.0), tip]], 1.0).fates == [:dropped(:collapsed)]
+}
+
+test "duplicates that only show after a split are dropped" {
+  (left, middle, right, top) = (flat(0.0, 0.0), flat(1.0, 0.0), flat(2.0, 0.0), flat(1.0, 1.0))
+  (whole, first, second) = ([left, right, top], [left, middle, top], [middle, right, top])
+  expect repair([whole, first, second], 0.01).fates
+    == [:split([0, 1]), :dropped(:duplicate_of(0)), :dropped(:duplicate_of(0))]
+  expect repair([first, second, whole], 0.01).fates == [:kept(0), :kept(1), :dropped(:covered)]
+
+  // A second copy doesn't name the first, which has no face either.
+  expect repair([whole, first, first], 0.01).fates[2] == :dropped(:duplicate_of(0))
+  expect repair([first, second, whole, whole], 0.01).fates[3] == :dropped(:covered)
+}
+
+test "a cube whose sides don't match becomes watertight" (seed: u32) {
+  var rng = random.new(seed), rows = [0; 6]
+  for edit count in rows { count = 1 + rng.below(6) }
+  soup = scrambled(jittered(cube(flat(0.0, 0.0), 1.0, rows), 0.0005, edit rng), edit rng)
+  mended = repair(soup, 0.001)
+  expect mended.report.is_clean() and mended.fates.all(fate => fate is not :dropped(_))
+  expect mended.mesh.faces.size == 2 * mended.mesh.vertices.size - 4
+  expect (volume(mended.mesh.triangles()) - 1.0).abs() < 0.002
+}
