@@ -31,6 +31,12 @@ pub fn Edges.count(self) -> Size { @starts.size - 1 }
 
 pub fn Edges.sides_of(self, edge: Size) -> [Side] { @sides[@starts[edge]..@starts[edge + 1]] }
 
+// Returns an edge's vertices, lower first.
+pub fn Edges.ends(self, edge: Size) -> (Size, Size) {
+  side = @sides[@starts[edge]]
+  (side.low(), side.high())
+}
+
 // Returns the edge that leaves each of a face's corners.
 pub fn Edges.around(self, face: Size) -> [Size; 3] { @by_face[face] }
 

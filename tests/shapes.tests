@@ -56,6 +56,37 @@ pub fn band(half_twists: Int) -> List<Triangle> {
   })
 }
 
+// A cone of radius 1, whose base is a fan of thin triangles from one point on its rim.
+pub fn cone(sides: Int) -> List<Triangle> {
+  rim = List.filled_by(sides, i => {
+    angle = tau * F64(i) / F64(sides)
+    flat(angle.cos(), angle.sin())
+  })
+
+  var triangles = List<Triangle>()
+  for i in 0..sides {
+    triangles.push([rim[i], rim[(i + 1) % sides], point(0.0, 0.0, 1.0)])
+  }
+
+  for i in 2..sides { triangles.push([rim[0], rim[i], rim[i - 1]]) }
+  triangles
+}
+
+// Cuts random triangles in two without cutting their neighbors, which leaves T-junctions.
+pub fn cracked(take triangles: List<Triangle>, edit rng: Rng) -> List<Triangle> {
+  for id in 0..triangles.size {
+    if rng.chance(0.5) { continue }
+    first = rng.below(3)
+    (a, b, c) =
+      (triangles[id][first], triangles[id][(first + 1) % 3], triangles[id][(first + 2) % 3])
+    stop = a.mix(b, F64(1 + rng.below(3)) / 4.0)
+    triangles[id] = [a, stop, c]
+    triangles.push([stop, b, c])
+  }
+
+  triangles
+}
+
 pub fn inverted(triangles: [Triangle]) -> List<Triangle> { triangles.map(([a, b, c]) => [a, c, b]) }
 
 // Shuffles the triangles, and the corners of each.

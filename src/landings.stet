@@ -1,0 +1,52 @@
+// Finds the corners that lie partway along an edge.
+
+import ./edges { Edges }
+import ./geometry { Point }
+import ./mesh { Face }
+import ./point_tree { Entry, PointTree }
+import ./segment { Segment }
+
+pub data Landing {
+  vertex: Size,
+  edge: Size,
+  // This grows from the edge's lower vertex to its higher one.
+  progress: F64,
+  // The vertex's distance from the edge.
+  offset: F64,
+  // Whether that distance is only rounding error.
+  is_touching: Bool,
+}
+
+// Returns every landing, sorted by vertex.
+pub fn find(faces: [Face], edges: Edges, vertices: [Point], reach: F64) -> List<Landing> {
+  tree = corner_tree(faces, vertices)
+  var found = List<Landing>()
+  for edge in 0..edges.count() {
+    (low, high) = edges.ends(edge)
+    segment = Segment(vertices[low], vertices[high])
+    tree.search(
+      box => segment.may_reach(box, reach),
+      entry => {
+        if not segment.passes_by(entry.point, reach) { return }
+        (progress, offset) = (segment.progress(entry.point), segment.offset(entry.point))
+        is_touching = offset <= segment.rounding_error()
+        found.push(Landing { vertex: entry.id, edge, progress, offset, is_touching })
+      },
+    )
+  }
+
+  found.sort_by_int(landing => landing.vertex)
+  found
+}
+
+// This leaves out the vertices that only dropped triangles had.
+fn corner_tree(faces: [Face], vertices: [Point]) -> PointTree {
+  var is_used = List.filled(vertices.size, false), entries = List<Entry>()
+  for face in faces {
+    for id in face {
+      if not replace(edit is_used[id], true) { entries.push(Entry { point: vertices[id], id }) }
+    }
+  }
+
+  PointTree(entries)
+}

@@ -1,0 +1,153 @@
+// Chooses which landings become stops, the vertices at which an edge is split.
+//
+// Among thin faces, a vertex is near edges of its own surface with no crack between, and splitting
+// those would only do harm. So the narrowest cracks are closed first, and a vertex then leaves an
+// edge alone if unbroken surface joins the two.
+
+import graph { UnionFind }
+import ./edges { Edges }
+import ./landings { Landing }
+import ./mesh { Face }
+
+// Each round closes cracks up to twice as wide as the one before, and the last goes to the reach.
+const rounds = 12
+
+// The part of an edge between two neighboring stops or ends, as its vertices, lower first.
+type Stretch = (Size, Size)
+
+// Stops belong to an edge and not to a face, so a split can't open a crack between its faces.
+pub type Stops {
+  by_edge: Map<Size, List<Landing>> = Map(),
+  // The stretches that have an odd number of faces, so that one of them lacks a neighbor.
+  unpaired: Set<Stretch> = Set(),
+}
+
+// Landings of one vertex, on edges that are joined by the surface near it.
+type Patch {
+  // The landings that aren't stops yet.
+  pending: List<Landing> = [],
+  has_crack: Bool = false,
+  // Whether the vertex is already a corner of this patch.
+  is_attached: Bool = false,
+}
+
+// The landings have to be sorted by vertex.
+pub fn Stops.choose(landings: [Landing], faces: [Face], edges: Edges, reach: F64) -> Stops {
+  var stops = Stops {}
+  for edge in 0..edges.count() { stops.toggle_stretches(edge, edges) }
+
+  // Each item has one vertex's landings, until all of them are stops.
+  var undecided = landings.chunks_by(landing => landing.vertex)
+  for halvings in reverse 0..rounds {
+    width = reach.ldexp(-halvings)
+    var chosen = List<Landing>()
+    for of_vertex in undecided {
+      near = of_vertex.filter(landing => landing.offset <= width)
+      for patch in stops.patches(near, faces, edges) {
+        if patch.has_crack { chosen += patch.pending }
+      }
+    }
+
+    stops.add(chosen, edges)
+    undecided.retain(
+      of_vertex => of_vertex.any(landing => stops.stretch_at(landing, edges) is not none)
+    )
+  }
+
+  stops.add(stops.contacts(undecided, faces, edges), edges)
+  stops
+}
+
+pub fn Stops.has(self, edge: Size) -> Bool { @by_edge.has(edge) }
+
+// Returns an edge's stops, in order from its lower vertex.
+pub fn Stops.along(self, edge: Size) -> List<Size> {
+  placed = @by_edge.get(edge) else return []
+  placed.map(stop => stop.vertex)
+}
+
+// Returns the other landings that call for a split: a vertex that touches an edge, as in a face
+// with no area, or one on a border that meets another surface. Closed surfaces that only come near
+// each other, like the two sides of a blade, are left apart.
+fn Stops.contacts(self, undecided: [[Landing]], faces: [Face], edges: Edges) -> List<Landing> {
+  var on_border = Set<Size>(), found = List<Landing>()
+  for (low, high) in @unpaired { on_border.extend([low, high]) }
+  for of_vertex in undecided {
+    for patch in @patches(of_vertex, faces, edges) {
+      is_met = on_border.has(of_vertex[0].vertex) and not patch.is_attached
+      if is_met or patch.pending.any(landing => landing.is_touching) { found += patch.pending }
+    }
+  }
+
+  found
+}
+
+// Divides one vertex's landings into patches.
+fn Stops.patches(self, landings: [Landing], faces: [Face], edges: Edges) -> List<Patch> {
+  stretches = landings.map(landing => @stretch_at(landing, edges))
+  var found = Map<Size, Patch>()
+  for at, label in patch_labels(landings, stretches, edges) {
+    landing = landings[at]
+    edit patch = found.get_or_insert(label, Patch {})
+    is_corner = edges.sides_of(landing.edge).any(side => faces[side.face].has(landing.vertex))
+    if is_corner or stretches[at] is none { patch.is_attached = true }
+
+    stretch = stretches[at] else continue
+    if @unpaired.has(stretch) { patch.has_crack = true }
+    patch.pending.push(landing)
+  }
+
+  found.values()
+}
+
+// Gives two landings the same label if their edges share a face or a stretch.
+fn patch_labels(landings: [Landing], stretches: [Stretch?], edges: Edges) -> List<Size> {
+  var sets = UnionFind(), by_face = Map<Size, Size>(), by_stretch = Map<Stretch, Size>()
+  for at, landing in landings {
+    for side in edges.sides_of(landing.edge) {
+      _ = sets.union(by_face.get_or_insert(side.face, at), at)
+    }
+
+    if stretches[at] is some(stretch) { _ = sets.union(by_stretch.get_or_insert(stretch, at), at) }
+  }
+
+  sets.labels(landings.size)
+}
+
+// Returns the stretch that a landing would split, or none if it's already a stop.
+fn Stops.stretch_at(self, landing: Landing, edges: Edges) -> Stretch? {
+  (low, high) = edges.ends(landing.edge)
+  placed = @by_edge.get(landing.edge) else return (low, high)
+  at = placed.partition_point(stop => order(stop) < order(landing))
+  before = placed.get(at - 1)?.vertex else low
+  after = placed.get(at)?.vertex else high
+  if after == landing.vertex { none } else { stretch_between(before, after) }
+}
+
+fn Stops.add(edit self, take landings: List<Landing>, edges: Edges) {
+  landings.sort_by_int(landing => landing.edge)
+  for of_edge in landings.chunks_by(landing => landing.edge) {
+    edge = of_edge[0].edge
+    @toggle_stretches(edge, edges)
+    edit placed = @by_edge.get_or_insert(edge, [])
+    placed.extend(of_edge)
+    placed.sort_by(order)
+    @toggle_stretches(edge, edges)
+  }
+}
+
+// Counts an edge's faces along each of its stretches. A second call undoes the first.
+fn Stops.toggle_stretches(edit self, edge: Size, edges: Edges) {
+  if edges.sides_of(edge).size % 2 == 0 { return }
+  (low, high) = edges.ends(edge)
+  var from = low
+  for to in @along(edge) + [high] {
+    stretch = stretch_between(from, to)
+    if not @unpaired.swap_remove(stretch) { @unpaired.add(stretch) }
+    from = to
+  }
+}
+
+fn stretch_between(a: Size, b: Size) -> Stretch { (min(a, b), max(a, b)) }
+
+fn order(landing: Landing) -> (F64, Size) { (landing.progress, landing.vertex) }
