@@ -1,0 +1,172 @@
+// Checks the rules in NOTES.md on random soups, in slow, plain ways that share no code with mend.
+
+import mend { Face, Mended, Point, Triangle, point, repair }
+import random { Rng }
+import ./shapes { band, cone, cracked, jittered, scrambled }
+
+// On so small a grid, most soups have duplicates, T-junctions and overshared edges.
+fn grid_soup(edit rng: Rng) -> List<Triangle> {
+  layers = 1 + rng.below(3)
+  points = List.filled_by(
+    5 + rng.below(12),
+    _ => point(F64(rng.below(5)), F64(rng.below(4)), F64(rng.below(layers))),
+  )
+  var soup = List<Triangle>()
+  for _ in 0..rng.below(25) {
+    soup.push([
+      points[rng.below(points.size)],
+      points[rng.below(points.size)],
+      points[rng.below(points.size)],
+    ])
+  }
+
+  soup
+}
+
+test "the rules hold for triangles on a small grid" (seed: u32) {
+  var rng = random.new(seed)
+  expect_rules(
+    jittered(grid_soup(edit rng), each(0.0, 0.2), edit rng),
+    each(0.0, 0.01, 0.3, 0.9, 1.5),
+  )
+}
+
+test "the rules hold for a damaged model" (seed: u32) {
+  var rng = random.new(seed)
+  var soup = cracked(cracked(if rng.chance(0.5) { cone(16) } else { band(1) }, edit rng), edit rng)
+  soup.retain(_ => rng.chance(0.98))
+  expect_rules(scrambled(jittered(soup, 0.002, edit rng), edit rng), each(0.002, 0.02, 0.2))
+}
+
+test "any floats at all are accounted for" (soup: List<Triangle>, reach: F64) {
+  if not (0.0 <= reach < F64.infinity()) {
+    expect repair(soup, reach) fails mend.InvalidDistance { .. }
+    return
+  }
+
+  mended = repair(soup, reach)
+  expect_accounted(soup, mended)
+  expect_tidy(mended)
+  expect_oriented(mended)
+  expect_reported(mended)
+}
+
+fn expect_rules(soup: [Triangle], reach: F64) {
+  mended = repair(soup, reach)
+  expect_accounted(soup, mended)
+  expect_in_place(soup, reach, mended)
+  expect_tidy(mended)
+  expect_oriented(mended)
+  expect_reported(mended)
+}
+
+fn expect_accounted(soup: [Triangle], mended: Mended) {
+  expect mended.fates.size == soup.size
+  var faces = List<Size>(), sources = List<Size>()
+  for id, fate in mended.fates {
+    expect (fate == :dropped(:not_finite)) == soup[id].any(corner => not corner.is_finite())
+    match fate {
+      :kept(face) => faces.push(face)
+      :split(parts) => faces.extend(parts)
+      :dropped(:duplicate_of(original)) => expect sources.has(original)
+      :dropped(_) => {}
+    }
+
+    sources.grow_to(faces.size, id)
+  }
+
+  expect faces == List<Size>.filled_by(mended.mesh.faces.size, id => id)
+  expect mended.sources == sources and mended.flipped.size == faces.size
+}
+
+fn expect_in_place(soup: [Triangle], reach: F64, mended: Mended) {
+  for id, [p, q, r] in mended.mesh.triangles() {
+    corners = if mended.flipped[id] { [p, r, q] } else { [p, q, r] }
+    source = soup[mended.sources[id]]
+    [a, b, c] = source
+    for at, corner in corners {
+      if mended.fates[mended.sources[id]] is :kept(_) {
+        expect (corner - source[at]).length() <= reach
+      } else {
+        expect min(gap(corner, a, b), min(gap(corner, b, c), gap(corner, c, a)))
+          <= 2.0 * reach + 1e-12
+      }
+    }
+  }
+}
+
+// The distance from p to the segment ab.
+fn gap(p: Point, a: Point, b: Point) -> F64 {
+  fraction = (p - a).dot(b - a) / (b - a).length_squared()
+  (p - a.mix(b, fraction.clamp(0.0, 1.0))).length()
+}
+
+fn expect_tidy(mended: Mended) {
+  faces = mended.mesh.faces
+  expect faces.all(face => Set.of(face).size == 3)
+  expect Set.of(faces.map(face => face.sorted())).size == faces.size
+  for vertex in 0..mended.mesh.vertices.size { expect faces.any(face => face.has(vertex)) }
+}
+
+fn pair(a: Size, b: Size) -> [Size; 2] { [min(a, b), max(a, b)] }
+
+fn faces_by_edge(faces: [Face]) -> Map<[Size; 2], List<Size>> {
+  var found = Map<[Size; 2], List<Size>>()
+  for id, [a, b, c] in faces {
+    for edge in [pair(a, b), pair(b, c), pair(c, a)] { found.get_or_insert(edge, []).push(id) }
+  }
+
+  found
+}
+
+fn runs_along(face: Face, edge: [Size; 2]) -> Bool {
+  [a, b, c] = face
+  edge == [a, b] or edge == [b, c] or edge == [c, a]
+}
+
+// Paints each face's front and back, and lets the paint run over the edges that have two faces. A
+// face is in a one-sided piece if both its sides end up the same color.
+fn expect_oriented(mended: Mended) {
+  faces = mended.mesh.faces
+  reported = mended.report.one_sided_pieces.flat_map(piece => piece.faces)
+  var colors = List.filled_by(2 * faces.size, side => side)
+  for edge, sharing in faces_by_edge(faces) {
+    [one, other] = sharing else continue
+    do_clash = runs_along(faces[one], edge) == runs_along(faces[other], edge)
+    expect not do_clash or reported.has(one)
+    for back in 0..2 {
+      (from, to) =
+        (colors[2 * one + back], colors[2 * other + if do_clash { 1 - back } else { back }])
+      colors = colors.map(color => if color == from { to } else { color })
+    }
+  }
+
+  for id in 0..faces.size {
+    expect reported.has(id) == (colors[2 * id] == colors[2 * id + 1])
+  }
+
+  expect reported.all(id => not mended.flipped[id])
+}
+
+fn expect_reported(mended: Mended) {
+  var open = List<[Size; 2]>()
+  for border in mended.report.borders {
+    path = border.vertices
+    expect Set.of(path).size == path.size
+    for at in 1..path.size { open.push(pair(path[at - 1], path[at])) }
+    ends = pair(path[0], path[path.size - 1])
+    if border.is_loop {
+      open.push(ends)
+    } else {
+      expect ends.all(end => mended.report.overshared_edges.any(edge => edge.vertices.has(end)))
+    }
+  }
+
+  sharing = faces_by_edge(mended.mesh.faces)
+  expect open.sorted()
+    == sharing.filter_map((edge, faces) => if faces.size == 1 { some(edge) } else { none }).sorted()
+  expect mended.report.overshared_edges.map(edge => (edge.vertices, edge.faces)).sorted()
+    == sharing
+      .filter_map((edge, faces) => if faces.size > 2 { some((edge, faces)) } else { none })
+      .sorted()
+}
