@@ -1,0 +1,49 @@
+// Mends a pyramid that an exporter has damaged, and says what became of each triangle.
+
+import mend { Fate, Triangle, point }
+
+fn damaged_pyramid() -> List<Triangle> {
+  (a, b) = (point(0.0, 0.0, 0.0), point(2.0, 0.0, 0.0))
+  (c, d) = (point(2.0, 2.0, 0.0), point(0.0, 2.0, 0.0))
+  (top, halfway) = (point(1.0, 1.0, 1.5), point(1.0, 0.0003, 0.0))
+  [
+    [a, c, b],
+    [a, d, c],
+    [a, halfway, top],  // These two meet partway along the first one's edge.
+    [halfway, b, top],
+    [b, c, point(1.0004, 1.0, 1.4998)],  // This one just misses the top.
+    [d, c, top],                         // This one faces inward.
+    [c, d, a],                           // This one repeats the second.
+    [a, point(0.0002, 0.0, 0.0), top],   // This one has next to no width.
+    [d, a, top],
+  ]
+}
+
+fn describe(fate: Fate) -> Text {
+  match fate {
+    :kept(face) => "kept as face {face}"
+    :split(faces) => "split into faces {faces}"
+    :dropped(:not_finite) => "dropped, since a coordinate isn't finite"
+    :dropped(:collapsed) => "dropped, since it collapsed"
+    :dropped(:duplicate_of(original)) => "dropped, since it repeats triangle {original}"
+    :dropped(:covered) => "dropped, since other triangles cover it"
+  }
+}
+
+fn main() {
+  triangles = damaged_pyramid()
+  mended = mend.repair(triangles, 0.001)
+  for id, fate in mended.fates { Console.print("triangle {id}: {describe(fate)}") }
+  for face, is_flipped in mended.flipped {
+    if is_flipped { Console.print("face {face} was flipped") }
+  }
+
+  Console.print("{mended.mesh.vertices.size} vertices and {mended.mesh.faces.size} faces")
+  Console.print("watertight: {mended.report.is_clean()}")
+
+  // A hole isn't filled, but it is reported.
+  holed = mend.repair(triangles[..8], 0.001)
+  for border in holed.report.borders {
+    Console.print("without triangle 8, a border runs through vertices {border.vertices}")
+  }
+}
