@@ -49,6 +49,22 @@ pub fn point(x: F64, y: F64, z: F64) -> Point { Point { x, y, z } }
 
 // Welds the triangles into a mesh, and moves no corner farther than weld_distance.
 pub fn repair(triangles: [Triangle], weld_distance: F64) -> Mended fails InvalidDistance {
+  claim succeeds == (0.0 <= weld_distance < F64.infinity())
+
+  // Every triangle and every face is accounted for.
+  claim if succeeds {
+    result.fates.size == triangles.size
+      and result.sources.size == result.mesh.faces.size
+      and ledger.is_accounted(result.fates, result.sources)
+  }
+
+  // A piece that's reported as one-sided is left unflipped.
+  claim if succeeds {
+    every piece in result.report.one_sided_pieces {
+      every face in piece.faces { result.flipped.get(face) == false }
+    }
+  }
+
   if not (weld_distance.is_finite() and weld_distance >= 0.0) {
     fail InvalidDistance { distance: weld_distance }
   }
@@ -67,6 +83,8 @@ pub fn repair(triangles: [Triangle], weld_distance: F64) -> Mended fails Invalid
 }
 
 fn weld_triangles(triangles: [Triangle], reach: F64) -> (List<Point>, Ledger) {
+  claim result.1.fates.size == triangles.size
+
   var corners = List<Point>()
   for triangle in triangles {
     if is_finite(triangle) { corners.extend(triangle) }

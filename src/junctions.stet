@@ -13,6 +13,8 @@ import ./subdivide
 // Only the welded edges are searched. Splitting bends an edge toward a corner, which can bring it
 // within reach of another, and following those could drag the edge any distance.
 pub fn close(take welded: Ledger, vertices: [Point], reach: F64) -> Ledger {
+  claim result.fates.size == (old welded).fates.size
+
   edges = Edges(welded.faces, vertices.size)
   found = landings.find(welded.faces, edges, vertices, reach)
   if found.is_empty() { return welded }

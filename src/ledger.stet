@@ -27,14 +27,41 @@ pub type Ledger {
   // The source of each face, by its sorted vertices.
   owners: Map<Face, Size> = Map(),
 }
+  claim @sources.size == @faces.size and is_accounted(@fates, @sources)
+
+// A triangle's fate names exactly the faces that came from it, and a split has at least one.
+pub spec fn is_accounted(fates: [Fate], sources: [Size]) -> Bool {
+  (every face, source in sources { source < fates.size and names(fates[source], face) })
+    and every triangle, fate in fates {
+      match fate {
+        :kept(face) => sources.get(face) == triangle
+        :split(faces) => faces.size > 0 and every face in faces { sources.get(face) == triangle }
+        :dropped(_) => true
+      }
+    }
+}
+
+spec fn names(fate: Fate, face: Int) -> Bool {
+  match fate {
+    :kept(only) => only == face
+    :split(faces) => any part in faces { part == face }
+    :dropped(_) => false
+  }
+}
 
 pub fn Ledger.new() -> Ledger { Ledger {} }
 
 // Each of drop, keep and split records the next triangle.
-pub fn Ledger.drop(edit self, reason: Reason) { @fates.push(:dropped(reason)) }
+pub fn Ledger.drop(edit self, reason: Reason) {
+  claim @fates.size == old @fates.size + 1
+
+  @fates.push(:dropped(reason))
+}
 
 // Keeps the triangle as one face, unless that's collapsed or a duplicate.
 pub fn Ledger.keep(edit self, face: Face) {
+  claim @fates.size == old @fates.size + 1
+
   if is_collapsed(face) {
     @drop(:collapsed)
   } else if @owners.get(sorted(face)) is some(owner) {
@@ -50,6 +77,7 @@ pub fn Ledger.keep(edit self, face: Face) {
 // Replaces the triangle by those of its parts that aren't duplicates.
 pub fn Ledger.split(edit self, parts: [Face]) {
   require parts.all(part => not is_collapsed(part))
+  claim @fates.size == old @fates.size + 1
 
   var added = List<Size>()
   for part in parts {

@@ -22,6 +22,8 @@ pub fn is_collapsed(face: Face) -> Bool {
 // Builds a mesh from just the vertices that the faces use, numbered in the order of their first
 // use.
 pub fn compact(vertices: [Point], faces: [Face]) -> Mesh {
+  claim result.faces.size == faces.size
+
   var used = List<Point>(), new_ids = List<Size?>.filled(vertices.size, none)
   var renumbered = List<Face>()
   for face in faces {

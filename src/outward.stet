@@ -16,6 +16,11 @@ type Survey {
 // Returns whether each face has to be flipped. A closed piece faces away from what it encloses. An
 // open one has no inside, so it keeps the winding of most of its area.
 pub fn flips(mesh: Mesh, pieces: Pieces) -> List<Bool> {
+  claim result.size == pieces.piece_of.size
+  claim every face, piece in pieces.piece_of {
+    if pieces.all.get(piece)?.kind == :one_sided { not result[face] }
+  }
+
   turns = first_face_flips(mesh, pieces)
   List.filled_by(pieces.piece_of.size, face => {
     piece = pieces.piece_of[face]

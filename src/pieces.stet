@@ -18,32 +18,42 @@ pub data Pieces {
 
 // Both the pieces and their faces come out in the order of the mesh's faces.
 pub fn Pieces.new(edges: Edges, face_count: Size) -> Pieces {
-  var pieces = Pieces {
-    all: [],
+  claim result.piece_of.size == face_count
+  claim every id, piece in result.all {
+    every face in piece.faces { result.piece_of.get(face) == id }
+  }
+
+  var spread = Spread {
+    kinds: [],
     piece_of: List<Size>.filled(face_count, 0),
     is_opposed: List.filled(face_count, false),
   }
 
   var is_reached = List.filled(face_count, false)
   for face in 0..face_count {
-    if not is_reached[face] { pieces.spread_from(face, edges, edit is_reached) }
+    if not is_reached[face] { spread.add_piece(face, edges, edit is_reached) }
   }
 
-  for face in 0..face_count { pieces.all[pieces.piece_of[face]].faces.push(face) }
   for edge in 0..edges.count() {
     sides = edges.sides_of(edge)
-    if sides.size != 2 { pieces.mark_open(sides) }
+    if sides.size != 2 { spread.mark_open(sides) }
   }
 
-  pieces
+  Spread { kinds, piece_of, is_opposed } = take spread
+  var all = kinds.map(kind => Piece { faces: [], kind })
+  for face, piece in piece_of { all[piece].faces.push(face) }
+  Pieces { all, piece_of, is_opposed }
 }
 
-// Adds the piece that holds `first`, but doesn't list its faces yet.
-fn Pieces.spread_from(edit self, first: Size, edges: Edges, edit is_reached: [Bool]) {
+// The pieces while they're being found.
+type Spread { kinds: List<Kind>, piece_of: List<Size>, is_opposed: List<Bool> }
+
+// Adds the piece that holds `first`.
+fn Spread.add_piece(edit self, first: Size, edges: Edges, edit is_reached: [Bool]) {
   var kind = Kind.closed, pending: List<Size> = [first]
   is_reached[first] = true
   while pending.pop() is some(face) {
-    @piece_of[face] = @all.size
+    @piece_of[face] = @kinds.size
     for edge in edges.around(face) {
       [one, other] = edges.sides_of(edge) else continue
       neighbor = if one.face == face { other.face } else { one.face }
@@ -60,12 +70,12 @@ fn Pieces.spread_from(edit self, first: Size, edges: Edges, edit is_reached: [Bo
     }
   }
 
-  @all.push(Piece { faces: [], kind })
+  @kinds.push(kind)
 }
 
 // A piece is open if it runs along some edge more often in one direction than in the other. So a
 // solid is still closed when a fin or another solid shares one of its edges.
-fn Pieces.mark_open(edit self, sides: [Side]) {
+fn Spread.mark_open(edit self, sides: [Side]) {
   var balances = Map<Size, Int>()
   for side in sides {
     is_rising = (side.from < side.to) != @is_opposed[side.face]
@@ -73,6 +83,6 @@ fn Pieces.mark_open(edit self, sides: [Side]) {
   }
 
   for piece, balance in balances {
-    if balance != 0 and @all[piece].kind is :closed { @all[piece].kind = :open }
+    if balance != 0 and @kinds[piece] is :closed { @kinds[piece] = :open }
   }
 }

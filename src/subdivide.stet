@@ -50,6 +50,7 @@ fn fill(ab: [Size], bc: [Size], ca: [Size], vertices: [Point], edit parts: List<
   from_bc = clearance(bc, ca, ab, vertices)
   from_ca = clearance(ca, ab, bc, vertices)
   if is_at_least(from_ab, from_bc) and is_at_least(from_ab, from_ca) {
+    // allow(may-not-terminate): each cut halves a chain, so the depth is logarithmic.
     cut(ab, bc, ca, vertices, edit parts)
   } else if is_at_least(from_bc, from_ca) {
     cut(bc, ca, ab, vertices, edit parts)
@@ -58,7 +59,7 @@ fn fill(ab: [Size], bc: [Size], ca: [Size], vertices: [Point], edit parts: List<
   }
 }
 
-// Cuts from the middle of ab to c. Halving the chain keeps the recursion shallow.
+// Cuts from the middle of ab to c.
 fn cut(ab: [Size], bc: [Size], ca: [Size], vertices: [Point], edit parts: List<Face>) {
   middle = ab.size / 2
   fill(ab[..middle + 1], [ab[middle], ca[0]], ca, vertices, edit parts)
