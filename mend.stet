@@ -58,6 +58,20 @@ pub fn repair(triangles: [Triangle], weld_distance: F64) -> Mended fails Invalid
       and ledger.is_accounted(result.fates, result.sources)
   }
 
+  // No corner of a kept triangle moves farther than the welding distance.
+  claim if succeeds {
+    every id, fate in result.fates {
+      if fate is :kept(face) {
+        mesh.is_in_place(
+          triangles[id],
+          mesh.wound(result.mesh.faces[face], result.flipped[face]),
+          result.mesh.vertices,
+          weld_distance,
+        )
+      }
+    }
+  }
+
   // A piece that's reported as one-sided is left unflipped.
   claim if succeeds {
     every piece in result.report.one_sided_pieces {
@@ -84,18 +98,34 @@ pub fn repair(triangles: [Triangle], weld_distance: F64) -> Mended fails Invalid
 
 fn weld_triangles(triangles: [Triangle], reach: F64) -> (List<Point>, Ledger) {
   claim result.1.fates.size == triangles.size
+  claim are_in_place(triangles, result.1, result.0, reach)
 
-  var corners = List<Point>()
-  for triangle in triangles {
-    if is_finite(triangle) { corners.extend(triangle) }
+  // `starts` says where each triangle is in `corners`, which leaves out those that aren't finite.
+  var corners = List<Point>(), starts = List<Size?>()
+  for id, triangle in triangles {
+    invariant starts.size == id
+    invariant every earlier, start in starts {
+      if start is some(at) {
+        at + 3 <= corners.size
+          and every k in 0..3 { identical(corners[at + k], triangles[earlier][k]) }
+      }
+    }
+
+    if triangle.all(corner => corner.is_finite()) {
+      starts.push(corners.size)
+      corners.extend(triangle)
+    } else {
+      starts.push(none)
+    }
   }
 
   welded = weld.weld(corners, reach)
-  var account = Ledger(), at = 0
-  for triangle in triangles {
-    if is_finite(triangle) {
+  var account = Ledger()
+  for id, start in starts {
+    invariant account.fates.size == id and are_in_place(triangles, account, welded.vertices, reach)
+
+    if start is some(at) {
       account.keep([welded.vertex_of[at], welded.vertex_of[at + 1], welded.vertex_of[at + 2]])
-      at += 3
     } else {
       account.drop(:not_finite)
     }
@@ -104,4 +134,13 @@ fn weld_triangles(triangles: [Triangle], reach: F64) -> (List<Point>, Ledger) {
   (welded.vertices, account)
 }
 
-fn is_finite(triangle: Triangle) -> Bool { triangle.all(corner => corner.is_finite()) }
+spec fn are_in_place(
+  triangles: [Triangle],
+  account: Ledger,
+  vertices: [Point],
+  reach: F64,
+) -> Bool {
+  every id, triangle in triangles {
+    if account.kept_face(id) is some(face) { mesh.is_in_place(triangle, face, vertices, reach) }
+  }
+}

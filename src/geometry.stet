@@ -24,6 +24,11 @@ pub fn length(vector: Point) -> F64 {
 
 pub fn distance(a: Point, b: Point) -> F64 { length(a - b) }
 
+// Whether a vertex exists, and is no farther than `reach` from a corner.
+pub spec fn is_within(corner: Point, vertex: Point?, reach: F64) -> Bool {
+  vertex is some(place) and distance(corner, place) <= reach
+}
+
 // A box whose sides are parallel to the axes.
 pub data Bounds { low: Point, high: Point }
 

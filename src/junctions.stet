@@ -14,6 +14,7 @@ import ./subdivide
 // within reach of another, and following those could drag the edge any distance.
 pub fn close(take welded: Ledger, vertices: [Point], reach: F64) -> Ledger {
   claim result.fates.size == (old welded).fates.size
+  claim keeps_faces_of(result, old welded)
 
   edges = Edges(welded.faces, vertices.size)
   found = landings.find(welded.faces, edges, vertices, reach)
@@ -21,7 +22,9 @@ pub fn close(take welded: Ledger, vertices: [Point], reach: F64) -> Ledger {
 
   stops = Stops.choose(found, welded.faces, edges, reach)
   var account = Ledger()
-  for fate in welded.fates {
+  for triangle, fate in welded.fates {
+    invariant account.fates.size == triangle and keeps_faces_of(account, welded)
+
     match fate {
       // If splitting has dropped the original, its copy goes for the same reason.
       :dropped(:duplicate_of(original)) if account.fates[original] is :dropped(reason) =>
@@ -50,4 +53,11 @@ fn stops_around(face: Face, around: [Size; 3], stops: Stops) -> [List<Size>; 3] 
   }
 
   found
+}
+
+// Whether each triangle that's still whole has the face that welding gave it.
+spec fn keeps_faces_of(account: Ledger, welded: Ledger) -> Bool {
+  every triangle in 0..account.fates.size {
+    account.kept_face(triangle) is none or account.kept_face(triangle) == welded.kept_face(triangle)
+  }
 }

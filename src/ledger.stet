@@ -29,6 +29,55 @@ pub type Ledger {
 }
   claim @sources.size == @faces.size and is_accounted(@fates, @sources)
 
+pub fn Ledger.new() -> Ledger { Ledger {} }
+
+// Each of drop, keep and split records the next triangle.
+pub fn Ledger.drop(edit self, reason: Reason) {
+  claim @follows(old self, none)
+
+  @fates.push(:dropped(reason))
+}
+
+// Keeps the triangle as one face, unless that's collapsed or a duplicate.
+pub fn Ledger.keep(edit self, face: Face) {
+  claim @follows(old self, face)
+
+  if is_collapsed(face) {
+    @drop(:collapsed)
+  } else if @owners.get(sorted(face)) is some(owner) {
+    @drop(:duplicate_of(owner))
+  } else {
+    @owners[sorted(face)] = @fates.size
+    @sources.push(@fates.size)
+    @fates.push(:kept(@faces.size))
+    @faces.push(face)
+  }
+}
+
+// Replaces the triangle by those of its parts that aren't duplicates.
+pub fn Ledger.split(edit self, parts: [Face]) {
+  require parts.all(part => not is_collapsed(part))
+  claim @follows(old self, none)
+
+  var added = List<Size>()
+  for part in parts {
+    if @owners.has(sorted(part)) { continue }
+    @owners[sorted(part)] = @fates.size
+    @sources.push(@fates.size)
+    added.push(@faces.size)
+    @faces.push(part)
+  }
+
+  reason: Reason = if parts.is_empty() { :collapsed } else { :covered }
+  @fates.push(if added.is_empty() { :dropped(reason) } else { :split(added) })
+}
+
+fn sorted(face: Face) -> Face {
+  [a, b, c] = face
+  (low, high) = (min(a, b), max(a, b))
+  if c < low { [c, low, high] } else if c < high { [low, c, high] } else { [low, high, c] }
+}
+
 // A triangle's fate names exactly the faces that came from it, and a split has at least one.
 pub spec fn is_accounted(fates: [Fate], sources: [Size]) -> Bool {
   (every face, source in sources { source < fates.size and names(fates[source], face) })
@@ -49,51 +98,17 @@ spec fn names(fate: Fate, face: Int) -> Bool {
   }
 }
 
-pub fn Ledger.new() -> Ledger { Ledger {} }
-
-// Each of drop, keep and split records the next triangle.
-pub fn Ledger.drop(edit self, reason: Reason) {
-  claim @fates.size == old @fates.size + 1
-
-  @fates.push(:dropped(reason))
+// Returns the face of a triangle that was kept whole.
+pub spec fn Ledger.kept_face(self, triangle: Int) -> Face? {
+  if @fates.get(triangle) is some(:kept(face)) { @faces.get(face) } else { none }
 }
 
-// Keeps the triangle as one face, unless that's collapsed or a duplicate.
-pub fn Ledger.keep(edit self, face: Face) {
-  claim @fates.size == old @fates.size + 1
-
-  if is_collapsed(face) {
-    @drop(:collapsed)
-  } else if @owners.get(sorted(face)) is some(owner) {
-    @drop(:duplicate_of(owner))
-  } else {
-    @owners[sorted(face)] = @fates.size
-    @sources.push(@fates.size)
-    @fates.push(:kept(@faces.size))
-    @faces.push(face)
-  }
-}
-
-// Replaces the triangle by those of its parts that aren't duplicates.
-pub fn Ledger.split(edit self, parts: [Face]) {
-  require parts.all(part => not is_collapsed(part))
-  claim @fates.size == old @fates.size + 1
-
-  var added = List<Size>()
-  for part in parts {
-    if @owners.has(sorted(part)) { continue }
-    @owners[sorted(part)] = @fates.size
-    @sources.push(@fates.size)
-    added.push(@faces.size)
-    @faces.push(part)
-  }
-
-  reason: Reason = if parts.is_empty() { :collapsed } else { :covered }
-  @fates.push(if added.is_empty() { :dropped(reason) } else { :split(added) })
-}
-
-fn sorted(face: Face) -> Face {
-  [a, b, c] = face
-  (low, high) = (min(a, b), max(a, b))
-  if c < low { [c, low, high] } else if c < high { [low, c, high] } else { [low, high, c] }
+// Whether this has one more triangle than `before`, and the earlier ones' kept faces are the same.
+// If the new triangle was kept, its face is `kept`.
+spec fn Ledger.follows(self, before: Ledger, kept: Face?) -> Bool {
+  @fates.size == before.fates.size + 1
+    and (@kept_face(before.fates.size) is none or @kept_face(before.fates.size) == kept)
+    and every triangle in 0..before.fates.size {
+      @kept_face(triangle) == before.kept_face(triangle)
+    }
 }

@@ -1,6 +1,6 @@
 // An indexed triangle mesh.
 
-import ./geometry { Point, Triangle }
+import ./geometry { Point, Triangle, is_within }
 
 // The positions of a face's corners in a list of vertices, counterclockwise from its outward side.
 pub type Face = [Size; 3]
@@ -22,11 +22,14 @@ pub fn is_collapsed(face: Face) -> Bool {
 // Builds a mesh from just the vertices that the faces use, numbered in the order of their first
 // use.
 pub fn compact(vertices: [Point], faces: [Face]) -> Mesh {
-  claim result.faces.size == faces.size
+  claim is_same_shape(result.vertices, result.faces, vertices, faces)
 
   var used = List<Point>(), new_ids = List<Size?>.filled(vertices.size, none)
   var renumbered = List<Face>()
-  for face in faces {
+  for at, face in faces {
+    invariant is_renumbering(new_ids, used, vertices)
+    invariant is_same_shape(used, renumbered, vertices, faces[..at])
+
     a = renumber(face[0], vertices, edit used, edit new_ids)
     b = renumber(face[1], vertices, edit used, edit new_ids)
     c = renumber(face[2], vertices, edit used, edit new_ids)
@@ -46,8 +49,47 @@ fn renumber(id: Size, vertices: [Point], edit used: List<Point>, edit new_ids: [
 
 // Reverses the chosen faces, each of which keeps its first corner.
 pub fn flip(edit faces: [Face], flipped: [Bool]) {
+  claim every id, face in old faces { faces[id] == wound(face, flipped[id]) }
+
   for id in 0..faces.size {
     [a, b, c] = faces[id]
     if flipped[id] { faces[id] = [a, c, b] }
   }
+}
+
+pub spec fn wound(face: Face, is_flipped: Bool) -> Face {
+  if is_flipped { [face[0], face[2], face[1]] } else { face }
+}
+
+// Whether each of a triangle's corners is within reach of the face's matching vertex.
+pub spec fn is_in_place(triangle: Triangle, face: Face, vertices: [Point], reach: F64) -> Bool {
+  every corner in 0..3 {
+    is_within(triangle[corner], vertices.get(face[corner]), reach)
+  }
+}
+
+// Whether two lists of faces have their corners at the same points.
+spec fn is_same_shape(
+  vertices: [Point],
+  faces: [Face],
+  old_vertices: [Point],
+  old_faces: [Face],
+) -> Bool {
+  faces.size == old_faces.size and every id, face in faces {
+    every corner in 0..3 {
+      is_same_vertex(vertices, face[corner], old_vertices, old_faces[id][corner])
+    }
+  }
+}
+
+spec fn is_renumbering(new_ids: [Size?], vertices: [Point], old_vertices: [Point]) -> Bool {
+  every old_id, new_id in new_ids {
+    if new_id is some(id) { is_same_vertex(vertices, id, old_vertices, old_id) }
+  }
+}
+
+spec fn is_same_vertex(vertices: [Point], id: Int, old_vertices: [Point], old_id: Int) -> Bool {
+  0 <= id < vertices.size
+    and 0 <= old_id < old_vertices.size
+    and identical(vertices[id], old_vertices[old_id])
 }
