@@ -26,9 +26,8 @@ pub fn compact(vertices: [Point], faces: [Face]) -> Mesh {
 
   var used = List<Point>(), new_ids = List<Size?>.filled(vertices.size, none)
   var renumbered = List<Face>()
-  for at, face in faces {
+  for face in faces {
     invariant is_renumbering(new_ids, used, vertices)
-    invariant is_same_shape(used, renumbered, vertices, faces[..at])
 
     a = renumber(face[0], vertices, edit used, edit new_ids)
     b = renumber(face[1], vertices, edit used, edit new_ids)

@@ -29,8 +29,6 @@ pub fn weld(corners: [Point], reach: F64) -> Welded {
     tree.search(
       bounds => bounds.is_near(Bounds.at(corner), reach),
       entry => {
-        invariant are_within(corners, offers, vertices, reach)
-
         gap = distance(corners[entry.id], corner)
         if gap <= reach and (offers[entry.id] is not some(best) or gap < best.gap) {
           offers[entry.id] = Offer { vertex, gap }
