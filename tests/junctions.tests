@@ -68,3 +68,33 @@ test "a cube whose sides don't match becomes watertight" (seed: u32) {
   expect mended.mesh.faces.size == 2 * mended.mesh.vertices.size - 4
   expect (volume(mended.mesh.triangles()) - 1.0).abs() < 0.002
 }
+
+test "one edge can be split thousands of times" {
+  var soup = List<Triangle>.filled_by(5000, i => [
+    flat(F64(i), 0.0),
+    flat(F64(i), -1.0),
+    flat(F64(i + 1), 0.0),
+  ])
+  soup.push([flat(0.0, 0.0), flat(5000.0, 0.0), flat(0.0, 5000.0)])
+  mended = repair(soup, 0.001)
+  expect mended.fates[5000] is :split(parts) and parts.size == 5000
+  expect mended.report.borders.size == 1
+}
+
+test "a split doesn't drag an edge toward a corner that was out of reach" {
+  stray = [flat(2.0, -0.3), point(2.0, -3.0, 1.0), point(2.0, -3.0, 2.0)]
+  expect repair(tee(0.25) + [stray], 0.25).fates[0] == :split([0, 1])
+}
+
+test "a border's corner splits a shared edge that it only comes near" {
+  spike = [point(1.0, 1.0, 0.005), point(1.0, 0.0, 3.0), point(0.0, 1.0, 3.0)]
+  expect repair(tile(0.0, 0.0, 2.0, 2.0) + [spike], 0.01).mesh.faces.size == 5
+}
+
+test "a solid's corner splits another solid's edge only if it touches" {
+  (gap, face_count) = each((0.0, 26), (0.005, 24))
+  corner = point(0.5, 0.5, 1.0 + gap)
+  balanced = moved(unit_cube(), p => corner + point(p.x - p.z, p.y - p.z, p.x + p.y + p.z))
+  mended = repair(unit_cube() + balanced, 0.01)
+  expect mended.mesh.faces.size == face_count and mended.report.is_clean()
+}
