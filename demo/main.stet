@@ -1,6 +1,6 @@
 // Mends a pyramid that an exporter has damaged, and says what became of each triangle.
 
-import mend { Fate, Triangle, point }
+import mend { Triangle, point }
 
 fn damaged_pyramid() -> List<Triangle> {
   (a, b) = (point(0.0, 0.0, 0.0), point(2.0, 0.0, 0.0))
@@ -19,21 +19,10 @@ fn damaged_pyramid() -> List<Triangle> {
   ]
 }
 
-fn describe(fate: Fate) -> Text {
-  match fate {
-    :kept(face) => "kept as face {face}"
-    :split(faces) => "split into faces {faces}"
-    :dropped(:not_finite) => "dropped, since a coordinate isn't finite"
-    :dropped(:collapsed) => "dropped, since it collapsed"
-    :dropped(:duplicate_of(original)) => "dropped, since it repeats triangle {original}"
-    :dropped(:covered) => "dropped, since other triangles cover it"
-  }
-}
-
 fn main() {
   triangles = damaged_pyramid()
   mended = mend.repair(triangles, 0.001)
-  for id, fate in mended.fates { Console.print("triangle {id}: {describe(fate)}") }
+  for id, fate in mended.fates { Console.print("triangle {id}: {fate}") }
   for face, is_flipped in mended.flipped {
     if is_flipped { Console.print("face {face} was flipped") }
   }

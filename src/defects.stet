@@ -26,6 +26,16 @@ pub fn Report.is_clean(self) -> Bool {
   @borders.is_empty() and @overshared_edges.is_empty() and @one_sided_pieces.is_empty()
 }
 
+Report is Shown {
+  fn text(self) -> Text {
+    [
+      @borders.size.with_noun("open border", "open borders"),
+      @overshared_edges.size.with_noun("overshared edge", "overshared edges"),
+      @one_sided_pieces.size.with_noun("one-sided piece", "one-sided pieces"),
+    ].join(", ")
+  }
+}
+
 pub fn report(edges: Edges, pieces: Pieces) -> Report {
   Report {
     borders: borders(edges),

@@ -19,6 +19,19 @@ pub type Reason =
   // The triangle was split, and earlier triangles already have all of its parts.
   | covered
 
+Fate is Shown {
+  fn text(self) -> Text {
+    match self {
+      :kept(face) => "kept as face {face}"
+      :split(faces) => "split into faces {faces}"
+      :dropped(:not_finite) => "dropped, since a coordinate isn't finite"
+      :dropped(:collapsed) => "dropped, since it collapsed"
+      :dropped(:duplicate_of(original)) => "dropped, since it repeats triangle {original}"
+      :dropped(:covered) => "dropped, since other triangles cover it"
+    }
+  }
+}
+
 pub type Ledger {
   pub readonly faces: List<Face> = [],
   // The triangle that each face came from.

@@ -7,6 +7,7 @@ test "a sheet has one border, which follows its winding" {
   report = repair(tile(0.0, 0.0, 1.0, 1.0), 0.0).report
   expect report.borders == [Border { vertices: [0, 1, 2, 3], is_loop: true }]
   expect report.overshared_edges.is_empty() and not report.is_clean()
+  expect "{report}" == "1 open border, 0 overshared edges, 0 one-sided pieces"
 }
 
 test "borders that touch at a vertex are listed separately" {
