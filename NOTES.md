@@ -1,10 +1,26 @@
 # Notes
 
+## Open questions
+- Should every corner within the welding distance of an edge split it? That would damage sound models that have thin faces or sharp rims. So an edge is split if it's beside a crack, if the corner is on the border of another surface, or if the corner touches it to within rounding. Closed surfaces that only come near each other stay apart.
+- Is a closed piece inside another a cavity or a solid? Only its winding can say, so it keeps the winding of most of its area, and turns only if the outermost piece was inside out. If the windings are random, so is that choice.
+- Are two faces with the same vertices and opposite windings duplicates? They're taken to be, since windings can't be trusted. So a double-sided sheet becomes a single one.
+
 ## Rules that must always hold
 1. No corner of my model moves farther than the welding distance, even along a chain of near neighbors.
 2. Every triangle that I pass in is accounted for as kept, split or dropped with a reason, and every face that I get back comes from exactly one of them.
-3. The mesh has no collapsed face, no face twice and no unused vertex.
-4. A crack at a T-junction is closed without losing or adding surface, and a model that was sound comes back as it was.
-5. Neighboring faces of a piece agree on their outward side.
+3. The mesh has no face that repeats a vertex, no face twice and no unused vertex.
+4. A crack at a T-junction is closed, and a sound model comes back as it was, as long as vertices that should differ are more than the welding distance apart.
+5. Neighboring faces of a piece agree on their outward side, if the piece can be oriented.
 6. A piece that can't be oriented is reported, and none of its faces is flipped.
 7. The report lists every open edge and every overshared edge of the mesh that I get, and no others.
+
+## Other rules
+- Every vertex is one of the input's corners. A corner becomes a vertex unless an earlier vertex is within the distance, inclusive. Each corner then goes to its nearest vertex, or the earlier one in a tie.
+- Faces come out in the order of their triangles, and vertices in the order of their first use before any flip. Of two duplicates, the earlier is kept.
+- A triangle with a NaN or an infinity is dropped, and doesn't affect the others.
+- T-junctions are measured after welding, and only against the triangles' own edges, not those that a split adds.
+- Beside a border, a face that's no thicker than the distance collapses, and such a tip can be trimmed, which may leave a split with one face. Within a sound surface, only a face with no area collapses.
+- Only an edge with exactly two faces joins them into a piece. A solid still counts as closed if a fin or another solid shares one of its edges.
+- If an open piece's area is evenly divided between the windings, its first face decides.
+- A flipped face keeps its first corner, and swaps the other two.
+- No border visits a vertex twice, so holes that touch at a vertex are listed separately.

@@ -1,4 +1,5 @@
-// Mends triangle soup into an indexed mesh.
+// Welds loose triangles into an indexed mesh, closes cracks at T-junctions, makes faces agree on
+// their outward side and lists the defects that remain.
 //
 //     mended = mend.repair(triangles, 0.001)
 
@@ -47,7 +48,8 @@ InvalidDistance is Shown {
 
 pub fn point(x: F64, y: F64, z: F64) -> Point { Point { x, y, z } }
 
-// Welds the triangles into a mesh, and moves no corner farther than weld_distance.
+// Mends the triangles into a mesh, and moves no corner farther than weld_distance. Choose one
+// that's wider than the model's cracks and narrower than its smallest detail.
 pub fn repair(triangles: [Triangle], weld_distance: F64) -> Mended fails InvalidDistance {
   claim succeeds == (0.0 <= weld_distance < F64.infinity())
 
