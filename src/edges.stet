@@ -37,6 +37,20 @@ pub fn Edges.ends(self, edge: Size) -> (Size, Size) {
   (side.low(), side.high())
 }
 
+pub fn Edges.other_end(self, edge: Size, end: Size) -> Size {
+  (low, high) = @ends(edge)
+  if end == low { high } else { low }
+}
+
+// Whether an edge has an odd number of faces, so that they can't all be paired.
+pub fn Edges.lacks_neighbor(self, edge: Size) -> Bool { @sides_of(edge).size % 2 == 1 }
+
+pub fn Edges.between(self, a: Size, b: Size) -> Size? {
+  ends = (min(a, b), max(a, b))
+  side = try @sides.get(@sides.partition_point(side => (side.low(), side.high()) < ends))
+  if (side.low(), side.high()) == ends { @by_face[side.face][side.corner] } else { none }
+}
+
 // Returns the edge that leaves each of a face's corners.
 pub fn Edges.around(self, face: Size) -> [Size; 3] { @by_face[face] }
 

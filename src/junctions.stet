@@ -20,7 +20,7 @@ pub fn close(take welded: Ledger, vertices: [Point], reach: F64) -> Ledger {
   found = landings.find(welded.faces, edges, vertices, reach)
   if found.is_empty() { return welded }
 
-  stops = Stops.choose(found, welded.faces, edges, reach)
+  stops = Stops.choose(found, welded.faces, edges, vertices.size, reach)
   var account = Ledger()
   for triangle, fate in welded.fates {
     invariant account.fates.size == triangle and keeps_faces_of(account, welded)

@@ -17,6 +17,9 @@ pub data Landing {
   is_touching: Bool,
 }
 
+// A key that sorts an edge's landings from its lower vertex to its higher one.
+pub fn Landing.order(self) -> (F64, Size) { (@progress, @vertex) }
+
 // Returns every landing, sorted by vertex.
 pub fn find(faces: [Face], edges: Edges, vertices: [Point], reach: F64) -> List<Landing> {
   tree = corner_tree(faces, vertices)

@@ -1,13 +1,14 @@
 // Chooses which landings become stops, the vertices at which an edge is split.
 //
 // Among thin faces, a vertex is near edges of its own surface with no crack between, and splitting
-// those would only do harm. So the narrowest cracks are closed first, and a vertex then leaves an
-// edge alone if unbroken surface joins the two.
+// those would only do harm. So whole seams are closed first, and then the other cracks from the
+// narrowest up. A vertex leaves an edge alone once unbroken surface joins the two.
 
 import graph { UnionFind }
 import ./edges { Edges }
 import ./landings { Landing }
 import ./mesh { Face }
+import ./seams
 
 // Each round closes cracks up to twice as wide as the one before, and the last goes to the reach.
 const rounds = 12
@@ -32,9 +33,16 @@ type Patch {
 }
 
 // The landings have to be sorted by vertex.
-pub fn Stops.choose(landings: [Landing], faces: [Face], edges: Edges, reach: F64) -> Stops {
+pub fn Stops.choose(
+  landings: [Landing],
+  faces: [Face],
+  edges: Edges,
+  vertex_count: Size,
+  reach: F64,
+) -> Stops {
   var stops = Stops {}
   for edge in 0..edges.count() { stops.toggle_stretches(edge, edges) }
+  stops.add(seams.find(landings, faces, edges, vertex_count), edges)
 
   // Each item has one vertex's landings, until all of them are stops.
   var undecided = landings.chunks_by(landing => landing.vertex)
@@ -118,7 +126,7 @@ fn patch_labels(landings: [Landing], stretches: [Stretch?], edges: Edges) -> Lis
 fn Stops.stretch_at(self, landing: Landing, edges: Edges) -> Stretch? {
   (low, high) = edges.ends(landing.edge)
   placed = @by_edge.get(landing.edge) else return (low, high)
-  at = placed.partition_point(stop => order(stop) < order(landing))
+  at = placed.partition_point(stop => stop.order() < landing.order())
   before = placed.get(at - 1)?.vertex else low
   after = placed.get(at)?.vertex else high
   if after == landing.vertex { none } else { stretch_between(before, after) }
@@ -131,14 +139,14 @@ fn Stops.add(edit self, take landings: List<Landing>, edges: Edges) {
     @toggle_stretches(edge, edges)
     edit placed = @by_edge.get_or_insert(edge, [])
     placed.extend(of_edge)
-    placed.sort_by(order)
+    placed.sort_by(stop => stop.order())
     @toggle_stretches(edge, edges)
   }
 }
 
 // Counts an edge's faces along each of its stretches. A second call undoes the first.
 fn Stops.toggle_stretches(edit self, edge: Size, edges: Edges) {
-  if edges.sides_of(edge).size % 2 == 0 { return }
+  if not edges.lacks_neighbor(edge) { return }
   (low, high) = edges.ends(edge)
   var from = low
   for to in @along(edge) + [high] {
@@ -149,5 +157,3 @@ fn Stops.toggle_stretches(edit self, edge: Size, edges: Edges) {
 }
 
 fn stretch_between(a: Size, b: Size) -> Stretch { (min(a, b), max(a, b)) }
-
-fn order(landing: Landing) -> (F64, Size) { (landing.progress, landing.vertex) }

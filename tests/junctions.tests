@@ -1,4 +1,5 @@
-import mend { Triangle, point, repair }
+import math { tau }
+import mend { Point, Triangle, point, repair }
 import random
 import ./shapes { cube, flat, jittered, moved, scrambled, tile, unit_cube, volume }
 
@@ -97,4 +98,23 @@ test "a solid's corner splits another solid's edge only if it touches" {
   balanced = moved(unit_cube(), p => corner + point(p.x - p.z, p.y - p.z, p.x + p.y + p.z))
   mended = repair(unit_cube() + balanced, 0.01)
   expect mended.mesh.faces.size == face_count and mended.report.is_clean()
+}
+
+test "a crack that runs in a ring is closed, even if another leads into it" {
+  var soup = List<Triangle>()
+  for i in 0..24 {
+    soup.push([ring_point(2 * i), ring_point(2 * i + 2), point(0.0, 0.0, 1.0)])
+    soup.push([ring_point(2 * i + 3), ring_point(2 * i + 1), point(0.0, 0.0, -1.0)])
+  }
+
+  expect repair(soup, 0.02).report.is_clean()
+
+  fin = [ring_point(0), ring_point(1), flat(3.0, 0.0)]
+  expect "{repair(soup + [fin], 0.02).report}"
+    == "1 open border, 1 overshared edge, 0 one-sided pieces"
+}
+
+fn ring_point(i: Int) -> Point {
+  angle = tau * F64(i % 48) / 48.0
+  flat(angle.cos(), angle.sin())
 }

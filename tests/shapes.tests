@@ -56,19 +56,53 @@ pub fn band(half_twists: Int) -> List<Triangle> {
   })
 }
 
+fn circle(sides: Int, radius: F64) -> List<Point> {
+  List.filled_by(sides, i => {
+    angle = tau * F64(i) / F64(sides)
+    flat(angle.cos(), angle.sin()) * radius
+  })
+}
+
 // A cone of radius 1, whose base is a fan of thin triangles from one point on its rim.
 pub fn cone(sides: Int) -> List<Triangle> {
-  rim = List.filled_by(sides, i => {
-    angle = tau * F64(i) / F64(sides)
-    flat(angle.cos(), angle.sin())
-  })
-
+  rim = circle(sides, 1.0)
   var triangles = List<Triangle>()
   for i in 0..sides {
     triangles.push([rim[i], rim[(i + 1) % sides], point(0.0, 0.0, 1.0)])
   }
 
   for i in 2..sides { triangles.push([rim[0], rim[i], rim[i - 1]]) }
+  triangles
+}
+
+// A cylinder of radius 10, whose caps are fans like the cone's base.
+pub fn cylinder(sides: Int) -> List<Triangle> {
+  low = circle(sides, 10.0)
+  high = low.map(corner => corner + point(0.0, 0.0, 5.0))
+  var triangles = List<Triangle>()
+  for i in 0..sides {
+    triangles += quad(low[i], low[(i + 1) % sides], high[(i + 1) % sides], high[i])
+  }
+
+  for i in 2..sides {
+    triangles += [[low[0], low[i], low[i - 1]], [high[0], high[i - 1], high[i]]]
+  }
+
+  triangles
+}
+
+// Cuts random triangles in four, by three cracks that each end partway along the next.
+pub fn pinwheeled(take triangles: List<Triangle>, edit rng: Rng) -> List<Triangle> {
+  for id in 0..triangles.size {
+    if rng.chance(0.5) { continue }
+    [a, b, c] = triangles[id]
+    p = (a * 4.0 + b * 2.0 + c) / 7.0
+    q = (b * 4.0 + c * 2.0 + a) / 7.0
+    r = (c * 4.0 + a * 2.0 + b) / 7.0
+    triangles[id] = [p, q, r]
+    triangles += [[a, b, q], [b, c, r], [c, a, p]]
+  }
+
   triangles
 }
 

@@ -1,6 +1,8 @@
-import mend { Triangle, point, repair }
+import mend { Point, Triangle, point, repair }
 import random
-import ./shapes { cone, cracked, flat, jittered, moved, unit_cube, volume }
+import ./shapes {
+  cone, cracked, cylinder, flat, jittered, moved, pinwheeled, scrambled, unit_cube, volume,
+}
 
 test "a sound model is unchanged, even where its faces are thinner than the welding distance" {
   expect repair(cone(200), each(0.001, 0.01, 0.03)).mesh.triangles() == cone(200)
@@ -29,12 +31,7 @@ test "cracks among thin faces are closed" (seed: u32) {
   expect (volume(mended.mesh.triangles()) - volume(cone(60))).abs() < reach
 
   // Welding has to merge even distinct vertices if they're near, and that can pinch the surface.
-  if not has_near_vertices(model, 1.2 * reach) { expect mended.report.is_clean() }
-}
-
-fn has_near_vertices(model: [Triangle], reach: F64) -> Bool {
-  vertices = repair(model, 1e-12).mesh.vertices
-  vertices.any(a => vertices.any(b => a != b and (a - b).length() <= reach))
+  if smallest_gap(vertices_of(model)) > 1.2 * reach { expect mended.report.is_clean() }
 }
 
 test "cracks that run within the welding distance of each other are closed separately" {
@@ -45,4 +42,66 @@ test "cracks that run within the welding distance of each other are closed separ
 test "the two sides of a sharp rim aren't stitched together" {
   var rng = random.new(599162391)
   expect repair(jittered(cracked(cone(60), edit rng), 0.001, edit rng), 0.01).report.is_clean()
+}
+
+test "a corner closes its own crack, though another edge is nearer" (seed: u8) {
+  var rng = random.new(seed)
+  (o, a, b, c) = (flat(0.0, 0.0), flat(200.0, 0.0), flat(600.0, 12.0), flat(1000.0, 59.0))
+  (d, m, top) = (flat(1000.0, 114.0), flat(150.0, 6.0), point(300.0, 20.0, 500.0))
+  walls: List<Triangle> = [[a, o, top], [b, a, top], [c, b, top], [d, c, top], [o, d, top]]
+  soup = walls + [[o, a, b], [o, m, c], [m, b, c], [o, c, d]]
+  mended = repair(soup, 10.0)
+  expect mended.report.is_clean() and mended.sources == [0, 1, 2, 3, 4, 5, 5, 6, 7, 8]
+  expect_closed(scrambled(soup, edit rng), 10.0, 7)
+}
+
+// With these seeds, closing the narrowest cracks first leaves a defect.
+test "a cylinder with fanned caps is closed" {
+  var rng = random.new(each(110, 118, 135, 163, 312))
+  model = cracked(cylinder(256), edit rng)
+  expect_closed(jittered(model, 0.0015, edit rng), 0.003, vertices_of(model).size)
+}
+
+test "cracks of every kind are closed, at distances up to the smallest detail" (seed: u32) {
+  var rng = random.new(seed), model = if rng.chance(0.5) { cone(24) } else { cylinder(12) }
+  if rng.chance(0.5) { model = pinwheeled(model, edit rng) }
+  for _ in 0..=rng.below(3) { model = cracked(model, edit rng) }
+
+  // In each of these, vertices that should differ stay more than the distance apart.
+  (share, noise) = each((0.3, 0.5), (0.53, 0.5), (0.99, 0.0))
+  vertices = vertices_of(model)
+  reach = share * smallest_gap(vertices)
+  expect_closed(scrambled(jittered(model, noise * reach, edit rng), edit rng), reach, vertices.size)
+}
+
+// Expects a solid with no handles, which has lost none of its triangles or vertices.
+fn expect_closed(soup: [Triangle], reach: F64, vertex_count: Int) {
+  mended = repair(soup, reach)
+  expect mended.report.is_clean() and mended.fates.all(fate => fate is not :dropped(_))
+  expect mended.mesh.vertices.size == vertex_count
+  expect mended.mesh.faces.size == 2 * vertex_count - 4
+}
+
+// Returns a model's corners in order of x, counting those that differ only by rounding as one.
+fn vertices_of(model: [Triangle]) -> List<Point> {
+  var vertices = List<Point>()
+  for corner in model.flat_map(triangle => triangle).sorted_by(corner => corner.x) {
+    near = vertices[vertices.partition_point(vertex => vertex.x < corner.x - 1e-12)..]
+    if near.all(vertex => (vertex - corner).length() > 1e-12) { vertices.push(corner) }
+  }
+
+  vertices
+}
+
+// The vertices have to be in order of x.
+fn smallest_gap(vertices: [Point]) -> F64 {
+  var gap = F64.infinity()
+  for at, vertex in vertices {
+    for other in vertices[at + 1..] {
+      if other.x - vertex.x > gap { break }
+      gap = min(gap, (other - vertex).length())
+    }
+  }
+
+  gap
 }
