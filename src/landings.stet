@@ -15,6 +15,8 @@ pub data Landing {
   offset: F64,
   // Whether that distance is only rounding error.
   is_touching: Bool,
+  // Whether both halves of the edge would be shorter than the whole.
+  is_shortening: Bool,
 }
 
 // A key that sorts an edge's landings from its lower vertex to its higher one.
@@ -31,9 +33,15 @@ pub fn find(faces: [Face], edges: Edges, vertices: [Point], reach: F64) -> List<
       box => segment.may_reach(box, reach),
       entry => {
         if not segment.passes_by(entry.point, reach) { return }
-        (progress, offset) = (segment.progress(entry.point), segment.offset(entry.point))
-        is_touching = offset <= segment.rounding_error()
-        found.push(Landing { vertex: entry.id, edge, progress, offset, is_touching })
+        offset = segment.offset(entry.point)
+        found.push(Landing {
+          vertex: entry.id,
+          edge,
+          progress: segment.progress(entry.point),
+          offset,
+          is_touching: offset <= segment.rounding_error(),
+          is_shortening: segment.is_shortened_by(entry.point),
+        })
       },
     )
   }

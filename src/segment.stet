@@ -20,11 +20,15 @@ pub fn Segment.offset(self, point: Point) -> F64 {
 // Returns a number that grows as a point moves toward `to`.
 pub fn Segment.progress(self, point: Point) -> F64 { (point - @from).dot(@direction) }
 
-// Whether a point lands partway along the segment. Both halves have to be shorter than the whole,
-// or two edges from one vertex could each be sent through the other's far end.
+// Whether a point lands partway along the segment.
 pub fn Segment.passes_by(self, point: Point, reach: F64) -> Bool {
-  @offset(point) <= reach
-    and max(distance(point, @from), distance(point, @to)) < distance(@from, @to)
+  @offset(point) <= reach and @progress(point) > 0.0 and (point - @to).dot(@direction) < 0.0
+}
+
+// Whether splitting at a point gives two halves that are each shorter than the whole. One isn't if
+// the point is off to the side, near an end.
+pub fn Segment.is_shortened_by(self, point: Point) -> Bool {
+  max(distance(point, @from), distance(point, @to)) < distance(@from, @to)
 }
 
 // Returns a bound on the rounding error in a distance near the segment.

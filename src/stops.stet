@@ -44,8 +44,11 @@ pub fn Stops.choose(
   for edge in 0..edges.count() { stops.toggle_stretches(edge, edges) }
   stops.add(seams.find(landings, faces, edges, vertex_count), edges)
 
+  // Outside a seam, the others could send two edges from one vertex through each other's far ends.
+  shortening = landings.filter(landing => landing.is_shortening)
+
   // Each item has one vertex's landings, until all of them are stops.
-  var undecided = landings.chunks_by(landing => landing.vertex)
+  var undecided = shortening.chunks_by(landing => landing.vertex)
   for halvings in reverse 0..rounds {
     width = reach.ldexp(-halvings)
     var chosen = List<Landing>()

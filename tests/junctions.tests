@@ -118,3 +118,13 @@ fn ring_point(i: Int) -> Point {
   angle = tau * F64(i % 48) / 48.0
   flat(angle.cos(), angle.sin())
 }
+
+test "a crack is closed when its corner is beside the very end of the edge" (seed: u8) {
+  var rng = random.new(seed), soup = cube(flat(0.0, 0.0), 4.0)
+  [a, b, c] = soup.remove(0)
+
+  // This is farther from b than a is, and just over the distance from a.
+  stop = a.mix(b, 0.025) + point(0.0, 0.998, 0.0)
+  mended = repair(scrambled(soup + [[a, stop, c], [stop, b, c]], edit rng), 1.0)
+  expect mended.report.is_clean() and mended.mesh.faces.size == 14
+}
