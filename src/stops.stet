@@ -86,7 +86,7 @@ fn Stops.contacts(self, undecided: [[Landing]], faces: [Face], edges: Edges) -> 
   for of_vertex in undecided {
     for patch in @patches(of_vertex, faces, edges) {
       is_met = on_border.has(of_vertex[0].vertex) and not patch.is_attached
-      if is_met or patch.pending.any(landing => landing.is_touching) { found += patch.pending }
+      found += patch.pending.filter(landing => is_met or landing.is_touching)
     }
   }
 

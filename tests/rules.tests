@@ -2,6 +2,7 @@
 
 import mend { Face, Mended, Point, Triangle, point, repair }
 import random { Rng }
+import ./measures { outline_gap }
 import ./shapes { band, cone, cracked, jittered, scrambled }
 
 // On so small a grid, most soups have duplicates, T-junctions and overshared edges.
@@ -83,22 +84,14 @@ fn expect_in_place(soup: [Triangle], reach: F64, mended: Mended) {
   for id, [p, q, r] in mended.mesh.triangles() {
     corners = if mended.flipped[id] { [p, r, q] } else { [p, q, r] }
     source = soup[mended.sources[id]]
-    [a, b, c] = source
     for at, corner in corners {
       if mended.fates[mended.sources[id]] is :kept(_) {
         expect (corner - source[at]).length() <= reach
       } else {
-        expect min(gap(corner, a, b), min(gap(corner, b, c), gap(corner, c, a)))
-          <= 2.0 * reach + 1e-12
+        expect outline_gap(corner, source) <= 2.0 * reach + 1e-12
       }
     }
   }
-}
-
-// The distance from p to the segment ab.
-fn gap(p: Point, a: Point, b: Point) -> F64 {
-  fraction = (p - a).dot(b - a) / (b - a).length_squared()
-  (p - a.mix(b, fraction.clamp(0.0, 1.0))).length()
 }
 
 fn expect_tidy(mended: Mended) {

@@ -121,6 +121,19 @@ pub fn cracked(take triangles: List<Triangle>, edit rng: Rng) -> List<Triangle> 
   triangles
 }
 
+// Cuts random triangles in two, and plugs each T-junction with a triangle that has no area.
+pub fn plugged(take triangles: List<Triangle>, edit rng: Rng) -> List<Triangle> {
+  for id in 0..triangles.size {
+    if rng.chance(0.5) { continue }
+    [a, b, c] = triangles[id]
+    stop = a.mix(b, 0.2 + 0.6 * rng.float())
+    triangles[id] = [a, stop, c]
+    triangles += [[stop, b, c], [a, b, stop]]
+  }
+
+  triangles
+}
+
 pub fn inverted(triangles: [Triangle]) -> List<Triangle> { triangles.map(([a, b, c]) => [a, c, b]) }
 
 // Shuffles the triangles, and the corners of each.

@@ -1,7 +1,8 @@
 import mend { Point, Triangle, point, repair }
 import random
+import ./measures { outline_gap }
 import ./shapes {
-  cone, cracked, cylinder, flat, jittered, moved, pinwheeled, scrambled, unit_cube, volume,
+  cone, cracked, cylinder, flat, jittered, moved, pinwheeled, plugged, scrambled, unit_cube, volume,
 }
 
 test "a sound model is unchanged, even where its faces are thinner than the welding distance" {
@@ -72,6 +73,25 @@ test "cracks of every kind are closed, at distances up to the smallest detail" (
   vertices = vertices_of(model)
   reach = share * smallest_gap(vertices)
   expect_closed(scrambled(jittered(model, noise * reach, edit rng), edit rng), reach, vertices.size)
+}
+
+test "a plug among thin faces splits only the edge that it touches" (seed: u32) {
+  var rng = random.new(seed)
+  model = plugged(scrambled(cone(24), edit rng), edit rng)
+  vertices = vertices_of(model)
+  mended = repair(model, 0.99 * smallest_gap(vertices))
+  expect mended.report.is_clean() and mended.mesh.vertices.size == vertices.size
+  expect mended.fates.count(fate => fate is :dropped(_)) == (model.size - cone(24).size) / 2
+}
+
+test "cracks that end at a hole are closed, and the hole is left as it was" (seed: u32) {
+  var rng = random.new(seed), model = cylinder(24)
+  hole = model.remove(rng.below(48))
+  model = cracked(model, edit rng)
+  mended = repair(scrambled(jittered(model, 0.01, edit rng), edit rng), 0.02)
+  expect "{mended.report}" == "1 open border, 0 overshared edges, 0 one-sided pieces"
+  expect mended.report.borders[0].vertices.size
+    == vertices_of(model).count(vertex => outline_gap(vertex, hole) < 1e-9)
 }
 
 // Expects a solid with no handles, which has lost none of its triangles or vertices.

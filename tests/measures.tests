@@ -1,0 +1,18 @@
+// Plain geometry for the tests to judge a mesh by. It shares no code with mend.
+
+import mend { Point, Triangle }
+
+// Where the point of the segment ab that's nearest to p is, from 0 at a to 1 at b.
+pub fn fraction_along(p: Point, a: Point, b: Point) -> F64 {
+  ((p - a).dot(b - a) / (b - a).length_squared()).clamp(0.0, 1.0)
+}
+
+pub fn segment_gap(p: Point, a: Point, b: Point) -> F64 {
+  (p - a.mix(b, fraction_along(p, a, b))).length()
+}
+
+// The distance from p to the nearest of a triangle's sides.
+pub fn outline_gap(p: Point, triangle: Triangle) -> F64 {
+  [a, b, c] = triangle
+  min(segment_gap(p, a, b), min(segment_gap(p, b, c), segment_gap(p, c, a)))
+}
