@@ -16,3 +16,20 @@ pub fn outline_gap(p: Point, triangle: Triangle) -> F64 {
   [a, b, c] = triangle
   min(segment_gap(p, a, b), min(segment_gap(p, b, c), segment_gap(p, c, a)))
 }
+
+// The distance from p to the nearest point of a triangle.
+pub fn surface_gap(p: Point, triangle: Triangle) -> F64 {
+  [a, b, c] = triangle
+  up = normal(triangle)
+  is_over = [[a, b, p], [b, c, p], [c, a, p]].all(part => normal(part).dot(up) > 0.0)
+  if is_over and up.length() > 1e-12 {
+    (p - a).dot(up).abs() / up.length()
+  } else {
+    outline_gap(p, triangle)
+  }
+}
+
+pub fn normal(triangle: Triangle) -> Point {
+  [a, b, c] = triangle
+  (b - a).cross(c - a)
+}

@@ -1,6 +1,7 @@
 import mend { point, repair }
 import random
-import ./shapes { band, cube, flat, inverted, moved, scrambled, tile, unit_cube, volume }
+import ./measures { normal }
+import ./shapes { band, cracked, cube, flat, inverted, moved, scrambled, tile, unit_cube, volume }
 
 test "a closed piece faces outward however it came in" (seed: u32) {
   var rng = random.new(seed)
@@ -43,6 +44,17 @@ test "a one-sided piece is reported and left alone, and the others are still tur
     for corner in 0..3 {
       expect (faces[id][corner] - triangle[corner]).length() <= 1e-6
     }
+  }
+}
+
+test "in a one-sided piece, the parts of a split triangle face the way that it did" (seed: u32) {
+  var rng = random.new(seed)
+  strip = scrambled(cracked(band(1), edit rng), edit rng)
+  mended = repair(strip, 1e-6)
+  expect "{mended.report}" == "1 open border, 0 overshared edges, 1 one-sided piece"
+  expect mended.mesh.faces.size > strip.size
+  for id, face in mended.mesh.triangles() {
+    expect normal(face).dot(normal(strip[mended.sources[id]])) > 0.0
   }
 }
 

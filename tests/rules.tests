@@ -2,8 +2,9 @@
 
 import mend { Face, Mended, Point, Triangle, point, repair }
 import random { Rng }
+import ./fates { expect_true_fates }
 import ./measures { outline_gap }
-import ./shapes { band, cone, cracked, jittered, scrambled }
+import ./shapes { band, cone, cracked, jittered, scrambled, unit_cube }
 
 // On so small a grid, most soups have duplicates, T-junctions and overshared edges.
 fn grid_soup(edit rng: Rng) -> List<Triangle> {
@@ -39,6 +40,13 @@ test "the rules hold for a damaged model" (seed: u32) {
   expect_rules(scrambled(jittered(soup, 0.002, edit rng), edit rng), each(0.002, 0.02, 0.2))
 }
 
+test "the rules hold for copies of a model that are cracked in different ways" (seed: u32) {
+  var rng = random.new(seed), soup = unit_cube()
+  for _ in 0..2 { soup += cracked(unit_cube(), edit rng) }
+  (noise, reach) = each((0.0, 0.0), (0.01, 0.02))
+  expect_rules(scrambled(jittered(soup, noise, edit rng), edit rng), reach)
+}
+
 test "any floats at all are accounted for" (soup: List<Triangle>, reach: F64) {
   if not (0.0 <= reach < F64.infinity()) {
     expect repair(soup, reach) fails mend.InvalidDistance { .. }
@@ -55,6 +63,7 @@ test "any floats at all are accounted for" (soup: List<Triangle>, reach: F64) {
 fn expect_rules(soup: [Triangle], reach: F64) {
   mended = repair(soup, reach)
   expect_accounted(soup, mended)
+  expect_true_fates(soup, reach, mended)
   expect_in_place(soup, reach, mended)
   expect_tidy(mended)
   expect_oriented(mended)
