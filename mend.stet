@@ -74,6 +74,17 @@ pub fn repair(triangles: [Triangle], weld_distance: F64) -> Mended fails Invalid
     }
   }
 
+  // Every vertex is one of the input's corners.
+  claim if succeeds {
+    every vertex in result.mesh.vertices { is_corner(vertex, triangles) }
+  }
+
+  // No face repeats a vertex or another face, and no vertex is missing or unused.
+  claim if succeeds {
+    mesh.are_distinct(result.mesh.faces)
+      and mesh.uses_every_vertex(result.mesh.faces, result.mesh.vertices.size)
+  }
+
   // A piece that's reported as one-sided is left unflipped.
   claim if succeeds {
     every piece in result.report.one_sided_pieces {
@@ -100,12 +111,13 @@ pub fn repair(triangles: [Triangle], weld_distance: F64) -> Mended fails Invalid
 
 fn weld_triangles(triangles: [Triangle], reach: F64) -> (List<Point>, Ledger) {
   claim result.1.fates.size == triangles.size
+  claim every vertex in result.0 { is_corner(vertex, triangles) }
   claim are_in_place(triangles, result.1, result.0, reach)
 
   // `starts` says where each triangle is in `corners`, which leaves out those that aren't finite.
   var corners = List<Point>(), starts = List<Size?>()
   for id, triangle in triangles {
-    invariant starts.size == id
+    invariant starts.size == id and every corner in corners { is_corner(corner, triangles) }
     invariant every earlier, start in starts {
       if start is some(at) {
         at + 3 <= corners.size
@@ -144,5 +156,11 @@ spec fn are_in_place(
 ) -> Bool {
   every id, triangle in triangles {
     if account.kept_face(id) is some(face) { mesh.is_in_place(triangle, face, vertices, reach) }
+  }
+}
+
+spec fn is_corner(vertex: Point, triangles: [Triangle]) -> Bool {
+  any triangle in triangles {
+    any corner in triangle { identical(vertex, corner) }
   }
 }

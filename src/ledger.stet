@@ -41,6 +41,7 @@ pub type Ledger {
   owners: Map<Face, Size> = Map(),
 }
   claim @sources.size == @faces.size and is_accounted(@fates, @sources)
+  claim mesh.are_distinct(@faces) and every face in @faces { @owners.has(sorted(face)) }
 
 pub fn Ledger.new() -> Ledger { Ledger {} }
 

@@ -23,11 +23,18 @@ pub fn is_collapsed(face: Face) -> Bool {
 // use.
 pub fn compact(vertices: [Point], faces: [Face]) -> Mesh {
   claim is_same_shape(result.vertices, result.faces, vertices, faces)
+  claim uses_every_vertex(result.faces, result.vertices.size)
+  claim if are_distinct(faces) { are_distinct(result.faces) }
 
   var used = List<Point>(), new_ids = List<Size?>.filled(vertices.size, none)
   var renumbered = List<Face>()
-  for face in faces {
-    invariant is_renumbering(new_ids, used, vertices)
+  for id, face in faces {
+    invariant is_renumbering(new_ids, used, vertices) and uses_every_vertex(renumbered, used.size)
+    invariant renumbered.size == id and every earlier, new_face in renumbered {
+      every corner in 0..3 {
+        new_ids.get(faces[earlier][corner]) == some(some(new_face[corner]))
+      }
+    }
 
     a = renumber(face[0], vertices, edit used, edit new_ids)
     b = renumber(face[1], vertices, edit used, edit new_ids)
@@ -60,6 +67,35 @@ pub spec fn wound(face: Face, is_flipped: Bool) -> Face {
   if is_flipped { [face[0], face[2], face[1]] } else { face }
 }
 
+pub spec fn has_vertex(face: Face, vertex: Int) -> Bool {
+  face[0] == vertex or face[1] == vertex or face[2] == vertex
+}
+
+// Whether one face has no vertex but the other's, in whatever order.
+pub spec fn repeats(face: Face, other: Face) -> Bool {
+  has_vertex(other, face[0]) and has_vertex(other, face[1]) and has_vertex(other, face[2])
+}
+
+// Whether each face has three different vertices, and no other face has those three.
+pub spec fn are_distinct(faces: [Face]) -> Bool {
+  every id, face in faces {
+    face[0] != face[1]
+      and face[1] != face[2]
+      and face[2] != face[0]
+      and every earlier in 0..id { not repeats(face, faces[earlier]) }
+  }
+}
+
+// Whether the faces use all of the first `count` vertices, and no others.
+pub spec fn uses_every_vertex(faces: [Face], count: Int) -> Bool {
+  (every face in faces { face[0] < count and face[1] < count and face[2] < count })
+    and every vertex in 0..count { is_used(faces, vertex) }
+}
+
+spec fn is_used(faces: [Face], vertex: Int) -> Bool {
+  any face in faces { has_vertex(face, vertex) }
+}
+
 // Whether each of a triangle's corners is within reach of the face's matching vertex.
 pub spec fn is_in_place(triangle: Triangle, face: Face, vertices: [Point], reach: F64) -> Bool {
   every corner in 0..3 {
@@ -83,7 +119,10 @@ spec fn is_same_shape(
 
 spec fn is_renumbering(new_ids: [Size?], vertices: [Point], old_vertices: [Point]) -> Bool {
   every old_id, new_id in new_ids {
-    if new_id is some(id) { is_same_vertex(vertices, id, old_vertices, old_id) }
+    if new_id is some(id) {
+      is_same_vertex(vertices, id, old_vertices, old_id)
+        and every other in 0..old_id { new_ids[other] != id }
+    }
   }
 }
 

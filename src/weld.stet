@@ -14,6 +14,10 @@ type Offer { vertex: Size, gap: F64 }
 // Every corner has to be finite.
 pub fn weld(corners: [Point], reach: F64) -> Welded {
   claim result.vertex_of.size == corners.size
+  claim every vertex in result.vertices {
+    any corner in corners { identical(vertex, corner) }
+  }
+
   claim every id, vertex in result.vertex_of {
     is_within(corners[id], result.vertices.get(vertex), reach)
   }
