@@ -1,6 +1,7 @@
 // Lists the defects that remain in a mesh.
 
-import ./edges { Edges, Side }
+import ./edges { Edges }
+import ./sides { Side }
 import ./pieces { Pieces }
 import ./walks
 

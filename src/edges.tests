@@ -3,5 +3,8 @@ test "flipping gives the edges of the flipped faces" (flipped: [Bool; 4]) {
   var edges = Edges(faces, 5)
   edges.flip(flipped)
   mesh.flip(edit faces, flipped)
-  expect edges == Edges(faces, 5)
+  fresh = Edges(faces, 5)
+  expect edges.sides == fresh.sides
+    and edges.starts == fresh.starts
+    and edges.by_face == fresh.by_face
 }

@@ -67,8 +67,55 @@ pub spec fn wound(face: Face, is_flipped: Bool) -> Face {
   if is_flipped { [face[0], face[2], face[1]] } else { face }
 }
 
+pub spec fn all_wound(faces: [Face], flipped: [Bool]) -> [Face] {
+  claim result.size == faces.size
+  claim every id, face in faces { result[id] == wound(face, flipped.get(id) == true) }
+
+  range_list(0, faces.size).map(id => wound(faces.get(id) else [0; 3], flipped.get(id) == true))
+}
+
 pub spec fn has_vertex(face: Face, vertex: Int) -> Bool {
   face[0] == vertex or face[1] == vertex or face[2] == vertex
+}
+
+pub spec fn has_edge(face: Face, a: Int, b: Int) -> Bool {
+  a != b and has_vertex(face, a) and has_vertex(face, b)
+}
+
+// Returns the faces that have an edge between two vertices, in order.
+pub spec fn faces_at(faces: [Face], a: Int, b: Int) -> [Int] {
+  opaque
+
+  claim every id in result { 0 <= id < faces.size and has_edge(faces[id], a, b) }
+  claim every id, face in faces {
+    if has_edge(face, a, b) { result.has(id) }
+  }
+
+  claim every j, id in result {
+    every i in 0..j { result[i] < id }
+  }
+
+  range_list(0, faces.size).filter(id => faces.get(id) is some(face) and has_edge(face, a, b))
+}
+
+pub proof fn edges_have_no_direction(faces: [Face], a: Int, b: Int) {
+  about faces_at(faces, a, b)
+  claim faces_at(faces, a, b) == faces_at(faces, b, a)
+}
+
+pub proof fn are_faces_at(ids: [Int], faces: [Face], a: Int, b: Int) {
+  require every id in ids { 0 <= id < faces.size and has_edge(faces[id], a, b) }
+  require every id, face in faces {
+    if has_edge(face, a, b) { ids.has(id) }
+  }
+
+  require every j, id in ids {
+    every i in 0..j { ids[i] < id }
+  }
+
+  claim ids == faces_at(faces, a, b)
+
+  same_members_sorted(ids, faces_at(faces, a, b), (x, y) => x < y)
 }
 
 // Whether one face has no vertex but the other's, in whatever order.

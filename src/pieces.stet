@@ -1,6 +1,7 @@
 // Divides a mesh into connected pieces, and spreads one winding across each.
 
-import ./edges { Edges, Side }
+import ./edges { Edges }
+import ./sides { Side }
 
 pub type Kind = closed | open | one_sided
 
