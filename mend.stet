@@ -85,6 +85,12 @@ pub fn repair(triangles: [Triangle], weld_distance: F64) -> Mended fails Invalid
       and mesh.uses_every_vertex(result.mesh.faces, result.mesh.vertices.size)
   }
 
+  // The report lists every open edge and every overshared edge, and no others.
+  claim if succeeds {
+    defects.lists_open_edges(result.report.borders, result.mesh.faces)
+      and defects.lists_overshared_edges(result.report.overshared_edges, result.mesh.faces)
+  }
+
   // A piece that's reported as one-sided is left unflipped.
   claim if succeeds {
     every piece in result.report.one_sided_pieces {

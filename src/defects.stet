@@ -1,7 +1,8 @@
 // Lists the defects that remain in a mesh.
 
-import ./edges { Edges }
+import ./edges { Edges, are_exact }
 import ./sides { Side }
+import ./mesh { Face, faces_at }
 import ./pieces { Pieces }
 import ./walks
 
@@ -38,6 +39,9 @@ Report is Shown {
 }
 
 pub fn report(edges: Edges, pieces: Pieces) -> Report {
+  claim lists_open_edges(result.borders, edges.faces)
+  claim lists_overshared_edges(result.overshared_edges, edges.faces)
+
   Report {
     borders: borders(edges),
     overshared_edges: overshared_edges(edges),
@@ -52,8 +56,20 @@ fn one_sided_pieces(pieces: Pieces) -> List<OneSidedPiece> {
 }
 
 fn overshared_edges(edges: Edges) -> List<OversharedEdge> {
+  claim lists_overshared_edges(result, edges.faces)
+
+  proof are_exact(edges)
   var found = List<OversharedEdge>()
   for edge in 0..edges.count() {
+    invariant every listed in found { listed.is_true_of(edges.faces) }
+    invariant every earlier in 0..edge {
+      if edges.sides_of(earlier).size > 2 {
+        any listed in found {
+          (listed.vertices[0], listed.vertices[1]) == edges.ends(earlier)
+        }
+      }
+    }
+
     sides = edges.sides_of(edge)
     if sides.size <= 2 { continue }
     faces = sides.map(side => side.face)
@@ -65,15 +81,32 @@ fn overshared_edges(edges: Edges) -> List<OversharedEdge> {
 
 // Puts each open edge in exactly one border.
 fn borders(edges: Edges) -> List<Border> {
+  claim lists_open_edges(result, edges.faces)
+
   var open = OpenSides(edges), found = List<Border>()
+  spec all = open.sides
   starts = open.ends.keys()
 
   // A walk from an odd vertex stops at another. Once those are gone, only loops are left.
   for start in starts {
+    invariant are_moved(all, open.sides, found)
+
     if open.count_at(start) % 2 == 1 { found += open.borders_from(start) }
   }
 
-  for start in starts { found += open.borders_from(start) }
+  for at, start in starts {
+    invariant are_moved(all, open.sides, found)
+      and every earlier in 0..at { none_leaves(open.sides, starts[earlier]) }
+
+    while open.count_at(start) > 0 {
+      invariant are_moved(all, open.sides, found)
+        and every earlier in 0..at { none_leaves(open.sides, starts[earlier]) }
+
+      found += open.borders_from(start)
+    }
+  }
+
+  prove every side in open.sides { side is none }
   found
 }
 
@@ -82,10 +115,40 @@ type Ends { leaving: List<Size> = [], arriving: List<Size> = [] }
 
 // A side becomes none when it's put in a border.
 type OpenSides { sides: List<Side?>, ends: Map<Size, Ends> }
+  claim every vertex, ends in @ends {
+    (every id in ends.leaving {
+      id < @sides.size and (@sides[id] is not some(side) or side.from == vertex)
+    })
+      and every id in ends.arriving {
+        id < @sides.size and (@sides[id] is not some(side) or side.to == vertex)
+      }
+  }
+  claim every id, slot in @sides {
+    if slot is some(side) {
+      @ends.get(side.from) is some(ends) and any other in ends.leaving { other == id }
+    }
+  }
 
 fn OpenSides.new(edges: Edges) -> OpenSides {
+  claim every a: Size {
+    every b: Size {
+      has_side_between(result.sides, a, b) == (faces_at(edges.faces, a, b).size == 1)
+    }
+  }
+
+  proof are_exact(edges)
   var sides = List<Side?>(), ends = Map<Size, Ends>()
   for edge in 0..edges.count() {
+    invariant every slot in sides {
+      slot is some(side) and faces_at(edges.faces, side.from, side.to).size == 1
+    }
+
+    invariant every earlier in 0..edge {
+      if edges.sides_of(earlier).size == 1 {
+        has_side_between(sides, edges.ends(earlier).0, edges.ends(earlier).1)
+      }
+    }
+
     [side] = edges.sides_of(edge) else continue
     ends.get_or_insert(side.from, Ends {}).leaving.push(sides.size)
     ends.get_or_insert(side.to, Ends {}).arriving.push(sides.size)
@@ -96,12 +159,22 @@ fn OpenSides.new(edges: Edges) -> OpenSides {
 }
 
 fn OpenSides.count_at(self, vertex: Size) -> Size {
+  claim if result == 0 { none_leaves(@sides, vertex) }
+
   ends = @ends.get(vertex) else panic("the vertex is on an open side")
   (ends.leaving + ends.arriving).count(id => @sides[id] is not none)
 }
 
 // Removes a side at the vertex, and prefers one that leaves it, so as to follow the winding.
 fn OpenSides.remove_at(edit self, vertex: Size) -> Side? {
+  claim if result is some(side) {
+    (side.from == vertex or side.to == vertex) and any id, slot in old @sides {
+      slot == side and @sides == (old @sides).with_item_at(id, none)
+    }
+  } else {
+    @sides == old @sides
+  }
+
   edit ends = @ends.get(vertex) else panic("the vertex is on an open side")
   while (ends.leaving.pop() else ends.arriving.pop()) is some(id) {
     if @sides[id].take() is some(side) { return side }
@@ -112,19 +185,123 @@ fn OpenSides.remove_at(edit self, vertex: Size) -> Side? {
 
 // Walks along open sides until none is left to take, and returns the borders that they make.
 fn OpenSides.borders_from(edit self, start: Size) -> List<Border> {
+  claim are_moved(old @sides, @sides, result)
+
+  (walk, is_forward) = @walk_from(start)
+  borders_along(walk, is_forward)
+}
+
+// Returns the vertices that the walk visits, and whether each step went the way that its side does.
+fn OpenSides.walk_from(edit self, start: Size) -> (List<Size>, List<Bool>) {
+  claim result.0.size > 0 and are_walked(old @sides, @sides, result.0)
+
   var walk: List<Size> = [start], is_forward = List<Bool>(), at = start
   while @remove_at(at) is some(side) {
+    invariant walk.last() == at and are_walked(old @sides, @sides, walk)
+
     is_forward.push(side.from == at)
     at = if side.from == at { side.to } else { side.from }
     walk.push(at)
   }
 
-  walks.untangle(walk).map(steps => {
-    last = steps[steps.size - 1]
-    var vertices = steps.map(step => walk[step])
-    is_loop = walk[last + 1] == vertices[0]
-    if not is_loop { vertices.push(walk[last + 1]) }
-    if not is_forward[last] { vertices.reverse() }
-    Border { vertices, is_loop }
-  })
+  (walk, is_forward)
+}
+
+fn borders_along(walk: [Size], is_forward: [Bool]) -> List<Border> {
+  claim every a: Size {
+    every b: Size { is_on_a_border(result, a, b) == has_step(walk, a, b) }
+  }
+
+  walks.untangle(walk).map(steps => border_of(steps, walk, is_forward))
+}
+
+fn border_of(steps: [Size], walk: [Size], is_forward: [Bool]) -> Border {
+  proved require steps.size > 0 and walks.is_strand(steps, walk, walk.size - 1)
+  claim every a: Size {
+    every b: Size {
+      result.has_edge(a, b) == any step in steps { is_pair(walk[step], walk[step + 1], a, b) }
+    }
+  }
+
+  last = steps[steps.size - 1]
+  var vertices = steps.map(step => walk[step])
+  is_loop = walk[last + 1] == vertices[0]
+  if not is_loop { vertices.push(walk[last + 1]) }
+  if not is_forward[last] { vertices.reverse() }
+  Border { vertices, is_loop }
+}
+
+// Whether the borders run along every edge that has just one face, and along no other.
+pub spec fn lists_open_edges(borders: [Border], faces: [Face]) -> Bool {
+  every a: Size {
+    every b: Size {
+      is_on_a_border(borders, a, b) == (faces_at(faces, a, b).size == 1)
+    }
+  }
+}
+
+// Whether the list has every edge with more than two faces, and no other.
+pub spec fn lists_overshared_edges(listed: [OversharedEdge], faces: [Face]) -> Bool {
+  (every edge in listed { edge.is_true_of(faces) }) and every a: Size {
+    every b: Size {
+      if a < b and faces_at(faces, a, b).size > 2 {
+        any edge in listed { edge.vertices == [a, b] }
+      }
+    }
+  }
+}
+
+spec fn OversharedEdge.is_true_of(self, faces: [Face]) -> Bool {
+  @vertices[0] < @vertices[1]
+    and @faces.size > 2
+    and @faces.map(face => Int(face)) == faces_at(faces, @vertices[0], @vertices[1])
+}
+
+spec fn is_on_a_border(borders: [Border], a: Size, b: Size) -> Bool {
+  any border in borders { border.has_edge(a, b) }
+}
+
+spec fn Border.has_edge(self, a: Size, b: Size) -> Bool {
+  has_step(@vertices, a, b)
+    or (@is_loop
+      and @vertices.size > 0
+      and is_pair(@vertices[@vertices.size - 1], @vertices[0], a, b))
+}
+
+spec fn has_step(path: [Size], a: Size, b: Size) -> Bool {
+  any step in 0..path.size - 1 { is_pair(path[step], path[step + 1], a, b) }
+}
+
+spec fn is_pair(from: Size, to: Size, a: Size, b: Size) -> Bool {
+  (from == a and to == b) or (from == b and to == a)
+}
+
+spec fn has_side_between(sides: [Side?], a: Size, b: Size) -> Bool {
+  any slot in sides { slot is some(side) and is_pair(side.from, side.to, a, b) }
+}
+
+spec fn none_leaves(sides: [Side?], vertex: Size) -> Bool {
+  every slot in sides { slot is not some(side) or side.from != vertex }
+}
+
+spec fn is_remainder(after: [Side?], before: [Side?]) -> Bool {
+  after.size == before.size and every id, slot in after { slot is none or slot == before[id] }
+}
+
+// Whether the sides that were taken are on the borders, and nothing else is.
+spec fn are_moved(before: [Side?], after: [Side?], borders: [Border]) -> Bool {
+  is_remainder(after, before) and every a: Size {
+    every b: Size {
+      has_side_between(before, a, b)
+        == (has_side_between(after, a, b) or is_on_a_border(borders, a, b))
+    }
+  }
+}
+
+spec fn are_walked(before: [Side?], after: [Side?], walk: [Size]) -> Bool {
+  is_remainder(after, before) and every a: Size {
+    every b: Size {
+      has_side_between(before, a, b) == (has_side_between(after, a, b) or has_step(walk, a, b))
+    }
+  }
 }

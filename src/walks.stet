@@ -3,18 +3,57 @@
 // Step i goes from walk[i] to walk[i + 1]. Returns the steps, divided into loops that visit no
 // vertex twice. If the walk doesn't end where it began, the last list is a path between its ends.
 pub fn untangle(walk: [Size]) -> List<List<Size>> {
+  require walk.size > 0
+  claim every strand in result { strand.size > 0 and is_strand(strand, walk, walk.size - 1) }
+  claim every step in 0..walk.size - 1 { is_in_a_strand(step, result) }
+
   var strands = List<List<Size>>(), path = List<Size>(), depths = Map<Size, Size>()
   for step in 0..walk.size - 1 {
+    invariant every strand in strands { strand.size > 0 and is_strand(strand, walk, walk.size - 1) }
+    invariant is_strand(path, walk, step)
+      and (path.last() is not some(last) or walk[last + 1] == walk[step])
+    invariant every vertex, depth in depths { depth < path.size and walk[path[depth]] == vertex }
+    invariant every earlier in 0..step {
+      is_in_a_strand(earlier, strands) or any other in path { other == earlier }
+    }
+
     depths[walk[step]] = path.size
     path.push(step)
     depth = depths.get(walk[step + 1]) else continue
     closed = path.split_off(depth)
-    for earlier in closed { _ = depths.swap_remove(walk[earlier]) }
+    for at, earlier in closed {
+      invariant every vertex, other in depths {
+        if other < depth {
+          walk[path[other]] == vertex
+        } else {
+          at <= other - depth < closed.size and walk[closed[other - depth]] == vertex
+        }
+      }
+
+      _ = depths.swap_remove(walk[earlier])
+    }
+
     strands.push(closed)
   }
 
   if not path.is_empty() { strands.push(path) }
   strands
+}
+
+// Whether these are some of the walk's first `count` steps, in order, and each starts where the one
+// before it ends.
+pub spec fn is_strand(steps: [Size], walk: [Size], count: Int) -> Bool {
+  count < walk.size
+    and (every j, step in steps {
+      step < count and every i in 0..j { steps[i] < step }
+    })
+    and every at in 1..steps.size { walk[steps[at - 1] + 1] == walk[steps[at]] }
+}
+
+pub spec fn is_in_a_strand(step: Int, strands: [List<Size>]) -> Bool {
+  any strand in strands {
+    any other in strand { other == step }
+  }
 }
 
 expect untangle([7]).is_empty()
