@@ -91,6 +91,17 @@ pub fn repair(triangles: [Triangle], weld_distance: F64) -> Mended fails Invalid
       and defects.lists_overshared_edges(result.report.overshared_edges, result.mesh.faces)
   }
 
+  // Neighboring faces agree, except in the pieces that are reported as one-sided, and those really
+  // are.
+  claim if succeeds {
+    defects.lists_one_sided_pieces(result.report.one_sided_pieces, result.mesh.faces)
+  }
+
+  // The report is clean just when the mesh is closed and its faces agree.
+  claim if succeeds {
+    result.report.is_clean() == mesh.is_watertight(result.mesh.faces)
+  }
+
   // A piece that's reported as one-sided is left unflipped.
   claim if succeeds {
     every piece in result.report.one_sided_pieces {
@@ -105,14 +116,37 @@ pub fn repair(triangles: [Triangle], weld_distance: F64) -> Mended fails Invalid
   (vertices, welded) = weld_triangles(triangles, weld_distance)
   account = junctions.close(welded, vertices, weld_distance)
   var mended = mesh.compact(vertices, account.faces)
+  (flipped, report) = orient(edit mended)
+  proof defects.clean_means_watertight(report, mended.faces)
+  Mended { mesh: mended, fates: account.fates, sources: account.sources, flipped, report }
+}
+
+// Turns the faces outward. Returns which were flipped, and the defects that remain.
+fn orient(edit mended: Mesh) -> (List<Bool>, Report) {
+  proved require mesh.are_distinct(mended.faces)
+  claim identical(mended.vertices, old mended.vertices)
+  claim result.0.size == mended.faces.size
+    and mended.faces == mesh.all_wound(old mended.faces, result.0)
+  claim defects.lists_open_edges(result.1.borders, mended.faces)
+  claim defects.lists_overshared_edges(result.1.overshared_edges, mended.faces)
+  claim defects.lists_one_sided_pieces(result.1.one_sided_pieces, mended.faces)
+  claim every piece in result.1.one_sided_pieces {
+    every face in piece.faces { result.0.get(face) == false }
+  }
+
   var edges = Edges(mended.faces, mended.vertices.size)
   pieces = Pieces(edges, mended.faces.size)
   flipped = outward.flips(mended, pieces)
   mesh.flip(edit mended.faces, flipped)
   edges.flip(flipped)
+  prove edges.faces == mended.faces
 
   report = defects.report(edges, pieces)
-  Mended { mesh: mended, fates: account.fates, sources: account.sources, flipped, report }
+  prove every piece in report.one_sided_pieces { piece.is_true_of(mended.faces) } by {
+    defects.stays_one_sided(piece, old mended.faces, flipped)
+  }
+
+  (flipped, report)
 }
 
 fn weld_triangles(triangles: [Triangle], reach: F64) -> (List<Point>, Ledger) {

@@ -2,8 +2,8 @@
 
 import ./edges { Edges, are_exact }
 import ./sides { Side }
-import ./mesh { Face, faces_at }
-import ./pieces { Pieces }
+import ./mesh { Face, faces_at, do_clash, neighbors_at }
+import ./pieces { Pieces, cannot_agree, has_face, is_connected, would_clash }
 import ./walks
 
 pub data Report {
@@ -41,6 +41,7 @@ Report is Shown {
 pub fn report(edges: Edges, pieces: Pieces) -> Report {
   claim lists_open_edges(result.borders, edges.faces)
   claim lists_overshared_edges(result.overshared_edges, edges.faces)
+  claim are_the_one_sided(result.one_sided_pieces, pieces)
 
   Report {
     borders: borders(edges),
@@ -208,6 +209,7 @@ fn OpenSides.walk_from(edit self, start: Size) -> (List<Size>, List<Bool>) {
 }
 
 fn borders_along(walk: [Size], is_forward: [Bool]) -> List<Border> {
+  claim have_edges(result)
   claim every a: Size {
     every b: Size { is_on_a_border(result, a, b) == has_step(walk, a, b) }
   }
@@ -217,6 +219,7 @@ fn borders_along(walk: [Size], is_forward: [Bool]) -> List<Border> {
 
 fn border_of(steps: [Size], walk: [Size], is_forward: [Bool]) -> Border {
   proved require steps.size > 0 and walks.is_strand(steps, walk, walk.size - 1)
+  claim result.has_an_edge()
   claim every a: Size {
     every b: Size {
       result.has_edge(a, b) == any step in steps { is_pair(walk[step], walk[step + 1], a, b) }
@@ -231,9 +234,78 @@ fn border_of(steps: [Size], walk: [Size], is_forward: [Bool]) -> Border {
   Border { vertices, is_loop }
 }
 
+// Whether faces clash only within the listed pieces, and each of those is one whole piece that
+// can't be oriented.
+pub spec fn lists_one_sided_pieces(listed: [OneSidedPiece], faces: [Face]) -> Bool {
+  (every piece in listed { piece.is_true_of(faces) }) and every a: Size {
+    every b: Size {
+      if do_clash(faces, a, b) {
+        any piece in listed { has_face(piece.faces, faces_at(faces, a, b)[0]) }
+      }
+    }
+  }
+}
+
+pub spec fn OneSidedPiece.is_true_of(self, faces: [Face]) -> Bool {
+  cannot_agree(@faces, faces) and is_connected(@faces, faces) and every a: Size {
+    every b: Size {
+      if neighbors_at(faces, a, b) is some((one, other)) {
+        has_face(@faces, one) == has_face(@faces, other)
+      }
+    }
+  }
+}
+
+pub spec fn are_the_one_sided(listed: [OneSidedPiece], pieces: Pieces) -> Bool {
+  (every one in listed {
+    any piece in pieces.all { piece.kind is :one_sided and piece.faces == one.faces }
+  })
+    and every piece in pieces.all {
+      if piece.kind is :one_sided {
+        any one in listed { piece.faces == one.faces }
+      }
+    }
+}
+
+pub proof fn clean_means_watertight(listed: Report, faces: [Face]) {
+  require lists_open_edges(listed.borders, faces),
+    lists_overshared_edges(listed.overshared_edges, faces)
+  require lists_one_sided_pieces(listed.one_sided_pieces, faces)
+  claim listed.is_clean() == mesh.is_watertight(faces)
+
+  if listed.borders.first() is some(border) {
+    prove is_on_a_border(
+      listed.borders,
+      border.vertices[0],
+      border.vertices.get(1) else border.vertices[0],
+    )
+    prove not mesh.is_watertight(faces)
+  }
+
+  if listed.overshared_edges.first() is some(edge) { prove edge.is_true_of(faces) }
+  if listed.one_sided_pieces.first() is some(piece) {
+    prove any face in piece.faces { would_clash(face, List<Bool>(), faces) }
+  }
+}
+
+pub proof fn stays_one_sided(piece: OneSidedPiece, faces: [Face], flipped: [Bool]) {
+  require mesh.are_distinct(faces), piece.is_true_of(faces)
+  require every face in piece.faces { flipped.get(face) == false }
+
+  spec after = mesh.all_wound(faces, flipped)
+  claim piece.is_true_of(after)
+
+  prove every a: Size {
+    every b: Size { faces_at(after, a, b) == faces_at(faces, a, b) }
+  }
+
+  prove is_connected(piece.faces, after)
+  prove cannot_agree(piece.faces, after)
+}
+
 // Whether the borders run along every edge that has just one face, and along no other.
 pub spec fn lists_open_edges(borders: [Border], faces: [Face]) -> Bool {
-  every a: Size {
+  have_edges(borders) and every a: Size {
     every b: Size {
       is_on_a_border(borders, a, b) == (faces_at(faces, a, b).size == 1)
     }
@@ -257,8 +329,16 @@ spec fn OversharedEdge.is_true_of(self, faces: [Face]) -> Bool {
     and @faces.map(face => Int(face)) == faces_at(faces, @vertices[0], @vertices[1])
 }
 
+spec fn have_edges(borders: [Border]) -> Bool {
+  every border in borders { border.has_an_edge() }
+}
+
 spec fn is_on_a_border(borders: [Border], a: Size, b: Size) -> Bool {
   any border in borders { border.has_edge(a, b) }
+}
+
+spec fn Border.has_an_edge(self) -> Bool {
+  @vertices.first() is some(first) and @has_edge(first, @vertices.get(1) else first)
 }
 
 spec fn Border.has_edge(self, a: Size, b: Size) -> Bool {
@@ -290,7 +370,7 @@ spec fn is_remainder(after: [Side?], before: [Side?]) -> Bool {
 
 // Whether the sides that were taken are on the borders, and nothing else is.
 spec fn are_moved(before: [Side?], after: [Side?], borders: [Border]) -> Bool {
-  is_remainder(after, before) and every a: Size {
+  have_edges(borders) and is_remainder(after, before) and every a: Size {
     every b: Size {
       has_side_between(before, a, b)
         == (has_side_between(after, a, b) or is_on_a_border(borders, a, b))

@@ -118,6 +118,51 @@ pub proof fn are_faces_at(ids: [Int], faces: [Face], a: Int, b: Int) {
   same_members_sorted(ids, faces_at(faces, a, b), (x, y) => x < y)
 }
 
+// Returns the two faces at an edge, unless it has more or fewer.
+pub spec fn neighbors_at(faces: [Face], a: Int, b: Int) -> (Int, Int)? {
+  if faces_at(faces, a, b) is [one, other] { (one, other) } else { none }
+}
+
+// Whether a face has a side that goes from a to b.
+pub spec fn runs_along(face: Face, a: Int, b: Int) -> Bool {
+  (face[0] == a and face[1] == b)
+    or (face[1] == a and face[2] == b)
+    or (face[2] == a and face[0] == b)
+}
+
+// Whether an edge has just two faces, and they disagree, by running along it in the same direction.
+pub spec fn do_clash(faces: [Face], a: Int, b: Int) -> Bool {
+  neighbors_at(faces, a, b) is some((one, other))
+    and runs_along(faces[one], a, b) == runs_along(faces[other], a, b)
+}
+
+// Whether every edge has exactly two faces, which agree.
+pub spec fn is_watertight(faces: [Face]) -> Bool {
+  every a: Size {
+    every b: Size {
+      faces_at(faces, a, b).size == 0
+        or (faces_at(faces, a, b).size == 2 and not do_clash(faces, a, b))
+    }
+  }
+}
+
+// Flipping leaves an edge's faces as they are. It changes whether two clash if just one is flipped.
+pub proof fn flipping_an_edge(faces: [Face], flipped: [Bool], a: Int, b: Int) {
+  about faces_at(all_wound(faces, flipped), a, b)
+  claim faces_at(all_wound(faces, flipped), a, b) == faces_at(faces, a, b)
+  claim if are_distinct(faces) and neighbors_at(faces, a, b) is some((one, other)) {
+    do_clash(all_wound(faces, flipped), a, b)
+      == (do_clash(faces, a, b) != do_differ(flipped, one, other))
+  }
+
+  are_faces_at(faces_at(faces, a, b), all_wound(faces, flipped), a, b)
+}
+
+// Whether just one of two faces is marked.
+pub spec fn do_differ(marks: [Bool], one: Int, other: Int) -> Bool {
+  (marks.get(one) == true) != (marks.get(other) == true)
+}
+
 // Whether one face has no vertex but the other's, in whatever order.
 pub spec fn repeats(face: Face, other: Face) -> Bool {
   has_vertex(other, face[0]) and has_vertex(other, face[1]) and has_vertex(other, face[2])

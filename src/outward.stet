@@ -1,7 +1,7 @@
 // Chooses the outward side of each piece.
 
 import ./geometry { Bounds, scale_of }
-import ./mesh { Mesh }
+import ./mesh { Mesh, do_differ }
 import ./nesting
 import ./pieces { Piece, Pieces }
 
@@ -19,6 +19,14 @@ pub fn flips(mesh: Mesh, pieces: Pieces) -> List<Bool> {
   claim result.size == pieces.piece_of.size
   claim every face, piece in pieces.piece_of {
     if pieces.all.get(piece)?.kind == :one_sided { not result[face] }
+  }
+
+  claim every one, piece in pieces.piece_of {
+    every other in 0..result.size {
+      if pieces.piece_of[other] == piece and pieces.all.get(piece)?.kind != :one_sided {
+        do_differ(result, one, other) == do_differ(pieces.is_opposed, one, other)
+      }
+    }
   }
 
   turns = first_face_flips(mesh, pieces)

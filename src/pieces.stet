@@ -1,6 +1,7 @@
 // Divides a mesh into connected pieces, and spreads one winding across each.
 
-import ./edges { Edges }
+import ./edges { Edges, are_exact }
+import ./mesh { Face, all_wound, do_clash, do_differ, neighbors_at }
 import ./sides { Side }
 
 pub type Kind = closed | open | one_sided
@@ -19,51 +20,106 @@ pub data Pieces {
 
 // Both the pieces and their faces come out in the order of the mesh's faces.
 pub fn Pieces.new(edges: Edges, face_count: Size) -> Pieces {
-  claim result.piece_of.size == face_count
-  claim every id, piece in result.all {
-    every face in piece.faces { result.piece_of.get(face) == id }
+  proved require face_count == edges.faces.size
+  claim result.are_of(edges.faces)
+
+  var spread = Spread(edges, face_count)
+  spec found = spread
+  for edge in 0..edges.count() {
+    invariant spread.piece_of == found.piece_of
+      and spread.is_opposed == found.is_opposed
+      and spread.kinds.size == found.kinds.size
+    invariant every piece, kind in spread.kinds {
+      (kind is :one_sided) == (found.kinds[piece] is :one_sided)
+    }
+
+    sides = edges.sides_of(edge)
+    if sides.size != 2 { spread.mark_open(sides) }
   }
+
+  Spread { kinds, piece_of, is_opposed, .. } = take spread
+  var all = kinds.map(kind => Piece { faces: [], kind })
+  for face, piece in piece_of {
+    invariant all.size == kinds.size and every id, each in all {
+      each.kind == kinds[id] and every member in each.faces { piece_of.get(member) == id }
+    }
+
+    invariant every earlier in 0..face { has_face(all[piece_of[earlier]].faces, earlier) }
+
+    all[piece].faces.push(face)
+  }
+
+  prove every piece in all { is_connected(piece.faces, edges.faces) }
+  prove every id, piece in all {
+    if piece.kind is :one_sided { cannot_agree(piece.faces, edges.faces) }
+  } by {
+    prove found.always_clashes(id, edges.faces)
+  }
+
+  Pieces { all, piece_of, is_opposed }
+}
+
+// The pieces while they're being found.
+type Spread {
+  kinds: List<Kind>,
+  piece_of: List<Size>,
+  is_opposed: List<Bool>,
+  is_reached: List<Bool>,
+}
+  claim @piece_of.size == @is_reached.size and @is_opposed.size == @is_reached.size
+
+fn Spread.new(edges: Edges, face_count: Size) -> Spread {
+  proved require face_count == edges.faces.size
+  claim result.is_sound(edges.faces) and every is_reached in result.is_reached { is_reached }
 
   var spread = Spread {
     kinds: [],
     piece_of: List<Size>.filled(face_count, 0),
     is_opposed: List.filled(face_count, false),
+    is_reached: List.filled(face_count, false),
   }
 
-  var is_reached = List.filled(face_count, false)
   for face in 0..face_count {
-    if not is_reached[face] { spread.add_piece(face, edges, edit is_reached) }
+    invariant spread.is_sound(edges.faces)
+      and every earlier in 0..face { spread.is_reached[earlier] }
+
+    if not spread.is_reached[face] { spread.add_piece(face, edges) }
   }
 
-  for edge in 0..edges.count() {
-    sides = edges.sides_of(edge)
-    if sides.size != 2 { spread.mark_open(sides) }
-  }
-
-  Spread { kinds, piece_of, is_opposed } = take spread
-  var all = kinds.map(kind => Piece { faces: [], kind })
-  for face, piece in piece_of { all[piece].faces.push(face) }
-  Pieces { all, piece_of, is_opposed }
+  spread
 }
 
-// The pieces while they're being found.
-type Spread { kinds: List<Kind>, piece_of: List<Size>, is_opposed: List<Bool> }
-
 // Adds the piece that holds `first`.
-fn Spread.add_piece(edit self, first: Size, edges: Edges, edit is_reached: [Bool]) {
-  var kind = Kind.closed, pending: List<Size> = [first]
-  is_reached[first] = true
-  while pending.pop() is some(face) {
-    @piece_of[face] = @kinds.size
-    for edge in edges.around(face) {
-      [one, other] = edges.sides_of(edge) else continue
-      neighbor = if one.face == face { other.face } else { one.face }
+fn Spread.add_piece(edit self, first: Size, edges: Edges) {
+  proved require @is_sound(edges.faces) and @is_reached.get(first) == false
+  claim @is_sound(edges.faces) and @is_reached[first] and @extends(old self)
 
-      // Faces that agree run along their shared edge in opposite directions.
-      is_opposed = @is_opposed[face] != (one.from == other.from)
-      if not is_reached[neighbor] {
-        is_reached[neighbor] = true
-        @is_opposed[neighbor] = is_opposed
+  var kind = Kind.closed, pending: List<Size> = [first]
+  @reach(first, false)
+  while pending.pop() is some(face) {
+    invariant @is_growing(old self, first, kind, edges.faces)
+    invariant every waiting in pending { @is_in(waiting, @kinds.size) }
+    invariant every done in 0..@is_reached.size {
+      if @is_in(done, @kinds.size) and not has_face(pending, done) {
+        every corner in 0..3 { @is_settled(done, corner, kind, edges.faces) }
+      }
+    }
+
+    for corner in 0..3 {
+      invariant @is_growing(old self, first, kind, edges.faces) and @is_in(face, @kinds.size)
+      invariant every waiting in pending { @is_in(waiting, @kinds.size) }
+      invariant every done in 0..@is_reached.size {
+        if @is_in(done, @kinds.size) and not has_face(pending, done) {
+          every side in 0..3 {
+            (done == face and side >= corner) or @is_settled(done, side, kind, edges.faces)
+          }
+        }
+      }
+
+      (neighbor, is_clash) = across(face, corner, edges) else continue
+      is_opposed = @is_opposed[face] != is_clash
+      if not @is_reached[neighbor] {
+        @reach(neighbor, is_opposed)
         pending.push(neighbor)
       } else if @is_opposed[neighbor] != is_opposed {
         kind = :one_sided
@@ -71,7 +127,41 @@ fn Spread.add_piece(edit self, first: Size, edges: Edges, edit is_reached: [Bool
     }
   }
 
+  prove every a: Size {
+    every b: Size {
+      if neighbors_at(edges.faces, a, b) is some((one, other))
+          and (@is_in(one, @kinds.size) or @is_in(other, @kinds.size)) {
+        @is_joined(a, b, @kinds.size, kind, edges.faces)
+      }
+    }
+  }
+
   @kinds.push(kind)
+}
+
+fn Spread.reach(edit self, face: Size, is_opposed: Bool) {
+  @is_reached[face] = true
+  @piece_of[face] = @kinds.size
+  @is_opposed[face] = is_opposed
+}
+
+// Returns the only other face at one of a face's sides, and whether the two clash. Faces that agree
+// run along their shared edge in opposite directions.
+fn across(face: Size, corner: Size, edges: Edges) -> (Size, Bool)? {
+  proved require face < edges.faces.size and corner < 3
+  spec a = edges.faces[face][corner]
+  spec b = edges.faces[face][(corner + 1) % 3]
+  claim if neighbors_at(edges.faces, a, b) is some((one, other)) {
+    result is some((neighbor, is_clash))
+      and is_clash == do_clash(edges.faces, a, b)
+      and ((one == face and other == neighbor) or (one == neighbor and other == face))
+  } else {
+    result is none
+  }
+
+  proof are_exact(edges)
+  [one, other] = edges.sides_of(edges.around(face)[corner]) else return none
+  (if one.face == face { other.face } else { one.face }, one.from == other.from)
 }
 
 // A piece is open if it runs along some edge more often in one direction than in the other. So a
@@ -86,4 +176,150 @@ fn Spread.mark_open(edit self, sides: [Side]) {
   for piece, balance in balances {
     if balance != 0 and @kinds[piece] is :closed { @kinds[piece] = :open }
   }
+}
+
+// Whether these are the mesh's pieces, and `is_opposed` orients each of those that can be oriented.
+pub spec fn Pieces.are_of(self, faces: [Face]) -> Bool {
+  @piece_of.size == faces.size
+    and @is_opposed.size == faces.size
+    and (every face, id in @piece_of { id < @all.size and has_face(@all[id].faces, face) })
+    and (every id, piece in @all {
+      (every face in piece.faces { @piece_of.get(face) == id })
+        and is_connected(piece.faces, faces)
+        and (piece.kind is not :one_sided or cannot_agree(piece.faces, faces))
+    })
+    and every a: Size {
+      every b: Size {
+        if neighbors_at(faces, a, b) is some((one, other)) {
+          @piece_of[one] == @piece_of[other]
+            and (@all[@piece_of[one]].kind is :one_sided
+              or do_clash(faces, a, b) == do_differ(@is_opposed, one, other))
+        }
+      }
+    }
+}
+
+pub spec fn has_face(piece: [Size], face: Int) -> Bool {
+  any member in piece { member == face }
+}
+
+// Whether any marking that treats all neighbors alike has to treat the whole piece alike.
+pub spec fn is_connected(piece: [Size], faces: [Face]) -> Bool {
+  every marks: List<Bool> {
+    if treats_neighbors_alike(marks, faces) {
+      every one in piece {
+        every other in piece { not do_differ(marks, one, other) }
+      }
+    }
+  }
+}
+
+spec fn treats_neighbors_alike(marks: [Bool], faces: [Face]) -> Bool {
+  every a: Size {
+    every b: Size {
+      neighbors_at(faces, a, b) is not some((one, other)) or not do_differ(marks, one, other)
+    }
+  }
+}
+
+// Whether two of a piece's faces clash, whichever faces are flipped.
+pub spec fn cannot_agree(piece: [Size], faces: [Face]) -> Bool {
+  every flipped: List<Bool> {
+    any face in piece { would_clash(face, flipped, faces) }
+  }
+}
+
+pub spec fn would_clash(face: Int, flipped: [Bool], faces: [Face]) -> Bool {
+  any a: Size {
+    any b: Size {
+      neighbors_at(faces, a, b) is some((one, other))
+        and (one == face or other == face)
+        and do_clash(faces, a, b) != do_differ(flipped, one, other)
+    }
+  }
+}
+
+spec fn Spread.is_in(self, face: Int, piece: Int) -> Bool {
+  0 <= face < @is_reached.size and @is_reached[face] and @piece_of[face] == piece
+}
+
+// Whether the pieces so far are whole and right.
+spec fn Spread.is_sound(self, faces: [Face]) -> Bool {
+  @is_reached.size == faces.size
+    and (every face, is_reached in @is_reached { not is_reached or @piece_of[face] < @kinds.size })
+    and (every piece, kind in @kinds { kind is not :one_sided or @always_clashes(piece, faces) })
+    and (every marks: List<Bool> {
+      if treats_neighbors_alike(marks, faces) {
+        every one, piece in @piece_of {
+          every other in 0..faces.size {
+            if @is_in(one, piece) and @is_in(other, piece) { not do_differ(marks, one, other) }
+          }
+        }
+      }
+    })
+    and every a: Size {
+      every b: Size {
+        if neighbors_at(faces, a, b) is some((one, other))
+            and (@is_reached[one] or @is_reached[other]) {
+          @is_reached[one] and @is_joined(a, b, @piece_of[one], @kinds[@piece_of[one]], faces)
+        }
+      }
+    }
+}
+
+spec fn Spread.always_clashes(self, piece: Int, faces: [Face]) -> Bool {
+  every flipped: List<Bool> {
+    any face in 0..faces.size { @is_in(face, piece) and would_clash(face, flipped, faces) }
+  }
+}
+
+// Whether any neighbors at an edge are both in the piece, and `is_opposed` is right about them.
+spec fn Spread.is_joined(self, a: Size, b: Size, piece: Int, kind: Kind, faces: [Face]) -> Bool {
+  if neighbors_at(faces, a, b) is some((one, other)) {
+    @is_in(one, piece)
+      and @is_in(other, piece)
+      and (kind is :one_sided or do_clash(faces, a, b) == do_differ(@is_opposed, one, other))
+  } else {
+    true
+  }
+}
+
+spec fn Spread.is_settled(self, face: Int, corner: Int, kind: Kind, faces: [Face]) -> Bool {
+  0 <= face < faces.size
+    and 0 <= corner < 3
+    and @is_joined(faces[face][corner], faces[face][(corner + 1) % 3], @kinds.size, kind, faces)
+}
+
+// Whether the faces that had been reached are as they were, and any others are in the next piece.
+spec fn Spread.extends(self, before: Spread) -> Bool {
+  @is_reached.size == before.is_reached.size and every face, was_reached in before.is_reached {
+    if was_reached {
+      @is_in(face, before.piece_of[face]) and @is_opposed[face] == before.is_opposed[face]
+    } else {
+      not @is_reached[face] or @piece_of[face] == before.kinds.size
+    }
+  }
+}
+
+// What holds while a piece spreads from `first`. Its faces are joined to that one, and any flips
+// that leave no clash among them have to follow `is_opposed`.
+spec fn Spread.is_growing(self, before: Spread, first: Size, kind: Kind, faces: [Face]) -> Bool {
+  @extends(before)
+    and @kinds == before.kinds
+    and @is_in(first, @kinds.size)
+    and (every marks: List<Bool> {
+      if treats_neighbors_alike(marks, faces) {
+        every face in 0..faces.size {
+          if @is_in(face, @kinds.size) { not do_differ(marks, first, face) }
+        }
+      }
+    })
+    and every flipped: List<Bool> {
+      (any face in 0..faces.size {
+        @is_in(face, @kinds.size) and would_clash(face, flipped, faces)
+      })
+        or (kind is not :one_sided and every face in 0..faces.size {
+          if @is_in(face, @kinds.size) { @is_opposed[face] == do_differ(flipped, first, face) }
+        })
+    }
 }
