@@ -22,7 +22,7 @@ pub data Landing {
 // A key that sorts an edge's landings from its lower vertex to its higher one.
 pub fn Landing.order(self) -> (F64, Size) { (@progress, @vertex) }
 
-// Returns every landing, sorted by vertex.
+// Returns every landing, sorted by vertex and then by edge.
 pub fn find(faces: [Face], edges: Edges, vertices: [Point], reach: F64) -> List<Landing> {
   tree = corner_tree(faces, vertices)
   var found = List<Landing>()

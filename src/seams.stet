@@ -8,54 +8,47 @@ import ./edges { Edges }
 import ./landings { Landing }
 import ./mesh { Face }
 
-// A crack that has been followed as far as its latest landing.
+// A crack that has been followed as far as its latest stop.
 type Trail {
-  landings: List<Landing>,
-  // The edges that have been passed, on both lips. The last one ends at the latest landing.
+  // Positions in the list of landings.
+  stops: List<Size>,
+  // The edges that have been passed, on both lips. The last one ends at the latest stop.
   passed: List<Size>,
-  // The end of the latest landing's edge that's still to be reached.
+  // The end of the latest stop's edge that's still to be reached.
   goal: Size,
 }
 
-fn Trail.latest(self) -> Landing { @landings[@landings.size - 1] }
+fn Trail.latest(self) -> Size { @stops[@stops.size - 1] }
 
 type Search {
+  // The landings that a seam could have. Vertex v has landings[starts[v]..starts[v + 1]].
+  landings: [Landing],
+  starts: List<Size>,
+  // Whether a trail has left each landing toward each end, so that none goes round a ring forever.
+  is_left: List<[Bool; 2]>,
   // The edges at each vertex that lack a neighbor, and how many of those aren't in a seam yet.
   open_at: List<List<Size>>,
   open_counts: List<Size>,
   is_in_seam: List<Bool>,
-  // The landings that a seam could have, by vertex and edge.
-  landings: Map<(Size, Size), Landing>,
   ready: List<Trail> = [],
   // A fork is a vertex with more than two open edges. A trail waits there for the other cracks to
   // be closed, so that it has only one way to go.
   waiting: Map<Size, List<Trail>> = Map(),
-  // The vertex, edge and goal of each step taken, so that no trail goes round a ring forever.
-  taken: Set<(Size, Size, Size)> = Set(),
-  found: List<Landing> = [],
+  found: List<Size> = [],
 }
 
-// Returns the landings that close seams.
+// Returns the landings that close seams. Those passed in have to be sorted by vertex, then edge.
 pub fn find(landings: [Landing], faces: [Face], edges: Edges, vertex_count: Size) -> List<Landing> {
-  var search = Search(landings, faces, edges, vertex_count)
-  for landing in search.landings.values() {
-    search.start(landing, edges)
-    search.follow_ready(edges)
-  }
-
-  // Cracks can all wait for each other, or for a hole that never closes. Then they have to choose.
-  while not search.waiting.is_empty() {
-    for fork in search.waiting.keys() {
-      for trail in search.waiting.swap_remove(fork) else [] { search.advance(trail, edges) }
-      search.follow_ready(edges)
-    }
-  }
-
-  search.found
+  usable = landings.filter(
+    landing => edges.lacks_neighbor(landing.edge) and not would_fold(landing, faces, edges)
+  )
+  var search = Search(usable, edges, vertex_count)
+  search.run(edges)
+  search.found.map(stop => usable[stop])
 }
 
-fn Search.new(landings: [Landing], faces: [Face], edges: Edges, vertex_count: Size) -> Search {
-  var open_at = List<List<Size>>.filled(vertex_count, []), usable = Map<(Size, Size), Landing>()
+fn Search.new(landings: [Landing], edges: Edges, vertex_count: Size) -> Search {
+  var open_at = List<List<Size>>.filled(vertex_count, []), starts = List<Size>()
   for edge in 0..edges.count() {
     if not edges.lacks_neighbor(edge) { continue }
     (low, high) = edges.ends(edge)
@@ -63,14 +56,32 @@ fn Search.new(landings: [Landing], faces: [Face], edges: Edges, vertex_count: Si
     open_at[high].push(edge)
   }
 
-  for landing in landings {
-    if edges.lacks_neighbor(landing.edge) and not would_fold(landing, faces, edges) {
-      usable[(landing.vertex, landing.edge)] = landing
-    }
+  for at, landing in landings { starts.grow_to(landing.vertex + 1, at) }
+  starts.grow_to(vertex_count + 1, landings.size)
+
+  Search {
+    landings,
+    starts,
+    is_left: List.filled(landings.size, [false; 2]),
+    open_counts: open_at.map(lips => lips.size),
+    open_at,
+    is_in_seam: List.filled(edges.count(), false),
+  }
+}
+
+fn Search.run(edit self, edges: Edges) {
+  for stop in 0..@landings.size {
+    @start(stop, edges)
+    @follow_ready(edges)
   }
 
-  open_counts: List<Size> = open_at.map(lips => lips.size)
-  Search { open_at, open_counts, is_in_seam: List.filled(edges.count(), false), landings: usable }
+  // Cracks can all wait for each other, or for a hole that never closes. Then they have to choose.
+  while not @waiting.is_empty() {
+    for fork in @waiting.keys() {
+      for trail in take (@waiting.swap_remove(fork) else []) { @advance(trail, edges) }
+      @follow_ready(edges)
+    }
+  }
 }
 
 // A split joins the vertex to the corner that's opposite the edge. If it is that corner, or is
@@ -83,19 +94,20 @@ fn would_fold(landing: Landing, faces: [Face], edges: Edges) -> Bool {
 }
 
 // Starts a trail at each end of the landing's edge from which an open edge leads to its vertex.
-fn Search.start(edit self, landing: Landing, edges: Edges) {
+fn Search.start(edit self, stop: Size, edges: Edges) {
+  landing = @landings[stop]
   (low, high) = edges.ends(landing.edge)
   for lip in @open_at[landing.vertex] {
     from = edges.other_end(lip, landing.vertex)
     if from != low and from != high { continue }
     goal = edges.other_end(landing.edge, from)
-    @ready.push(Trail { landings: [landing], passed: [lip], goal })
+    @ready.push(Trail { stops: [stop], passed: [lip], goal })
   }
 }
 
 fn Search.follow_ready(edit self, edges: Edges) {
   while take @ready.pop() is some(trail) {
-    vertex = trail.latest().vertex
+    vertex = @landings[trail.latest()].vertex
     if @open_counts[vertex] > 2 {
       @waiting.get_or_insert(vertex, []).push(trail)
     } else {
@@ -106,44 +118,47 @@ fn Search.follow_ready(edit self, edges: Edges) {
 
 // Closes the seam if its lips meet next. Otherwise the trail takes the narrowest way on, if any.
 fn Search.advance(edit self, take trail: Trail, edges: Edges) {
-  (latest, behind) = (trail.latest(), trail.passed[trail.passed.size - 1])
-  if @is_in_seam[behind] or not @taken.add((latest.vertex, latest.edge, trail.goal)) { return }
+  (latest, behind) = (@landings[trail.latest()], trail.passed[trail.passed.size - 1])
+  is_rising = trail.goal == edges.ends(latest.edge).1
+  if @is_in_seam[behind] or replace(edit @is_left[trail.latest()][Int(is_rising)], true) { return }
 
   onward = @open_at[latest.vertex].filter(lip => lip != behind and not @is_in_seam[lip])
   if onward.first_where(lip => edges.other_end(lip, latest.vertex) == trail.goal) is some(last) {
-    @close(trail.landings, trail.passed + [latest.edge, last], edges)
+    @close(trail.stops, trail.passed + [latest.edge, last], edges)
     return
   }
 
-  steps = onward.filter_map(lip => (lip, try @next_landing(trail, lip, edges)))
-  (lip, next) = steps.min_by(((_, landing)) => landing.offset) else return
-  if next.edge == lip {
+  // The crack goes on along a lip whose far end lands on the same edge, or that the goal lands on.
+  steps = onward.filter_map(lip => {
+    if @landing_at(edges.other_end(lip, latest.vertex), latest.edge) is some(stop)
+        and (latest.order() < @landings[stop].order()) == is_rising {
+      return (lip, stop)
+    }
+
+    (lip, try @landing_at(trail.goal, lip))
+  })
+
+  (lip, next) = steps.min_by(((_, stop)) => @landings[stop].offset) else return
+  if @landings[next].edge == lip {
     trail.passed.push(latest.edge)
     trail.goal = edges.other_end(lip, latest.vertex)
   } else {
     trail.passed.push(lip)
   }
 
-  trail.landings.push(next)
+  trail.stops.push(next)
   @ready.push(trail)
 }
 
-// If the crack goes on along `lip`, either its far end lands on the trail's edge, or the goal lands
-// on it.
-fn Search.next_landing(self, trail: Trail, lip: Size, edges: Edges) -> Landing? {
-  latest = trail.latest()
-  is_rising = trail.goal == edges.ends(latest.edge).1
-  if @landings.get((edges.other_end(lip, latest.vertex), latest.edge)) is some(next)
-      and (latest.order() < next.order()) == is_rising {
-    return next
-  }
-
-  @landings.get((trail.goal, lip))
+fn Search.landing_at(self, vertex: Size, edge: Size) -> Size? {
+  of_vertex = @landings[@starts[vertex]..@starts[vertex + 1]]
+  at = of_vertex.partition_point(landing => landing.edge < edge)
+  if of_vertex.get(at)?.edge == edge { @starts[vertex] + at } else { none }
 }
 
-fn Search.close(edit self, landings: [Landing], lips: [Size], edges: Edges) {
+fn Search.close(edit self, stops: [Size], lips: [Size], edges: Edges) {
   if lips.any(lip => @is_in_seam[lip]) { return }
-  @found.extend(landings)
+  @found.extend(stops)
   for lip in lips {
     if replace(edit @is_in_seam[lip], true) { continue }
     (low, high) = edges.ends(lip)

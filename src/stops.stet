@@ -32,7 +32,7 @@ type Patch {
   is_attached: Bool = false,
 }
 
-// The landings have to be sorted by vertex.
+// The landings have to be sorted by vertex and then by edge.
 pub fn Stops.choose(
   landings: [Landing],
   faces: [Face],
@@ -40,9 +40,7 @@ pub fn Stops.choose(
   vertex_count: Size,
   reach: F64,
 ) -> Stops {
-  var stops = Stops {}
-  for edge in 0..edges.count() { stops.toggle_stretches(edge, edges) }
-  stops.add(seams.find(landings, faces, edges, vertex_count), edges)
+  var stops = Stops(seams.find(landings, faces, edges, vertex_count), edges)
 
   // Outside a seam, the others could send two edges from one vertex through each other's far ends.
   shortening = landings.filter(landing => landing.is_shortening)
@@ -66,6 +64,13 @@ pub fn Stops.choose(
   }
 
   stops.add(stops.contacts(undecided, faces, edges), edges)
+  stops
+}
+
+fn Stops.new(landings: [Landing], edges: Edges) -> Stops {
+  var stops = Stops { by_edge: landings.group_by(landing => landing.edge) }
+  for _, edit placed in stops.by_edge { placed.sort_by(stop => stop.order()) }
+  for edge in 0..edges.count() { stops.toggle_stretches(edge, edges) }
   stops
 }
 
