@@ -3,7 +3,7 @@
 import ./geometry { Point }
 import ./mesh { Face }
 import ./segment { Segment }
-import ./walks
+import ./walks { Pair, flow, flow_along, flow_of_steps, flow_of_strands }
 
 // `stops` has the new vertices along the side that leaves each corner, in order. The parts wind as
 // the face does, and their outline is the face's, by way of the stops.
@@ -11,20 +11,57 @@ import ./walks
 // Where the face is thin, one vertex can be on two sides, or a corner on the opposite side. The
 // outline is pinched shut there, and a stretch that only goes out and back gets no parts.
 pub fn subdivide(face: Face, stops: [List<Size>; 3], vertices: [Point]) -> List<Face> {
-  var outline = List<Size>(), side_of = List<Size>()
+  claim tiles(result, outline_of(face, stops))
+
+  var ids = List<Size>(), side_of = List<Size>()
   for side in 0..3 {
-    outline.push(face[side])
-    outline.extend(stops[side])
-    side_of.grow_to(outline.size, side)
+    ids.push(face[side])
+    ids.extend(stops[side])
+    side_of.grow_to(ids.size, side)
   }
 
-  outline.push(face[0])
+  ids.push(face[0])
+  prove ids == outline_of(face, stops)
+  Outline { ids, vertices }.parts(side_of)
+}
+
+// A closed walk through some of the vertices. A chain or a ring is a list of positions in `ids`.
+type Outline { ids: [Size], vertices: [Point] }
+
+fn Outline.point(self, at: Size) -> Point { @vertices[@ids[at]] }
+
+fn Outline.parts(self, side_of: [Size]) -> List<Face> {
+  proved require @ids.last() == @ids.first()
+  claim tiles(result, @ids)
+
   var parts = List<Face>()
-  for steps in walks.untangle(outline) {
-    if steps.size < 3 { continue }
-    ring = steps.map(step => outline[step]) + [outline[steps[0]]]
+  loops = walks.untangle(@ids)
+  for done, steps in loops {
+    invariant all_follow(parts, @ids)
+    invariant every edge: Pair {
+      flow_round(parts, edge) == flow_of_strands(loops[..done], @ids, edge)
+    }
+
+    if steps.size < 3 {
+      prove every edge: Pair { flow_of_steps(steps, @ids, edge) == 0 } by {
+        ring_has_its_steps_flow(steps, @ids, edge)
+      }
+
+      continue
+    }
+
+    ring = steps + [steps[0]]
     (b, c) = other_corners(steps.map(step => side_of[step]))
-    fill(ring[..b + 1], ring[b..c + 1], ring[c..], vertices, edit parts)
+    @fill(ring[..b + 1], ring[b..c + 1], ring[c..], edit parts)
+    prove is_ring(ring[..b + 1], ring[b..c + 1], ring[c..])
+    prove every edge: Pair {
+      flow_of_ring(ring[..b + 1], ring[b..c + 1], ring[c..], @ids, edge)
+        == flow_of_steps(steps, @ids, edge)
+    } by {
+      ring_has_its_steps_flow(steps, @ids, edge)
+      halves_add_up(ring, c, @ids, edge)
+      halves_add_up(ring[..c + 1], b, @ids, edge)
+    }
   }
 
   parts
@@ -40,44 +77,160 @@ fn other_corners(sides: [Size]) -> (Size, Size) {
 
 // Fills the triangle whose sides are the chains ab, bc and ca, each of which includes both ends.
 // A cut always joins a side to the opposite corner, so no part has three vertices on one side.
-fn fill(ab: [Size], bc: [Size], ca: [Size], vertices: [Point], edit parts: List<Face>) {
+fn Outline.fill(self, ab: [Size], bc: [Size], ca: [Size], edit parts: List<Face>) {
+  require ab.size >= 2, bc.size >= 2, ca.size >= 2
+  claim if is_ring(ab, bc, ca) { is_filled(ab, bc, ca, @ids, old parts, parts) }
+
   if ab.size == 2 and bc.size == 2 and ca.size == 2 {
-    parts.push([ab[0], bc[0], ca[0]])
+    parts.push([@ids[ab[0]], @ids[bc[0]], @ids[ca[0]]])
+    prove if is_ring(ab, bc, ca) { is_cyclic(ab[0], bc[0], ca[0]) }
     return
   }
 
-  from_ab = clearance(ab, bc, ca, vertices)
-  from_bc = clearance(bc, ca, ab, vertices)
-  from_ca = clearance(ca, ab, bc, vertices)
+  from_ab = @clearance(ab, bc, ca)
+  from_bc = @clearance(bc, ca, ab)
+  from_ca = @clearance(ca, ab, bc)
   if is_at_least(from_ab, from_bc) and is_at_least(from_ab, from_ca) {
     // allow(may-not-terminate): each cut halves a chain, so the depth is logarithmic.
-    cut(ab, bc, ca, vertices, edit parts)
+    @cut(ab, bc, ca, edit parts)
   } else if is_at_least(from_bc, from_ca) {
-    cut(bc, ca, ab, vertices, edit parts)
+    @cut(bc, ca, ab, edit parts)
   } else {
-    cut(ca, ab, bc, vertices, edit parts)
+    @cut(ca, ab, bc, edit parts)
   }
 }
 
 // Cuts from the middle of ab to c.
-fn cut(ab: [Size], bc: [Size], ca: [Size], vertices: [Point], edit parts: List<Face>) {
+fn Outline.cut(self, ab: [Size], bc: [Size], ca: [Size], edit parts: List<Face>) {
+  require ab.size > 2
+  claim if is_ring(ab, bc, ca) { is_filled(ab, bc, ca, @ids, old parts, parts) }
+
   middle = ab.size / 2
-  fill(ab[..middle + 1], [ab[middle], ca[0]], ca, vertices, edit parts)
-  fill(ab[middle..], bc, [ca[0], ab[middle]], vertices, edit parts)
+  prove if is_ring(ab, bc, ca) { is_ring(ab[..middle + 1], [ab[middle], ca[0]], ca) }
+  prove if is_ring(ab, bc, ca) { is_ring(ab[middle..], bc, [ca[0], ab[middle]]) }
+  prove every edge: Pair {
+    flow_of_chain(ab, @ids, edge)
+      == flow_of_chain(ab[..middle + 1], @ids, edge) + flow_of_chain(ab[middle..], @ids, edge)
+  } by {
+    halves_add_up(ab, middle, @ids, edge)
+  }
+
+  @fill(ab[..middle + 1], [ab[middle], ca[0]], ca, edit parts)
+  @fill(ab[middle..], bc, [ca[0], ab[middle]], edit parts)
 }
 
 // Returns how near that cut would pass to another vertex, or none if ab has no stop. A cut that
 // grazes a vertex leaves a part so thin that a slightly misplaced stop would fold it over.
-fn clearance(ab: [Size], bc: [Size], ca: [Size], vertices: [Point]) -> F64? {
+fn Outline.clearance(self, ab: [Size], bc: [Size], ca: [Size]) -> F64? {
   if ab.size == 2 { return none }
   middle = ab.size / 2
-  line = Segment(vertices[ab[middle]], vertices[ca[0]])
-  before = min(line.offset(vertices[ab[middle - 1]]), line.offset(vertices[ca[1]]))
-  after = min(line.offset(vertices[ab[middle + 1]]), line.offset(vertices[bc[bc.size - 2]]))
+  line = Segment(@point(ab[middle]), @point(ca[0]))
+  before = min(line.offset(@point(ab[middle - 1])), line.offset(@point(ca[1])))
+  after = min(line.offset(@point(ab[middle + 1])), line.offset(@point(bc[bc.size - 2])))
   min(before, after)
 }
 
 // Whether the first cut exists, and the second is no better.
 fn is_at_least(first: F64?, second: F64?) -> Bool {
   first is some(one) and not (second is some(other) and other > one)
+}
+
+// The walk round a face by way of its stops, and back to its first corner.
+pub spec fn outline_of(face: Face, stops: [List<Size>; 3]) -> [Size] {
+  [face[0]] + stops[0] + [face[1]] + stops[1] + [face[2]] + stops[2] + [face[0]]
+}
+
+// Whether each part winds as the outline does, and the parts' sides cancel out to leave just the
+// outline. So there can only be no parts if it comes back along every edge that it goes out by.
+pub spec fn tiles(parts: [Face], outline: [Size]) -> Bool {
+  all_follow(parts, outline)
+    and every edge: Pair { flow_round(parts, edge) == flow_along(outline, edge) }
+}
+
+spec fn all_follow(parts: [Face], outline: [Size]) -> Bool {
+  every part in parts { follows(part, outline) }
+}
+
+// Whether going round the outline meets a part's three corners in their own order.
+spec fn follows(part: Face, outline: [Size]) -> Bool {
+  any i, a in outline {
+    any j, b in outline {
+      any k, c in outline { part == [a, b, c] and is_cyclic(i, j, k) }
+    }
+  }
+}
+
+spec fn is_cyclic(i: Int, j: Int, k: Int) -> Bool { i < j < k or j < k < i or k < i < j }
+
+spec fn flow_round(parts: [Face], edge: Pair) -> Int {
+  parts.sum(
+    part => flow(part[0], part[1], edge)
+      + flow(part[1], part[2], edge)
+      + flow(part[2], part[0], edge)
+  )
+}
+
+// Whether three chains join end to end, and go once round the outline.
+spec fn is_ring(ab: [Size], bc: [Size], ca: [Size]) -> Bool {
+  is_arc(ab)
+    and is_arc(bc)
+    and is_arc(ca)
+    and is_cyclic(ab[0], bc[0], ca[0])
+    and ab.last() == bc[0]
+    and bc.last() == ca[0]
+    and ca.last() == ab[0]
+}
+
+spec fn is_arc(chain: [Size]) -> Bool {
+  chain.size >= 2 and every k in 0..chain.size {
+    every j in 1..k { is_cyclic(chain[0], chain[j], chain[k]) }
+  }
+}
+
+// Whether the parts that were added tile a ring.
+spec fn is_filled(
+  ab: [Size],
+  bc: [Size],
+  ca: [Size],
+  outline: [Size],
+  before: [Face],
+  after: [Face],
+) -> Bool {
+  (all_follow(after, outline) or not all_follow(before, outline)) and every edge: Pair {
+    flow_round(after, edge) == flow_round(before, edge) + flow_of_ring(ab, bc, ca, outline, edge)
+  }
+}
+
+spec fn flow_of_ring(ab: [Size], bc: [Size], ca: [Size], outline: [Size], edge: Pair) -> Int {
+  flow_of_chain(ab, outline, edge)
+    + flow_of_chain(bc, outline, edge)
+    + flow_of_chain(ca, outline, edge)
+}
+
+spec fn flow_of_chain(chain: [Size], outline: [Size], edge: Pair) -> Int {
+  if chain.size < 2 { return 0 }
+  flow_of_chain(chain[..chain.size - 1], outline, edge)
+    + flow(outline.get(chain[chain.size - 2]), outline.get(chain[chain.size - 1]), edge)
+}
+
+proof fn halves_add_up(chain: [Size], middle: Int, outline: [Size], edge: Pair) {
+  require 0 <= middle < chain.size
+  claim flow_of_chain(chain, outline, edge)
+    == flow_of_chain(chain[..middle + 1], outline, edge)
+      + flow_of_chain(chain[middle..], outline, edge)
+
+  if middle < chain.size - 1 {
+    halves_add_up(chain[..chain.size - 1], middle, outline, edge)
+  }
+}
+
+proof fn ring_has_its_steps_flow(steps: [Size], outline: [Size], edge: Pair) {
+  require walks.is_strand(steps, outline, outline.size - 1), walks.is_loop(steps, outline)
+  claim flow_of_chain(steps + [steps[0]], outline, edge) == flow_of_steps(steps, outline, edge)
+
+  prove every count in 0..steps.size {
+    flow_of_chain(steps[..count + 1], outline, edge) == flow_of_steps(steps[..count], outline, edge)
+  }
+
+  prove flow_of_chain(steps, outline, edge) == flow_of_steps(steps[..steps.size - 1], outline, edge)
 }
