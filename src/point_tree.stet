@@ -11,10 +11,12 @@ pub data Entry { point: Point, id: Size }
 // it, and `skip` leads past its last descendant.
 type Node { bounds: Bounds, start: Size, end: Size, skip: Size }
 
-pub type PointTree { entries: List<Entry>, nodes: List<Node> }
+pub type PointTree { pub readonly entries: List<Entry>, nodes: List<Node> }
 
 // Every point has to be finite.
 pub fn PointTree.new(take entries: List<Entry>) -> PointTree {
+  claim is_permutation(result.entries, old entries)
+
   var nodes = List<Node>(), pending = List<(Size, Size)>()
   if not entries.is_empty() { pending.push((0, entries.size)) }
   while pending.pop() is some((start, end)) {

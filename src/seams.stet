@@ -5,7 +5,7 @@
 // own. Following the lips tells which one is.
 
 import ./edges { Edges }
-import ./landings { Landing }
+import ./landings { Landing, are_among }
 import ./mesh { Face }
 
 // A crack that has been followed as far as its latest stop.
@@ -39,6 +39,8 @@ type Search {
 
 // Returns the landings that close seams. Those passed in have to be sorted by vertex, then edge.
 pub fn find(landings: [Landing], faces: [Face], edges: Edges, vertex_count: Size) -> List<Landing> {
+  claim are_among(result, landings)
+
   usable = landings.filter(
     landing => edges.lacks_neighbor(landing.edge) and not would_fold(landing, faces, edges)
   )

@@ -6,7 +6,8 @@
 
 import graph { UnionFind }
 import ./edges { Edges }
-import ./landings { Landing }
+import ./geometry { Point }
+import ./landings { Landing, are_among, are_true, progress_along }
 import ./mesh { Face }
 import ./seams
 
@@ -40,6 +41,8 @@ pub fn Stops.choose(
   vertex_count: Size,
   reach: F64,
 ) -> Stops {
+  claim result.are_from(landings)
+
   var stops = Stops(seams.find(landings, faces, edges, vertex_count), edges)
 
   // Outside a seam, the others could send two edges from one vertex through each other's far ends.
@@ -48,9 +51,14 @@ pub fn Stops.choose(
   // Each item has one vertex's landings, until all of them are stops.
   var undecided = shortening.chunks_by(landing => landing.vertex)
   for halvings in reverse 0..rounds {
+    invariant stops.are_from(landings)
+      and every of_vertex in undecided { are_among(of_vertex, landings) }
+
     width = reach.ldexp(-halvings)
     var chosen = List<Landing>()
     for of_vertex in undecided {
+      invariant are_among(chosen, landings)
+
       near = of_vertex.filter(landing => landing.offset <= width)
       for patch in stops.patches(near, faces, edges) {
         if patch.has_crack { chosen += patch.pending }
@@ -68,8 +76,16 @@ pub fn Stops.choose(
 }
 
 fn Stops.new(landings: [Landing], edges: Edges) -> Stops {
-  var stops = Stops { by_edge: landings.group_by(landing => landing.edge) }
-  for _, edit placed in stops.by_edge { placed.sort_by(stop => stop.order()) }
+  claim result.are_from(landings)
+
+  var stops = Stops {}, sorted = copy landings
+  sorted.sort_by_int(landing => landing.edge)
+  for of_edge in sorted.chunks_by(landing => landing.edge) {
+    invariant stops.are_from(landings)
+
+    stops.by_edge[of_edge[0].edge] = of_edge.sorted_by(stop => stop.order())
+  }
+
   for edge in 0..edges.count() { stops.toggle_stretches(edge, edges) }
   stops
 }
@@ -78,6 +94,18 @@ pub fn Stops.has(self, edge: Size) -> Bool { @by_edge.has(edge) }
 
 // Returns an edge's stops, in order from its lower vertex.
 pub fn Stops.along(self, edge: Size) -> List<Size> {
+  claim every all: List<Landing> {
+    every edges: Edges {
+      every vertices: List<Point> {
+        every reach: F64 {
+          if @are_from(all) and are_true(all, edges, vertices, reach) and edge < edges.count() {
+            are_along(result, edges.ends(edge), vertices, reach)
+          }
+        }
+      }
+    }
+  }
+
   placed = @by_edge.get(edge) else return []
   placed.map(stop => stop.vertex)
 }
@@ -86,6 +114,10 @@ pub fn Stops.along(self, edge: Size) -> List<Size> {
 // with no area, or one on a border that meets another surface. Closed surfaces that only come near
 // each other, like the two sides of a blade, are left apart.
 fn Stops.contacts(self, undecided: [[Landing]], faces: [Face], edges: Edges) -> List<Landing> {
+  claim every all: List<Landing> {
+    if every of_vertex in undecided { are_among(of_vertex, all) } { are_among(result, all) }
+  }
+
   var on_border = Set<Size>(), found = List<Landing>()
   for (low, high) in @unpaired { on_border.extend([low, high]) }
   for of_vertex in undecided {
@@ -100,9 +132,13 @@ fn Stops.contacts(self, undecided: [[Landing]], faces: [Face], edges: Edges) -> 
 
 // Divides one vertex's landings into patches.
 fn Stops.patches(self, landings: [Landing], faces: [Face], edges: Edges) -> List<Patch> {
+  claim every patch in result { are_among(patch.pending, landings) }
+
   stretches = landings.map(landing => @stretch_at(landing, edges))
   var found = Map<Size, Patch>()
   for at, label in patch_labels(landings, stretches, edges) {
+    invariant every _, earlier in found { are_among(earlier.pending, landings) }
+
     landing = landings[at]
     edit patch = found.get_or_insert(label, Patch {})
     is_corner = edges.sides_of(landing.edge).any(side => faces[side.face].has(landing.vertex))
@@ -141,6 +177,10 @@ fn Stops.stretch_at(self, landing: Landing, edges: Edges) -> Stretch? {
 }
 
 fn Stops.add(edit self, take landings: List<Landing>, edges: Edges) {
+  claim every all: List<Landing> {
+    if (old self).are_from(all) and are_among(old landings, all) { @are_from(all) }
+  }
+
   landings.sort_by_int(landing => landing.edge)
   for of_edge in landings.chunks_by(landing => landing.edge) {
     edge = of_edge[0].edge
@@ -165,3 +205,23 @@ fn Stops.toggle_stretches(edit self, edge: Size, edges: Edges) {
 }
 
 fn stretch_between(a: Size, b: Size) -> Stretch { (min(a, b), max(a, b)) }
+
+// Whether each edge's stops are some of its landings, in order.
+pub spec fn Stops.are_from(self, landings: [Landing]) -> Bool {
+  every edge, placed in @by_edge { are_among(placed, landings) and are_in_order(placed, edge) }
+}
+
+spec fn are_in_order(placed: [Landing], edge: Size) -> Bool {
+  every j, stop in placed {
+    stop.edge == edge and every i in 0..j { not (stop.progress < placed[i].progress) }
+  }
+}
+
+// Whether each of these vertices lands on an edge, and none before the one ahead of it in the list.
+pub spec fn are_along(stops: [Size], ends: (Size, Size), vertices: [Point], reach: F64) -> Bool {
+  every j, stop in stops {
+    progress_along(stop, ends, vertices, reach) is some(later) and every i in 0..j {
+      progress_along(stops[i], ends, vertices, reach) is some(earlier) and earlier <= later
+    }
+  }
+}
