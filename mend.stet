@@ -7,13 +7,14 @@ pub module
 
 import ./src/defects
 import ./src/edges { Edges }
+import ./src/fates
 import ./src/geometry
 import ./src/junctions
 import ./src/ledger { Ledger }
 import ./src/mesh
 import ./src/outward
 import ./src/pieces { Pieces }
-import ./src/weld
+import ./src/weld { Welding }
 
 pub type Point = geometry.Point
 pub type Triangle = geometry.Triangle
@@ -57,6 +58,7 @@ pub fn repair(triangles: [Triangle], weld_distance: F64) -> Mended fails Invalid
   claim if succeeds {
     result.fates.size == triangles.size
       and result.sources.size == result.mesh.faces.size
+      and result.flipped.size == result.mesh.faces.size
       and ledger.is_accounted(result.fates, result.sources)
   }
 
@@ -74,9 +76,13 @@ pub fn repair(triangles: [Triangle], weld_distance: F64) -> Mended fails Invalid
     }
   }
 
+  // Every fate is true, as src/fates.stet spells out. So a split triangle's corners are within the
+  // distance too, its parts wind as `flipped` says, and no triangle is dropped without cause.
+  claim if succeeds { is_explained(result, triangles, weld_distance) }
+
   // Every vertex is one of the input's corners.
   claim if succeeds {
-    every vertex in result.mesh.vertices { is_corner(vertex, triangles) }
+    every vertex in result.mesh.vertices { weld.is_corner(vertex, triangles) }
   }
 
   // No face repeats a vertex or another face, and no vertex is missing or unused.
@@ -113,9 +119,9 @@ pub fn repair(triangles: [Triangle], weld_distance: F64) -> Mended fails Invalid
     fail InvalidDistance { distance: weld_distance }
   }
 
-  (vertices, welded) = weld_triangles(triangles, weld_distance)
-  account = junctions.close(welded, vertices, weld_distance)
-  var mended = mesh.compact(vertices, account.faces)
+  welding = Welding(triangles, weld_distance)
+  account = junctions.close(welding, weld_distance)
+  var mended = mesh.compact(welding.vertices, account.faces)
   (flipped, report) = orient(edit mended)
   proof defects.clean_means_watertight(report, mended.faces)
   Mended { mesh: mended, fates: account.fates, sources: account.sources, flipped, report }
@@ -149,58 +155,16 @@ fn orient(edit mended: Mesh) -> (List<Bool>, Report) {
   (flipped, report)
 }
 
-fn weld_triangles(triangles: [Triangle], reach: F64) -> (List<Point>, Ledger) {
-  claim result.1.fates.size == triangles.size
-  claim every vertex in result.0 { is_corner(vertex, triangles) }
-  claim are_in_place(triangles, result.1, result.0, reach)
-
-  // `starts` says where each triangle is in `corners`, which leaves out those that aren't finite.
-  var corners = List<Point>(), starts = List<Size?>()
-  for id, triangle in triangles {
-    invariant starts.size == id and every corner in corners { is_corner(corner, triangles) }
-    invariant every earlier, start in starts {
-      if start is some(at) {
-        at + 3 <= corners.size
-          and every k in 0..3 { identical(corners[at + k], triangles[earlier][k]) }
-      }
+// Whether the mesh and the fates are what some welding of the triangles, and some splitting, gave.
+spec fn is_explained(mended: Mended, triangles: [Triangle], reach: F64) -> Bool {
+  unflipped = mesh.all_wound(mended.mesh.faces, mended.flipped)
+  any welding: Welding {
+    any account: Ledger {
+      welding.is_of(triangles, reach)
+        and fates.are_true(account, welding, reach)
+        and account.fates == mended.fates
+        and account.sources == mended.sources
+        and mesh.is_same_shape(mended.mesh.vertices, unflipped, welding.vertices, account.faces)
     }
-
-    if triangle.all(corner => corner.is_finite()) {
-      starts.push(corners.size)
-      corners.extend(triangle)
-    } else {
-      starts.push(none)
-    }
-  }
-
-  welded = weld.weld(corners, reach)
-  var account = Ledger()
-  for id, start in starts {
-    invariant account.fates.size == id and are_in_place(triangles, account, welded.vertices, reach)
-
-    if start is some(at) {
-      account.keep([welded.vertex_of[at], welded.vertex_of[at + 1], welded.vertex_of[at + 2]])
-    } else {
-      account.drop(:not_finite)
-    }
-  }
-
-  (welded.vertices, account)
-}
-
-spec fn are_in_place(
-  triangles: [Triangle],
-  account: Ledger,
-  vertices: [Point],
-  reach: F64,
-) -> Bool {
-  every id, triangle in triangles {
-    if account.kept_face(id) is some(face) { mesh.is_in_place(triangle, face, vertices, reach) }
-  }
-}
-
-spec fn is_corner(vertex: Point, triangles: [Triangle]) -> Bool {
-  any triangle in triangles {
-    any corner in triangle { identical(vertex, corner) }
   }
 }

@@ -1,63 +1,126 @@
 // Closes cracks by splitting each edge at the corners that land partway along it.
 
-import ./edges { Edges }
-import ./geometry { Point }
+import ./edges { Edges, are_exact }
+import ./fates
 import ./landings
 import ./ledger { Ledger }
-import ./mesh { Face }
+import ./mesh { Face, is_collapsed, repeats }
 import ./stops { Stops }
 import ./subdivide
+import ./weld { Welding }
 
-// Returns the account after splitting. `welded` can't have any splits yet.
+// Returns the account after splitting.
 //
 // Only the welded edges are searched. Splitting bends an edge toward a corner, which can bring it
 // within reach of another, and following those could drag the edge any distance.
-pub fn close(take welded: Ledger, vertices: [Point], reach: F64) -> Ledger {
-  claim result.fates.size == (old welded).fates.size
-  claim keeps_faces_of(result, old welded)
+pub fn close(welding: Welding, reach: F64) -> Ledger {
+  claim result.fates.size == welding.wholes.size and fates.are_true(result, welding, reach)
 
+  vertices = welding.vertices
+  welded = unsplit(welding)
   edges = Edges(welded.faces, vertices.size)
   found = landings.find(welded.faces, edges, vertices, reach)
+  proof unsplit_fates_are_true(welded, welding, reach)
   if found.is_empty() { return welded }
 
   stops = Stops.choose(found, welded.faces, edges, vertices.size, reach)
+  prove stops.lie_along(edges, vertices, reach)
   var account = Ledger()
   for triangle, fate in welded.fates {
-    invariant account.fates.size == triangle and keeps_faces_of(account, welded)
+    invariant account.fates.size == triangle and fates.are_true(account, welding, reach)
 
+    spec before = account
     match fate {
       // If splitting has dropped the original, its copy goes for the same reason.
-      :dropped(:duplicate_of(original)) if account.fates[original] is :dropped(reason) =>
+      :dropped(:duplicate_of(original)) if account.fates[original] is :dropped(reason) => {
         account.drop(reason)
-      :dropped(reason) => account.drop(reason)
+        proof fates.stay_true(before, account, welding, reach)
+        proof fates.hold_for_a_copy(triangle, original, account, welding, reach)
+      }
+      :dropped(reason) => {
+        account.drop(reason)
+        prove fates.is_true(triangle, account, welding, reach)
+      }
       :split(_) => panic("welding doesn't split a triangle")
       :kept(id) => {
         (face, around) = (welded.faces[id], edges.around(id))
         if around.any(edge => stops.has(edge)) {
-          account.split(subdivide.subdivide(face, stops_around(face, around, stops), vertices))
+          added = stops_around(face, around, stops)
+          prove every side in 0..3 {
+            around[side] < edges.count()
+              and edges.ends(around[side])
+                == (min(face[side], face[(side + 1) % 3]), max(face[side], face[(side + 1) % 3]))
+          } by {
+            are_exact(edges)
+          }
+
+          prove fates.are_around(face, added, vertices, reach)
+          parts = subdivide.subdivide(face, added, vertices)
+          prove fates.divides(face, parts, vertices, reach)
+          account.split(parts)
+          proof fates.hold_for_a_split(triangle, face, parts, account, welding, reach)
         } else {
           account.keep(face)
+          prove fates.is_true(triangle, account, welding, reach)
         }
       }
     }
+
+    proof fates.stay_true(before, account, welding, reach)
+  }
+
+  account
+}
+
+fn unsplit(welding: Welding) -> Ledger {
+  claim result.fates.size == welding.wholes.size and is_unsplit(result, welding)
+
+  var account = Ledger()
+  for triangle, whole in welding.wholes {
+    invariant account.fates.size == triangle and is_unsplit(account, welding)
+
+    if whole is some(face) { account.keep(face) } else { account.drop(:not_finite) }
   }
 
   account
 }
 
 fn stops_around(face: Face, around: [Size; 3], stops: Stops) -> [List<Size>; 3] {
-  var found: [List<Size>; 3] = [[], [], []]
-  for corner in 0..3 {
-    found[corner] = stops.along(around[corner])
-    if face[corner] > face[(corner + 1) % 3] { found[corner].reverse() }
-  }
+  [a, b, c] = face
+  [
+    stops_from(a, b, around[0], stops),
+    stops_from(b, c, around[1], stops),
+    stops_from(c, a, around[2], stops),
+  ]
+}
 
+fn stops_from(from: Size, to: Size, edge: Size, stops: Stops) -> List<Size> {
+  var found = stops.along(edge)
+  if from > to { found.reverse() }
   found
 }
 
-// Whether each triangle that's still whole has the face that welding gave it.
-spec fn keeps_faces_of(account: Ledger, welded: Ledger) -> Bool {
-  every triangle in 0..account.fates.size {
-    account.kept_face(triangle) is none or account.kept_face(triangle) == welded.kept_face(triangle)
+// Whether each fate follows from welding alone.
+spec fn is_unsplit(account: Ledger, welding: Welding) -> Bool {
+  every triangle, fate in account.fates {
+    if welding.whole(triangle) is some(whole) {
+      match fate {
+        :kept(face) => account.faces[face] == whole
+        :dropped(:collapsed) => is_collapsed(whole)
+        :dropped(:duplicate_of(original)) => original < triangle
+          and account.fates[original] is :kept(_)
+          and not is_collapsed(whole)
+          and welding.whole(original) is some(same)
+          and repeats(whole, same)
+        else => false
+      }
+    } else {
+      fate is :dropped(:not_finite)
+    }
   }
+}
+
+proof fn unsplit_fates_are_true(account: Ledger, welding: Welding, reach: F64) {
+  require is_unsplit(account, welding)
+  claim fates.are_true(account, welding, reach)
 }

@@ -1,6 +1,6 @@
 // Collects a mesh's faces, and keeps account of what became of each triangle.
 
-import ./mesh { Face, is_collapsed }
+import ./mesh { Face, is_collapsed, repeats }
 
 // What became of a triangle. The numbers are positions in the mesh's faces.
 pub type Fate =
@@ -14,7 +14,7 @@ pub type Reason =
   | not_finite
   // The triangle shrank to a line or a point.
   | collapsed
-  // This earlier triangle already has a face with the same three vertices, in either winding.
+  // This earlier triangle, or one of its parts, has the same three vertices, in either winding.
   | duplicate_of(Size)
   // The triangle was split, and earlier triangles already have all of its parts.
   | covered
@@ -42,19 +42,29 @@ pub type Ledger {
 }
   claim @sources.size == @faces.size and is_accounted(@fates, @sources)
   claim mesh.are_distinct(@faces) and every face in @faces { @owners.has(sorted(face)) }
+  claim every key, owner in @owners {
+    any id, face in @faces { sorted(face) == key and @sources[id] == owner }
+  }
 
 pub fn Ledger.new() -> Ledger { Ledger {} }
 
 // Each of drop, keep and split records the next triangle.
 pub fn Ledger.drop(edit self, reason: Reason) {
-  claim @follows(old self, none)
+  claim @follows(old self) and @fates.last() == :dropped(reason)
 
   @fates.push(:dropped(reason))
 }
 
 // Keeps the triangle as one face, unless that's collapsed or a duplicate.
 pub fn Ledger.keep(edit self, face: Face) {
-  claim @follows(old self, face)
+  claim @follows(old self)
+  claim match @fates[old @fates.size] {
+    :kept(id) => @faces[id] == face
+    :dropped(:collapsed) => is_collapsed(face)
+    :dropped(:duplicate_of(original)) =>
+      not is_collapsed(face) and (old self).has_from(original, face)
+    else => false
+  }
 
   if is_collapsed(face) {
     @drop(:collapsed)
@@ -71,7 +81,7 @@ pub fn Ledger.keep(edit self, face: Face) {
 // Replaces the triangle by those of its parts that aren't duplicates.
 pub fn Ledger.split(edit self, parts: [Face]) {
   require parts.all(part => not is_collapsed(part))
-  claim @follows(old self, none)
+  claim @follows(old self) and @has_split(old @fates.size, parts)
 
   var added = List<Size>()
   for part in parts {
@@ -112,17 +122,34 @@ spec fn names(fate: Fate, face: Int) -> Bool {
   }
 }
 
-// Returns the face of a triangle that was kept whole.
-pub spec fn Ledger.kept_face(self, triangle: Int) -> Face? {
-  if @fates.get(triangle) is some(:kept(face)) { @faces.get(face) } else { none }
+// Whether one of a triangle's faces has these three vertices.
+pub spec fn Ledger.has_from(self, triangle: Int, face: Face) -> Bool {
+  any id, other in @faces { @sources[id] == triangle and repeats(face, other) }
 }
 
-// Whether this has one more triangle than `before`, and the earlier ones' kept faces are the same.
-// If the new triangle was kept, its face is `kept`.
-spec fn Ledger.follows(self, before: Ledger, kept: Face?) -> Bool {
+// Whether each part has the vertices of a face that came from an earlier triangle than this one.
+pub spec fn Ledger.has_all_before(self, triangle: Int, parts: [Face]) -> Bool {
+  every part in parts {
+    any id, other in @faces { @sources[id] < triangle and repeats(part, other) }
+  }
+}
+
+// Whether a triangle's fate is what comes of splitting it into these parts.
+pub spec fn Ledger.has_split(self, triangle: Int, parts: [Face]) -> Bool {
+  fate = @fates.get(triangle) else return false
+  match fate {
+    :split(ids) => @has_all_before(triangle + 1, parts)
+      and every id in ids { parts.has(@faces[id]) }
+    :dropped(:collapsed) => parts.size == 0
+    :dropped(:covered) => parts.size > 0 and @has_all_before(triangle, parts)
+    else => false
+  }
+}
+
+// Whether this has one more triangle than `before`, and the earlier ones are as they were.
+pub spec fn Ledger.follows(self, before: Ledger) -> Bool {
   @fates.size == before.fates.size + 1
-    and (@kept_face(before.fates.size) is none or @kept_face(before.fates.size) == kept)
-    and every triangle in 0..before.fates.size {
-      @kept_face(triangle) == before.kept_face(triangle)
-    }
+    and before.fates.is_prefix_of(@fates)
+    and before.faces.is_prefix_of(@faces)
+    and before.sources.is_prefix_of(@sources)
 }

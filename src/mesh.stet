@@ -196,7 +196,7 @@ pub spec fn is_in_place(triangle: Triangle, face: Face, vertices: [Point], reach
 }
 
 // Whether two lists of faces have their corners at the same points.
-spec fn is_same_shape(
+pub spec fn is_same_shape(
   vertices: [Point],
   faces: [Face],
   old_vertices: [Point],

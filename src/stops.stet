@@ -7,7 +7,7 @@
 import graph { UnionFind }
 import ./edges { Edges }
 import ./geometry { Point }
-import ./landings { Landing, are_among, are_true, progress_along }
+import ./landings { Landing, are_among, progress_along }
 import ./mesh { Face }
 import ./seams
 
@@ -94,18 +94,6 @@ pub fn Stops.has(self, edge: Size) -> Bool { @by_edge.has(edge) }
 
 // Returns an edge's stops, in order from its lower vertex.
 pub fn Stops.along(self, edge: Size) -> List<Size> {
-  claim every all: List<Landing> {
-    every edges: Edges {
-      every vertices: List<Point> {
-        every reach: F64 {
-          if @are_from(all) and are_true(all, edges, vertices, reach) and edge < edges.count() {
-            are_along(result, edges.ends(edge), vertices, reach)
-          }
-        }
-      }
-    }
-  }
-
   placed = @by_edge.get(edge) else return []
   placed.map(stop => stop.vertex)
 }
@@ -214,6 +202,14 @@ pub spec fn Stops.are_from(self, landings: [Landing]) -> Bool {
 spec fn are_in_order(placed: [Landing], edge: Size) -> Bool {
   every j, stop in placed {
     stop.edge == edge and every i in 0..j { not (stop.progress < placed[i].progress) }
+  }
+}
+
+pub spec fn Stops.lie_along(self, edges: Edges, vertices: [Point], reach: F64) -> Bool {
+  every edge in 0..edges.count() {
+    if @by_edge.get(edge) is some(placed) {
+      are_along(placed.map(stop => stop.vertex), edges.ends(edge), vertices, reach)
+    }
   }
 }
 
