@@ -90,8 +90,6 @@ fn borders(edges: Edges) -> List<Border> {
 
   // A walk from an odd vertex stops at another. Once those are gone, only loops are left.
   for start in starts {
-    invariant are_moved(all, open.sides, found)
-
     if open.count_at(start) % 2 == 1 { found += open.borders_from(start) }
   }
 
@@ -99,12 +97,7 @@ fn borders(edges: Edges) -> List<Border> {
     invariant are_moved(all, open.sides, found)
       and every earlier in 0..at { none_leaves(open.sides, starts[earlier]) }
 
-    while open.count_at(start) > 0 {
-      invariant are_moved(all, open.sides, found)
-        and every earlier in 0..at { none_leaves(open.sides, starts[earlier]) }
-
-      found += open.borders_from(start)
-    }
+    while open.count_at(start) > 0 { found += open.borders_from(start) }
   }
 
   prove every side in open.sides { side is none }
@@ -272,20 +265,6 @@ pub proof fn clean_means_watertight(listed: Report, faces: [Face]) {
     lists_overshared_edges(listed.overshared_edges, faces)
   require lists_one_sided_pieces(listed.one_sided_pieces, faces)
   claim listed.is_clean() == mesh.is_watertight(faces)
-
-  if listed.borders.first() is some(border) {
-    prove is_on_a_border(
-      listed.borders,
-      border.vertices[0],
-      border.vertices.get(1) else border.vertices[0],
-    )
-    prove not mesh.is_watertight(faces)
-  }
-
-  if listed.overshared_edges.first() is some(edge) { prove edge.is_true_of(faces) }
-  if listed.one_sided_pieces.first() is some(piece) {
-    prove any face in piece.faces { would_clash(face, List<Bool>(), faces) }
-  }
 }
 
 pub proof fn stays_one_sided(piece: OneSidedPiece, faces: [Face], flipped: [Bool]) {

@@ -35,9 +35,6 @@ pub fn Edges.new(faces: [Face], vertex_count: Size) -> Edges {
   sides = sorted_sides(faces, vertex_count)
   var starts = List<Size>(), by_face = List<[Size; 3]>.filled(faces.size, [0; 3])
   for at, side in sides {
-    invariant by_face.size == faces.size
-      and is_rising(starts)
-      and every start in starts { start < at }
     invariant at == 0
       or (starts.first() == 0
         and by_face[sides[at - 1].face][sides[at - 1].corner] == starts.size - 1)
@@ -157,8 +154,6 @@ pub proof fn are_exact(edges: Edges) {
 
   prove every face in 0..edges.faces.size {
     every corner in 0..3 { edges.has_side_of(face, corner) }
-  } by {
-    side_has_an_edge(edges, face, corner)
   }
 
   prove every a: Size {
@@ -170,19 +165,6 @@ pub proof fn are_exact(edges: Edges) {
   } by {
     spec face = faces_at(edges.faces, a, b)[0]
     prove edges.has_side_of(face, 0) and edges.has_side_of(face, 1) and edges.has_side_of(face, 2)
-    prove every corner in 0..3 { edges.is_edge(edges.around(face)[corner]) }
-  }
-}
-
-proof fn side_has_an_edge(edges: Edges, face: Int, corner: Int) {
-  require 0 <= face < edges.faces.size, 0 <= corner < 3
-  claim edges.has_side_of(face, corner)
-
-  prove has_side(edges.sides, face, corner)
-
-  if edges.sides.find_where(side => side.face == face and side.corner == corner) is some(at) {
-    spec edge = edges.around(face)[corner]
-    prove edges.sides_of(edge)[at - edges.starts[edge]] == edges.sides[at]
   }
 }
 
@@ -192,20 +174,6 @@ proof fn edge_has_its_faces(edges: Edges, edge: Size) {
 
   spec ids = edges.sides_of(edge).map(side => Int(side.face))
   spec (low, high) = edges.ends(edge)
-  prove every side in edges.sides_of(edge) {
-    side.is_of(edges.faces) and edges.around(side.face)[side.corner] == edge
-  }
-
-  prove edges.sides_of(edge)[0].ends() == (low, high)
-  prove every side in edges.sides_of(edge) { side.ends() == (low, high) }
-  prove every id, face in edges.faces {
-    if has_edge(face, low, high) { ids.has(id) }
-  } by {
-    side_has_an_edge(edges, id, 0)
-    side_has_an_edge(edges, id, 1)
-    side_has_an_edge(edges, id, 2)
-    prove any side in edges.sides_of(edge) { side.face == id }
-  }
 
   mesh.are_faces_at(ids, edges.faces, low, high)
 }

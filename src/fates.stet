@@ -103,6 +103,4 @@ pub proof fn hold_for_a_split(
   require welding.whole(triangle) == whole, divides(whole, parts, welding.vertices, reach)
   require account.has_split(triangle, parts)
   claim is_true(triangle, account, welding, reach)
-
-  prove divides_in_some_order(whole, parts, welding.vertices, reach)
 }

@@ -114,8 +114,6 @@ pub proof fn are_faces_at(ids: [Int], faces: [Face], a: Int, b: Int) {
   }
 
   claim ids == faces_at(faces, a, b)
-
-  same_members_sorted(ids, faces_at(faces, a, b), (x, y) => x < y)
 }
 
 // Returns the two faces at an edge, unless it has more or fewer.

@@ -26,9 +26,6 @@ pub fn Pieces.new(edges: Edges, face_count: Size) -> Pieces {
   var spread = Spread(edges, face_count)
   spec found = spread
   for edge in 0..edges.count() {
-    invariant spread.piece_of == found.piece_of
-      and spread.is_opposed == found.is_opposed
-      and spread.kinds.size == found.kinds.size
     invariant every piece, kind in spread.kinds {
       (kind is :one_sided) == (found.kinds[piece] is :one_sided)
     }
@@ -80,9 +77,6 @@ fn Spread.new(edges: Edges, face_count: Size) -> Spread {
   }
 
   for face in 0..face_count {
-    invariant spread.is_sound(edges.faces)
-      and every earlier in 0..face { spread.is_reached[earlier] }
-
     if not spread.is_reached[face] { spread.add_piece(face, edges) }
   }
 
@@ -107,7 +101,6 @@ fn Spread.add_piece(edit self, first: Size, edges: Edges) {
 
     for corner in 0..3 {
       invariant @is_growing(old self, first, kind, edges.faces) and @is_in(face, @kinds.size)
-      invariant every waiting in pending { @is_in(waiting, @kinds.size) }
       invariant every done in 0..@is_reached.size {
         if @is_in(done, @kinds.size) and not has_face(pending, done) {
           every side in 0..3 {

@@ -61,7 +61,6 @@ fn sides_by_low(faces: [Face], vertex_count: Size) -> (List<Side>, List<Size>) {
   spec starts = next
   var sides = List.filled(3 * faces.size, Side { face: 0, corner: 0, from: 0, to: 0 })
   for number in 0..3 * faces.size {
-    invariant next.size == starts.size and sides.size == 3 * faces.size
     invariant every vertex, end in next { end == starts[vertex] + count_low(faces, vertex, number) }
     invariant every vertex in 0..vertex_count {
       every at in starts[vertex]..next[vertex] {
@@ -83,9 +82,9 @@ fn sides_by_low(faces: [Face], vertex_count: Size) -> (List<Side>, List<Size>) {
 
     side = side_of(number / 3, faces[number / 3], number % 3)
     prove side.low() == low_of(faces, number) and side.number() == number
-    prove count_low(faces, side.low(), number + 1) == count_low(faces, side.low(), number) + 1
-    prove side.low() < vertex_count and next[side.low()] < starts[side.low() + 1]
-    prove every vertex in 0..vertex_count { next[vertex] <= starts[vertex + 1] }
+
+    // The bucket still has room, so this overwrites no side of the next one.
+    prove next[side.low()] < starts[side.low() + 1]
     sides[next[side.low()]] = side
     next[side.low()] += 1
   }

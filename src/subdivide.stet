@@ -37,15 +37,12 @@ fn Outline.parts(self, side_of: [Size]) -> List<Face> {
   var parts = List<Face>()
   loops = walks.untangle(@ids)
   for done, steps in loops {
-    invariant all_follow(parts, @ids)
     invariant every edge: Pair {
       flow_round(parts, edge) == flow_of_strands(loops[..done], @ids, edge)
     }
 
     if steps.size < 3 {
-      prove every edge: Pair { flow_of_steps(steps, @ids, edge) == 0 } by {
-        ring_has_its_steps_flow(steps, @ids, edge)
-      }
+      prove every edge: Pair { flow_of_steps(steps, @ids, edge) == 0 }
 
       continue
     }
@@ -83,7 +80,6 @@ fn Outline.fill(self, ab: [Size], bc: [Size], ca: [Size], edit parts: List<Face>
 
   if ab.size == 2 and bc.size == 2 and ca.size == 2 {
     parts.push([@ids[ab[0]], @ids[bc[0]], @ids[ca[0]]])
-    prove if is_ring(ab, bc, ca) { is_cyclic(ab[0], bc[0], ca[0]) }
     return
   }
 
@@ -111,8 +107,6 @@ fn Outline.cut(self, ab: [Size], bc: [Size], ca: [Size], edit parts: List<Face>)
   prove every edge: Pair {
     flow_of_chain(ab, @ids, edge)
       == flow_of_chain(ab[..middle + 1], @ids, edge) + flow_of_chain(ab[middle..], @ids, edge)
-  } by {
-    halves_add_up(ab, middle, @ids, edge)
   }
 
   @fill(ab[..middle + 1], [ab[middle], ca[0]], ca, edit parts)
