@@ -1,10 +1,12 @@
 // Lists the defects that remain in a mesh.
 
 import ./edges { Edges, are_exact }
-import ./sides { Side }
-import ./mesh { Face, faces_at, do_clash, neighbors_at }
+import ./mesh { Face, do_clash, faces_at, neighbors_at }
 import ./pieces { Pieces, cannot_agree, has_face, is_connected, would_clash }
+import ./sides { Side }
 import ./walks
+
+part proofs/defects
 
 pub data Report {
   borders: List<Border>,
@@ -260,28 +262,6 @@ pub spec fn are_the_one_sided(listed: [OneSidedPiece], pieces: Pieces) -> Bool {
     }
 }
 
-pub proof fn clean_means_watertight(listed: Report, faces: [Face]) {
-  require lists_open_edges(listed.borders, faces),
-    lists_overshared_edges(listed.overshared_edges, faces)
-  require lists_one_sided_pieces(listed.one_sided_pieces, faces)
-  claim listed.is_clean() == mesh.is_watertight(faces)
-}
-
-pub proof fn stays_one_sided(piece: OneSidedPiece, faces: [Face], flipped: [Bool]) {
-  require mesh.are_distinct(faces), piece.is_true_of(faces)
-  require every face in piece.faces { flipped.get(face) == false }
-
-  spec after = mesh.all_wound(faces, flipped)
-  claim piece.is_true_of(after)
-
-  prove every a: Size {
-    every b: Size { faces_at(after, a, b) == faces_at(faces, a, b) }
-  }
-
-  prove is_connected(piece.faces, after)
-  prove cannot_agree(piece.faces, after)
-}
-
 // Whether the borders run along every edge that has just one face, and along no other.
 pub spec fn lists_open_edges(borders: [Border], faces: [Face]) -> Bool {
   have_edges(borders) and every a: Size {
@@ -333,34 +313,4 @@ spec fn has_step(path: [Size], a: Size, b: Size) -> Bool {
 
 spec fn is_pair(from: Size, to: Size, a: Size, b: Size) -> Bool {
   (from == a and to == b) or (from == b and to == a)
-}
-
-spec fn has_side_between(sides: [Side?], a: Size, b: Size) -> Bool {
-  any slot in sides { slot is some(side) and is_pair(side.from, side.to, a, b) }
-}
-
-spec fn none_leaves(sides: [Side?], vertex: Size) -> Bool {
-  every slot in sides { slot is not some(side) or side.from != vertex }
-}
-
-spec fn is_remainder(after: [Side?], before: [Side?]) -> Bool {
-  after.size == before.size and every id, slot in after { slot is none or slot == before[id] }
-}
-
-// Whether the sides that were taken are on the borders, and nothing else is.
-spec fn are_moved(before: [Side?], after: [Side?], borders: [Border]) -> Bool {
-  have_edges(borders) and is_remainder(after, before) and every a: Size {
-    every b: Size {
-      has_side_between(before, a, b)
-        == (has_side_between(after, a, b) or is_on_a_border(borders, a, b))
-    }
-  }
-}
-
-spec fn are_walked(before: [Side?], after: [Side?], walk: [Size]) -> Bool {
-  is_remainder(after, before) and every a: Size {
-    every b: Size {
-      has_side_between(before, a, b) == (has_side_between(after, a, b) or has_step(walk, a, b))
-    }
-  }
 }

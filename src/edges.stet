@@ -4,6 +4,8 @@
 import ./mesh { Face, faces_at, has_edge }
 import ./sides { Side, are_sides_of, are_sorted, has_side, sorted_sides }
 
+part proofs/edges
+
 // Edge e has sides[starts[e]..starts[e + 1]], in the order of their faces.
 pub type Edges {
   sides: List<Side>,
@@ -16,16 +18,10 @@ pub type Edges {
   claim @by_face.size == @faces.size
   // Each side is among those of its own edge, and sides share an edge if they have the same ends.
   claim every at, side in @sides {
-    @by_face[side.face][side.corner] + 1 < @starts.size
-      and @starts[@by_face[side.face][side.corner]]
-        <= at
-        < @starts[@by_face[side.face][side.corner] + 1]
+    edge_of(side, @by_face) + 1 < @starts.size and is_in_run(at, edge_of(side, @by_face), @starts)
   }
   claim every one in @sides {
-    every other in @sides {
-      (@by_face[one.face][one.corner] == @by_face[other.face][other.corner])
-        == (one.ends() == other.ends())
-    }
+    every other in @sides { are_grouped(one, other, @by_face) }
   }
 
 pub fn Edges.new(faces: [Face], vertex_count: Size) -> Edges {
@@ -35,21 +31,14 @@ pub fn Edges.new(faces: [Face], vertex_count: Size) -> Edges {
   sides = sorted_sides(faces, vertex_count)
   var starts = List<Size>(), by_face = List<[Size; 3]>.filled(faces.size, [0; 3])
   for at, side in sides {
+    invariant by_face.size == faces.size
+      and is_rising(starts)
+      and every start in starts { start < at }
     invariant at == 0
-      or (starts.first() == 0
-        and by_face[sides[at - 1].face][sides[at - 1].corner] == starts.size - 1)
+      or (starts.first() == 0 and edge_of(sides[at - 1], by_face) == starts.size - 1)
+    invariant every i in 0..at { is_in_run(i, edge_of(sides[i], by_face), starts) }
     invariant every i in 0..at {
-      by_face[sides[i].face][sides[i].corner] < starts.size
-        and starts[by_face[sides[i].face][sides[i].corner]]
-          <= i
-          < (starts.get(by_face[sides[i].face][sides[i].corner] + 1) else at)
-    }
-
-    invariant every i in 0..at {
-      every j in 0..at {
-        (by_face[sides[i].face][sides[i].corner] == by_face[sides[j].face][sides[j].corner])
-          == (sides[i].ends() == sides[j].ends())
-      }
+      every j in 0..at { are_grouped(sides[i], sides[j], by_face) }
     }
 
     if at == 0 or side.ends() != sides[at - 1].ends() { starts.push(at) }
@@ -75,10 +64,10 @@ pub fn Edges.other_end(self, edge: Size, end: Size) -> Size {
 // Whether an edge has an odd number of faces, so that they can't all be paired.
 pub fn Edges.lacks_neighbor(self, edge: Size) -> Bool { @sides_of(edge).size % 2 == 1 }
 
-pub fn Edges.between(self, a: Size, b: Size) -> Size? {
+pub fn Edges.joins(self, a: Size, b: Size) -> Bool {
   ends = (min(a, b), max(a, b))
-  side = try @sides.get(@sides.partition_point(side => side.ends() < ends))
-  if side.ends() == ends { @by_face[side.face][side.corner] } else { none }
+  @sides.get(@sides.partition_point(side => side.ends() < ends)) is some(side)
+    and side.ends() == ends
 }
 
 // Returns the edge that leaves each of a face's corners.
@@ -102,78 +91,22 @@ pub fn Edges.flip(edit self, flipped: [Bool]) {
   @faces = proof_only(mesh.all_wound(@faces, flipped))
 }
 
+spec fn edge_of(side: Side, by_face: [[Size; 3]]) -> Int {
+  if side.face < by_face.size and side.corner < 3 { by_face[side.face][side.corner] } else { -1 }
+}
+
+spec fn is_in_run(at: Int, edge: Int, starts: [Size]) -> Bool {
+  0 <= edge < starts.size
+    and starts[edge] <= at
+    and (edge + 1 == starts.size or at < starts[edge + 1])
+}
+
+spec fn are_grouped(one: Side, other: Side, by_face: [[Size; 3]]) -> Bool {
+  (edge_of(one, by_face) == edge_of(other, by_face)) == (one.ends() == other.ends())
+}
+
 spec fn is_rising(numbers: [Size]) -> Bool {
   every j, number in numbers {
     every i in 0..j { numbers[i] < number }
   }
-}
-
-// Whether each edge has the sides of exactly the faces that meet there, and each side is in the one
-// edge that has its ends.
-pub spec fn Edges.is_exact(self) -> Bool {
-  (every edge in 0..@count() { @is_edge(edge) })
-    and (every face in 0..@faces.size {
-      every corner in 0..3 { @has_side_of(face, corner) }
-    })
-    and (every a: Size {
-      every b: Size {
-        if faces_at(@faces, a, b).size > 0 {
-          any edge in 0..@count() { @ends(edge) == (min(a, b), max(a, b)) }
-        }
-      }
-    })
-    and every edge in 0..@count() {
-      every other in 0..edge { @ends(other) != @ends(edge) }
-    }
-}
-
-spec fn Edges.is_edge(self, edge: Size) -> Bool {
-  edge < @count()
-    and @sides_of(edge).size > 0
-    and @ends(edge).0 < @ends(edge).1
-    and @sides_of(edge).map(side => Int(side.face))
-      == faces_at(@faces, @ends(edge).0, @ends(edge).1)
-    and every side in @sides_of(edge) {
-      side.is_of(@faces) and side.ends() == @ends(edge) and @around(side.face)[side.corner] == edge
-    }
-}
-
-spec fn Edges.has_side_of(self, face: Int, corner: Int) -> Bool {
-  0 <= face < @faces.size
-    and 0 <= corner < 3
-    and @around(face)[corner] < @count()
-    and has_side(@sides_of(@around(face)[corner]), face, corner)
-}
-
-pub proof fn are_exact(edges: Edges) {
-  claim edges.is_exact()
-
-  prove every edge in 0..edges.count() { edges.is_edge(edge) } by {
-    edge_has_its_faces(edges, edge)
-  }
-
-  prove every face in 0..edges.faces.size {
-    every corner in 0..3 { edges.has_side_of(face, corner) }
-  }
-
-  prove every a: Size {
-    every b: Size {
-      if faces_at(edges.faces, a, b).size > 0 {
-        any edge in 0..edges.count() { edges.ends(edge) == (min(a, b), max(a, b)) }
-      }
-    }
-  } by {
-    spec face = faces_at(edges.faces, a, b)[0]
-    prove edges.has_side_of(face, 0) and edges.has_side_of(face, 1) and edges.has_side_of(face, 2)
-  }
-}
-
-proof fn edge_has_its_faces(edges: Edges, edge: Size) {
-  require edge < edges.count()
-  claim edges.is_edge(edge)
-
-  spec ids = edges.sides_of(edge).map(side => Int(side.face))
-  spec (low, high) = edges.ends(edge)
-
-  mesh.are_faces_at(ids, edges.faces, low, high)
 }

@@ -8,6 +8,8 @@ import ./stops { are_along }
 import ./subdivide { outline_of, tiles }
 import ./weld { Welding }
 
+part proofs/fates
+
 pub spec fn are_true(account: Ledger, welding: Welding, reach: F64) -> Bool {
   every triangle in 0..account.fates.size { is_true(triangle, account, welding, reach) }
 }
@@ -69,38 +71,4 @@ spec fn are_between(from: Size, to: Size, stops: [Size], vertices: [Point], reac
     vertices,
     reach,
   )
-}
-
-pub proof fn stay_true(before: Ledger, after: Ledger, welding: Welding, reach: F64) {
-  require are_true(before, welding, reach), after.follows(before)
-  claim every triangle in 0..before.fates.size { is_true(triangle, after, welding, reach) }
-}
-
-pub proof fn hold_for_a_copy(
-  triangle: Size,
-  original: Size,
-  account: Ledger,
-  welding: Welding,
-  reach: F64,
-) {
-  require original < triangle < account.fates.size, is_true(original, account, welding, reach)
-  require account.fates[original] is :dropped(_), account.fates[triangle] == account.fates[original]
-  require welding.whole(triangle) is some(whole)
-    and welding.whole(original) is some(same)
-    and repeats(whole, same)
-    and not is_collapsed(whole)
-  claim is_true(triangle, account, welding, reach)
-}
-
-pub proof fn hold_for_a_split(
-  triangle: Size,
-  whole: Face,
-  parts: List<Face>,
-  account: Ledger,
-  welding: Welding,
-  reach: F64,
-) {
-  require welding.whole(triangle) == whole, divides(whole, parts, welding.vertices, reach)
-  require account.has_split(triangle, parts)
-  claim is_true(triangle, account, welding, reach)
 }

@@ -91,7 +91,7 @@ fn Search.run(edit self, edges: Edges) {
 fn would_fold(landing: Landing, faces: [Face], edges: Edges) -> Bool {
   edges.sides_of(landing.edge).any(side => {
     opposite = faces[side.face][(side.corner + 2) % 3]
-    opposite == landing.vertex or edges.between(opposite, landing.vertex) is not none
+    opposite == landing.vertex or edges.joins(opposite, landing.vertex)
   })
 }
 

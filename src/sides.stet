@@ -2,6 +2,8 @@
 
 import ./mesh { Face }
 
+part proofs/sides
+
 // `corner` is the position of `from` in the face.
 pub data Side { face: Size, corner: Size, from: Size, to: Size }
 
@@ -165,9 +167,6 @@ pub spec fn Side.is_of(self, faces: [Face]) -> Bool {
     and @to == faces[@face][(@corner + 1) % 3]
 }
 
-// Sides are numbered in the order of their faces and corners.
-spec fn Side.number(self) -> Int { 3 * @face + @corner }
-
 pub spec fn are_sides_of(sides: [Side], faces: [Face]) -> Bool {
   (every side in sides { side.is_of(faces) }) and every face in 0..faces.size {
     every corner in 0..3 { has_side(sides, face, corner) }
@@ -181,35 +180,6 @@ pub spec fn has_side(sides: [Side], face: Int, corner: Int) -> Bool {
 spec fn comes_before(a: Side, b: Side) -> Bool {
   a.low() < b.low()
     or (a.low() == b.low() and (a.high() < b.high() or (a.high() == b.high() and a.face < b.face)))
-}
-
-// The lower vertex of the side with this number.
-spec fn low_of(faces: [Face], number: Int) -> Int {
-  opaque
-
-  claim result >= 0
-
-  face = faces.get(number / 3) else return 0
-  if number < 0 { 0 } else { min(face[number % 3], face[(number % 3 + 1) % 3]) }
-}
-
-// How many of the first `count` sides have this lower vertex.
-spec fn count_low(faces: [Face], vertex: Int, count: Int) -> Int {
-  claim result >= 0
-
-  if count <= 0 {
-    0
-  } else {
-    count_low(faces, vertex, count - 1) + Int(low_of(faces, count - 1) == vertex)
-  }
-}
-
-proof fn count_low_grows(faces: [Face], vertex: Int, fewer: Int, more: Int) {
-  about count_low(faces, vertex, fewer), count_low(faces, vertex, more)
-  claim if 0 <= fewer < more {
-    count_low(faces, vertex, fewer) + Int(low_of(faces, fewer) == vertex)
-      <= count_low(faces, vertex, more)
-  }
 }
 
 pub spec fn are_sorted(sides: [Side]) -> Bool {

@@ -45,7 +45,8 @@ pub fn Stops.choose(
 
   var stops = Stops(seams.find(landings, faces, edges, vertex_count), edges)
 
-  // Outside a seam, the others could send two edges from one vertex through each other's far ends.
+  // Outside a seam, both halves have to be shorter than the whole, or two edges from one vertex
+  // could each be sent through the other's far end.
   shortening = landings.filter(landing => landing.is_shortening)
 
   // Each item has one vertex's landings, until all of them are stops.
