@@ -72,7 +72,9 @@ fn Search.new(landings: [Landing], edges: Edges, vertex_count: Size) -> Search {
 }
 
 fn Search.run(edit self, edges: Edges) {
-  for stop in 0..@landings.size {
+  // A border can run beside a crack from end to end, so the narrower way is tried first.
+  stops = List<Size>.filled_by(@landings.size, stop => stop)
+  for stop in stops.sorted_by(at => @landings[at].offset) {
     @start(stop, edges)
     @follow_ready(edges)
   }

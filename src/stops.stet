@@ -2,7 +2,8 @@
 //
 // Among thin faces, a vertex is near edges of its own surface with no crack between, and splitting
 // those would only do harm. So whole seams are closed first, and then the other cracks from the
-// narrowest up. A vertex leaves an edge alone once unbroken surface joins the two.
+// narrowest up, by the vertices that are still on a border. A vertex leaves an edge alone once
+// unbroken surface joins the two.
 
 import graph { UnionFind }
 import ./edges { Edges }
@@ -51,6 +52,7 @@ pub fn Stops.choose(
 
   // Each item has one vertex's landings, until all of them are stops.
   var undecided = shortening.chunks_by(landing => landing.vertex)
+  on_border = stops.border_vertices(vertex_count)
   for halvings in reverse 0..rounds {
     invariant stops.are_from(landings)
       and every of_vertex in undecided { are_among(of_vertex, landings) }
@@ -60,6 +62,7 @@ pub fn Stops.choose(
     for of_vertex in undecided {
       invariant are_among(chosen, landings)
 
+      if not on_border[of_vertex[0].vertex] { continue }
       near = of_vertex.filter(landing => landing.offset <= width)
       for patch in stops.patches(near, faces, edges) {
         if patch.has_crack { chosen += patch.pending }
@@ -72,7 +75,7 @@ pub fn Stops.choose(
     )
   }
 
-  stops.add(stops.contacts(undecided, faces, edges), edges)
+  stops.add(stops.contacts(undecided, faces, edges, vertex_count), edges)
   stops
 }
 
@@ -100,23 +103,83 @@ pub fn Stops.along(self, edge: Size) -> List<Size> {
 }
 
 // Returns the other landings that call for a split: a vertex that touches an edge, as in a face
-// with no area, or one on a border that meets another surface. Closed surfaces that only come near
+// with no area, or a border that meets another surface. Closed surfaces that only come near
 // each other, like the two sides of a blade, are left apart.
-fn Stops.contacts(self, undecided: [[Landing]], faces: [Face], edges: Edges) -> List<Landing> {
+fn Stops.contacts(
+  self,
+  undecided: [[Landing]],
+  faces: [Face],
+  edges: Edges,
+  vertex_count: Size,
+) -> List<Landing> {
   claim every all: List<Landing> {
     if every of_vertex in undecided { are_among(of_vertex, all) } { are_among(result, all) }
   }
 
-  var on_border = Set<Size>(), found = List<Landing>()
-  for (low, high) in @unpaired { on_border.extend([low, high]) }
+  on_border = @border_vertices(vertex_count)
+  var touching = List<Landing>(), near = List<Landing>()
   for of_vertex in undecided {
+    invariant every all: List<Landing> {
+      if every each in undecided { are_among(each, all) } {
+        are_among(touching, all) and are_among(near, all)
+      }
+    }
+
     for patch in @patches(of_vertex, faces, edges) {
-      is_met = on_border.has(of_vertex[0].vertex) and not patch.is_attached
-      found += patch.pending.filter(landing => is_met or landing.is_touching)
+      is_met = (on_border[of_vertex[0].vertex] or patch.has_crack) and not patch.is_attached
+      touching += patch.pending.filter(landing => landing.is_touching)
+      if is_met {
+        near += patch.pending.filter(landing => not landing.is_touching)
+      }
     }
   }
 
-  found
+  touching + @between_surfaces(near, faces, edges)
+}
+
+// Returns the landings whose vertex isn't on the same surface as their edge.
+fn Stops.between_surfaces(self, landings: [Landing], faces: [Face], edges: Edges) -> List<Landing> {
+  claim are_among(result, landings)
+
+  if landings.is_empty() { return [] }
+  surfaces = @surface_labels(faces.size, edges)
+  var at_vertex = Map.of(landings, landing => (landing.vertex, Set<Size>()))
+  for id, face in faces {
+    for vertex in face {
+      if edit at_vertex.get(vertex) is some(labels) { labels.add(surfaces[id]) }
+    }
+  }
+
+  landings.filter(landing => {
+    edges.sides_of(landing.edge).all(side => not at_vertex[landing.vertex].has(surfaces[side.face]))
+  })
+}
+
+// Gives two faces the same label if they're neighbors, across a sound edge or a closed crack.
+fn Stops.surface_labels(self, face_count: Size, edges: Edges) -> List<Size> {
+  var sets = UnionFind(), by_stretch = Map<Stretch, Size>()
+  for edge in 0..edges.count() {
+    match edges.sides_of(edge) {
+      [one, other] => _ = sets.union(one.face, other.face)
+      [only] => for stretch in @stretches_of(edge, edges) {
+        _ = sets.union(by_stretch.get_or_insert(stretch, only.face), only.face)
+      }
+      else => {}
+    }
+  }
+
+  sets.labels(face_count)
+}
+
+// Returns whether each vertex is on a border.
+fn Stops.border_vertices(self, vertex_count: Size) -> List<Bool> {
+  var on_border = List.filled(vertex_count, false)
+  for (low, high) in @unpaired {
+    on_border[low] = true
+    on_border[high] = true
+  }
+
+  on_border
 }
 
 // Divides one vertex's landings into patches.
@@ -184,13 +247,15 @@ fn Stops.add(edit self, take landings: List<Landing>, edges: Edges) {
 // Counts an edge's faces along each of its stretches. A second call undoes the first.
 fn Stops.toggle_stretches(edit self, edge: Size, edges: Edges) {
   if not edges.lacks_neighbor(edge) { return }
+  for stretch in @stretches_of(edge, edges) {
+    if not @unpaired.swap_remove(stretch) { @unpaired.add(stretch) }
+  }
+}
+
+fn Stops.stretches_of(self, edge: Size, edges: Edges) -> List<Stretch> {
   (low, high) = edges.ends(edge)
   var from = low
-  for to in @along(edge) + [high] {
-    stretch = stretch_between(from, to)
-    if not @unpaired.swap_remove(stretch) { @unpaired.add(stretch) }
-    from = to
-  }
+  (@along(edge) + [high]).map(to => stretch_between(replace(edit from, to), to))
 }
 
 fn stretch_between(a: Size, b: Size) -> Stretch { (min(a, b), max(a, b)) }

@@ -92,6 +92,11 @@ test "a border's corner splits a shared edge that it only comes near" {
   expect repair(tile(0.0, 0.0, 2.0, 2.0) + [spike], 0.01).mesh.faces.size == 5
 }
 
+test "a solid's corner splits a border that it only comes near" {
+  sheet = [point(-1.0, 1.0, -0.005), point(1.0, -1.0, -0.005), point(0.0, 0.0, -2.0)]
+  expect repair(unit_cube() + [sheet], 0.01).fates[12] == :split([12, 13])
+}
+
 test "a solid's corner splits another solid's edge only if it touches" {
   (gap, face_count) = each((0.0, 26), (0.005, 24))
   corner = point(0.5, 0.5, 1.0 + gap)

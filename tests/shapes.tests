@@ -75,6 +75,9 @@ pub fn cone(sides: Int) -> List<Triangle> {
   triangles
 }
 
+// The base of that cone, as an open sheet.
+pub fn disc(sides: Int) -> List<Triangle> { cone(sides)[sides..] }
+
 // A cylinder of radius 10, whose caps are fans like the cone's base.
 pub fn cylinder(sides: Int) -> List<Triangle> {
   low = circle(sides, 10.0)

@@ -2,7 +2,8 @@ import mend { Point, Triangle, point, repair }
 import random
 import ./measures { outline_gap }
 import ./shapes {
-  cone, cracked, cylinder, flat, jittered, moved, pinwheeled, plugged, scrambled, unit_cube, volume,
+  cone, cracked, cylinder, disc, flat, jittered, moved, pinwheeled, plugged, scrambled, unit_cube,
+  volume,
 }
 
 test "a sound model is unchanged, even where its faces are thinner than the welding distance" {
@@ -92,6 +93,26 @@ test "cracks that end at a hole are closed, and the hole is left as it was" (see
   expect "{mended.report}" == "1 open border, 0 overshared edges, 0 one-sided pieces"
   expect mended.report.borders[0].vertices.size
     == vertices_of(model).count(vertex => outline_gap(vertex, hole) < 1e-9)
+}
+
+test "a sound sheet of thin faces isn't stitched to its own border" (seed: u32) {
+  var rng = random.new(seed)
+  expect repair(jittered(disc(200), 0.008, edit rng), 0.016).fates.all(fate => fate is :kept(_))
+}
+
+test "a thin face beside a border is kept if its corner is inside the sheet" {
+  (left, right, inner, top) = (flat(0.0, 0.0), flat(8.0, 0.0), flat(3.0, 0.5), flat(4.0, 8.0))
+  sheet: List<Triangle> = [[left, right, inner], [right, top, inner], [top, left, inner]]
+  expect repair(sheet, 1.0).mesh.triangles() == sheet
+}
+
+test "cracks that run beside a sheet's border are closed" {
+  var rng = random.new(each(0..200))
+  model = cracked(disc(24), edit rng)
+  (share, noise) = each((0.53, 0.5), (0.95, 0.0))
+  reach = share * smallest_gap(vertices_of(model))
+  report = repair(scrambled(jittered(model, noise * reach, edit rng), edit rng), reach).report
+  expect "{report}" == "1 open border, 0 overshared edges, 0 one-sided pieces"
 }
 
 // Expects a solid with no handles, which has lost none of its triangles or vertices.
