@@ -105,18 +105,32 @@ test "a solid's corner splits another solid's edge only if it touches" {
   expect mended.mesh.faces.size == face_count and mended.report.is_clean()
 }
 
-test "a crack that runs in a ring is closed, even if another leads into it" {
+// Two cones whose rims overlap like bricks, so that the crack between them has no end.
+fn spinning_top() -> List<Triangle> {
   var soup = List<Triangle>()
   for i in 0..24 {
     soup.push([ring_point(2 * i), ring_point(2 * i + 2), point(0.0, 0.0, 1.0)])
     soup.push([ring_point(2 * i + 3), ring_point(2 * i + 1), point(0.0, 0.0, -1.0)])
   }
 
-  expect repair(soup, 0.02).report.is_clean()
+  soup
+}
+
+test "a crack that runs in a ring is closed, even if a fin stands on it" {
+  expect repair(spinning_top(), 0.02).report.is_clean()
 
   fin = [ring_point(0), ring_point(1), flat(3.0, 0.0)]
-  expect "{repair(soup + [fin], 0.02).report}"
+  expect "{repair(spinning_top() + [fin], 0.02).report}"
     == "1 open border, 1 overshared edge, 0 one-sided pieces"
+}
+
+test "a crack that leads into a ring isn't followed round it forever" {
+  start = ring_point(2).mix(ring_point(1), 6.0)
+  flaps: List<Triangle> = [
+    [start, ring_point(2), point(3.0, 0.0, 1.0)],
+    [ring_point(1), start, point(3.0, 0.0, -1.0)],
+  ]
+  expect repair(spinning_top() + flaps, 0.02).fates[..49].all(fate => fate is :split([_, _]))
 }
 
 fn ring_point(i: Int) -> Point {
