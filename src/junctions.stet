@@ -1,6 +1,6 @@
 // Closes cracks by splitting each edge at the corners that land partway along it.
 
-import ./edges { Edges, are_exact }
+import ./edges { Edges, join_the_corners }
 import ./fates
 import ./landings
 import ./ledger { Ledger }
@@ -46,14 +46,7 @@ pub fn close(welding: Welding, reach: F64) -> Ledger {
         (face, around) = (welded.faces[id], edges.around(id))
         if around.any(edge => stops.has(edge)) {
           added = stops_around(face, around, stops)
-          prove every side in 0..3 {
-            around[side] < edges.count()
-              and edges.ends(around[side])
-                == (min(face[side], face[(side + 1) % 3]), max(face[side], face[(side + 1) % 3]))
-          } by {
-            are_exact(edges)
-          }
-
+          proof join_the_corners(edges, id)
           prove fates.are_around(face, added, vertices, reach)
           parts = subdivide.subdivide(face, added, vertices)
           prove fates.divides(face, parts, vertices, reach)

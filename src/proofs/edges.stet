@@ -62,6 +62,23 @@ pub proof fn are_exact(edges: Edges) {
   }
 }
 
+// The edges around a face go from each of its corners to the next.
+pub proof fn join_the_corners(edges: Edges, id: Size) {
+  require id < edges.faces.size
+
+  spec face = edges.faces[id]
+  claim every corner, edge in edges.around(id) {
+    edge < edges.count()
+      and edges.ends(edge)
+        == (min(face[corner], face[(corner + 1) % 3]), max(face[corner], face[(corner + 1) % 3]))
+  }
+
+  are_exact(edges)
+  prove every corner, edge in edges.around(id) {
+    edges.has_side_of(id, corner) and edges.is_edge(edge)
+  }
+}
+
 proof fn edge_has_its_faces(edges: Edges, edge: Size) {
   require edge < edges.count()
   claim edges.is_edge(edge)
