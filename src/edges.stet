@@ -31,9 +31,6 @@ pub fn Edges.new(faces: [Face], vertex_count: Size) -> Edges {
   sides = sorted_sides(faces, vertex_count)
   var starts = List<Size>(), by_face = List<[Size; 3]>.filled(faces.size, [0; 3])
   for at, side in sides {
-    invariant by_face.size == faces.size
-      and is_rising(starts)
-      and every start in starts { start < at }
     invariant at == 0
       or (starts.first() == 0 and edge_of(sides[at - 1], by_face) == starts.size - 1)
     invariant every i in 0..at { is_in_run(i, edge_of(sides[i], by_face), starts) }

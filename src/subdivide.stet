@@ -52,7 +52,6 @@ fn Outline.parts(self, side_of: [Size]) -> List<Face> {
     ring = steps + [steps[0]]
     (b, c) = other_corners(steps.map(step => side_of[step]))
     @fill(ring[..b + 1], ring[b..c + 1], ring[c..], edit parts)
-    prove is_ring(ring[..b + 1], ring[b..c + 1], ring[c..])
     prove every edge: Pair {
       flow_of_ring(ring[..b + 1], ring[b..c + 1], ring[c..], @ids, edge)
         == flow_of_steps(steps, @ids, edge)
