@@ -1,7 +1,8 @@
 # Notes
 
 ## Open questions
-- Should every corner within the welding distance of an edge split it? That would damage sound models that have thin faces or sharp rims. So an edge is split if it's beside a crack, if the corner is on the border of another surface, or if the corner touches it to within rounding. Closed surfaces that only come near each other stay apart.
+- Should every corner within the welding distance of an edge split it? That would damage sound models that have thin faces or sharp rims. So an edge is split if it's beside a crack and the corner is on a border, if the two are on different surfaces and either is at a border, or if the corner touches it to within rounding. Closed surfaces that only come near each other stay apart.
+- Is a hole that's partly narrower than the welding distance a crack? Its narrow part is closed as one, so rule 4 doesn't count such a model as sound. Among thin faces, where several borders run within the distance of each other, that can leave an overshared edge, which is reported. It did in about 1 of 1,000 trials with 5% of the faces missing, at distances from 10% to 95% of the smallest gap between vertices, and in 1 of 70 for a cone with 200 sides.
 - Is a closed piece inside another a cavity or a solid? Only its winding can say, so it keeps the winding of most of its area, and turns only if the outermost piece was inside out. If the windings are random, so is that choice.
 - Are two faces with the same vertices and opposite windings duplicates? They're taken to be, since windings can't be trusted. So a double-sided sheet becomes a single one.
 
@@ -19,7 +20,8 @@
 - Faces come out in the order of their triangles, and vertices in the order of their first use before any flip. Of two duplicates, the earlier is kept.
 - A triangle with a NaN or an infinity is dropped, and doesn't affect the others.
 - T-junctions are measured after welding, and only against the triangles' own edges, not those that a split adds.
-- Beside a border, a face that's no thicker than the distance collapses, and such a tip can be trimmed, which may leave a split with one face. Within a sound surface, only a face with no area collapses.
+- A face that's no thicker than the distance collapses if its middle corner is on a border and lands on one, and a tip that thin can be trimmed there, which may leave a split with one face. Within a sound surface, only a face with no area collapses.
+- If a crack could be closed along either of two lips, as when a border runs just beside it, the narrower way is tried first.
 - Only an edge with exactly two faces joins them into a piece. A solid still counts as closed if a fin or another solid shares one of its edges.
 - If an open piece's area is evenly divided between the windings, its first face decides.
 - A flipped face keeps its first corner, and swaps the other two.

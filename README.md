@@ -38,11 +38,26 @@ A closed piece faces outward. An open one keeps the winding of most of its area.
 A million triangles take 2 to 8 seconds on one core, depending on the damage, and under 1 GB. bench/main.stet times them.
 
 ## What's proved
-These hold for every call that returns.
-- Every triangle has one fate, every face has one source, and a triangle's fate names exactly the faces that have it as their source.
-- Welding moves no corner farther than the welding distance. For a kept triangle, that's proved all the way to the mesh that you get. For a split one, it's proved up to the split. The function that measures a distance, in floating point, is only tested.
-- No face of a piece that's reported as one-sided is flipped. Finding those pieces is only tested.
+These are claims on `repair`, about the mesh and the report that you get. They hold for every call that returns.
 - Every finite distance from 0 up is accepted, and no other.
+- Every vertex is one of the input's corners. No face repeats a vertex, no two faces have the same vertices, and no vertex is unused.
+- Every triangle has one fate, every face has one source, and a triangle's fate names exactly the faces that have it as their source.
+- A kept triangle's corners are each within the welding distance of its face's, in the order that `flipped` says.
+- A split triangle has an outline, which runs through three vertices within the distance of its corners, and between them through vertices that land on its sides, in order. Its parts add up to that outline, and wind as it does unless `flipped` says otherwise. Each part is in the mesh, as its own face or an earlier triangle's. Where the outline goes out and back along the same edge, as at a thin tip, it needs no part.
+- Every reason for a drop is true. A triangle is `:not_finite` just when a coordinate isn't finite. A `:collapsed` one has two corners at one vertex, or an outline that only goes out and back. A `:covered` one has parts, and earlier triangles have them all. `:duplicate_of` names an earlier triangle that wasn't dropped, and that has the same three vertices, or has a part that does.
+- The report's borders run along every open edge, and no other. It lists every overshared edge with its faces, and no other.
+- Two faces that have an edge to themselves agree, unless they're in a piece that's reported as one-sided. Each of those is one whole piece that no flips could orient, and none of its faces is flipped.
+- The report is clean just when every edge has exactly two faces, and they agree.
+
+The proofs stop in three places.
+- They rely on the floating-point functions that measure a distance, and that say whether and where a vertex lands on an edge. Those are only tested.
+- They allow a corner to go to any vertex within the distance, and an edge to be split at any of the vertices that land on it, or at none. So they don't say that anything gets mended.
+- Winding is the order of a face's vertices. A part that's thinner than the distance can wind the right way and still be folded over in space.
 
 ## What's only tested
-The rest is tested, by examples and by slow, plain checks on random soups: that near corners do merge, that the right triangles are dropped, that cracks close and a split's parts tile their triangle, that a sound model is unchanged, that faces agree and face outward, and that the report is exact. So is that `repair` ends without a panic. Indexes that the compiler can't prove are checked at run time.
+The rest is tested, by examples and by slow, plain checks on random soups:
+- Near corners merge, each into its nearest vertex.
+- Cracks close, and a sound model is unchanged. NOTES.md has the one known exception, a hole that's partly narrower than the distance.
+- The side that a piece's faces agree on is the outward one.
+- The report lists nothing twice, and no border visits a vertex twice.
+- `repair` ends, and without a panic. Indexes that the compiler can't prove are checked at run time.

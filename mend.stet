@@ -77,7 +77,7 @@ pub fn repair(triangles: [Triangle], weld_distance: F64) -> Mended fails Invalid
   }
 
   // Every fate is true, as src/fates.stet spells out. So a split triangle's corners are within the
-  // distance too, its parts wind as `flipped` says, and no triangle is dropped without cause.
+  // distance of its outline's, its parts wind as `flipped` says, and each drop has its cause.
   claim if succeeds { is_explained(result, triangles, weld_distance) }
 
   // Every vertex is one of the input's corners.
