@@ -147,3 +147,16 @@ test "a crack is closed when its corner is beside the very end of the edge" (see
   mended = repair(scrambled(soup + [[a, stop, c], [stop, b, c]], edit rng), 1.0)
   expect mended.report.is_clean() and mended.mesh.faces.size == 14
 }
+
+// A small solid with one corner at `tip`. None of its edges is parallel to a side of a cube.
+fn crystal(tip: Point) -> List<Triangle> {
+  moved(unit_cube(), p => tip - (p + point(1.0, 1.0, 1.0) * (p.x + p.y + p.z)) * 0.01)
+}
+
+test "a corner that touches one lip of a crack doesn't open it again" {
+  var soup = unit_cube()
+  [a, b, c] = soup.remove(0)
+  stop = a.mix(b, 0.75) + point(0.0, 0.0005, 0.0)
+  soup += [[a, stop, c], [stop, b, c]]
+  expect repair(soup + crystal(a.mix(b, 0.25)), 0.001).report.is_clean()
+}
