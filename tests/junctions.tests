@@ -1,7 +1,7 @@
 import math { tau }
 import mend { Point, Triangle, point, repair }
 import random
-import ./shapes { cube, flat, jittered, moved, scrambled, tile, unit_cube, volume }
+import ./shapes { bent, cracked, cube, flat, jittered, moved, scrambled, tile, unit_cube, volume }
 
 // One triangle above the x axis, and two below it that meet `gap` under the middle of its base.
 fn tee(gap: F64) -> List<Triangle> {
@@ -159,4 +159,11 @@ test "a corner that touches one lip of a crack doesn't open it again" {
   stop = a.mix(b, 0.75) + point(0.0, 0.0005, 0.0)
   soup += [[a, stop, c], [stop, b, c]]
   expect repair(soup + crystal(a.mix(b, 0.25)), 0.001).report.is_clean()
+}
+
+test "a cracked solid is closed wherever another one touches it" (seed: u32) {
+  var rng = random.new(seed), soup = bent(cracked(cracked(unit_cube(), edit rng), edit rng), 5e-5)
+  [a, b, _] = soup[rng.below(soup.size)]
+  soup += crystal(a.mix(b, 0.41))
+  expect repair(scrambled(soup, edit rng), 1e-4).report.is_clean()
 }

@@ -158,3 +158,8 @@ pub fn moved(triangles: [Triangle], move: fn(Point) -> Point) -> List<Triangle> 
 pub fn jittered(triangles: [Triangle], amount: F64, edit rng: Rng) -> List<Triangle> {
   moved(triangles, corner => corner + (point(rng.float(), rng.float(), rng.float()) - 0.5) * amount)
 }
+
+// Bends space by less than `amount`. Corners that matched still do, but cracks gain some width.
+pub fn bent(triangles: [Triangle], amount: F64) -> List<Triangle> {
+  moved(triangles, p => p + point(p.y, p.z, p.x).map(t => (5.0 * t).sin()) * (amount / 2.0))
+}
