@@ -127,9 +127,13 @@ fn Stops.contacts(
 
     for patch in @patches(of_vertex, faces, edges) {
       is_met = (on_border[of_vertex[0].vertex] or patch.has_crack) and not patch.is_attached
-      touching += patch.pending.filter(landing => landing.is_touching)
+
+      // A closed crack's lips share a stretch, and splitting just one would open it again.
+      exact = patch.pending.filter(landing => landing.is_touching)
+      touched = Set.of(exact.map(landing => @stretch_at(landing, edges)))
+      touching += patch.pending.filter(landing => touched.has(@stretch_at(landing, edges)))
       if is_met {
-        near += patch.pending.filter(landing => not landing.is_touching)
+        near += patch.pending.filter(landing => not touched.has(@stretch_at(landing, edges)))
       }
     }
   }
