@@ -167,3 +167,14 @@ test "a cracked solid is closed wherever another one touches it" (seed: u32) {
   soup += crystal(a.mix(b, 0.41))
   expect repair(scrambled(soup, edit rng), 1e-4).report.is_clean()
 }
+
+// A fin along the first side of the unit cube's first triangle.
+fn cube_fin() -> Triangle { [flat(0.0, 0.0), point(0.0, 0.0, 1.0), flat(-1.0, -1.0)] }
+
+test "a crack is closed when a fin shares its long lip" {
+  var soup = unit_cube()
+  [a, b, c] = soup.remove(0)
+  stop = a.mix(b, 0.5) + point(0.0, 0.0005, 0.0)
+  mended = repair(soup + [[a, stop, c], [stop, b, c], cube_fin()], 0.001)
+  expect "{mended.report}" == "1 open border, 2 overshared edges, 0 one-sided pieces"
+}
