@@ -178,3 +178,11 @@ test "a crack is closed when a fin shares its long lip" {
   mended = repair(soup + [[a, stop, c], [stop, b, c], cube_fin()], 0.001)
   expect "{mended.report}" == "1 open border, 2 overshared edges, 0 one-sided pieces"
 }
+
+test "a cracked solid with a fin is open only round the fin, and faces outward" (seed: u32) {
+  var rng = random.new(seed)
+  model = cracked(cracked(unit_cube() + [cube_fin()], edit rng), edit rng)
+  mended = repair(scrambled(jittered(model, each(0.0, 0.0005), edit rng), edit rng), 0.001)
+  expect mended.report.borders is [border] and not border.is_loop
+  expect (volume(mended.mesh.triangles()) - 1.0).abs() < 0.002
+}
