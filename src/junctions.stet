@@ -4,6 +4,7 @@ import ./edges { Edges, join_the_corners }
 import ./fates
 import ./landings
 import ./ledger { Ledger }
+import ./leftovers
 import ./mesh { Face, is_collapsed, repeats }
 import ./stops { Stops }
 import ./subdivide
@@ -23,7 +24,8 @@ pub fn close(welding: Welding, reach: F64) -> Ledger {
   proof unsplit_fates_are_true(welded, welding, reach)
   if found.is_empty() { return welded }
 
-  stops = Stops.choose(found, welded.faces, edges, vertices.size, reach)
+  var stops = Stops.choose(found, welded.faces, edges, vertices.size, reach)
+  stops.add(leftovers.worth_splitting(found, stops, welded.faces, edges, vertices), edges)
   prove stops.lie_along(edges, vertices, reach)
   var account = Ledger()
   for triangle, fate in welded.fates {
@@ -45,7 +47,7 @@ pub fn close(welding: Welding, reach: F64) -> Ledger {
       :kept(id) => {
         (face, around) = (welded.faces[id], edges.around(id))
         if around.any(edge => stops.has(edge)) {
-          added = stops_around(face, around, stops)
+          added = stops.around(face, around)
           proof join_the_corners(edges, id)
           prove fates.are_around(face, added, vertices, reach)
           parts = subdivide.subdivide(face, added, vertices)
@@ -76,21 +78,6 @@ fn unsplit(welding: Welding) -> Ledger {
   }
 
   account
-}
-
-fn stops_around(face: Face, around: [Size; 3], stops: Stops) -> [List<Size>; 3] {
-  [a, b, c] = face
-  [
-    stops_from(a, b, around[0], stops),
-    stops_from(b, c, around[1], stops),
-    stops_from(c, a, around[2], stops),
-  ]
-}
-
-fn stops_from(from: Size, to: Size, edge: Size, stops: Stops) -> List<Size> {
-  var found = stops.along(edge)
-  if from > to { found.reverse() }
-  found
 }
 
 // Whether each fate follows from welding alone.

@@ -16,7 +16,7 @@ import ./seams
 const rounds = 12
 
 // The part of an edge between two neighboring stops or ends, as its vertices, lower first.
-type Stretch = (Size, Size)
+pub type Stretch = (Size, Size)
 
 // Stops belong to an edge and not to a face, so a split can't open a crack between its faces.
 pub type Stops {
@@ -100,6 +100,18 @@ pub fn Stops.has(self, edge: Size) -> Bool { @by_edge.has(edge) }
 pub fn Stops.along(self, edge: Size) -> List<Size> {
   placed = @by_edge.get(edge) else return []
   placed.map(stop => stop.vertex)
+}
+
+// Returns the stops on the side that leaves each of a face's corners, given those sides' edges.
+pub fn Stops.around(self, face: Face, around: [Size; 3]) -> [List<Size>; 3] {
+  [a, b, c] = face
+  [@between(a, b, around[0]), @between(b, c, around[1]), @between(c, a, around[2])]
+}
+
+fn Stops.between(self, from: Size, to: Size, edge: Size) -> List<Size> {
+  var found = @along(edge)
+  if from > to { found.reverse() }
+  found
 }
 
 // Returns the other landings that call for a split: a vertex that touches an edge, as in a face
@@ -223,7 +235,7 @@ fn patch_labels(landings: [Landing], stretches: [Stretch?], edges: Edges) -> Lis
 }
 
 // Returns the stretch that a landing would split, or none if it's already a stop.
-fn Stops.stretch_at(self, landing: Landing, edges: Edges) -> Stretch? {
+pub fn Stops.stretch_at(self, landing: Landing, edges: Edges) -> Stretch? {
   (low, high) = edges.ends(landing.edge)
   placed = @by_edge.get(landing.edge) else return (low, high)
   at = placed.partition_point(stop => stop.order() < landing.order())
@@ -232,7 +244,7 @@ fn Stops.stretch_at(self, landing: Landing, edges: Edges) -> Stretch? {
   if after == landing.vertex { none } else { stretch_between(before, after) }
 }
 
-fn Stops.add(edit self, take landings: List<Landing>, edges: Edges) {
+pub fn Stops.add(edit self, take landings: List<Landing>, edges: Edges) {
   claim every all: List<Landing> {
     if (old self).are_from(all) and are_among(old landings, all) { @are_from(all) }
   }
@@ -256,7 +268,7 @@ fn Stops.toggle_stretches(edit self, edge: Size, edges: Edges) {
   }
 }
 
-fn Stops.stretches_of(self, edge: Size, edges: Edges) -> List<Stretch> {
+pub fn Stops.stretches_of(self, edge: Size, edges: Edges) -> List<Stretch> {
   (low, high) = edges.ends(edge)
   var from = low
   (@along(edge) + [high]).map(to => stretch_between(replace(edit from, to), to))
