@@ -85,6 +85,15 @@ test "a plug among thin faces splits only the edge that it touches" (seed: u32) 
   expect mended.fates.count(fate => fate is :dropped(_)) == (model.size - cone(24).size) / 2
 }
 
+test "two plugs that lie back to back leave a closed solid closed" {
+  (a, b, c, d) = (flat(0.0, 0.0), flat(8.0, 0.0), flat(4.0, 8.0), point(4.0, 0.0, 8.0))
+
+  // Neither touches ab, but q touches pb.
+  (p, q) = (flat(4.0, 0.0002), flat(6.0, 0.0001))
+  walls: List<Triangle> = [[a, d, c], [b, c, d], [p, a, c], [b, p, c], [a, q, d], [q, b, d]]
+  expect repair(walls + [[b, a, p], [a, b, q]], 0.001).report.is_clean()
+}
+
 test "cracks that end at a hole are closed, and the hole is left as it was" (seed: u32) {
   var rng = random.new(seed), model = cylinder(24)
   hole = model.remove(rng.below(48))
