@@ -94,6 +94,18 @@ test "two plugs that lie back to back leave a closed solid closed" {
   expect repair(walls + [[b, a, p], [a, b, q]], 0.001).report.is_clean()
 }
 
+test "cracks and plugs together are closed, though the plugs aren't quite flat" (seed: u32) {
+  var rng = random.new(seed), model = cracked(cone(12), edit rng)
+  for _ in 0..2 { model = plugged(scrambled(model, edit rng), edit rng) }
+  reach = max(0.3 * smallest_gap(vertices_of(model)), 1e-6)
+
+  // An STL file rounds its coordinates in the first way.
+  soup = each(moved(model, p => p.to_f32().to_f64()), jittered(model, reach / 4.0, edit rng))
+  mended = repair(soup, reach)
+  expect mended.report.is_clean()
+  expect (volume(mended.mesh.triangles()) - volume(cone(12))).abs() < reach
+}
+
 test "cracks that end at a hole are closed, and the hole is left as it was" (seed: u32) {
   var rng = random.new(seed), model = cylinder(24)
   hole = model.remove(rng.below(48))
