@@ -1,7 +1,7 @@
 // Tries the landings that weren't chosen as stops, and finds those that would mend something.
 //
 // Stops are chosen by which edges lack a neighbor. That misses a crack whose lip is paired with a
-// fin. Here the faces are really split, and the defects are counted.
+// fin, or that has slivers in it. Here the faces are really split, and the defects are counted.
 
 import graph { UnionFind }
 import ./edges { Edges }
@@ -71,12 +71,14 @@ fn Trial.count_near(edit self, candidates: [Size]) {
   }
 }
 
-// Takes a bundle if it closes a crack.
+// Takes a bundle if it closes a crack, or untangles overshared edges. A sound sheet has neither,
+// though trimming its thin faces could leave it with fewer open edges.
 fn Trial.attempt(edit self, bundle: [Size]) {
-  open = @tally.open
+  (open, overshared) = (@tally.open, @tally.overshared)
   @toggle(bundle)
   closes = @tally.open < open and @is_plain_crack(bundle)
-  if not closes { @toggle(bundle) }
+  untangles = @tally.overshared < overshared and @tally.open <= open
+  if not (closes or untangles) { @toggle(bundle) }
 }
 
 // Whether a bundle that's been taken pinched no face, and each of its new stretches met another
