@@ -43,3 +43,12 @@ test "a solid that sticks out of another isn't a cavity" {
   (large, peg) = (centered_cube(4.0), cube(point(1.5, 0.1, 0.2), 1.0))
   expect repair(large + inverted(peg), 0.0).mesh.triangles() == large + peg
 }
+
+// A ball of radius 4. Its faces are all more than 3.7 from its center.
+fn ball() -> List<Triangle> { moved(centered_cube(2.0, 4), p => p * (4.0 / p.length())) }
+
+test "a solid that sticks out of a ball, but not out of its box, isn't a cavity" {
+  peg = cube(point(1.5, 1.5, 1.5), 1.5)
+  soup = each(inverted(ball()) + peg, ball() + inverted(peg))
+  expect repair(soup, 0.0).mesh.triangles() == ball() + peg
+}
