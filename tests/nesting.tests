@@ -1,6 +1,7 @@
+import math { tau }
 import mend { Triangle, point, repair }
 import random
-import ./shapes { cube, inverted, moved }
+import ./shapes { cube, inverted, moved, surface }
 
 fn centered_cube(size: F64, rows: Int = 1) -> List<Triangle> {
   cube(point(size, size, size) / -2.0, size, [rows; 6])
@@ -51,4 +52,31 @@ test "a solid that sticks out of a ball, but not out of its box, isn't a cavity"
   peg = cube(point(1.5, 1.5, 1.5), 1.5)
   soup = each(inverted(ball()) + peg, ball() + inverted(peg))
   expect repair(soup, 0.0).mesh.triangles() == ball() + peg
+}
+
+test "a piece is only a cavity if all of it is inside, whichever face comes first" (seed: u32) {
+  var rng = random.new(seed)
+  var small = cube(point(rng.float(), rng.float(), rng.float()) * 6.0 - 3.5, 1.0)
+  rng.shuffle(edit small)
+  corners = small.flat_map(triangle => triangle)
+  soup = ball() + inverted(small)
+  faces = repair(each(soup, inverted(soup)), 0.0).mesh.triangles()
+  if corners.all(corner => corner.length() < 3.7) { expect faces == soup }
+  if corners.any(corner => corner.length() > 4.0) { expect faces == ball() + small }
+}
+
+test "a bar across a ring isn't a cavity, though all its corners are inside" {
+  ring = surface(16, 8, (s, t) => {
+    radius = 5.0 + (tau * t).cos()
+    point(radius * (tau * s).cos(), radius * (tau * s).sin(), (tau * t).sin())
+  })
+
+  bar = moved(centered_cube(0.5), p => point(20.0 * p.x, p.y, p.z))
+  expect repair(ring + inverted(bar), 1e-9).flipped[ring.size..] == [true; 12]
+}
+
+test "a cavity may touch the outside at a vertex" {
+  spike = moved(centered_cube(2.0), p => if p == point(1.0, 1.0, 1.0) { p * 2.0 } else { p })
+  hollow = centered_cube(4.0) + inverted(spike)
+  expect repair(each(hollow, inverted(hollow)), 0.0).mesh.triangles() == hollow
 }
