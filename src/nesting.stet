@@ -7,12 +7,11 @@ import ./point_tree { Entry, PointTree }
 
 // Returns the outermost closed piece around each closed piece. `bounds` has each piece's box.
 pub fn outermost(mesh: Mesh, pieces: [Piece], bounds: [Bounds]) -> List<Size?> {
-  // One point stands for each piece. It isn't a vertex, since other pieces may share those.
+  // One point of each piece is enough to rule out most pairs.
   var samples = List<Entry>()
   for id, piece in pieces {
     if piece.kind is not :closed { continue }
-    [a, b, c] = mesh.triangle(mesh.faces[piece.faces[0]])
-    samples.push(Entry { point: a * 0.5 + b * 0.25 + c * 0.25, id })
+    samples.push(Entry { point: point_within(mesh.triangle(mesh.faces[piece.faces[0]])), id })
   }
 
   tree = PointTree(samples)
@@ -20,13 +19,64 @@ pub fn outermost(mesh: Mesh, pieces: [Piece], bounds: [Bounds]) -> List<Size?> {
   for outer, piece in pieces {
     if piece.kind is not :closed or found[outer] is not none { continue }
     if not may_hold_another(bounds[outer], bounds, tree) { continue }
-    for inner in samples_inside(mesh, piece, bounds[outer], tree) {
+    candidates = samples_inside(mesh, piece, bounds[outer], tree).keys().filter(inner => {
       is_farther_out = found[inner] is not some(other) or bounds[outer].surrounds(bounds[other])
-      if is_farther_out and bounds[outer].surrounds(bounds[inner]) { found[inner] = outer }
+      is_farther_out and bounds[outer].surrounds(bounds[inner])
+    })
+
+    for inner in wholly_inside(mesh, piece, bounds[outer], candidates, pieces) {
+      found[inner] = outer
     }
   }
 
   found
+}
+
+// Returns the candidates that have all their samples inside the outer piece.
+fn wholly_inside(
+  mesh: Mesh,
+  outer: Piece,
+  bounds: Bounds,
+  candidates: [Size],
+  pieces: [Piece],
+) -> Set<Size> {
+  var samples = List<Entry>(), owners = List<Size>()
+  for candidate in candidates {
+    for point in samples_of(mesh, pieces[candidate]) {
+      samples.push(Entry { point, id: owners.size })
+      owners.push(candidate)
+    }
+  }
+
+  inside = samples_inside(mesh, outer, bounds, PointTree(samples))
+  var enclosed = Set.of(candidates)
+  for sample, owner in owners {
+    if not inside.has(sample) { _ = enclosed.swap_remove(owner) }
+  }
+
+  enclosed
+}
+
+// Returns a point within each face, and one beside each vertex. The vertex itself won't do, since
+// other pieces may share it.
+fn samples_of(mesh: Mesh, piece: Piece) -> List<Point> {
+  var points = List<Point>(), seen = Set<Size>()
+  for face in piece.faces {
+    within = point_within(mesh.triangle(mesh.faces[face]))
+    points.push(within)
+    for vertex in mesh.faces[face] {
+      if seen.has(vertex) { continue }
+      seen.add(vertex)
+      points.push(mesh.vertices[vertex].mix(within, 0.001))
+    }
+  }
+
+  points
+}
+
+fn point_within(triangle: Triangle) -> Point {
+  [a, b, c] = triangle
+  a * 0.5 + b * 0.25 + c * 0.25
 }
 
 // A quick test that spares most pieces a search for each of their faces.
