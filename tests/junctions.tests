@@ -186,3 +186,13 @@ test "a cracked solid with a fin is open only round the fin, and faces outward" 
   expect mended.report.borders is [border] and not border.is_loop
   expect (volume(mended.mesh.triangles()) - 1.0).abs() < 0.002
 }
+
+test "an edge from a distant corner isn't split at a vertex that's nowhere near it" {
+  far = point(1e20, 7e19, 3e19)
+  soup: List<Triangle> = [
+    [far, flat(0.0, 0.0), flat(0.0, -1.0)],
+    [far, flat(1.0, 0.0), flat(2.0, 0.0)],
+    [flat(0.0, 0.0), flat(1.0, 0.0), flat(0.0, 1.0)],
+  ]
+  expect repair(soup, 1e-5).mesh.triangles() == soup
+}
