@@ -24,3 +24,13 @@ test "a long diagonal passes over a box that's beside it" {
   diagonal = Segment(vec3(0.0, 0.0, 0.0), vec3(9.0, 9.0, 9.0))
   expect not diagonal.may_reach(Bounds { low: vec3(6.0, 1.0, 1.0), high: vec3(8.0, 3.0, 8.0) }, 0.5)
 }
+
+test "a segment is measured accurately near one end, however far off the other is" (seed: u32) {
+  var rng = random.new(seed)
+  (near, point, heading) = (grid_point(edit rng), grid_point(edit rng), grid_point(edit rng) - 2.5)
+  far = near + heading * F64(1).ldexp(each(0, 30, 60, 127, 1000))
+  segment = each(Segment(near, far), Segment(far, near))
+  expected = (point - near).cross(heading).length() / heading.length()
+  expect (segment.offset(point) - expected).abs() < 1e-12
+  if expected > 0.01 { expect not segment.may_reach(Bounds.at(point), 0.001) }
+}
