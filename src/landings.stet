@@ -43,7 +43,7 @@ pub fn find(faces: [Face], edges: Edges, vertices: [Point], reach: F64) -> List<
           edge,
           progress: segment.progress(entry.point),
           offset,
-          is_touching: offset <= segment.rounding_error(),
+          is_touching: offset <= segment.rounding_error(entry.point),
           is_shortening: segment.is_shortened_by(entry.point),
         })
       },

@@ -4,25 +4,31 @@ import ./geometry { Bounds, Point, distance, length, scale_of }
 
 // `direction` is scaled by a power of two, and not to a length of 1. That way a point that's
 // exactly on the line has an offset of exactly 0, which matters if the welding distance is 0.
-pub type Segment { from: Point, to: Point, direction: Point, direction_length: F64 }
+//
+// Points are measured from `base`, the end with the smaller coordinates. The other may be so far
+// off that subtracting it would round them all to the same place.
+pub type Segment { from: Point, to: Point, base: Point, direction: Point, direction_length: F64 }
 
 // The ends have to differ.
 pub fn Segment.new(from: Point, to: Point) -> Segment {
   direction = (to - from) / scale_of(to - from)
-  Segment { from, to, direction, direction_length: direction.length() }
+  base = if from.max_abs_component() <= to.max_abs_component() { from } else { to }
+  Segment { from, to, base, direction, direction_length: direction.length() }
 }
 
 // Returns a point's distance from the line through both ends.
 pub fn Segment.offset(self, point: Point) -> F64 {
-  length((point - @from).cross(@direction)) / @direction_length
+  length((point - @base).cross(@direction)) / @direction_length
 }
 
 // Returns a number that grows as a point moves toward `to`.
-pub fn Segment.progress(self, point: Point) -> F64 { (point - @from).dot(@direction) }
+pub fn Segment.progress(self, point: Point) -> F64 { (point - @base).dot(@direction) }
 
 // Whether a point lands partway along the segment.
 pub fn Segment.passes_by(self, point: Point, reach: F64) -> Bool {
-  @offset(point) <= reach and @progress(point) > 0.0 and (point - @to).dot(@direction) < 0.0
+  @offset(point) <= reach
+    and (point - @from).dot(@direction) > 0.0
+    and (point - @to).dot(@direction) < 0.0
 }
 
 // Whether splitting at a point gives two halves that are each shorter than the whole. One isn't if
@@ -31,22 +37,23 @@ pub fn Segment.is_shortened_by(self, point: Point) -> Bool {
   max(distance(point, @from), distance(point, @to)) < distance(@from, @to)
 }
 
-// Returns a bound on the rounding error in a distance near the segment.
-pub fn Segment.rounding_error(self) -> F64 {
-  size = max(@from.max_abs_component(), @to.max_abs_component())
+// Returns a bound on the rounding error in a point's offset.
+pub fn Segment.rounding_error(self, point: Point) -> F64 {
+  size = max(@base.max_abs_component(), point.max_abs_component())
   64.0 * F64.epsilon() * max(size, F64.smallest_normal())
 }
 
 // This is true of every box that has a point that lands, and false of most others.
 pub fn Segment.may_reach(self, box: Bounds, reach: F64) -> Bool {
-  margin = Point { x: 1.0, y: 1.0, z: 1.0 } * (reach + @rounding_error())
+  error = @rounding_error(box.high.max(-box.low))
+  margin = Point { x: 1.0, y: 1.0, z: 1.0 } * (reach + error)
   (low, high) = (box.low.max(@from.min(@to) - margin), box.high.min(@from.max(@to) + margin))
   if low.x > high.x or low.y > high.y or low.z > high.z { return false }
 
   // A long diagonal's own box is mostly empty, so look along each axis for a gap between the two.
   overlap = Bounds { low, high }
   half = overlap.half_size() + margin
-  (gap, slope) = ((overlap.center() - @from).cross(@direction).abs(), @direction.abs())
+  (gap, slope) = ((overlap.center() - @base).cross(@direction).abs(), @direction.abs())
   not (gap.x > half.y * slope.z + half.z * slope.y
     or gap.y > half.z * slope.x + half.x * slope.z
     or gap.z > half.x * slope.y + half.y * slope.x)
