@@ -1,0 +1,63 @@
+// Checks that putting pieces inside each other doesn't make repair much slower. Each model is
+// compared with the same pieces side by side, so the machine's speed doesn't matter.
+
+import math { tau }
+import mend { Point, Triangle, point }
+import random
+
+type Solid = List<Triangle>
+
+// Its base is a fan, so all its faces are long and thin if it has many sides.
+fn cone(center: Point, size: F64, sides: Int) -> Solid {
+  rim = List.filled_by(sides, i => {
+    angle = tau * F64(i) / F64(sides)
+    center + point(angle.cos(), angle.sin(), -0.5) * size
+  })
+
+  top = center + point(0.0, 0.0, size)
+  var triangles = Solid.filled_by(sides, i => [rim[i], rim[(i + 1) % sides], top])
+  for i in 2..sides { triangles.push([rim[0], rim[i], rim[i - 1]]) }
+  triangles
+}
+
+fn bubbly_cone() -> List<Solid> {
+  var rng = random.new(1)
+  bubbles = List.filled_by(20_000, _ => {
+    cone((point(rng.float(), rng.float(), rng.float()) - 0.5) * 0.6, 1e-4, 3)
+  })
+
+  [cone(point(0.0, 0.0, 0.0), 1.0, 40_000)] + bubbles
+}
+
+fn seconds_for(solids: [Solid]) -> F64 {
+  soup = solids.flat_map(solid => solid)
+  start = Clock.monotonic()
+  _ = mend.repair(soup, 0.0)
+  (Clock.monotonic() - start).float_seconds()
+}
+
+fn side_by_side(take solids: List<Solid>) -> List<Solid> {
+  for id in 0..solids.size {
+    for edit triangle in solids[id] {
+      for edit corner in triangle { corner.y += 3.0 * F64(id) }
+    }
+  }
+
+  solids
+}
+
+// A busy machine can spoil one try, so there are three.
+fn is_quick(name: Str, solids: [Solid]) -> Bool {
+  for _ in 0..3 {
+    ratio = seconds_for(solids) / seconds_for(side_by_side(copy solids))
+    Console.print("{name}: {ratio.to_fixed(1)} times as long as side by side")
+    if ratio < 20.0 { return true }
+  }
+
+  false
+}
+
+fn main() -> u8 {
+  results = [is_quick("bubbles", bubbly_cone())]
+  if results.has(false) { 1 } else { 0 }
+}
