@@ -29,6 +29,15 @@ fn bubbly_cone() -> List<Solid> {
   [cone(point(0.0, 0.0, 0.0), 1.0, 40_000)] + bubbles
 }
 
+fn hollow_cone() -> List<Solid> {
+  [1.0, 0.5].map(size => cone(point(0.0, 0.0, 0.0), size, 20_000))
+}
+
+// The innermost layer comes first.
+fn onion() -> List<Solid> {
+  List.filled_by(2000, layer => cone(point(0.0, 0.0, 0.0), F64(layer + 1) / 2000.0, 6))
+}
+
 fn seconds_for(solids: [Solid]) -> F64 {
   soup = solids.flat_map(solid => solid)
   start = Clock.monotonic()
@@ -58,6 +67,11 @@ fn is_quick(name: Str, solids: [Solid]) -> Bool {
 }
 
 fn main() -> u8 {
-  results = [is_quick("bubbles", bubbly_cone())]
+  results = [
+    is_quick("bubbles", bubbly_cone()),
+    is_quick("layers, inner first", onion()),
+    is_quick("layers, outer first", onion().reversed()),
+    is_quick("hollow cone", hollow_cone()),
+  ]
   if results.has(false) { 1 } else { 0 }
 }
