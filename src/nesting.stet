@@ -1,9 +1,11 @@
 // Finds which closed pieces lie inside others, by counting how often a ray crosses them.
 
-import ./geometry { Bounds, Point, Triangle, scale_of }
+import arrays
+import ./geometry { Bounds, Point, Triangle, length, scale_of }
 import ./mesh { Mesh }
 import ./pieces { Piece }
 import ./point_tree { Entry, PointTree }
+import ./segment { Segment }
 
 // Returns the outermost closed piece around each closed piece. `bounds` has each piece's box.
 pub fn outermost(mesh: Mesh, pieces: [Piece], bounds: [Bounds]) -> List<Size?> {
@@ -16,13 +18,16 @@ pub fn outermost(mesh: Mesh, pieces: [Piece], bounds: [Bounds]) -> List<Size?> {
 
   tree = PointTree(samples)
   var found = List<Size?>.filled(pieces.size, none)
-  for outer, piece in pieces {
+
+  // With the largest first, an enclosed piece is found once, and is never searched itself.
+  ids = List<Size>.filled_by(pieces.size, id => id)
+  for outer in ids.sorted_by(id => -length(bounds[id].half_size())) {
+    piece = pieces[outer]
     if piece.kind is not :closed or found[outer] is not none { continue }
     if not may_hold_another(bounds[outer], bounds, tree) { continue }
-    candidates = samples_inside(mesh, piece, bounds[outer], tree).keys().filter(inner => {
-      is_farther_out = found[inner] is not some(other) or bounds[outer].surrounds(bounds[other])
-      is_farther_out and bounds[outer].surrounds(bounds[inner])
-    })
+    candidates = samples_inside(mesh, piece, bounds[outer], tree)
+      .keys()
+      .filter(inner => found[inner] is none and bounds[outer].surrounds(bounds[inner]))
 
     for inner in wholly_inside(mesh, piece, bounds[outer], candidates, pieces) {
       found[inner] = outer
@@ -101,8 +106,10 @@ fn samples_inside(mesh: Mesh, piece: Piece, bounds: Bounds, tree: PointTree) -> 
     [a, b, c] = mesh.triangle(mesh.faces[face])
     var shadow = Bounds.at(Point { ..a, x: bounds.low.x })
     for corner in [a, b, c] { shadow.include(corner) }
+    (spine, width) = strip_around([a, b, c]) else continue
     tree.search(
-      box => box.is_near(shadow, 0.0),
+      box => box.is_near(shadow, 0.0)
+        and spine.may_reach(Bounds { low: end_on(box.low), high: end_on(box.high) }, width),
       sample => {
         origin = sample.point
         if is_hit([(a - origin) / scale, (b - origin) / scale, (c - origin) / scale]) {
@@ -114,6 +121,20 @@ fn samples_inside(mesh: Mesh, piece: Piece, bounds: Bounds, tree: PointTree) -> 
 
   inside
 }
+
+// Returns a strip that covers a triangle as the rays see it, or none if they see only a point. For
+// a thin, slanting triangle, it's far smaller than a box.
+fn strip_around(triangle: Triangle) -> (Segment, F64)? {
+  [a, b, c] = arrays.map(triangle, end_on)
+  sides = [(a, b, c), (b, c, a), (c, a, b)]
+  (from, to, opposite) =
+    sides.max_by(side => length(side.1 - side.0)) else panic("there are three sides")
+  if from == to { return none }
+  spine = Segment(from, to)
+  (spine, spine.offset(opposite) + spine.rounding_error(opposite))
+}
+
+fn end_on(point: Point) -> Point { Point { ..point, x: 0.0 } }
 
 // Whether the positive x axis crosses the triangle.
 fn is_hit(triangle: Triangle) -> Bool {
