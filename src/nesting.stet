@@ -1,6 +1,5 @@
 // Finds which closed pieces lie inside others, by counting how often a ray crosses them.
 
-import arrays
 import ./geometry { Bounds, Point, Triangle, length, scale_of }
 import ./mesh { Mesh }
 import ./pieces { Piece }
@@ -125,7 +124,7 @@ fn samples_inside(mesh: Mesh, piece: Piece, bounds: Bounds, tree: PointTree) -> 
 // Returns a strip that covers a triangle as the rays see it, or none if they see only a point. For
 // a thin, slanting triangle, it's far smaller than a box.
 fn strip_around(triangle: Triangle) -> (Segment, F64)? {
-  [a, b, c] = arrays.map(triangle, end_on)
+  (a, b, c) = (end_on(triangle[0]), end_on(triangle[1]), end_on(triangle[2]))
   sides = [(a, b, c), (b, c, a), (c, a, b)]
   (from, to, opposite) =
     sides.max_by(side => length(side.1 - side.0)) else panic("there are three sides")
