@@ -110,7 +110,12 @@ pub fn pinwheeled(take triangles: List<Triangle>, edit rng: Rng) -> List<Triangl
 }
 
 // Cuts random triangles in two without cutting their neighbors, which leaves T-junctions.
-pub fn cracked(take triangles: List<Triangle>, edit rng: Rng) -> List<Triangle> {
+// A share of those can be plugged, by triangles that have no area.
+pub fn cracked(
+  take triangles: List<Triangle>,
+  edit rng: Rng,
+  plug_share: F64 = 0.0,
+) -> List<Triangle> {
   for id in 0..triangles.size {
     if rng.chance(0.5) { continue }
     first = rng.below(3)
@@ -119,6 +124,7 @@ pub fn cracked(take triangles: List<Triangle>, edit rng: Rng) -> List<Triangle> 
     stop = a.mix(b, F64(1 + rng.below(3)) / 4.0)
     triangles[id] = [a, stop, c]
     triangles.push([stop, b, c])
+    if plug_share > 0.0 and rng.chance(plug_share) { triangles.push([a, b, stop]) }
   }
 
   triangles

@@ -106,6 +106,19 @@ test "cracks and plugs together are closed, though the plugs aren't quite flat" 
   expect (volume(mended.mesh.triangles()) - volume(cone(12))).abs() < reach
 }
 
+test "slivers that are stacked along an edge leave no hole" {
+  (a, b, c, d) = (flat(0.0, 0.0), flat(64.0, 0.0), flat(0.0, 64.0), point(0.0, 0.0, 64.0))
+  (p, q, r) = (flat(32.0, -0.0001), flat(48.0, -0.0001), flat(56.0, 0.0001))
+  walls: List<Triangle> = [[a, d, c], [b, c, d], [a, p, d], [p, b, d], [b, p, c], [p, a, c]]
+  expect repair(walls + [[a, q, p], [a, b, q], [b, r, q], [r, p, q]], 0.001).report.is_clean()
+}
+
+test "plugs that are cracked and plugged themselves leave no defect" {
+  var rng = random.new(each(0..1000)), model = cone(7)
+  for _ in 0..3 { model = cracked(model, edit rng, plug_share: 0.5) }
+  expect repair(moved(model, p => p.to_f32().to_f64()), 1e-5).report.is_clean()
+}
+
 test "cracks that end at a hole are closed, and the hole is left as it was" (seed: u32) {
   var rng = random.new(seed), model = cylinder(24)
   hole = model.remove(rng.below(48))
