@@ -41,8 +41,10 @@ pub fn worth_splitting(
   full.add(left, edges)
   candidates = Set.of(left.map(landing => landing.edge)).keys()
   var trial = Trial { faces, vertices, edges, chosen, full }
-  trial.count_near(candidates)
-  for bundle in bundles(candidates, full, edges) { trial.attempt(bundle) }
+  near = trial.faces_near(candidates)
+  for face in near { trial.tally.add(trial.parts(face)) }
+  twisted = trial.twisted_among(near)
+  for bundle in bundles(candidates, full, edges) { trial.attempt(bundle, twisted) }
   left.filter(landing => trial.taken.has(landing.edge))
 }
 
@@ -59,26 +61,66 @@ fn bundles(candidates: [Size], full: Stops, edges: Edges) -> List<List<Size>> {
   candidates.group_by(edge => labels[edge]).values()
 }
 
-// Counts each face that could meet a part of the candidates' faces. The rest can't affect a choice.
-fn Trial.count_near(edit self, candidates: [Size]) {
+// Returns the faces that could meet those along the candidates. The rest can't affect a choice.
+fn Trial.faces_near(self, candidates: [Size]) -> List<Size> {
   var is_near = List.filled(@vertices.size, false)
   for face in @faces_along(candidates) {
     for vertex in @full_outline(face) { is_near[vertex] = true }
   }
 
-  for face in 0..@faces.size {
-    if @full_outline(face).count(vertex => is_near[vertex]) >= 2 { @tally.add(@parts(face)) }
-  }
+  ids = List<Size>.filled_by(@faces.size, id => id)
+  ids.filter(face => @full_outline(face).any(vertex => is_near[vertex]))
 }
 
-// Takes a bundle if it closes a crack, or untangles overshared edges. A sound sheet has neither,
-// though trimming its thin faces could leave it with fewer open edges.
-fn Trial.attempt(edit self, bundle: [Size]) {
+// Returns those of the faces that make a one-sided surface. Slivers in a crack do, if they're
+// joined to one lip for part of the way and to the other for the rest.
+fn Trial.twisted_among(self, near: [Size]) -> Set<Size> {
+  // Part i's front is 2i and its back is 2i + 1. Each joins whatever runs the other way along a
+  // side.
+  var sets = UnionFind(), sources = List<Size>(), rising_at = Map<Stretch, Size>()
+  for face in near {
+    for [a, b, c] in @parts(face) {
+      for (from, to) in [(a, b), (b, c), (c, a)] {
+        stretch = (min(from, to), max(from, to))
+        if @tally.face_count(stretch) != 2 { continue }
+        rising = 2 * sources.size + Int(from > to)
+        if rising_at.swap_remove(stretch) is some(other) {
+          _ = sets.union(rising, other ^ 1)
+          _ = sets.union(rising ^ 1, other)
+        } else {
+          rising_at[stretch] = rising
+        }
+      }
+
+      sources.push(face)
+    }
+  }
+
+  labels = sets.labels(2 * sources.size)
+  var twisted = Set<Size>()
+  for part, face in sources {
+    if labels[2 * part] == labels[2 * part + 1] { twisted.add(face) }
+  }
+
+  twisted
+}
+
+// Takes a bundle if it closes a plain crack, or may mend something and does no harm.
+fn Trial.attempt(edit self, bundle: [Size], twisted: Set<Size>) {
   (open, overshared) = (@tally.open, @tally.overshared)
   @toggle(bundle)
-  closes = @tally.open < open and @is_plain_crack(bundle)
-  untangles = @tally.overshared < overshared and @tally.open <= open
-  if not (closes or untangles) { @toggle(bundle) }
+  closes = @tally.open < open
+  harms = @tally.open > open or @tally.overshared > overshared
+
+  // Trimming a sound sheet's thin faces can leave fewer open edges too, but it has no splits.
+  mends = @tally.overshared < overshared or (closes and @is_beside_split(bundle))
+  may_untwist = @faces_along(bundle).any(face => twisted.has(face))
+  is_better = ((mends or may_untwist) and not harms) or (closes and @is_plain_crack(bundle))
+  if not is_better { @toggle(bundle) }
+}
+
+fn Trial.is_beside_split(self, bundle: [Size]) -> Bool {
+  @faces_along(bundle).any(face => @edges.around(face).any(edge => @chosen.has(edge)))
 }
 
 // Whether a bundle that's been taken pinched no face, and each of its new stretches met another
