@@ -33,9 +33,9 @@ Choose a welding distance that's wider than the model's cracks and narrower than
 | `flipped` | For each face, whether it winds against that triangle |
 | `report` | `borders`, `overshared_edges` and `one_sided_pieces`. `is_clean()` is true if there are none |
 
-A closed piece faces outward. An open one keeps the winding of most of its area. So does a closed one inside another, such as a cavity, unless the whole object is inside out. Holes are reported and not filled. Faces that cross each other, and surfaces that meet at just a vertex, aren't looked for.
+A closed piece faces outward. An open one keeps the winding of most of its area. So does a closed one that's wholly inside another closed one, such as a cavity, unless the whole object is inside out. Holes are reported and not filled. Faces that cross each other, and surfaces that meet at just a vertex, aren't looked for.
 
-A million triangles take 2 to 8 seconds on one core, depending on the damage, and under 1 GB. bench/main.stet times them.
+A million triangles take 2 to 8 seconds on one core, depending on the damage, and under 1 GB. bench/main.stet times them. Both grow with the number of times that a corner lands on an edge, which is quadratic if many edges overlap along one line.
 
 ## What's proved
 These are claims on `repair`, about the mesh and the report that you get. They hold for every call that returns.
@@ -57,7 +57,7 @@ The proofs stop in three places.
 ## What's only tested
 The rest is tested, by examples and by slow, plain checks on random soups:
 - Near corners merge, each into its nearest vertex.
-- Cracks close, and a sound model is unchanged. NOTES.md has the one known exception, a hole that's partly narrower than the distance.
-- The side that a piece's faces agree on is the outward one.
+- Cracks close, and a sound model is unchanged. The known exceptions are among the open questions in NOTES.md.
+- The side that a piece's faces agree on is the outward one, and a cavity is told from a solid that sticks out.
 - The report lists nothing twice, and no border visits a vertex twice.
 - `repair` ends, and without a panic. Indexes that the compiler can't prove are checked at run time.
