@@ -33,3 +33,27 @@ pub fn normal(triangle: Triangle) -> Point {
   [a, b, c] = triangle
   (b - a).cross(c - a)
 }
+
+// Returns a model's corners in order of x, counting those that differ only by rounding as one.
+pub fn vertices_of(model: [Triangle]) -> List<Point> {
+  var vertices = List<Point>()
+  for corner in model.flat_map(triangle => triangle).sorted_by(corner => corner.x) {
+    near = vertices[vertices.partition_point(vertex => vertex.x < corner.x - 1e-12)..]
+    if near.all(vertex => (vertex - corner).length() > 1e-12) { vertices.push(corner) }
+  }
+
+  vertices
+}
+
+// The vertices have to be in order of x.
+pub fn smallest_gap(vertices: [Point]) -> F64 {
+  var gap = F64.infinity()
+  for at, vertex in vertices {
+    for other in vertices[at + 1..] {
+      if other.x - vertex.x > gap { break }
+      gap = min(gap, (other - vertex).length())
+    }
+  }
+
+  gap
+}

@@ -29,6 +29,21 @@ pub fn cube(low: Point, size: F64, rows: [Int; 6] = [1; 6]) -> List<Triangle> {
 
 pub fn unit_cube() -> List<Triangle> { cube(flat(0.0, 0.0), 1.0) }
 
+// A box that faces outward. Each side is a grid of up to `most` rows and `most` columns.
+pub fn patchwork(low: Point, size: Point, most: Int, edit rng: Rng) -> List<Triangle> {
+  axes = [point(size.x, 0.0, 0.0), point(0.0, size.y, 0.0), point(0.0, 0.0, size.z)]
+  var triangles = List<Triangle>()
+  for axis in 0..3 {
+    (u, v) = (axes[(axis + 1) % 3], axes[(axis + 2) % 3])
+    for (origin, right, up) in [(low, v, u), (low + axes[axis], u, v)] {
+      (columns, rows) = (1 + rng.below(most), 1 + rng.below(most))
+      triangles += surface(columns, rows, (s, t) => origin + right * s + up * t)
+    }
+  }
+
+  triangles
+}
+
 pub fn grid(origin: Point, u: Point, v: Point, rows: Int) -> List<Triangle> {
   surface(rows, rows, (s, t) => origin + u * s + v * t)
 }
@@ -56,7 +71,7 @@ pub fn band(half_twists: Int) -> List<Triangle> {
   })
 }
 
-fn circle(sides: Int, radius: F64) -> List<Point> {
+pub fn circle(sides: Int, radius: F64) -> List<Point> {
   List.filled_by(sides, i => {
     angle = tau * F64(i) / F64(sides)
     flat(angle.cos(), angle.sin()) * radius
@@ -163,6 +178,13 @@ pub fn moved(triangles: [Triangle], move: fn(Point) -> Point) -> List<Triangle> 
 // Moves each corner separately, by less than `amount`.
 pub fn jittered(triangles: [Triangle], amount: F64, edit rng: Rng) -> List<Triangle> {
   moved(triangles, corner => corner + (point(rng.float(), rng.float(), rng.float()) - 0.5) * amount)
+}
+
+// Rotates a model at random and rounds it to 32 bits, as an STL file would.
+pub fn exported(triangles: [Triangle], edit rng: Rng) -> List<Triangle> {
+  x = point(rng.normal(), rng.normal(), rng.normal()).normalize_or_zero()
+  y = x.cross(point(rng.normal(), rng.normal(), rng.normal())).normalize_or_zero()
+  moved(triangles, p => (x * p.x + y * p.y + x.cross(y) * p.z).to_f32().to_f64())
 }
 
 // Bends space by less than `amount`. Corners that matched still do, but cracks gain some width.

@@ -1,6 +1,6 @@
 import mend { Point, Triangle, point, repair }
 import random
-import ./measures { outline_gap }
+import ./measures { outline_gap, smallest_gap, vertices_of }
 import ./shapes {
   cone, cracked, cylinder, disc, flat, jittered, moved, pinwheeled, plugged, scrambled, unit_cube,
   volume,
@@ -155,28 +155,4 @@ fn expect_closed(soup: [Triangle], reach: F64, vertex_count: Int) {
   expect mended.report.is_clean() and mended.fates.all(fate => fate is not :dropped(_))
   expect mended.mesh.vertices.size == vertex_count
   expect mended.mesh.faces.size == 2 * vertex_count - 4
-}
-
-// Returns a model's corners in order of x, counting those that differ only by rounding as one.
-fn vertices_of(model: [Triangle]) -> List<Point> {
-  var vertices = List<Point>()
-  for corner in model.flat_map(triangle => triangle).sorted_by(corner => corner.x) {
-    near = vertices[vertices.partition_point(vertex => vertex.x < corner.x - 1e-12)..]
-    if near.all(vertex => (vertex - corner).length() > 1e-12) { vertices.push(corner) }
-  }
-
-  vertices
-}
-
-// The vertices have to be in order of x.
-fn smallest_gap(vertices: [Point]) -> F64 {
-  var gap = F64.infinity()
-  for at, vertex in vertices {
-    for other in vertices[at + 1..] {
-      if other.x - vertex.x > gap { break }
-      gap = min(gap, (other - vertex).length())
-    }
-  }
-
-  gap
 }
