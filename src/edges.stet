@@ -61,10 +61,12 @@ pub fn Edges.other_end(self, edge: Size, end: Size) -> Size {
 // Whether an edge has an odd number of faces, so that they can't all be paired.
 pub fn Edges.lacks_neighbor(self, edge: Size) -> Bool { @sides_of(edge).size % 2 == 1 }
 
-pub fn Edges.joins(self, a: Size, b: Size) -> Bool {
+pub fn Edges.joins(self, a: Size, b: Size) -> Bool { @between(a, b) is not none }
+
+pub fn Edges.between(self, a: Size, b: Size) -> Size? {
   ends = (min(a, b), max(a, b))
-  @sides.get(@sides.partition_point(side => side.ends() < ends)) is some(side)
-    and side.ends() == ends
+  side = try @sides.get(@sides.partition_point(other => other.ends() < ends))
+  if side.ends() == ends { @by_face[side.face][side.corner] } else { none }
 }
 
 // Returns the edge that leaves each of a face's corners.

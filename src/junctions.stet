@@ -6,6 +6,7 @@ import ./landings
 import ./ledger { Ledger }
 import ./leftovers
 import ./mesh { Face, is_collapsed, repeats }
+import ./necks
 import ./stops { Stops }
 import ./subdivide
 import ./weld { Welding }
@@ -26,6 +27,7 @@ pub fn close(welding: Welding, reach: F64) -> Ledger {
 
   var stops = Stops.choose(found, welded.faces, edges, vertices.size, reach)
   stops.add(leftovers.worth_splitting(found, stops, welded.faces, edges, vertices), edges)
+  stops.add(necks.find(found, stops, welded.faces, edges, vertices), edges)
   prove stops.lie_along(edges, vertices, reach)
   var account = Ledger()
   for triangle, fate in welded.fates {

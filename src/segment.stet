@@ -1,5 +1,6 @@
 // Where a point lies in relation to an edge.
 
+import math { pi }
 import ./geometry { Bounds, Point, distance, length, scale_of }
 
 // `direction` is scaled by a power of two, and not to a length of 1. That way a point that's
@@ -35,6 +36,18 @@ pub fn Segment.passes_by(self, point: Point, reach: F64) -> Bool {
 // the point is off to the side, near an end.
 pub fn Segment.is_shortened_by(self, point: Point) -> Bool {
   max(distance(point, @from), distance(point, @to)) < distance(@from, @to)
+}
+
+// Takes two faces that hinge on the line, each by its far corner. Returns the angle between them.
+pub fn Segment.angle(self, one: Point, other: Point) -> F64 {
+  (u, v) = ((one - @base).cross(@direction), (other - @base).cross(@direction))
+  (p, q) = (u / scale_of(u), v / scale_of(v))
+  p.cross(q).length().atan2(p.dot(q))
+}
+
+// Returns how far the narrower of two such faces gets from the other, or 0 if it lies flat on it.
+pub fn Segment.spread(self, one: Point, other: Point) -> F64 {
+  min(@offset(one), @offset(other)) * min(@angle(one, other), pi / 2.0).sin()
 }
 
 // Returns a bound on the rounding error in a point's offset.

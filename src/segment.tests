@@ -34,3 +34,15 @@ test "a segment is measured accurately near one end, however far off the other i
   expect (segment.offset(point) - expected).abs() < 1e-12
   if expected > 0.01 { expect not segment.may_reach(Bounds.at(point), 0.001) }
 }
+
+test "two faces spread as far as the narrower one gets from the other, at any scale" {
+  unit = each(1.0, 1e-250, 1e250)
+  hinge = Segment(vec3(0.0, 0.0, 0.0), vec3(0.0, 0.0, 1.0) * unit)
+  (far, expected) = each(
+    (vec3(2.0, 0.0, 7.0), 0.0),
+    (vec3(4.0, 3.0, 0.0), 3.0),
+    (vec3(-4.0, 3.0, 0.0), 5.0),
+    (vec3(0.0, 0.0, 2.0), 0.0),
+  )
+  expect (hinge.spread(vec3(9.0, 0.0, 0.0) * unit, far * unit) / unit - expected).abs() < 1e-12
+}

@@ -198,6 +198,24 @@ fn Stops.border_vertices(self, vertex_count: Size) -> List<Bool> {
   on_border
 }
 
+// Returns the landings that aren't stops, and that no surface near their vertex joins to it. Those
+// passed in have to be sorted by vertex.
+pub fn Stops.unattached(self, landings: [Landing], faces: [Face], edges: Edges) -> List<Landing> {
+  claim are_among(result, landings)
+
+  var found = List<Landing>()
+  for of_vertex in landings.chunks_by(landing => landing.vertex) {
+    invariant are_among(found, landings)
+
+    if of_vertex.all(landing => @stretch_at(landing, edges) is none) { continue }
+    for patch in @patches(of_vertex, faces, edges) {
+      if not patch.is_attached { found += patch.pending }
+    }
+  }
+
+  found
+}
+
 // Divides one vertex's landings into patches.
 fn Stops.patches(self, landings: [Landing], faces: [Face], edges: Edges) -> List<Patch> {
   claim every patch in result { are_among(patch.pending, landings) }
@@ -244,6 +262,14 @@ pub fn Stops.stretch_at(self, landing: Landing, edges: Edges) -> Stretch? {
   if after == landing.vertex { none } else { stretch_between(before, after) }
 }
 
+// Returns the stretch that's so far along an edge, by the measure that its landings use.
+pub fn Stops.stretch_beside(self, edge: Size, progress: F64, edges: Edges) -> Stretch {
+  (low, high) = edges.ends(edge)
+  placed = @by_edge.get(edge) else return (low, high)
+  at = placed.partition_point(stop => stop.progress < progress)
+  stretch_between(placed.get(at - 1)?.vertex else low, placed.get(at)?.vertex else high)
+}
+
 pub fn Stops.add(edit self, take landings: List<Landing>, edges: Edges) {
   claim every all: List<Landing> {
     if (old self).are_from(all) and are_among(old landings, all) { @are_from(all) }
@@ -274,7 +300,7 @@ pub fn Stops.stretches_of(self, edge: Size, edges: Edges) -> List<Stretch> {
   (@along(edge) + [high]).map(to => stretch_between(replace(edit from, to), to))
 }
 
-fn stretch_between(a: Size, b: Size) -> Stretch { (min(a, b), max(a, b)) }
+pub fn stretch_between(a: Size, b: Size) -> Stretch { (min(a, b), max(a, b)) }
 
 // Whether each edge's stops are some of its landings, in order.
 pub spec fn Stops.are_from(self, landings: [Landing]) -> Bool {
