@@ -3,7 +3,7 @@
 import math { tau }
 import mend { Point, Triangle, point, repair }
 import random { Rng }
-import ./measures { smallest_gap, vertices_of }
+import ./measures { normal, smallest_gap, vertices_of }
 import ./shapes {
   circle, cone, cracked, cube, exported, flat, inverted, jittered, moved, patchwork, quad,
   scrambled, volume,
@@ -126,6 +126,34 @@ test "solids that touch among faces thinner than the distance are each whole" {
   var rng = random.new(each(0..100))
   solids = cones(edit rng)
   expect_mended(solids, 0.5 * smallest_gap(vertices_of(solids[0] + solids[1])), edit rng)
+}
+
+test "a hole elsewhere doesn't part solids that touch among thin faces" {
+  var rng = random.new(each(0..100))
+  [one, other] = cones(edit rng) else panic("there are two")
+  model = one[..30] + one[31..] + other
+  mended = repair(exported(model, edit rng), 0.5 * smallest_gap(vertices_of(model)))
+  expect mended.report.borders.size == 1 and not mended.flipped.has(true)
+}
+
+test "a solid that touches itself along an edge is closed there, though it has a hole" (seed: u32) {
+  var rng = random.new(seed), model = Solid()
+
+  // Two of these blocks touch along an edge, and a bridge joins them above it.
+  lows = [flat(0.0, 0.0), bottom]
+    + [flat(0.0, 0.0), flat(10.0, 0.0), bottom].map(p => Point { ..p, z: 10.0 })
+  for low in lows {
+    model += patchwork(low, point(10.0, 10.0, 10.0), 3, edit rng).filter(([a, b, c]) => {
+      outside = (a + b + c) / 3.0 + normal([a, b, c]).normalize_or_zero()
+      lows.all(other => (outside - other - 5.0).max_abs_component() > 5.0)
+    })
+  }
+
+  model.retain(triangle => not triangle.all(corner => corner.x == 0.0 and corner.z <= 10.0))
+  mended = repair(exported(model, edit rng), 0.01)
+  expect mended.report.borders.size == 1 and mended.report.one_sided_pieces.is_empty()
+  expect mended.report.overshared_edges.all(edge => edge.faces.size == 4)
+  expect not mended.flipped.has(true)
 }
 
 test "solids that touch all round a ring are each whole, though their cracks have no ends" {
