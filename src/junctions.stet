@@ -28,7 +28,15 @@ pub fn close(welding: Welding, reach: F64) -> Ledger {
   var stops = Stops.choose(found, welded.faces, edges, vertices.size, reach)
   stops.add(leftovers.worth_splitting(found, stops, welded.faces, edges, vertices), edges)
   stops.add(necks.find(found, stops, welded.faces, edges, vertices), edges)
-  prove stops.lie_along(edges, vertices, reach)
+  split(welded, stops, edges, welding, reach)
+}
+
+fn split(welded: Ledger, stops: Stops, edges: Edges, welding: Welding, reach: F64) -> Ledger {
+  proved require welded.fates.size == welding.wholes.size and is_unsplit(welded, welding)
+  proved require edges.faces == welded.faces and stops.lie_along(edges, welding.vertices, reach)
+  claim result.fates.size == welding.wholes.size and fates.are_true(result, welding, reach)
+
+  vertices = welding.vertices
   var account = Ledger()
   for triangle, fate in welded.fates {
     invariant account.fates.size == triangle and fates.are_true(account, welding, reach)

@@ -166,5 +166,5 @@ fn Trial.parts(self, id: Size) -> List<Face> {
 
 // Returns a face's corners and all the stops that it could have, in no particular order.
 fn Trial.full_outline(self, face: Size) -> List<Size> {
-  @edges.around(face).flat_map(edge => @full.along(edge)) + @faces[face]
+  @full.outline(@faces[face], @edges.around(face))
 }

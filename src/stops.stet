@@ -108,6 +108,11 @@ pub fn Stops.around(self, face: Face, around: [Size; 3]) -> [List<Size>; 3] {
   [@between(a, b, around[0]), @between(b, c, around[1]), @between(c, a, around[2])]
 }
 
+// Returns a face's corners and its stops, in no particular order.
+pub fn Stops.outline(self, face: Face, around: [Size; 3]) -> List<Size> {
+  around.flat_map(edge => @along(edge)) + face
+}
+
 fn Stops.between(self, from: Size, to: Size, edge: Size) -> List<Size> {
   var found = @along(edge)
   if from > to { found.reverse() }
