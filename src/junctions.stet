@@ -1,5 +1,6 @@
 // Closes cracks by splitting each edge at the corners that land partway along it.
 
+import ./crowding
 import ./edges { Edges, join_the_corners }
 import ./fates
 import ./landings
@@ -28,6 +29,11 @@ pub fn close(welding: Welding, reach: F64) -> Ledger {
   var stops = Stops.choose(found, welded.faces, edges, vertices.size, reach)
   stops.add(leftovers.worth_splitting(found, stops, welded.faces, edges, vertices), edges)
   stops.add(necks.find(found, stops, welded.faces, edges, vertices), edges)
+  account = split(welded, stops, edges, welding, reach)
+  if not crowding.relieve(edit stops, found, welded, account, edges, vertices, reach) {
+    return account
+  }
+
   split(welded, stops, edges, welding, reach)
 }
 

@@ -192,6 +192,13 @@ fn Stops.surface_labels(self, face_count: Size, edges: Edges) -> List<Size> {
   sets.labels(face_count)
 }
 
+// A quick test that no border is left, given the numbers of faces before and after splitting. Each
+// face has a neighbor along every stretch, and none of the parts has been dropped.
+pub fn Stops.close_everything(self, before: Size, after: Size, edges: Edges) -> Bool {
+  added = @by_edge.map((edge, placed) => placed.size * edges.sides_of(edge).size).sum()
+  @unpaired.is_empty() and after == before + added
+}
+
 // Returns whether each vertex is on a border.
 fn Stops.border_vertices(self, vertex_count: Size) -> List<Bool> {
   var on_border = List.filled(vertex_count, false)
@@ -243,6 +250,14 @@ fn Stops.patches(self, landings: [Landing], faces: [Face], edges: Edges) -> List
   found.values()
 }
 
+// Returns those of a vertex's stops that are in a patch with one of them. They have to be taken
+// back together, or a closed crack's lips would part.
+pub fn Stops.patch_of(self, stop: Landing, others: [Landing], edges: Edges) -> List<Landing> {
+  labels = patch_labels(others, others.map(other => some(@stretch_without(other, edges))), edges)
+  by_edge = Map.of_pairs(List.filled_by(others.size, at => (others[at].edge, labels[at])))
+  others.filter(other => by_edge[other.edge] == by_edge[stop.edge])
+}
+
 // Gives two landings the same label if their edges share a face or a stretch.
 fn patch_labels(landings: [Landing], stretches: [Stretch?], edges: Edges) -> List<Size> {
   var sets = UnionFind(), by_face = Map<Size, Size>(), by_stretch = Map<Stretch, Size>()
@@ -275,6 +290,14 @@ pub fn Stops.stretch_beside(self, edge: Size, progress: F64, edges: Edges) -> St
   stretch_between(placed.get(at - 1)?.vertex else low, placed.get(at)?.vertex else high)
 }
 
+// Returns the stretch that taking back a stop would leave.
+fn Stops.stretch_without(self, stop: Landing, edges: Edges) -> Stretch {
+  (low, high) = edges.ends(stop.edge)
+  placed = @by_edge[stop.edge]
+  at = placed.partition_point(other => other.order() < stop.order())
+  stretch_between(placed.get(at - 1)?.vertex else low, placed.get(at + 1)?.vertex else high)
+}
+
 pub fn Stops.add(edit self, take landings: List<Landing>, edges: Edges) {
   claim every all: List<Landing> {
     if (old self).are_from(all) and are_among(old landings, all) { @are_from(all) }
@@ -287,6 +310,20 @@ pub fn Stops.add(edit self, take landings: List<Landing>, edges: Edges) {
     edit placed = @by_edge.get_or_insert(edge, [])
     placed.extend(of_edge)
     placed.sort_by(stop => stop.order())
+    @toggle_stretches(edge, edges)
+  }
+}
+
+pub fn Stops.remove(edit self, unwanted: [Landing], edges: Edges) {
+  claim every all: List<Landing> {
+    if (old self).are_from(all) { @are_from(all) }
+  }
+
+  for edge, of_edge in unwanted.group_by(stop => stop.edge) {
+    vertices = Set.of(of_edge.map(stop => stop.vertex))
+    @toggle_stretches(edge, edges)
+    @by_edge[edge].retain(stop => not vertices.has(stop.vertex))
+    if @by_edge[edge].is_empty() { _ = @by_edge.swap_remove(edge) }
     @toggle_stretches(edge, edges)
   }
 }
