@@ -77,6 +77,25 @@ fn foam(side: Int) -> List<Triangle> {
   triangles
 }
 
+// Cubes that touch along their upright edges, like the black squares of a chessboard.
+fn checkers(side: Int) -> List<Triangle> {
+  var triangles = List<Triangle>()
+  for i in 0..side * side {
+    (x, y) = (i % side, i / side)
+    if (x + y) % 2 == 0 {
+      triangles += cube(point(F64(x), F64(y), 0.0), 1.0, 1 + x % 2)
+    }
+  }
+
+  triangles
+}
+
+fn holed(take triangles: List<Triangle>) -> List<Triangle> {
+  var rng = random.new(1)
+  triangles.retain(_ => rng.chance(0.95))
+  triangles
+}
+
 fn time(name: Str, triangles: [Triangle]) {
   start = Clock.monotonic()
   mended = mend.repair(triangles, weld_distance)
@@ -93,4 +112,6 @@ fn main() {
   time("cone", cone(100_000))
   time("comb", comb(500_000))
   time("foam", foam(21))
+  time("checkers", damaged(checkers(153)))
+  time("holed", damaged(holed(checkers(157))))
 }
