@@ -35,7 +35,24 @@ Choose a welding distance that's wider than the model's cracks and narrower than
 
 A closed piece faces outward. An open one keeps the winding of most of its area. So does a closed one that's wholly inside another closed one, such as a cavity, unless the whole object is inside out. Holes are reported and not filled. Faces that cross each other, and surfaces that meet at just a vertex, aren't looked for.
 
-A million triangles take 2 to 8 seconds on one core, depending on the damage, and under 1 GB. bench/main.stet times them. Both grow with the number of times that a corner lands on an edge, which is quadratic if many edges overlap along one line.
+A million triangles take 2 to 10 seconds on one core, depending on the damage, and under 1 GB. Allow twice as long if they're all in small solids that touch along cracked edges. bench/main.stet times them. Both grow with the number of times that a corner lands on an edge, which is quadratic if many edges overlap along one line.
+
+## Limits
+**Solids that touch along an edge** have their cracks closed, and the stretches that they share are reported as overshared. Two such cracks look like a thin neck: two runs of edges that part, go side by side within the welding distance and meet again, with no face between them. So every such neck is closed, unless it's a sharp rim. It counts as one if two of the faces on its opposite sides stay within twice its width of each other, and the others form a wedge of under 85°.
+- A sound neck that's thinner than the distance is closed too, and reported as overshared. So is a slit, or the root of a wall, that's so thin. A smaller distance keeps them.
+- Solids that touch can be taken for a rim if their faces there are as flat against each other as that, as when two blades meet edge to edge. Then their cracks stay, and one can be turned inside out with no warning.
+
+**The narrow part of a hole** is closed as a crack, unless that would put a third face of the same surface on an edge. Then it's left open, and the border is reported. A fin or a sheet that meets another surface is joined to it. Holes can cut a solid into sheets, so sheets whose borders touch count as one surface, unless their faces fan out from the edge: each is thicker than the distance, and gets farther than that from the others.
+- A solid with holes can still get an overshared edge where it's thinner than the distance, or where the holes leave a scrap that looks like a fin or like another solid. It can also get one where a corner lies exactly on an edge, or if every hole closes.
+- A fin whose border touches the surface's isn't joined where their faces don't fan out. Rarely, nor is one that shares an edge with a crack's lip there.
+
+**Outward sides, duplicates and slivers** have these limits:
+- An open piece encloses nothing. So if a hollow model's outer skin has a hole, its cavity is turned to face outward.
+- A closed piece inside another keeps the winding of most of its area, so scrambled windings can't say whether it's a cavity.
+- A winding doesn't spread across an overshared edge. So solids with a wall in common aren't turned outward, and nor is one that others touch all the way round a loop.
+- Faces with the same vertices are duplicates whatever their windings, so a double-sided sheet becomes single.
+- A loose triangle that's no thicker than the distance collapses, and an empty mesh has a clean report.
+- Slivers among thin faces can, rarely, leave a defect, which is reported. If a sliver is left on an edge where solids touch, it shows only as more overshared edges, and one of the solids can be inside out.
 
 ## What's proved
 These are claims on `repair`, about the mesh and the report that you get. They hold for every call that returns.
@@ -57,7 +74,8 @@ The proofs stop in three places.
 ## What's only tested
 The rest is tested, by examples and by slow, plain checks on random soups:
 - Near corners merge, each into its nearest vertex.
-- Cracks close, and a sound model is unchanged. The known exceptions are among the open questions in NOTES.md.
+- Cracks close, and a sound model is unchanged, within the limits above.
+- Solids that touch along an edge each face outward, and missing triangles lead to no overshared edge, within the same limits.
 - The side that a piece's faces agree on is the outward one, and a cavity is told from a solid that sticks out.
 - The report lists nothing twice, and no border visits a vertex twice.
 - `repair` ends, and without a panic. Indexes that the compiler can't prove are checked at run time.
