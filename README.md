@@ -41,6 +41,7 @@ A million triangles take 2 to 10 seconds on one core, depending on the damage, a
 **Solids that touch along an edge** have their cracks closed, and the stretches that they share are reported as overshared. Two such cracks look like a thin neck: two runs of edges that part, go side by side within the welding distance and meet again, with no face between them. So every such neck is closed, unless it's a sharp rim. It counts as one if two of the faces on its opposite sides stay within twice its width of each other, and the others form a wedge of under 85°.
 - A sound neck that's thinner than the distance is closed too, and reported as overshared. So is a slit, or the root of a wall, that's so thin. A smaller distance keeps them.
 - Solids that touch can be taken for a rim if their faces there are as flat against each other as that, as when two blades meet edge to edge. Then their cracks stay, and one can be turned inside out with no warning.
+- Sound solids that share no edge stay apart, and aren't reported, if a corner of one only comes near the other's edge.
 
 **The narrow part of a hole** is closed as a crack, unless that would put a third face of the same surface on an edge. Then it's left open, and the border is reported. A fin or a sheet that meets another surface is joined to it. Holes can cut a solid into sheets, so sheets whose borders touch count as one surface, unless their faces fan out from the edge: each is thicker than the distance, and gets farther than that from the others.
 - A solid with holes can still get an overshared edge where it's thinner than the distance, or where the holes leave a scrap that looks like a fin or like another solid. It can also get one where a corner lies exactly on an edge, or if every hole closes.
