@@ -1,11 +1,11 @@
 # Notes
 
 ## Open questions
-- Should two solids be joined where neither is cracked, and a corner of one only comes near the other's edge? If they share no edge, they're taken for a sound model. So they stay apart, each faces outward, and nothing is reported, though the same corner exactly on the edge would make it overshared.
+- Should a gap that touches itself at a vertex be filled, as when a scrap hangs in a hole by one corner? No loop visits a vertex twice, so it counts as two borders. If they're flat, it stays open as a ring-shaped gap. If they're bent, the outer one is patched across the scrap.
 
 ## Rules that must always hold
 1. No corner of my model moves farther than the welding distance, even along a chain of near neighbors.
-2. Every triangle that I pass in is accounted for as kept, split or dropped with a reason, and every face that I get back comes from exactly one of them.
+2. Every triangle that I pass in is accounted for as kept, split or dropped with a reason, and every face that I get back comes from exactly one of them, or from one patch.
 3. The mesh has no face that repeats a vertex, no face twice and no unused vertex.
 4. A crack at a T-junction is closed, and a sound model comes back as it was, as long as vertices that should differ are more than the welding distance apart, and with these exceptions:
    - A model isn't sound if it has a hole, a neck or a loose triangle that's no wider than the distance, two faces with the same vertices, a corner that touches an edge, or a border within the distance of another surface. Thin faces and sharp rims are sound.
@@ -15,6 +15,9 @@
 7. The report lists every open edge and every overshared edge of the mesh that I get, and no others.
 8. Solids that touch along an edge each come back facing outward, with their cracks closed, within README.md's limits.
 9. Mending a solid whose only damage is missing triangles gives it no overshared edge, within README.md's limits.
+10. Filling only adds faces. The vertices, the fates and the other faces are as without it, apart from which are flipped.
+11. Filling never makes a defect: no new open edge, overshared edge, repeated face or one-sided piece. Every edge of a patch has exactly two faces, and they agree.
+12. No hole longer than the limit is filled, and every border that's left has a true reason.
 
 ## Other rules
 - Every vertex is one of the input's corners. A corner becomes a vertex unless an earlier vertex is within the distance, inclusive. Each corner then goes to its nearest vertex, or the earlier one in a tie.
@@ -30,9 +33,10 @@
 - If a crack could be closed along either of two lips, as when a border runs just beside it, the narrower way is tried first.
 - Only an edge with exactly two faces joins them into a piece. A solid still counts as closed if a fin or another solid shares one of its edges.
 - A winding doesn't spread across an overshared edge. So a solid that such edges cut into several pieces, as when it has a wall in common with another, is treated as open sheets and isn't turned outward.
-- An open piece encloses nothing. So if a hollow model's outer skin lacks even one triangle, its cavity is turned to face outward.
+- An open piece encloses nothing. So if a hollow model's outer skin lacks even one triangle, and that hole isn't filled, its cavity is turned to face outward.
 - A closed piece inside another keeps the winding of most of its area, and turns only if the outermost piece was inside out.
 - A piece is inside another only if a point within each of its faces, and one beside each of its vertices, is inside. One that sticks out is a solid of its own. If it's inside two that overlap, it follows the larger.
+- Outward sides are decided on the filled mesh. Where a piece keeps the winding of most of its area, patches don't count.
 - If an open piece's area is evenly divided between the windings, its first face decides.
 - A flipped face keeps its first corner, and swaps the other two.
 - No border visits a vertex twice, so holes that touch at a vertex are listed separately.
