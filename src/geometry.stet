@@ -34,6 +34,13 @@ pub data Bounds { low: Point, high: Point }
 
 pub fn Bounds.at(point: Point) -> Bounds { Bounds { low: point, high: point } }
 
+// There has to be at least one point.
+pub fn Bounds.around(points: [Point]) -> Bounds {
+  var bounds = Bounds.at(points[0])
+  for point in points { bounds.include(point) }
+  bounds
+}
+
 pub fn Bounds.include(edit self, point: Point) {
   @low = @low.min(point)
   @high = @high.max(point)

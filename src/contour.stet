@@ -1,0 +1,67 @@
+// The shape of a loop of vertices, seen from where it looks largest.
+
+import ./flatness
+import ./geometry { Bounds, Point, scale_of }
+
+// A contour has its own coordinates, which are near 1 for a loop of any size. In them the loop is
+// longest along x, and runs counterclockwise around z. Its public fields are in those units.
+pub type Contour {
+  frame: Frame,
+  bounds: Bounds,
+  pub readonly points: List<Point>,
+  // A bound on the rounding error in a point.
+  pub readonly rounding: F64,
+  // The welding distance, with that error.
+  pub readonly reach: F64,
+  pub readonly is_flat: Bool,
+}
+
+type Frame { center: Point, scale: F64, x: Point, y: Point, z: Point }
+
+pub fn Contour.new(ids: [Size], vertices: [Point], weld_distance: F64) -> Contour {
+  corners = ids.map(id => vertices[id])
+  box = Bounds.around(corners)
+  frame = Frame(corners, box)
+  points = corners.map(corner => frame.place(corner))
+  magnitude = max(box.high.max(-box.low).max_abs_component(), F64.smallest_normal())
+  rounding = 64.0 * F64.epsilon() * (magnitude / frame.scale)
+  reach = weld_distance / frame.scale + rounding
+  is_flat = flatness.is_flat(points, reach)
+  Contour { frame, bounds: Bounds.around(points), points, rounding, reach, is_flat }
+}
+
+// Returns a point of the mesh in the contour's coordinates.
+pub fn Contour.place(self, point: Point) -> Point { @frame.place(point) }
+
+// This is true of every placed point that's inside the loop and in one plane with it.
+pub fn Contour.is_near(self, placed: Point) -> Bool {
+  placed.is_finite() and @bounds.is_near(Bounds.at(placed), 2.0 * @reach)
+}
+
+fn Frame.new(corners: [Point], box: Bounds) -> Frame {
+  (center, scale) = (box.center(), scale_of(box.half_size()))
+  points = corners.map(corner => (corner - center) / scale)
+  z = area_of(points).normalize() else Point { x: 0.0, y: 0.0, z: 1.0 }
+  end = farthest(points, points[0], z)
+  y = z.cross(farthest(points, end, z) - end).normalize()
+    else z.unit_perpendicular()
+    else panic("z has a length")
+  Frame { center, scale, x: y.cross(z), y, z }
+}
+
+fn Frame.place(self, point: Point) -> Point {
+  offset = (point - @center) / @scale
+  Point { x: offset.dot(@x), y: offset.dot(@y), z: offset.dot(@z) }
+}
+
+// Returns the point that looks farthest from `start`, when seen along `view`.
+fn farthest(points: [Point], start: Point, view: Point) -> Point {
+  points.max_by(point => view.cross(point - start).length_squared()) else panic("a loop has points")
+}
+
+// Returns the direction from which a loop looks largest, times the area that it has from there.
+pub fn area_of(points: [Point]) -> Point {
+  var sum = Point.zero()
+  for at in 2..points.size { sum += (points[at - 1] - points[0]).cross(points[at] - points[0]) }
+  sum * 0.5
+}

@@ -1,0 +1,71 @@
+import math { tau }
+import random { Rng }
+import ./contour { area_of }
+import ./geometry { Point }
+
+fn contour_of(points: [Point]) -> Contour {
+  Contour(List<Size>.filled_by(points.size, at => at), points, 1e-6)
+}
+
+fn normal_of(face: Face, points: [Point]) -> Point {
+  (points[face[1]] - points[face[0]]).cross(points[face[2]] - points[face[0]]) * 0.5
+}
+
+// Lists the area of every patch between two corners.
+fn all_areas(from: Size, to: Size, points: [Point], banned: [(Size, Size)]) -> List<F64> {
+  if to == from + 1 { return [0.0] }
+  if to - from < points.size - 1 and banned.has((from, to)) { return [] }
+  var areas = List<F64>()
+  for apex in from + 1..to {
+    for left in all_areas(from, apex, points, banned) {
+      for right in all_areas(apex, to, points, banned) {
+        areas.push(left + right + normal_of([from, apex, to], points).length())
+      }
+    }
+  }
+
+  areas
+}
+
+test "a bent hole gets the least of all its allowed patches" {
+  var rng = random.new(each(0..300))
+  count = 4 + rng.below(6)
+  points = List.filled_by(count, _ => Point { x: rng.float(), y: rng.float(), z: rng.float() })
+  banned = List<(Size, Size)>.filled_by(rng.below(40), _ => (rng.below(count), rng.below(count)))
+  faces = faces_for(contour_of(points), (a, b) => not banned.has((min(a, b), max(a, b))))
+  if all_areas(0, count - 1, points, banned).min_by(area => area) is some(least) {
+    expect faces is some(found)
+      and (found.sum(face => normal_of(face, points).length()) - least).abs() < 1e-12
+  } else {
+    expect faces is none
+  }
+}
+
+// A spiky outline in the plane z = 0, each of whose sides is cut into `steps` edges.
+fn star(spikes: Int, steps: Int, edit rng: Rng) -> List<Point> {
+  tips = List.filled_by(spikes, at => {
+    angle = tau * F64(at) / F64(spikes)
+    Point { x: angle.cos(), y: angle.sin(), z: 0.0 } * (0.1 + rng.float())
+  })
+
+  List.filled_by(spikes * steps, at => {
+    tips[at / steps].mix(tips[(at / steps + 1) % spikes], F64(at % steps) / F64(steps))
+  })
+}
+
+fn expect_covered(points: [Point]) {
+  faces = faces_for(contour_of(points), (_, _) => true) else panic("there's no patch")
+  expect faces.size == points.size - 2
+  expect faces.all(face => normal_of(face, points).z > 0.0)
+  expect (faces.sum(face => normal_of(face, points).z) - area_of(points).z).abs() < 1e-9
+}
+
+test "a flat hole is covered once, even if it's concave and has corners in a line" (seed: u32) {
+  var rng = random.new(seed)
+  expect_covered(star(3 + rng.below(20), 1 + rng.below(4), edit rng))
+}
+
+test "a flat loop that crosses itself has no patch" {
+  points = [(0.0, 0.0), (3.0, 0.0), (0.0, 1.0), (1.0, 1.0)].map(((x, y)) => Point { x, y, z: 0.0 })
+  expect faces_for(contour_of(points), (_, _) => true) is none
+}
