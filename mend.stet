@@ -2,6 +2,7 @@
 // their outward side and lists the defects that remain.
 //
 //     mended = mend.repair(triangles, 0.001)
+//     filled = mend.repair_and_fill(triangles, 0.001, 25.0)
 
 pub module
 
@@ -9,11 +10,13 @@ import ./src/defects
 import ./src/edges { Edges }
 import ./src/fates
 import ./src/geometry
+import ./src/holes
 import ./src/junctions
 import ./src/ledger { Ledger }
 import ./src/mesh
 import ./src/outward
 import ./src/pieces { Pieces }
+import ./src/surface { Surface }
 import ./src/weld { Welding }
 
 pub type Point = geometry.Point
@@ -26,6 +29,8 @@ pub type Report = defects.Report
 pub type Border = defects.Border
 pub type OversharedEdge = defects.OversharedEdge
 pub type OneSidedPiece = defects.OneSidedPiece
+pub type Patch = holes.Patch
+pub type WhyOpen = holes.WhyOpen
 
 // A "triangle" is always one of the input's, and a "face" is one of the mesh's.
 pub data Mended {
@@ -39,12 +44,35 @@ pub data Mended {
   report: Report,
 }
 
+// A mended mesh whose holes were filled. The patches' faces follow all the others.
+pub data Filled {
+  mesh: Mesh,
+  // What became of each triangle.
+  fates: List<Fate>,
+  // The triangle or the patch that each face came from.
+  sources: List<Source>,
+  // Whether each face winds against the triangle that it came from. A patch's faces never do.
+  flipped: List<Bool>,
+  patches: List<Patch>,
+  report: Report,
+  // Why each of the report's borders wasn't filled.
+  why_open: List<WhyOpen>,
+}
+
+pub type Source = triangle(Size) | patch(Size)
+
 pub data InvalidDistance { distance: F64 }
 
 InvalidDistance is Shown {
   fn text(self) -> Text {
     "the welding distance has to be finite and at least 0, not {@distance}"
   }
+}
+
+pub data InvalidHoleLimit { limit: F64 }
+
+InvalidHoleLimit is Shown {
+  fn text(self) -> Text { "the hole limit has to be at least 0, not {@limit}" }
 }
 
 pub fn point(x: F64, y: F64, z: F64) -> Point { Point { x, y, z } }
@@ -115,20 +143,55 @@ pub fn repair(triangles: [Triangle], weld_distance: F64) -> Mended fails Invalid
     }
   }
 
-  if not (weld_distance.is_finite() and weld_distance >= 0.0) {
-    fail InvalidDistance { distance: weld_distance }
-  }
-
+  check_distance(weld_distance)
   welding = Welding(triangles, weld_distance)
   account = junctions.close(welding, weld_distance)
   var mended = mesh.compact(welding.vertices, account.faces)
-  (flipped, report) = orient(edit mended)
+  (flipped, report, _) = orient(edit mended, account.faces.size)
   proof defects.clean_means_watertight(report, mended.faces)
   Mended { mesh: mended, fates: account.fates, sources: account.sources, flipped, report }
 }
 
-// Turns the faces outward. Returns which were flipped, and the defects that remain.
-fn orient(edit mended: Mesh) -> (List<Bool>, Report) {
+// Mends the triangles as `repair` does, and fills each hole whose length around is at most
+// hole_limit. Infinity allows any length.
+pub fn repair_and_fill(triangles: [Triangle], weld_distance: F64, hole_limit: F64) -> Filled
+    fails InvalidDistance | InvalidHoleLimit {
+  check_distance(weld_distance)
+  if not (hole_limit >= 0.0) { fail InvalidHoleLimit { limit: hole_limit } }
+  fill(repair(triangles, weld_distance), weld_distance, hole_limit)
+}
+
+fn check_distance(distance: F64) {
+  if not (distance.is_finite() and distance >= 0.0) { fail InvalidDistance { distance } }
+}
+
+fn fill(mended: Mended, reach: F64, limit: F64) -> Filled {
+  proved require mesh.are_distinct(mended.mesh.faces)
+
+  filling = holes.fill(Surface(mended.mesh, reach), mended.report.borders, limit)
+
+  // Outward sides are decided afresh, from the windings that the triangles came with.
+  var filled = mended.mesh
+  mesh.flip(edit filled.faces, mended.flipped)
+  patch_start = filled.faces.size
+  filled.faces += filling.faces
+  (turned, report, edges) = orient(edit filled, patch_start)
+
+  var sources = mended.sources.map(triangle => Source.triangle(triangle))
+  for id, patch in filling.patches { sources.grow_by(patch.faces.size, :patch(id)) }
+  Filled {
+    mesh: filled,
+    fates: mended.fates,
+    sources,
+    flipped: List.filled_by(turned.size, face => face < patch_start and turned[face]),
+    patches: filling.patches,
+    report: Report { ..report, borders: filling.borders.map(left => defects.aligned(left, edges)) },
+    why_open: filling.why_open,
+  }
+}
+
+// Turns the faces outward. Returns which were flipped, the defects that remain and the edges.
+fn orient(edit mended: Mesh, patch_start: Size) -> (List<Bool>, Report, Edges) {
   proved require mesh.are_distinct(mended.faces)
   claim identical(mended.vertices, old mended.vertices)
   claim result.0.size == mended.faces.size
@@ -142,7 +205,7 @@ fn orient(edit mended: Mesh) -> (List<Bool>, Report) {
 
   var edges = Edges(mended.faces, mended.vertices.size)
   pieces = Pieces(edges, mended.faces.size)
-  flipped = outward.flips(mended, pieces)
+  flipped = outward.flips(mended, pieces, patch_start)
   mesh.flip(edit mended.faces, flipped)
   edges.flip(flipped)
   prove edges.faces == mended.faces
@@ -152,7 +215,7 @@ fn orient(edit mended: Mesh) -> (List<Bool>, Report) {
     defects.stays_one_sided(piece, old mended.faces, flipped)
   }
 
-  (flipped, report)
+  (flipped, report, edges)
 }
 
 // Whether the mesh and the fates are what some welding of the triangles, and some splitting, gave.

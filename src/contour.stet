@@ -62,6 +62,9 @@ fn farthest(points: [Point], start: Point, view: Point) -> Point {
 // Returns the direction from which a loop looks largest, times the area that it has from there.
 pub fn area_of(points: [Point]) -> Point {
   var sum = Point.zero()
-  for at in 2..points.size { sum += (points[at - 1] - points[0]).cross(points[at] - points[0]) }
+  for at in 2..points.size {
+    sum += (points[at - 1] - points[0]).cross(points[at] - points[0])
+  }
+
   sum * 0.5
 }

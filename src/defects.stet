@@ -52,6 +52,25 @@ pub fn report(edges: Edges, pieces: Pieces) -> Report {
   }
 }
 
+// Returns the side that follows each of a border's vertices. It may run either way.
+pub fn sides_along(border: Border, edges: Edges) -> List<Side> {
+  path = border.vertices
+  List.filled_by(path.size - Int(not border.is_loop), at => {
+    edge = edges.between(path[at], path[(at + 1) % path.size]) else panic("a border has edges")
+    edges.sides_of(edge)[0]
+  })
+}
+
+// Reverses a border if all of its faces wind against it.
+pub fn aligned(take border: Border, edges: Edges) -> Border {
+  for at, side in sides_along(border, edges) {
+    if side.from == border.vertices[at] { return border }
+  }
+
+  border.vertices.reverse()
+  border
+}
+
 fn one_sided_pieces(pieces: Pieces) -> List<OneSidedPiece> {
   pieces.all
     .filter(piece => piece.kind is :one_sided)

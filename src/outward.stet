@@ -14,8 +14,9 @@ type Survey {
 }
 
 // Returns whether each face has to be flipped. A closed piece faces away from what it encloses. An
-// open one has no inside, so it keeps the winding of most of its area.
-pub fn flips(mesh: Mesh, pieces: Pieces) -> List<Bool> {
+// open one has no inside, so it keeps the winding of most of its area. The faces from `patch_start`
+// on are patches, which don't count toward that.
+pub fn flips(mesh: Mesh, pieces: Pieces, patch_start: Size) -> List<Bool> {
   claim result.size == pieces.piece_of.size
   claim every face, piece in pieces.piece_of {
     if pieces.all.get(piece)?.kind == :one_sided { not result[face] }
@@ -29,17 +30,19 @@ pub fn flips(mesh: Mesh, pieces: Pieces) -> List<Bool> {
     }
   }
 
-  turns = first_face_flips(mesh, pieces)
+  turns = first_face_flips(mesh, pieces, patch_start)
   List.filled_by(pieces.piece_of.size, face => {
     piece = pieces.piece_of[face]
     pieces.all[piece].kind is not :one_sided and pieces.is_opposed[face] != turns[piece]
   })
 }
 
-fn first_face_flips(mesh: Mesh, pieces: Pieces) -> List<Bool> {
+fn first_face_flips(mesh: Mesh, pieces: Pieces, patch_start: Size) -> List<Bool> {
   bounds = pieces.all.map(piece => bounds_of(mesh, piece))
-  surveys =
-    List.filled_by(bounds.size, id => Survey(mesh, pieces.all[id], bounds[id], pieces.is_opposed))
+  surveys = List.filled_by(bounds.size, id => {
+    Survey(mesh, pieces.all[id], bounds[id], pieces.is_opposed, patch_start)
+  })
+
   outermost = nesting.outermost(mesh, pieces.all, bounds)
 
   // Only its winding tells a cavity from a solid inside another. So an enclosed piece keeps that,
@@ -50,7 +53,13 @@ fn first_face_flips(mesh: Mesh, pieces: Pieces) -> List<Bool> {
   )
 }
 
-fn Survey.new(mesh: Mesh, piece: Piece, bounds: Bounds, is_opposed: [Bool]) -> Survey {
+fn Survey.new(
+  mesh: Mesh,
+  piece: Piece,
+  bounds: Bounds,
+  is_opposed: [Bool],
+  patch_start: Size,
+) -> Survey {
   // Measuring from the piece's center, in units of its size, keeps the sums accurate for a piece
   // that's tiny, huge or far from the origin. Only their signs matter.
   (center, scale) = (bounds.center(), scale_of(bounds.half_size()))
@@ -60,7 +69,7 @@ fn Survey.new(mesh: Mesh, piece: Piece, bounds: Bounds, is_opposed: [Bool]) -> S
     (p, q, r) = ((a - center) / scale, (b - center) / scale, (c - center) / scale)
     normal = (q - p).cross(r - p)
     sign = if is_opposed[face] { -1.0 } else { 1.0 }
-    vote += sign * normal.length()
+    if face < patch_start { vote += sign * normal.length() }
     volume += sign * normal.dot(p)
   }
 

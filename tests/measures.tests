@@ -34,6 +34,10 @@ pub fn normal(triangle: Triangle) -> Point {
   (b - a).cross(c - a)
 }
 
+pub fn area(triangles: [Triangle]) -> F64 {
+  triangles.sum(triangle => normal(triangle).length()) / 2.0
+}
+
 // Returns a model's corners in order of x, counting those that differ only by rounding as one.
 pub fn vertices_of(model: [Triangle]) -> List<Point> {
   var vertices = List<Point>()

@@ -109,6 +109,21 @@ pub fn cylinder(sides: Int) -> List<Triangle> {
   triangles
 }
 
+// The walls from z = 0 to z = 10 on an outline. They face outward if it runs counterclockwise.
+pub fn walls(outline: [Point]) -> List<Triangle> {
+  up = point(0.0, 0.0, 10.0)
+  var triangles = List<Triangle>()
+  for at, from in outline {
+    to = outline[(at + 1) % outline.size]
+    triangles += quad(from, to, to + up, from + up)
+  }
+
+  triangles
+}
+
+// A cube without its top.
+pub fn open_box(low: Point, size: F64) -> List<Triangle> { cube(low, size)[..10] }
+
 // Cuts random triangles in four, by three cracks that each end partway along the next.
 pub fn pinwheeled(take triangles: List<Triangle>, edit rng: Rng) -> List<Triangle> {
   for id in 0..triangles.size {

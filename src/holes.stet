@@ -1,0 +1,110 @@
+// Patches a mesh's holes, and says why each other border stays open.
+
+import graph { UnionFind }
+import math
+import ./contour { Contour }
+import ./defects { Border }
+import ./geometry { Point, distance }
+import ./mesh { Face }
+import ./patching
+import ./surface { Surface }
+
+// The loop of vertices around a hole, in either direction, and the faces that fill it.
+pub data Patch { vertices: List<Size>, faces: List<Size> }
+
+// Why a border wasn't filled. It's the first of these that applies.
+pub type WhyOpen = not_a_loop | one_sided | too_long | flat_rim | no_patch
+
+WhyOpen is Shown {
+  fn text(self) -> Text {
+    match self {
+      :not_a_loop => "it isn't a loop"
+      :one_sided => "it's on a one-sided piece"
+      :too_long => "it's longer than the limit"
+      :flat_rim => "it's the outer rim of a flat piece"
+      :no_patch => "no allowed patch was found"
+    }
+  }
+}
+
+pub data Filling {
+  // The patches' faces, which are numbered as if they followed the mesh's.
+  faces: List<Face> = [],
+  patches: List<Patch> = [],
+  // The borders that are left, and the reason for each.
+  borders: List<Border> = [],
+  why_open: List<WhyOpen> = [],
+}
+
+pub fn fill(surface: Surface, borders: [Border], limit: F64) -> Filling {
+  var filling = Filling {}, joins = Joins {}
+  for border in borders {
+    contour = surface.contour_of(border)
+    reason = why_open(border, contour, surface, limit)
+    if reason is none and joins.patch(border, contour, surface) is some(faces) {
+      first = surface.mesh.faces.size + filling.faces.size
+      ids = List<Size>.filled_by(faces.size, at => first + at)
+      filling.patches.push(Patch { vertices: border.vertices, faces: ids })
+      filling.faces += faces
+    } else {
+      filling.borders.push(border)
+      filling.why_open.push(reason else :no_patch)
+    }
+  }
+
+  filling
+}
+
+// Returns the first reason not to look for a patch.
+fn why_open(border: Border, contour: Contour, surface: Surface, limit: F64) -> WhyOpen? {
+  if not border.is_loop { return :not_a_loop }
+  sides = defects.sides_along(border, surface.edges)
+  if sides.any(side => surface.is_one_sided(side)) { return :one_sided }
+  if not is_within_limit(border.vertices, surface.mesh.vertices, limit) { return :too_long }
+  if surface.is_flat_rim(border, contour) { return :flat_rim }
+  none
+}
+
+// Whether the length around a loop is at most the limit, wherever the loop starts.
+pub fn is_within_limit(ids: [Size], vertices: [Point], limit: F64) -> Bool {
+  lengths =
+    List.filled_by(ids.size, at => distance(vertices[ids[at]], vertices[ids[(at + 1) % ids.size]]))
+  limit == F64.infinity() or math.exact_sum(lengths) <= limit
+}
+
+// What the patches so far have joined.
+type Joins {
+  // Their new edges, with the lower vertex first.
+  edges: Set<(Size, Size)> = Set(),
+  // Piece p's front is 2p, and its back is 2p + 1. A patch can join several pieces, and mustn't
+  // lead from the front of one to its back.
+  facings: UnionFind = UnionFind(),
+}
+
+// Returns faces for a hole that make no defect with the mesh or an earlier patch.
+fn Joins.patch(edit self, hole: Border, contour: Contour, surface: Surface) -> List<Face>? {
+  ids = hole.vertices
+  var facings = Set<Size>()
+  for at, side in defects.sides_along(hole, surface.edges) {
+    facings.add(2 * surface.piece_of(side) + Int(side.from != ids[at]))
+  }
+
+  joined = Set.of(facings.map(facing => @facings.find(facing)))
+  if facings.any(facing => joined.has(@facings.find(facing ^ 1))) { return none }
+
+  parts = try patching.faces_for(contour, (a, b) => {
+    not surface.edges.joins(ids[a], ids[b]) and not @edges.has(ends(ids[a], ids[b]))
+  })
+
+  first = facings.keys()[0]
+  for facing in facings {
+    _ = @facings.union(first, facing)
+    _ = @facings.union(first ^ 1, facing ^ 1)
+  }
+
+  faces: List<Face> = parts.map(([a, b, c]) => [ids[a], ids[b], ids[c]])
+  for [a, b, c] in faces { @edges.extend([ends(a, b), ends(b, c), ends(c, a)]) }
+  faces
+}
+
+fn ends(a: Size, b: Size) -> (Size, Size) { (min(a, b), max(a, b)) }
