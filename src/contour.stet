@@ -1,7 +1,8 @@
 // The shape of a loop of vertices, seen from where it looks largest.
 
 import ./flatness
-import ./geometry { Bounds, Point, scale_of }
+import ./geometry { Bounds, Point, longest_side, scale_of }
+import ./mesh { Face }
 
 // A contour has its own coordinates, which are near 1 for a loop of any size. In them the loop is
 // longest along x, and runs counterclockwise around z. Its public fields are in those units.
@@ -28,6 +29,15 @@ pub fn Contour.new(ids: [Size], vertices: [Point], weld_distance: F64) -> Contou
   reach = weld_distance / frame.scale + rounding
   is_flat = flatness.is_flat(points, reach)
   Contour { frame, bounds: Bounds.around(points), points, rounding, reach, is_flat }
+}
+
+// Returns the base and the height of a face on three of the points. It's none for a face that has
+// no area, or that's folded over in a flat loop.
+pub fn Contour.measure(self, face: Face) -> (F64, F64)? {
+  (a, b, c) = (@points[face[0]], @points[face[1]], @points[face[2]])
+  (normal, base) = ((b - a).cross(c - a), longest_side([a, b, c]))
+  height = (if @is_flat { normal.z } else { normal.length() }) / base
+  if height > @rounding { (base, height) } else { none }
 }
 
 // Returns a point of the mesh in the contour's coordinates.

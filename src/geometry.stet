@@ -24,6 +24,11 @@ pub fn length(vector: Point) -> F64 {
 
 pub fn distance(a: Point, b: Point) -> F64 { length(a - b) }
 
+pub fn longest_side(triangle: Triangle) -> F64 {
+  [a, b, c] = triangle
+  max(distance(a, b), max(distance(b, c), distance(c, a)))
+}
+
 // Whether a vertex exists, and is no farther than `reach` from a corner.
 pub spec fn is_within(corner: Point, vertex: Point?, reach: F64) -> Bool {
   vertex is some(place) and distance(corner, place) <= reach

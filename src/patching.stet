@@ -1,12 +1,17 @@
 // Cuts a hole into faces. Here a face's corners are positions in the hole's contour.
 
 import ./contour { Contour }
+import ./ears
 import ./mesh { Face }
+
+// A hole with more edges is cut down to this many, before the search for the best patch.
+const max_searched_edges = 100
 
 // Returns faces that wind as the contour does, or none if no allowed patch was found. `may_join`
 // says whether there may be a new edge between two corners.
 pub fn faces_for(contour: Contour, may_join: fn(Size, Size) -> Bool) -> List<Face>? {
-  cheapest(List<Size>.filled_by(contour.points.size, at => at), contour, may_join)
+  (faces, corners) = try ears.cut(contour, max_searched_edges, may_join)
+  faces + try cheapest(corners, contour, may_join)
 }
 
 // The cheapest way to fill the part of a hole that an edge cuts off, and the far corner of the face
@@ -45,11 +50,6 @@ fn cheapest(corners: [Size], contour: Contour, may_join: fn(Size, Size) -> Bool)
 // Returns none for a face that isn't allowed. A flat hole's patches all have the same area, so
 // there it's slivers that cost more.
 fn cost_of(face: Face, contour: Contour) -> F64? {
-  (a, b, c) = (contour.points[face[0]], contour.points[face[1]], contour.points[face[2]])
-  normal = (b - a).cross(c - a)
-  base =
-    max((b - a).length_squared(), max((c - b).length_squared(), (a - c).length_squared())).sqrt()
-  height = (if contour.is_flat { normal.z } else { normal.length() }) / base
-  if not (height > contour.rounding) { return none }
+  (base, height) = try contour.measure(face)
   if contour.is_flat { base / height } else { base * height }
 }

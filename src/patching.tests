@@ -69,3 +69,49 @@ test "a flat loop that crosses itself has no patch" {
   points = [(0.0, 0.0), (3.0, 0.0), (0.0, 1.0), (1.0, 1.0)].map(((x, y)) => Point { x, y, z: 0.0 })
   expect faces_for(contour_of(points), (_, _) => true) is none
 }
+
+test "a long flat hole is covered once" {
+  var rng = random.new(each(0..40))
+  (spikes, steps) = each((3, 80), (12, 25), (300, 1))
+  expect_covered(star(spikes, steps, edit rng))
+}
+
+test "so is a spiral" {
+  arm = List.filled_by(200, at => {
+    Point { x: (0.2 * F64(at)).cos(), y: (0.2 * F64(at)).sin(), z: 0.0 } * (20.0 + F64(at))
+  })
+
+  expect_covered(arm + arm.reversed().map(point => point * 0.95))
+}
+
+test "a long hole that's gently bent isn't folded, and gets no edge that's banned" {
+  var rng = random.new(each(0..20))
+  points = star(12, 25, edit rng).map(point => Point { ..point, z: 0.001 * point.length_squared() })
+  faces = faces_for(contour_of(points), (a, b) => (a + b) % 20 != 0) else panic("there's no patch")
+  expect faces.size == 298
+  expect (faces.sum(face => normal_of(face, points).z.abs()) - area_of(points).z).abs() < 1e-12
+  expect faces.all(([a, b, c]) => [a + b, b + c, c + a].all(sum => sum % 20 != 0))
+}
+
+test "a long tangle is filled too" {
+  var rng = random.new(each(0..10))
+  points = List.filled_by(300, _ => Point { x: rng.float(), y: rng.float(), z: rng.float() })
+  expect faces_for(contour_of(points), (_, _) => true)?.size == 298
+}
+
+test "a crease comes back sharp in a hole of 100 edges" {
+  corners = [(0, 0, 1), (1, 0, 1), (1, 0, 0), (1, 1, 0), (1, 1, 1), (0, 1, 1)].map(
+    ((x, y, z)) => Point { x: F64(x), y: F64(y), z: F64(z) }
+  )
+  var points = List<Point>()
+  for at, steps in [1, 1, 48, 1, 1, 48] {
+    points += List.filled_by(
+      steps,
+      step => corners[at].mix(corners[(at + 1) % 6], F64(step) / F64(steps)),
+    )
+  }
+
+  faces = faces_for(contour_of(points), (a, b) => not [(0, 2), (50, 52)].has((a, b)))
+    else panic("there's no patch")
+  expect (faces.sum(face => normal_of(face, points).length()) - 2.0).abs() < 1e-9
+}

@@ -54,6 +54,22 @@ pub fn PointTree.search(self, may_overlap: fn(Bounds) -> Bool, visit: fn(Entry))
   }
 }
 
+// Whether a search of the region would visit an entry that matches. It stops at the first.
+pub fn PointTree.has(self, may_overlap: fn(Bounds) -> Bool, is_match: fn(Entry) -> Bool) -> Bool {
+  var at: Size = 0
+  while @nodes.get(at) is some(node) {
+    if not may_overlap(node.bounds) {
+      at = node.skip
+      continue
+    }
+
+    at += 1
+    if node.skip == at and @entries[node.start..node.end].any(is_match) { return true }
+  }
+
+  false
+}
+
 fn bounds_of(entries: [Entry]) -> Bounds {
   var bounds = Bounds.at(entries[0].point)
   for entry in entries { bounds.include(entry.point) }

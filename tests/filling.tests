@@ -1,11 +1,12 @@
 // Filling holes, and the borders that stay open.
 
+import math { tau }
 import mend { InvalidDistance, InvalidHoleLimit, Triangle, point, repair, repair_and_fill }
 import random
 import ./measures { area, normal }
 import ./shapes {
-  band, cube, exported, flat, inverted, jittered, moved, open_box, quad, scrambled, tile, volume,
-  walls,
+  band, cube, exported, flat, inverted, jittered, moved, open_box, quad, scrambled, surface, tile,
+  volume, walls,
 }
 
 const any_length = F64.infinity()
@@ -147,4 +148,14 @@ test "a dish is a flat sheet if it's within the distance of a plane, and otherwi
 test "a hole in a plate as thin as that isn't its rim" {
   plate = moved(cube(flat(0.0, 0.0), 10.0)[..11], p => point(p.x, p.y, p.z * 0.0019))
   expect repair_and_fill(plate, 0.01, any_length).report.is_clean()
+}
+
+test "both ends of a tube of 5,000 sides are filled" {
+  tube = surface(5000, 1, (s, t) => {
+    angle = tau * s
+    point(1000.0 * angle.cos(), 1000.0 * angle.sin(), t * (100.0 + 10.0 * (3.0 * angle).sin()))
+  })
+
+  filled = repair_and_fill(tube, 0.0001, any_length)
+  expect filled.patches.map(patch => patch.faces.size) == [4998, 4998] and filled.report.is_clean()
 }
