@@ -5,11 +5,16 @@ import ./geometry { Bounds, Point, longest_side, scale_of }
 import ./mesh { Face }
 
 // A contour has its own coordinates, which are near 1 for a loop of any size. In them the loop is
-// longest along x, and runs counterclockwise around z. Its public fields are in those units.
+// longest along x, and runs counterclockwise around z.
 pub type Contour {
+  // These three are in the mesh's coordinates. The breadth is the square root of the loop's area.
+  pub readonly corners: List<Point>,
+  box: Bounds,
+  pub readonly breadth: F64,
   frame: Frame,
-  bounds: Bounds,
+  // The rest are in the contour's.
   pub readonly points: List<Point>,
+  bounds: Bounds,
   // A bound on the rounding error in a point.
   pub readonly rounding: F64,
   // The welding distance, with that error.
@@ -28,7 +33,18 @@ pub fn Contour.new(ids: [Size], vertices: [Point], weld_distance: F64) -> Contou
   rounding = 64.0 * F64.epsilon() * (magnitude / frame.scale)
   reach = weld_distance / frame.scale + rounding
   is_flat = flatness.is_flat(points, reach)
-  Contour { frame, bounds: Bounds.around(points), points, rounding, reach, is_flat }
+  breadth = area_of(points).length().sqrt() * frame.scale
+  Contour {
+    corners,
+    box,
+    breadth,
+    frame,
+    points,
+    bounds: Bounds.around(points),
+    rounding,
+    reach,
+    is_flat,
+  }
 }
 
 // Returns the base and the height of a face on three of the points. It's none for a face that has
@@ -46,6 +62,32 @@ pub fn Contour.place(self, point: Point) -> Point { @frame.place(point) }
 // This is true of every placed point that's inside the loop and in one plane with it.
 pub fn Contour.is_near(self, placed: Point) -> Bool {
   placed.is_finite() and @bounds.is_near(Bounds.at(placed), 2.0 * @reach)
+}
+
+// This is true of every box of the mesh that has such a point, and false of most others.
+pub fn Contour.may_reach(self, box: Bounds) -> Bool {
+  margin = 2.0 * @reach
+  if not box.is_near(@box, margin * @frame.scale) { return false }
+  half = box.half_size() / @frame.scale
+  extent = Point {
+    x: half.dot(@frame.x.abs()),
+    y: half.dot(@frame.y.abs()),
+    z: half.dot(@frame.z.abs()),
+  }
+
+  // A huge box's center is placed only roughly, so its extent gets some slack.
+  gap = (@place(box.center()) - @bounds.center()).abs() - @bounds.half_size() - extent * 1.001
+  not (gap.x > margin or gap.y > margin or gap.z > margin)
+}
+
+// Whether one plane is within the welding distance of both loops.
+pub fn Contour.is_level_with(self, other: Contour) -> Bool {
+  placed = other.corners.map(corner => @place(corner))
+  var both = @bounds
+  for point in placed { both.include(point) }
+
+  // The first test spares a long loop a pass for each small one inside it.
+  both.half_size().z <= @reach or flatness.is_flat(@points + placed, @reach)
 }
 
 fn Frame.new(corners: [Point], box: Bounds) -> Frame {

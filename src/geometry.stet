@@ -24,6 +24,11 @@ pub fn length(vector: Point) -> F64 {
 
 pub fn distance(a: Point, b: Point) -> F64 { length(a - b) }
 
+pub fn point_within(triangle: Triangle) -> Point {
+  [a, b, c] = triangle
+  a * 0.5 + b * 0.25 + c * 0.25
+}
+
 pub fn longest_side(triangle: Triangle) -> F64 {
   [a, b, c] = triangle
   max(distance(a, b), max(distance(b, c), distance(c, a)))

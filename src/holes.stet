@@ -7,13 +7,14 @@ import ./defects { Border }
 import ./geometry { Point, distance }
 import ./mesh { Face }
 import ./patching
+import ./rings
 import ./surface { Surface }
 
 // The loop of vertices around a hole, in either direction, and the faces that fill it.
 pub data Patch { vertices: List<Size>, faces: List<Size> }
 
 // Why a border wasn't filled. It's the first of these that applies.
-pub type WhyOpen = not_a_loop | one_sided | too_long | flat_rim | no_patch
+pub type WhyOpen = not_a_loop | one_sided | too_long | flat_rim | ring_gap | no_patch
 
 WhyOpen is Shown {
   fn text(self) -> Text {
@@ -22,6 +23,7 @@ WhyOpen is Shown {
       :one_sided => "it's on a one-sided piece"
       :too_long => "it's longer than the limit"
       :flat_rim => "it's the outer rim of a flat piece"
+      :ring_gap => "it's an edge of a ring-shaped gap"
       :no_patch => "no allowed patch was found"
     }
   }
@@ -38,30 +40,50 @@ pub data Filling {
 
 pub fn fill(surface: Surface, borders: [Border], limit: F64) -> Filling {
   var filling = Filling {}, joins = Joins {}
+  loops = borders.filter(border => border.is_loop)
+  contours = loops.map(border => surface.contour_of(border))
+  is_ring_edge = rings.find(contours, surface.mesh)
   for border in borders {
-    contour = surface.contour_of(border)
-    reason = why_open(border, contour, surface, limit)
-    if reason is none and joins.patch(border, contour, surface) is some(faces) {
-      first = surface.mesh.faces.size + filling.faces.size
-      ids = List<Size>.filled_by(faces.size, at => first + at)
-      filling.patches.push(Patch { vertices: border.vertices, faces: ids })
-      filling.faces += faces
+    if not border.is_loop { filling.leave(border, :not_a_loop) }
+  }
+
+  for id, border in loops {
+    if why_open(border, contours[id], is_ring_edge[id], surface, limit) is some(reason) {
+      filling.leave(border, reason)
+    } else if joins.patch(border, contours[id], surface) is some(faces) {
+      filling.add(border, faces, surface.mesh.faces.size)
     } else {
-      filling.borders.push(border)
-      filling.why_open.push(reason else :no_patch)
+      filling.leave(border, :no_patch)
     }
   }
 
   filling
 }
 
-// Returns the first reason not to look for a patch.
-fn why_open(border: Border, contour: Contour, surface: Surface, limit: F64) -> WhyOpen? {
-  if not border.is_loop { return :not_a_loop }
+fn Filling.add(edit self, hole: Border, faces: [Face], patch_start: Size) {
+  ids = List<Size>.filled_by(faces.size, at => patch_start + @faces.size + at)
+  @patches.push(Patch { vertices: hole.vertices, faces: ids })
+  @faces.extend(faces)
+}
+
+fn Filling.leave(edit self, take border: Border, reason: WhyOpen) {
+  @borders.push(border)
+  @why_open.push(reason)
+}
+
+// Returns the first reason not to look for a loop's patch.
+fn why_open(
+  border: Border,
+  contour: Contour,
+  is_ring_edge: Bool,
+  surface: Surface,
+  limit: F64,
+) -> WhyOpen? {
   sides = defects.sides_along(border, surface.edges)
   if sides.any(side => surface.is_one_sided(side)) { return :one_sided }
   if not is_within_limit(border.vertices, surface.mesh.vertices, limit) { return :too_long }
   if surface.is_flat_rim(border, contour) { return :flat_rim }
+  if is_ring_edge { return :ring_gap }
   none
 }
 

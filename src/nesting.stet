@@ -1,6 +1,6 @@
 // Finds which closed pieces lie inside others, by counting how often a ray crosses them.
 
-import ./geometry { Bounds, Point, Triangle, length, scale_of }
+import ./geometry { Bounds, Point, Triangle, length, point_within, scale_of }
 import ./mesh { Mesh }
 import ./pieces { Piece }
 import ./point_tree { Entry, PointTree }
@@ -76,11 +76,6 @@ fn samples_of(mesh: Mesh, piece: Piece) -> List<Point> {
   }
 
   points
-}
-
-fn point_within(triangle: Triangle) -> Point {
-  [a, b, c] = triangle
-  a * 0.5 + b * 0.25 + c * 0.25
 }
 
 // A quick test that spares most pieces a search for each of their faces.

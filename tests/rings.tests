@@ -1,0 +1,98 @@
+// Ring-shaped gaps, and the borders that only look like their edges.
+
+import mend { Point, Triangle, WhyOpen, point, repair_and_fill }
+import random
+import ./shapes {
+  cube, exported, flat, inverted, jittered, moved, open_box, quad, scrambled, tile, walls,
+}
+
+fn square(low: F64, high: F64) -> List<Point> {
+  [flat(low, low), flat(high, low), flat(high, high), flat(low, high)]
+}
+
+// The sheet between two squares around (15, 15), by their lowest coordinates. It faces down.
+fn washer(outer: F64, inner: F64) -> List<Triangle> {
+  (rim, bore) = (square(outer, 30.0 - outer), square(inner, 30.0 - inner))
+  [0, 1, 2, 3].flat_map(at => quad(rim[at], bore[at], bore[(at + 1) % 4], rim[(at + 1) % 4]))
+}
+
+// A pipe on that washer, which lacks its top end.
+fn pipe(outer: F64 = 0.0, inner: F64 = 10.0) -> List<Triangle> {
+  washer(outer, inner)
+    + walls(square(outer, 30.0 - outer))
+    + inverted(walls(square(inner, 30.0 - inner)))
+}
+
+fn raised(triangles: [Triangle], height: F64 = 10.0) -> List<Triangle> {
+  moved(triangles, p => p + point(0.0, 0.0, height))
+}
+
+// Returns the number of patches, and the reasons in their own order.
+fn outcome(soup: [Triangle]) -> (Int, List<WhyOpen>) {
+  filled = repair_and_fill(soup, 0.01, F64.infinity())
+  (filled.patches.size, filled.why_open.sorted_by(reason => Int(reason)))
+}
+
+test "a pipe's bore isn't sealed" (seed: u32) {
+  var rng = random.new(seed)
+  soup = each(pipe(), scrambled(exported(jittered(pipe(), 0.005, edit rng), edit rng), edit rng))
+  expect outcome(soup) == (0, [:ring_gap, :ring_gap])
+}
+
+test "nor is it if the outer border is too long" {
+  filled = repair_and_fill(pipe(), 0.01, 50.0)
+  expect filled.patches.is_empty() and filled.why_open.size == 2
+  for id, border in filled.report.borders {
+    is_inner = 10.0 <= filled.mesh.vertices[border.vertices[0]].x <= 20.0
+    expect filled.why_open[id] == if is_inner { :ring_gap } else { :too_long }
+  }
+}
+
+test "nor if its end is as uneven as the distance allows" (seed: u32) {
+  var rng = random.new(seed)
+  shifts = List.filled_by(16, _ => if rng.chance(0.5) { 0.0099 } else { -0.0099 })
+  soup = moved(pipe(), p => Point {
+    ..p,
+    z: p.z + shifts[((4.0 * p.x + p.y) / 10.0).to_int_clamped(0, 15)],
+  })
+
+  expect outcome(exported(soup, edit rng)) == (0, [:ring_gap, :ring_gap])
+}
+
+test "nor at any size" {
+  scale = each(1e-300, 1e-150, 1e150, 1e300)
+  expect repair_and_fill(moved(pipe(), p => p * scale), 0.0, F64.infinity()).why_open
+    == [:ring_gap, :ring_gap]
+}
+
+test "nor if a scrap of its end is left" {
+  expect outcome(pipe() + raised(tile(2.0, 2.0, 4.0, 4.0)))
+    == (0, [:flat_rim, :ring_gap, :ring_gap])
+  expect outcome(pipe() + [raised(washer(0.0, 10.0))[each(0..8)]]) == (0, [:ring_gap, :ring_gap])
+}
+
+test "a pipe in a pipe keeps all four borders" {
+  expect outcome(pipe(0.0, 4.0) + pipe(8.0, 12.0)) == (0, List.filled(4, WhyOpen.ring_gap))
+}
+
+test "a washer in a washer's hole has its own hole filled" (seed: u32) {
+  var rng = random.new(seed)
+  soup = scrambled(exported(washer(0.0, 4.0) + washer(8.0, 12.0), edit rng), edit rng)
+  expect outcome(soup) == (1, [:flat_rim, :flat_rim, :ring_gap])
+}
+
+test "borders that are at different heights, overlap or are side by side are filled" {
+  low = each(point(10.0, 10.0, 19.97), point(25.0, 11.0, 20.0), point(40.0, 0.0, 20.0))
+  expect outcome(open_box(flat(0.0, 0.0), 30.0) + open_box(low, 10.0)) == (2, [])
+}
+
+test "so is one in the bay of another" {
+  outline = [flat(0.0, 0.0), flat(30.0, 0.0), flat(5.0, 5.0), flat(0.0, 30.0)]
+  expect outcome(walls(outline) + walls(square(10.0, 12.0))) == (4, [])
+}
+
+test "so are borders with a face between them, whatever piece it's in" {
+  boxes = open_box(flat(0.0, 0.0), 30.0) + open_box(point(10.0, 10.0, 20.0), 10.0)
+  expect outcome(boxes) == (0, [:ring_gap, :ring_gap])
+  expect outcome(boxes + cube(point(2.0, 2.0, 26.0), 4.0)) == (2, [])
+}
