@@ -17,6 +17,7 @@ import ./src/mesh
 import ./src/outward
 import ./src/pieces { Pieces }
 import ./src/surface { Surface }
+import ./src/tracing
 import ./src/weld { Welding }
 
 pub type Point = geometry.Point
@@ -168,7 +169,8 @@ fn check_distance(distance: F64) {
 fn fill(mended: Mended, reach: F64, limit: F64) -> Filled {
   proved require mesh.are_distinct(mended.mesh.faces)
 
-  filling = holes.fill(Surface(mended.mesh, reach), mended.report.borders, limit)
+  surface = Surface(mended.mesh, reach)
+  filling = holes.fill(surface, tracing.regroup(mended.report.borders, surface), limit)
 
   // Outward sides are decided afresh, from the windings that the triangles came with.
   var filled = mended.mesh

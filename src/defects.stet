@@ -222,7 +222,8 @@ fn OpenSides.walk_from(edit self, start: Size) -> (List<Size>, List<Bool>) {
   (walk, is_forward)
 }
 
-fn borders_along(walk: [Size], is_forward: [Bool]) -> List<Border> {
+// Divides a walk into borders. `is_forward` says whether each step goes the way that its side does.
+pub fn borders_along(walk: [Size], is_forward: [Bool]) -> List<Border> {
   claim have_edges(result)
   claim every a: Size {
     every b: Size { is_on_a_border(result, a, b) == has_step(walk, a, b) }

@@ -71,6 +71,15 @@ pub fn band(half_twists: Int) -> List<Triangle> {
   })
 }
 
+// A torus with radii 3 and 1, which faces outward.
+pub fn torus() -> List<Triangle> {
+  surface(20, 10, (s, t) => {
+    (around, tilt) = (tau * (s - s.floor()), tau * (t - t.floor()))
+    radius = 3.0 + tilt.cos()
+    point(radius * around.cos(), radius * around.sin(), tilt.sin())
+  })
+}
+
 pub fn circle(sides: Int, radius: F64) -> List<Point> {
   List.filled_by(sides, i => {
     angle = tau * F64(i) / F64(sides)
