@@ -7,7 +7,7 @@ import ./measures { outline_gap }
 import ./shapes { band, cone, cracked, jittered, scrambled, unit_cube }
 
 // On so small a grid, most soups have duplicates, T-junctions and overshared edges.
-fn grid_soup(edit rng: Rng) -> List<Triangle> {
+pub fn grid_soup(edit rng: Rng) -> List<Triangle> {
   layers = 1 + rng.below(3)
   points = List.filled_by(
     5 + rng.below(12),
@@ -103,16 +103,16 @@ fn expect_in_place(soup: [Triangle], reach: F64, mended: Mended) {
   }
 }
 
-fn expect_tidy(mended: Mended) {
+pub fn expect_tidy(mended: Mended) {
   faces = mended.mesh.faces
   expect faces.all(face => Set.of(face).size == 3)
   expect Set.of(faces.map(face => face.sorted())).size == faces.size
   for vertex in 0..mended.mesh.vertices.size { expect faces.any(face => face.has(vertex)) }
 }
 
-fn pair(a: Size, b: Size) -> [Size; 2] { [min(a, b), max(a, b)] }
+pub fn pair(a: Size, b: Size) -> [Size; 2] { [min(a, b), max(a, b)] }
 
-fn faces_by_edge(faces: [Face]) -> Map<[Size; 2], List<Size>> {
+pub fn faces_by_edge(faces: [Face]) -> Map<[Size; 2], List<Size>> {
   var found = Map<[Size; 2], List<Size>>()
   for id, [a, b, c] in faces {
     for edge in [pair(a, b), pair(b, c), pair(c, a)] { found.get_or_insert(edge, []).push(id) }
@@ -121,14 +121,14 @@ fn faces_by_edge(faces: [Face]) -> Map<[Size; 2], List<Size>> {
   found
 }
 
-fn runs_along(face: Face, edge: [Size; 2]) -> Bool {
+pub fn runs_along(face: Face, edge: [Size; 2]) -> Bool {
   [a, b, c] = face
   edge == [a, b] or edge == [b, c] or edge == [c, a]
 }
 
 // Paints each face's front and back, and lets the paint run over the edges that have two faces. A
 // face is in a one-sided piece if both its sides end up the same color.
-fn expect_oriented(mended: Mended) {
+pub fn expect_oriented(mended: Mended) {
   faces = mended.mesh.faces
   reported = mended.report.one_sided_pieces.flat_map(piece => piece.faces)
   var colors = List.filled_by(2 * faces.size, side => side)
@@ -150,7 +150,7 @@ fn expect_oriented(mended: Mended) {
   expect reported.all(id => not mended.flipped[id])
 }
 
-fn expect_reported(mended: Mended) {
+pub fn expect_reported(mended: Mended) {
   var open = List<[Size; 2]>()
   for border in mended.report.borders {
     path = border.vertices
