@@ -1,7 +1,8 @@
-// Pairs the open sides at a vertex where borders touch. The faces there form fans, each of which
+// Pairs the open sides at each vertex where borders touch. The faces there form fans, each of which
 // runs from one open side to another, and the holes are the gaps between the fans.
 
 import math { pi, tau }
+import ./facings { Facing, Facings }
 import ./geometry { Point, scale_of }
 import ./sides { Side }
 import ./surface { Surface }
@@ -10,45 +11,61 @@ import ./surface { Surface }
 // can have thousands.
 const max_partners = 8
 
-// Two ways to pair the sides, each by their far vertices. One side is left over if there's an odd
-// number.
-pub data Pairings { across_gaps: List<(Size, Size)>, around_fans: List<(Size, Size)> }
+// A border's way through a vertex, which it can take in either direction.
+pub data Turn { from: Size, vertex: Size, to: Size }
 
-// An open side, as it's seen from the vertex.
+// Two ways to pair the sides. One is left over at a vertex that has an odd number.
+pub data Pairings { across_gaps: List<Turn>, around_fans: List<Turn> }
+
+// An open side, as it's seen from one of its vertices.
 type Spoke {
-  side: Side,
+  vertex: Size,
   tip: Size,
+  // The facing from which the side runs toward the tip.
+  facing: Facing,
   // Both have a length of 1. `outward` is in the face's plane, and points from the side to the gap.
   along: Point,
   outward: Point,
 }
 
-pub fn pair(vertex: Size, sides: [Side], surface: Surface) -> Pairings {
-  if sides is [one, other] {
-    only = (tip_of(one, vertex), tip_of(other, vertex))
-    return Pairings { across_gaps: [only], around_fans: [only] }
+// Two spokes that may have a hole between them, by their positions in one hub. A hub is a list of
+// spokes at one vertex.
+type Gap { hub: Size, one: Size, other: Size, detour: F64 }
+
+pub fn pair(sides: [Side], surface: Surface) -> Pairings {
+  var sides_at = Map<Size, List<Side>>()
+  for side in sides {
+    for end in [side.from, side.to] { sides_at.get_or_insert(end, []).push(side) }
   }
 
-  var settled = List<(Size, Size)>(), fans = List<(Size, Size)>()
-  var fanned = List<Spoke>(), loose = List<Spoke>()
-  for side in sides {
-    spoke = Spoke(side, vertex, surface)
-    end = end_of_fan(side, vertex, surface) else {
-      loose.push(spoke)
+  var settled = List<Turn>(), fans = List<Turn>(), hubs = List<List<Spoke>>()
+  for vertex, meeting in sides_at {
+    if meeting is [one, other] {
+      settled.push(Turn { from: tip_of(one, vertex), vertex, to: tip_of(other, vertex) })
       continue
     }
 
-    // A one-sided piece keeps its border to itself, so that it spoils no hole that it touches.
-    if surface.is_one_sided(side) {
-      if spoke.tip < end { settled.push((spoke.tip, end)) }
-    } else {
-      if spoke.tip < end { fans.push((spoke.tip, end)) }
-      fanned.push(spoke)
+    var fanned = List<Spoke>(), loose = List<Spoke>()
+    for side in meeting {
+      spoke = Spoke(side, vertex, surface)
+      to = end_of_fan(side, vertex, surface) else {
+        loose.push(spoke)
+        continue
+      }
+
+      // A one-sided piece keeps its border to itself, so that it spoils no hole that it touches.
+      if surface.is_one_sided(side) {
+        settled.push(Turn { from: spoke.tip, vertex, to })
+      } else {
+        fans.push(Turn { from: spoke.tip, vertex, to })
+        fanned.push(spoke)
+      }
     }
+
+    hubs += [sorted_around(fanned), sorted_around(loose)]
   }
 
-  settled += smoothest(loose, [], surface)
-  Pairings { across_gaps: settled + smoothest(fanned, fans, surface), around_fans: settled + fans }
+  Pairings { across_gaps: settled + smoothest(hubs, fans), around_fans: settled + fans }
 }
 
 fn tip_of(side: Side, vertex: Size) -> Size {
@@ -76,65 +93,71 @@ fn Spoke.new(side: Side, vertex: Size, surface: Surface) -> Spoke {
   third = surface.mesh.faces[side.face][(side.corner + 2) % 3]
   along = unit(points[tip] - points[vertex])
   outward = unit(along.cross(along.cross(unit(points[third] - points[vertex]))))
-  Spoke { side, tip, along, outward }
+  Spoke { vertex, tip, facing: surface.facing(side, vertex), along, outward }
 }
 
 fn unit(vector: Point) -> Point { (vector / scale_of(vector)).normalize_or_zero() }
 
-// Pairs the spokes, with the likeliest gaps first, so that the fans and the gaps form one ring.
-fn smoothest(
-  take spokes: List<Spoke>,
-  fans: [(Size, Size)],
-  surface: Surface,
-) -> List<(Size, Size)> {
-  // Each end of a chain of fans and gaps leads to its other end.
-  var chains = Map.of_pairs(fans + fans.map(((one, other)) => (other, one)))
-  var pairs = List<(Size, Size)>(), free = Set.of(spokes.map(spoke => spoke.tip))
-  sort_around(edit spokes)
-  while spokes.size >= 2 {
-    for (one, other) in likely_gaps(spokes, surface) {
-      if not (free.has(one) and free.has(other)) { continue }
-      if chains.get(one) is some(start) and chains.get(other) is some(end) {
-        if start == other and free.size > 2 { continue }
-        chains[start] = end
-        chains[end] = start
-      }
+// Pairs each hub's spokes, so that its fans and gaps form one ring. The likeliest gaps of all come
+// first, and settle how the pieces wind. That decides the others, as at a knife edge, where the
+// smoothest way on is often a twist.
+fn smoothest(take hubs: List<List<Spoke>>, fans: [Turn]) -> List<Turn> {
+  // At each vertex, the tip at one end of a chain of fans and gaps leads to the tip at its other.
+  var chains = Map.of(fans, fan => ((fan.vertex, fan.from), fan.to))
+  var free = hubs.map(hub => Set.of(hub.map(spoke => spoke.tip)))
+  var turns = List<Turn>(), facings = Facings(), may_twist = false
+  while hubs.any(hub => hub.size >= 2) {
+    for gap in likely_gaps(hubs) {
+      (one, other) = (hubs[gap.hub][gap.one], hubs[gap.hub][gap.other])
+      edit tips = free[gap.hub]
+      if not (tips.has(one.tip) and tips.has(other.tip)) { continue }
+      vertex = one.vertex
+      if chains.get((vertex, one.tip)) == other.tip and tips.size > 2 { continue }
 
-      pairs.push((one, other))
-      for tip in [one, other] { _ = free.swap_remove(tip) }
+      joined = [one.facing, other.facing.opposite()]
+      if facings.can_join(joined) { facings.join(joined) } else if not may_twist { continue }
+      turns.push(Turn { from: one.tip, vertex, to: other.tip })
+      for tip in [one.tip, other.tip] { _ = tips.swap_remove(tip) }
+      if chains.get((vertex, one.tip)) is some(start)
+          and chains.get((vertex, other.tip)) is some(end) {
+        chains[(vertex, start)] = end
+        chains[(vertex, end)] = start
+      }
     }
 
-    spokes.retain(spoke => free.has(spoke.tip))
+    for id, tips in free { hubs[id].retain(spoke => tips.has(spoke.tip)) }
+    may_twist = true
   }
 
-  pairs
+  turns
 }
 
 // Puts spokes that lie on a plane or a cone in their order around it.
-fn sort_around(edit spokes: [Spoke]) {
+fn sorted_around(spokes: [Spoke]) -> List<Spoke> {
   var center = Point.zero()
   for spoke in spokes { center += spoke.along / F64(spokes.size) }
   offsets = spokes.map(spoke => spoke.along - center)
-  x = unit(offsets.max_by(offset => offset.length()) else return)
+  x = unit(offsets.max_by(offset => offset.length()) else return [])
   y = unit(
-    offsets.map(offset => offset - x * x.dot(offset)).max_by(rest => rest.length()) else return
+    offsets.map(offset => offset - x * x.dot(offset)).max_by(rest => rest.length()) else return []
   )
-  spokes.sort_by(spoke => (spoke.along - center).dot(y).atan2((spoke.along - center).dot(x)))
+  spokes.sorted_by(spoke => (spoke.along - center).dot(y).atan2((spoke.along - center).dot(x)))
 }
 
-// Returns pairs of tips, with the likeliest first. One that would twist a piece comes last.
-fn likely_gaps(spokes: [Spoke], surface: Surface) -> List<(Size, Size)> {
-  var gaps = List<(Bool, F64, Size, Size)>()
-  for at, one in spokes {
-    for step in 1..=min(max_partners, spokes.size / 2) {
-      other = spokes[(at + step) % spokes.size]
-      is_twisted = surface.piece_of(one.side) == surface.piece_of(other.side)
-        and (one.side.to == one.tip) == (other.side.to == other.tip)
-      gaps.push((is_twisted, detour(one, other), one.tip, other.tip))
+// Returns the gaps that are worth trying, with the likeliest first.
+fn likely_gaps(hubs: [List<Spoke>]) -> List<Gap> {
+  var gaps = List<Gap>()
+  for hub, spokes in hubs {
+    for one, spoke in spokes {
+      for step in 1..=min(max_partners, spokes.size / 2) {
+        other = (one + step) % spokes.size
+        gaps.push(Gap { hub, one, other, detour: detour(spoke, spokes[other]) })
+      }
     }
   }
 
-  gaps.sorted_by(gap => (gap.0, gap.1)).map(gap => (gap.2, gap.3))
+  gaps.sort_by(gap => gap.detour)
+  gaps
 }
 
 // Returns the angle that a patch would span between two spokes, plus its bend at each of them.

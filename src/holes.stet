@@ -1,9 +1,9 @@
 // Patches a mesh's holes, and says why each other border stays open.
 
-import graph { UnionFind }
 import math
 import ./contour { Contour }
 import ./defects { Border }
+import ./facings { Facings }
 import ./geometry { Point, distance }
 import ./mesh { Face }
 import ./patching
@@ -98,32 +98,19 @@ pub fn is_within_limit(ids: [Size], vertices: [Point], limit: F64) -> Bool {
 type Joins {
   // Their new edges, with the lower vertex first.
   edges: Set<(Size, Size)> = Set(),
-  // Piece p's front is 2p, and its back is 2p + 1. A patch can join several pieces, and mustn't
-  // lead from the front of one to its back.
-  facings: UnionFind = UnionFind(),
+  facings: Facings = Facings(),
 }
 
 // Returns faces for a hole that make no defect with the mesh or an earlier patch.
 fn Joins.patch(edit self, hole: Border, contour: Contour, surface: Surface) -> List<Face>? {
   ids = hole.vertices
-  var facings = Set<Size>()
-  for at, side in defects.sides_along(hole, surface.edges) {
-    facings.add(2 * surface.piece_of(side) + Int(side.from != ids[at]))
-  }
-
-  joined = Set.of(facings.map(facing => @facings.find(facing)))
-  if facings.any(facing => joined.has(@facings.find(facing ^ 1))) { return none }
-
+  facings = surface.facings_along(hole)
+  if not @facings.can_join(facings) { return none }
   parts = try patching.faces_for(contour, (a, b) => {
     not surface.edges.joins(ids[a], ids[b]) and not @edges.has(ends(ids[a], ids[b]))
   })
 
-  first = facings.keys()[0]
-  for facing in facings {
-    _ = @facings.union(first, facing)
-    _ = @facings.union(first ^ 1, facing ^ 1)
-  }
-
+  @facings.join(facings)
   faces: List<Face> = parts.map(([a, b, c]) => [ids[a], ids[b], ids[c]])
   for [a, b, c] in faces { @edges.extend([ends(a, b), ends(b, c), ends(c, a)]) }
   faces

@@ -3,6 +3,7 @@
 import ./contour { Contour, area_of }
 import ./defects { Border }
 import ./edges { Edges }
+import ./facings { Facing }
 import ./flatness
 import ./geometry { Point }
 import ./mesh { Mesh, are_distinct }
@@ -22,6 +23,21 @@ pub fn Surface.new(take mesh: Mesh, reach: F64) -> Surface {
 
 pub fn Surface.piece_of(self, side: Side) -> Size { @pieces.piece_of[side.face] }
 
+// Returns the facing of a side's piece from which the side is seen to leave a vertex.
+pub fn Surface.facing(self, side: Side, vertex: Size) -> Facing {
+  Facing { piece: @piece_of(side), is_back: side.from != vertex }
+}
+
+// Returns the facings from which a border's sides are seen to run as it does.
+pub fn Surface.facings_along(self, border: Border) -> List<Facing> {
+  var found = Set<Facing>()
+  for at, side in defects.sides_along(border, @edges) {
+    found.add(@facing(side, border.vertices[at]))
+  }
+
+  found.keys()
+}
+
 pub fn Surface.is_one_sided(self, side: Side) -> Bool {
   @pieces.all[@piece_of(side)].kind is :one_sided
 }
@@ -35,17 +51,13 @@ pub fn Surface.is_flat_rim(self, border: Border, contour: Contour) -> Bool {
   if not contour.is_flat { return false }
 
   // A piece's open sides run counterclockwise around it, and clockwise around its holes.
-  var turns = Map<Size, F64>()
-  for at, side in defects.sides_along(border, @edges) {
-    turns[@piece_of(side)] = if side.from == border.vertices[at] { 1.0 } else { -1.0 }
-  }
-
   var points = List<Point>(), area_inside = 0.0
-  for piece, turn in turns {
-    for face in @pieces.all[piece].faces {
+  for facing in @facings_along(border) {
+    sign = if facing.is_back { -1.0 } else { 1.0 }
+    for face in @pieces.all[facing.piece].faces {
       corners = @mesh.triangle(@mesh.faces[face]).map(corner => contour.place(corner))
       if not corners.all(corner => contour.is_near(corner)) { return false }
-      area_inside += turn * area_of(corners).z
+      area_inside += sign * area_of(corners).z
       points += corners
     }
   }

@@ -3,7 +3,7 @@
 
 import graph { UnionFind }
 import ./defects { Border }
-import ./fans
+import ./fans { Turn }
 import ./sides { Side }
 import ./surface { Surface }
 
@@ -30,19 +30,8 @@ pub fn regroup(borders: [Border], surface: Surface) -> List<Border> {
 // The holes are usually the gaps between the fans at each vertex. But bowls whose rims touch have
 // gaps between them too, and there it's each rim that's a hole.
 fn retrace(sides: [Side], surface: Surface) -> List<Border> {
-  var sides_at = Map<Size, List<Side>>()
-  for side in sides {
-    for end in [side.from, side.to] { sides_at.get_or_insert(end, []).push(side) }
-  }
-
-  var across = Turns {}, around = Turns {}
-  for vertex, meeting in sides_at {
-    pairings = fans.pair(vertex, meeting, surface)
-    across.add(vertex, pairings.across_gaps)
-    around.add(vertex, pairings.around_fans)
-  }
-
-  (gaps, rims) = (across.borders(sides), around.borders(sides))
+  pairings = fans.pair(sides, surface)
+  (gaps, rims) = (follow(pairings.across_gaps, sides), follow(pairings.around_fans, sides))
   are_bowls = rims.size >= gaps.size
     and breadth(rims, surface) < breadth(gaps, surface)
     and not rims.any(rim => rim.is_loop and surface.is_flat_rim(rim, surface.contour_of(rim)))
@@ -58,22 +47,19 @@ fn breadth(borders: [Border], surface: Surface) -> F64 {
   total
 }
 
-// The vertex that a walk goes to next, by the last two that it was at.
-type Turns { next: Map<(Size, Size), Size> = Map() }
-
-fn Turns.add(edit self, vertex: Size, pairs: [(Size, Size)]) {
-  for (one, other) in pairs {
-    @next[(one, vertex)] = other
-    @next[(other, vertex)] = one
+// Returns the borders that the sides make, if a walk along them takes these turns.
+fn follow(turns: [Turn], sides: [Side]) -> List<Border> {
+  var next = Map<(Size, Size), Size>()
+  for turn in turns {
+    next[(turn.from, turn.vertex)] = turn.to
+    next[(turn.to, turn.vertex)] = turn.from
   }
-}
 
-fn Turns.borders(self, sides: [Side]) -> List<Border> {
   steps = sides.map(side => (side.from, side.to))
   backward = sides.map(side => (side.to, side.from))
 
   // A walk that has ends is started from one. Once those are gone, only loops are left.
-  first_steps = (steps + backward).filter(((from, to)) => not @next.has((to, from)))
+  first_steps = (steps + backward).filter(((from, to)) => not next.has((to, from)))
   var found = List<Border>(), unwalked = Set.of(steps)
   for (start, second) in first_steps + steps {
     var walk: List<Size> = [start], is_forward = List<Bool>(), from = start, to = second
@@ -82,7 +68,7 @@ fn Turns.borders(self, sides: [Side]) -> List<Border> {
       if not (is_along or unwalked.swap_remove((to, from))) { break }
       walk.push(to)
       is_forward.push(is_along)
-      (from, to) = (to, @next.get((from, to)) else break)
+      (from, to) = (to, next.get((from, to)) else break)
     }
 
     found += defects.borders_along(walk, is_forward)

@@ -51,6 +51,7 @@ test "any number of missing triangles that share no edge come back" {
     cube(flat(0.0, 0.0), 4.0),
     cube(flat(0.0, 0.0), 4.0, [4; 6]),
     cone(60),
+    moved(cone(60), p => point(p.x, p.y, p.z / 20.0)),
     cylinder(24),
   )
   expect_restored(scrambled(pierced(whole, edit rng), edit rng), whole)
