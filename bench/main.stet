@@ -90,9 +90,34 @@ fn checkers(side: Int) -> List<Triangle> {
   triangles
 }
 
-fn holed(take triangles: List<Triangle>) -> List<Triangle> {
+// An open tube, whose bottom is flat and whose top is wavy.
+fn tube(sides: Int, radius: F64) -> List<Triangle> {
+  var triangles = List<Triangle>()
+  for i in 0..sides {
+    [c, d] = [tau * F64(i + 1) / F64(sides), tau * F64(i) / F64(sides)].map(
+      angle => point(angle.cos(), angle.sin(), 0.1 + 0.01 * (3.0 * angle).sin()) * radius
+    ) else panic("a side has two angles")
+    (a, b) = (Point { ..d, z: 0.0 }, Point { ..c, z: 0.0 })
+    triangles += [[a, b, c], [a, c, d]]
+  }
+
+  triangles
+}
+
+// Tubes side by side, whose ends are the longest that get the least area.
+fn tubes(count: Int) -> List<Triangle> {
+  var triangles = List<Triangle>()
+  for i in 0..count {
+    at = point(F64(i % 70), F64(i / 70), 0.0)
+    for [a, b, c] in tube(100, 0.4) { triangles.push([a + at, b + at, c + at]) }
+  }
+
+  triangles
+}
+
+fn holed(take triangles: List<Triangle>, kept_share: F64 = 0.95) -> List<Triangle> {
   var rng = random.new(1)
-  triangles.retain(_ => rng.chance(0.95))
+  triangles.retain(_ => rng.chance(kept_share))
   triangles
 }
 
@@ -102,6 +127,14 @@ fn time(name: Str, triangles: [Triangle]) {
   seconds = (Clock.monotonic() - start).float_seconds().to_fixed(2)
   counts = "{triangles.size} triangles, {mended.mesh.faces.size} faces"
   Console.print("{name.pad_end(8)} {seconds} s  {counts}, {mended.report.borders.size} borders")
+}
+
+fn time_filling(name: Str, triangles: [Triangle]) {
+  start = Clock.monotonic()
+  filled = mend.repair_and_fill(triangles, weld_distance, F64.infinity())
+  seconds = (Clock.monotonic() - start).float_seconds().to_fixed(2)
+  counts = "{triangles.size} triangles, {filled.patches.size} patches"
+  Console.print("{name.pad_end(8)} {seconds} s  {counts}, {filled.report.borders.size} borders")
 }
 
 fn main() {
@@ -114,4 +147,19 @@ fn main() {
   time("foam", foam(21))
   time("checkers", damaged(checkers(153)))
   time("holed", damaged(holed(checkers(157))))
+
+  Console.print("With filling:")
+  time_filling("cube", cube(origin, 1.0, 288))
+  time_filling("sieve", damaged(holed(cube(origin, 1.0, 296))))
+  time_filling("lace", damaged(holed(cube(origin, 1.0, 344), 0.7)))
+  time_filling("holed", damaged(holed(checkers(157))))
+  time_filling("cone", damaged(holed(cone(100_000), 0.8)))
+  time_filling(
+    "comb",
+    comb(500_000) + [[point(0.0, 0.0, 1.0), point(1.0, 0.0, 1.0), point(0.0, 1.0, 1.0)]],
+  )
+  time_filling("tube", tube(5000, 1000.0))
+  time_filling("tube", tube(500_000, 1000.0))
+  time_filling("tubes", tubes(5000))
+  time_filling("rings", List.filled_by(5000, i => tube(100, F64(i + 1))).flat_map(one => one))
 }
