@@ -16,7 +16,8 @@ pub fn find(loops: [Contour], mesh: Mesh) -> List<Bool> {
   flat = List<Size>.filled_by(loops.size, id => id).filter(id => loops[id].is_flat)
   if flat.size < 2 { return is_edge }
 
-  var borders = Contents(loops.map(contour => contour.corners[0]))
+  // Thousands of loops can share a corner, but an edge is in just one.
+  var borders = Contents(loops.map(contour => contour.corners[0] * 0.5 + contour.corners[1] * 0.5))
   var faces = Contents(mesh.faces.map(face => point_within(mesh.triangle(face))))
 
   // With the smallest first, each loop is left with just what lies directly inside it.
