@@ -6,6 +6,7 @@
 
 pub module
 
+import ./src/audit
 import ./src/defects
 import ./src/edges { Edges }
 import ./src/fates
@@ -15,7 +16,7 @@ import ./src/junctions
 import ./src/ledger { Ledger }
 import ./src/mesh
 import ./src/outward
-import ./src/pieces { Pieces }
+import ./src/pieces { Pieces, has_face }
 import ./src/surface { Surface }
 import ./src/tracing
 import ./src/weld { Welding }
@@ -157,6 +158,19 @@ pub fn repair(triangles: [Triangle], weld_distance: F64) -> Mended fails Invalid
 // hole_limit. Infinity allows any length.
 pub fn repair_and_fill(triangles: [Triangle], weld_distance: F64, hole_limit: F64) -> Filled
     fails InvalidDistance | InvalidHoleLimit {
+  claim if not (0.0 <= weld_distance < F64.infinity()) {
+    fails InvalidDistance
+  } else if not (hole_limit >= 0.0) {
+    fails InvalidHoleLimit
+  } else {
+    succeeds
+  }
+
+  claim if succeeds { result.only_adds_to(repair(triangles, weld_distance)) }
+  claim if succeeds {
+    result.has_sound_patches(hole_limit) and result.has_true_report()
+  }
+
   check_distance(weld_distance)
   if not (hole_limit >= 0.0) { fail InvalidHoleLimit { limit: hole_limit } }
   fill(repair(triangles, weld_distance), weld_distance, hole_limit)
@@ -168,6 +182,11 @@ fn check_distance(distance: F64) {
 
 fn fill(mended: Mended, reach: F64, limit: F64) -> Filled {
   proved require mesh.are_distinct(mended.mesh.faces)
+  proved require mended.sources.size == mended.mesh.faces.size
+    and mended.flipped.size == mended.mesh.faces.size
+  claim result.only_adds_to(mended)
+  claim result.has_sound_patches(limit)
+  claim result.has_true_report()
 
   surface = Surface(mended.mesh, reach)
   filling = holes.fill(surface, tracing.regroup(mended.report.borders, surface), limit)
@@ -177,17 +196,20 @@ fn fill(mended: Mended, reach: F64, limit: F64) -> Filled {
   mesh.flip(edit filled.faces, mended.flipped)
   patch_start = filled.faces.size
   filled.faces += filling.faces
-  (turned, report, edges) = orient(edit filled, patch_start)
+  audit.check_distinct(filled.faces)
+  (turned, found, edges) = orient(edit filled, patch_start)
+  audit.check_sealed(edges, patch_start, filled.faces.size)
 
-  var sources = mended.sources.map(triangle => Source.triangle(triangle))
-  for id, patch in filling.patches { sources.grow_by(patch.faces.size, :patch(id)) }
+  report = defects.with_borders(found, filling.borders.map(left => defects.aligned(left, edges)))
+  proof defects.clean_means_watertight(report, filled.faces)
   Filled {
     mesh: filled,
     fates: mended.fates,
-    sources,
+    sources: mended.sources.map(id => Source.triangle(id))
+      + filling.sources.map(id => Source.patch(id)),
     flipped: List.filled_by(turned.size, face => face < patch_start and turned[face]),
     patches: filling.patches,
-    report: Report { ..report, borders: filling.borders.map(left => defects.aligned(left, edges)) },
+    report,
     why_open: filling.why_open,
   }
 }
@@ -232,4 +254,54 @@ spec fn is_explained(mended: Mended, triangles: [Triangle], reach: F64) -> Bool 
         and mesh.is_same_shape(mended.mesh.vertices, unflipped, welding.vertices, account.faces)
     }
   }
+}
+
+// Whether this is the mended mesh, apart from which faces are flipped, and then the patches' faces.
+spec fn Filled.only_adds_to(self, mended: Mended) -> Bool {
+  identical(@mesh.vertices, mended.mesh.vertices)
+    and @fates == mended.fates
+    and @sources.size == @mesh.faces.size
+    and @flipped.size == @mesh.faces.size
+    and @mesh.faces.size >= mended.mesh.faces.size
+    and every id, face in @mesh.faces {
+      if mended.mesh.faces.get(id) is some(unfilled) {
+        mesh.wound(face, @flipped[id]) == mesh.wound(unfilled, mended.flipped.get(id) == true)
+          and @sources[id] is :triangle(triangle)
+          and mended.sources.get(id) == triangle
+      } else {
+        @sources[id] is :patch(_) and not @flipped[id]
+      }
+    }
+}
+
+// Whether each patch's loop is within the limit, and it lists just its own faces. Those are on its
+// loop, and each of their edges has two faces, which agree.
+spec fn Filled.has_sound_patches(self, limit: F64) -> Bool {
+  (every id, patch in @patches {
+    holes.is_within_limit(patch.vertices, @mesh.vertices, limit)
+      and patch.faces.size == patch.vertices.size - 2
+      and every face in patch.faces { @sources.get(face) is some(:patch(source)) and source == id }
+  })
+    and every face, source in @sources {
+      if source is :patch(id) {
+        @patches.get(id) is some(patch)
+          and has_face(patch.faces, face)
+          and @mesh.faces.get(face) is some(corners)
+          and holes.is_on(corners, patch.vertices)
+          and audit.is_sealed(@mesh.faces, face)
+      }
+    }
+}
+
+// Whether no face is repeated, and the report says of the filled mesh what `repair`'s says of its.
+spec fn Filled.has_true_report(self) -> Bool {
+  mesh.are_distinct(@mesh.faces)
+    and defects.lists_open_edges(@report.borders, @mesh.faces)
+    and defects.lists_overshared_edges(@report.overshared_edges, @mesh.faces)
+    and defects.lists_one_sided_pieces(@report.one_sided_pieces, @mesh.faces)
+    and @report.is_clean() == mesh.is_watertight(@mesh.faces)
+    and @why_open.size == @report.borders.size
+    and every piece in @report.one_sided_pieces {
+      every face in piece.faces { @flipped.get(face) == false }
+    }
 }

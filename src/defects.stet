@@ -71,6 +71,69 @@ pub fn aligned(take border: Border, edges: Edges) -> Border {
   border
 }
 
+// Returns a report whose open edges are divided into these borders instead. It panics unless they
+// have the same edges as the report's.
+pub fn with_borders(take listed: Report, take others: List<Border>) -> Report {
+  claim result == Report { ..old listed, borders: old others }
+  claim have_edges(result.borders) and every a: Size {
+    every b: Size {
+      is_on_a_border(result.borders, a, b) == is_on_a_border((old listed).borders, a, b)
+    }
+  }
+
+  if edges_of(others) != edges_of(listed.borders) { panic("the borders have the open edges") }
+  Report { ..listed, borders: others }
+}
+
+// Returns each edge of the borders, in both directions.
+fn edges_of(listed: [Border]) -> Set<(Size, Size)> {
+  claim have_edges(listed) and every a: Size {
+    every b: Size { result.has((a, b)) == is_on_a_border(listed, a, b) }
+  }
+
+  var found = Set<(Size, Size)>()
+  for at, border in listed {
+    invariant have_edges(listed[..at]) and every a: Size {
+      every b: Size {
+        found.has((a, b)) == any earlier in 0..at { listed[earlier].has_edge(a, b) }
+      }
+    }
+
+    add_edges(border, edit found)
+  }
+
+  found
+}
+
+fn add_edges(border: Border, edit found: Set<(Size, Size)>) {
+  require border.vertices.size >= 2
+  claim every a: Size {
+    every b: Size {
+      found.has((a, b)) == ((old found).has((a, b)) or border.has_edge(a, b))
+    }
+  }
+
+  path = border.vertices
+  for at in 1..path.size {
+    invariant every a: Size {
+      every b: Size {
+        found.has((a, b))
+          == ((old found).has((a, b))
+            or any step in 0..at - 1 { is_pair(path[step], path[step + 1], a, b) })
+      }
+    }
+
+    add_edge(path[at - 1], path[at], edit found)
+  }
+
+  if border.is_loop { add_edge(path[path.size - 1], path[0], edit found) }
+}
+
+fn add_edge(a: Size, b: Size, edit found: Set<(Size, Size)>) {
+  found.add((a, b))
+  found.add((b, a))
+}
+
 fn one_sided_pieces(pieces: Pieces) -> List<OneSidedPiece> {
   pieces.all
     .filter(piece => piece.kind is :one_sided)

@@ -22,7 +22,6 @@ pub fn are_inside(points: [Point], outline: [Point]) -> List<Bool> {
 // Takes some points in order of y. The edges that cross their whole band are in one order all the
 // way, so a binary search counts them. The others are left to the band's halves.
 fn cross_band(ids: [Size], rises: [Rise], points: [Point], edit is_inside: [Bool]) {
-  // allow(may-not-terminate): each call halves the band, and a band of one point has no partial edge
   if ids.is_empty() or rises.is_empty() { return }
   (bottom, top) = (points[ids[0]].y, points[ids[ids.size - 1]].y)
   var whole = List<Rise>(), partial = List<Rise>()
@@ -40,6 +39,7 @@ fn cross_band(ids: [Size], rises: [Rise], points: [Point], edit is_inside: [Bool
     if crossings % 2 == 1 { is_inside[id] = not is_inside[id] }
   }
 
+  // allow(may-not-terminate): each call halves the band, and a single point has no partial edge
   cross_band(ids[..ids.size / 2], partial, points, edit is_inside)
   cross_band(ids[ids.size / 2..], partial, points, edit is_inside)
 }

@@ -7,6 +7,7 @@ import ./facings { Facings }
 import ./geometry { Point, distance }
 import ./mesh { Face }
 import ./patching
+import ./pieces { has_face }
 import ./rings
 import ./surface { Surface }
 
@@ -32,6 +33,8 @@ WhyOpen is Shown {
 pub data Filling {
   // The patches' faces, which are numbered as if they followed the mesh's.
   faces: List<Face> = [],
+  // The patch that each of those is in.
+  sources: List<Size> = [],
   patches: List<Patch> = [],
   // The borders that are left, and the reason for each.
   borders: List<Border> = [],
@@ -39,6 +42,11 @@ pub data Filling {
 }
 
 pub fn fill(surface: Surface, borders: [Border], limit: F64) -> Filling {
+  claim result.is_accounted(surface.mesh.faces.size)
+  claim every patch in result.patches {
+    is_within_limit(patch.vertices, surface.mesh.vertices, limit)
+  }
+
   var filling = Filling {}, joins = Joins {}
   loops = borders.filter(border => border.is_loop)
   contours = loops.map(border => surface.contour_of(border))
@@ -48,6 +56,11 @@ pub fn fill(surface: Surface, borders: [Border], limit: F64) -> Filling {
   }
 
   for id, border in loops {
+    invariant filling.is_accounted(surface.mesh.faces.size)
+    invariant every patch in filling.patches {
+      is_within_limit(patch.vertices, surface.mesh.vertices, limit)
+    }
+
     if why_open(border, contours[id], is_ring_edge[id], surface, limit) is some(reason) {
       filling.leave(border, reason)
     } else if joins.patch(border, contours[id], surface) is some(faces) {
@@ -61,7 +74,15 @@ pub fn fill(surface: Surface, borders: [Border], limit: F64) -> Filling {
 }
 
 fn Filling.add(edit self, hole: Border, faces: [Face], patch_start: Size) {
+  require faces.size == hole.vertices.size - 2
+  proved require @is_accounted(patch_start) and every face in faces { is_on(face, hole.vertices) }
+  claim @is_accounted(patch_start)
+  claim @patches.size == old @patches.size + 1
+    and (old @patches).is_prefix_of(@patches)
+    and @patches[old @patches.size].vertices == hole.vertices
+
   ids = List<Size>.filled_by(faces.size, at => patch_start + @faces.size + at)
+  @sources.grow_by(faces.size, @patches.size)
   @patches.push(Patch { vertices: hole.vertices, faces: ids })
   @faces.extend(faces)
 }
@@ -79,6 +100,10 @@ fn why_open(
   surface: Surface,
   limit: F64,
 ) -> WhyOpen? {
+  claim if result is none {
+    is_within_limit(border.vertices, surface.mesh.vertices, limit)
+  }
+
   sides = defects.sides_along(border, surface.edges)
   if sides.any(side => surface.is_one_sided(side)) { return :one_sided }
   if not is_within_limit(border.vertices, surface.mesh.vertices, limit) { return :too_long }
@@ -103,6 +128,10 @@ type Joins {
 
 // Returns faces for a hole that make no defect with the mesh or an earlier patch.
 fn Joins.patch(edit self, hole: Border, contour: Contour, surface: Surface) -> List<Face>? {
+  claim if result is some(found) {
+    every face in found { is_on(face, hole.vertices) }
+  }
+
   ids = hole.vertices
   facings = surface.facings_along(hole)
   if not @facings.can_join(facings) { return none }
@@ -117,3 +146,22 @@ fn Joins.patch(edit self, hole: Border, contour: Contour, surface: Surface) -> L
 }
 
 fn ends(a: Size, b: Size) -> (Size, Size) { (min(a, b), max(a, b)) }
+
+pub spec fn is_on(face: Face, ids: [Size]) -> Bool {
+  ids.has(face[0]) and ids.has(face[1]) and ids.has(face[2])
+}
+
+// Whether each patch lists just its own faces, which are on its loop, and each border has a reason.
+pub spec fn Filling.is_accounted(self, patch_start: Int) -> Bool {
+  @sources.size == @faces.size
+    and @why_open.size == @borders.size
+    and (every at, id in @sources {
+      id < @patches.size
+        and has_face(@patches[id].faces, patch_start + at)
+        and is_on(@faces[at], @patches[id].vertices)
+    })
+    and every id, patch in @patches {
+      patch.faces.size == patch.vertices.size - 2
+        and every face in patch.faces { @sources.get(face - patch_start) == id }
+    }
+}

@@ -96,7 +96,7 @@ pub fn Ledger.split(edit self, parts: [Face]) {
   @fates.push(if added.is_empty() { :dropped(reason) } else { :split(added) })
 }
 
-fn sorted(face: Face) -> Face {
+pub fn sorted(face: Face) -> Face {
   [a, b, c] = face
   (low, high) = (min(a, b), max(a, b))
   if c < low { [c, low, high] } else if c < high { [low, c, high] } else { [low, high, c] }

@@ -142,7 +142,7 @@ fn Spread.reach(edit self, face: Size, is_opposed: Bool) {
 
 // Returns the only other face at one of a face's sides, and whether the two clash. Faces that agree
 // run along their shared edge in opposite directions.
-fn across(face: Size, corner: Size, edges: Edges) -> (Size, Bool)? {
+pub fn across(face: Size, corner: Size, edges: Edges) -> (Size, Bool)? {
   proved require face < edges.faces.size and corner < 3
   spec a = edges.faces[face][corner]
   spec b = edges.faces[face][(corner + 1) % 3]
