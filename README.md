@@ -1,5 +1,5 @@
 # mend
-Mends triangle soup, such as an exported model whose corners almost match. It welds the triangles into an indexed mesh, drops collapsed and duplicate faces, closes cracks at T-junctions, makes faces agree on their outward side and lists the defects that remain.
+Mends triangle soup, such as an exported model whose corners almost match. It welds the triangles into an indexed mesh, drops collapsed and duplicate faces, closes cracks at T-junctions, makes faces agree on their outward side and lists the defects that remain. It can fill holes too.
 
 Add it to your project with `stet add PATH/TO/THIS/FOLDER local/mend`.
 
@@ -33,11 +33,60 @@ Choose a welding distance that's wider than the model's cracks and narrower than
 | `flipped` | For each face, whether it winds against that triangle |
 | `report` | `borders`, `overshared_edges` and `one_sided_pieces`. `is_clean()` is true if there are none |
 
-A closed piece faces outward. An open one keeps the winding of most of its area. So does a closed one that's wholly inside another closed one, such as a cavity, unless the whole object is inside out. Holes are reported and not filled. Faces that cross each other, and surfaces that meet at just a vertex, aren't looked for.
+A closed piece faces outward. An open one keeps the winding of most of its area. So does a closed one that's wholly inside another closed one, such as a cavity, unless the whole object is inside out. `repair` reports holes, and doesn't fill them. Faces that cross each other, and surfaces that meet at just a vertex, aren't looked for.
 
 A million triangles take 2 to 10 seconds on one core, depending on the damage, and under 1 GB. Allow twice as long if they're all in small solids that touch along cracked edges. bench/main.stet times them. Both grow with the number of times that a corner lands on an edge, which is quadratic if many edges overlap along one line.
 
+## Filling holes
+`repair_and_fill` also takes a hole limit. A hole is a loop of open edges that's left after mending, and it's filled if the length around it is at most the limit. `F64.infinity()` allows any length. A negative or NaN limit fails with `InvalidHoleLimit`, after the distance is checked.
+
+```stet
+import local/mend { point }
+
+fn main() {
+  (a, b) = (point(0.0, 0.0, 0.0), point(10.0, 0.0, 0.0))
+  (c, d) = (point(0.0, 10.0, 0.0), point(0.0, 0.0, 10.0))
+  triangles = [[a, c, b], [a, b, d], [a, d, c]]
+
+  filled = mend.repair_and_fill(triangles, 0.01, 50.0)
+  Console.print("{filled.patches[0].faces}")  // [3]
+  Console.print("{filled.report.is_clean()}")  // true
+
+  limited = mend.repair_and_fill(triangles, 0.01, 40.0)
+  for reason in limited.why_open {
+    Console.print("{reason}")  // it's longer than the limit
+  }
+}
+```
+
+| The result's field | What it holds |
+|-|-|
+| `mesh`, `fates` | What `repair` gives, apart from flips, with the patches' faces after all the others |
+| `sources` | For each face, `:triangle(number)` or `:patch(number)` |
+| `flipped` | For each face, whether it winds against its triangle. It's false for a patch's |
+| `patches` | For each hole that was filled, its loop of `vertices`, in either direction, and its `faces` |
+| `report` | The defects of the filled mesh |
+| `why_open` | For each of the report's borders, the first of the reasons below that applies |
+
+1. `:not_a_loop`, as round a fin.
+2. `:one_sided`, if it's on a one-sided piece.
+3. `:too_long` for the limit.
+4. `:flat_rim`, if it's the outer rim of a flat piece, which a patch would only double.
+5. `:ring_gap`, if it's an edge of a ring-shaped gap: flat borders in one plane, one inside another, with no face between them. Caps would seal a pipe's bore.
+6. `:no_patch`, if no allowed patch was found.
+
+A hole of n edges gets n − 2 faces on its own vertices, or stays wholly open. No patch face is without area, repeats a face, or adds an edge that's there already. A hole is flat if it's within the welding distance of one plane, and then its patch covers it with no face folded over. A bent hole of up to 100 edges gets the allowed patch of least area. Holes that touch at vertices are each filled. Outward sides are decided on the filled mesh, but patches don't count toward the winding of most of a piece's area.
+
+Filling adds 2 to 15 seconds for a million triangles, or 25 if they have 10,000 holes of 100 edges. Two holes of 5,000 edges take 0.1 seconds in all, and two of 500,000 take 8. The time is quadratic for thousands of borders that are all inside each other, and for a hole like a comb with a very thin back, where 100,000 edges take half a minute.
+
 ## Limits
+**Filling** has these limits:
+- A bowl can't be told from a solid with a hole, so its rim is filled if it's within the limit. So are both borders of a pipe's missing end, if they aren't in one plane.
+- Patches that cross other faces aren't looked for.
+- A hole of more than 100 edges is first cut down to 100, by taking off whichever corner needs the shortest new edge, again and again. Corners that would give a sliver or a fold, seen from where the hole looks largest, are taken last. So its patch needn't have the least area, a missing crease comes back rounded, and a hole that's bent far enough can get folds. Rarely, the mesh's own edges leave no way to finish, though other cuts would have.
+- Where borders touch, the holes are told apart by the angles of the faces there. On a crumpled surface, or one that's mostly missing, two holes can get one patch, or one can stay open.
+- A scrap that floats in a hole, or hangs in it by one corner, isn't joined to the patch. If the two are in one plane, that's a ring-shaped gap.
+
 **Solids that touch along an edge** have their cracks closed, and the stretches that they share are reported as overshared. Two such cracks look like a thin neck: two runs of edges that part, go side by side within the welding distance and meet again, with no face between them. So every such neck is closed, unless it's a sharp rim. It counts as one if two of the faces on its opposite sides stay within twice its width of each other, and the others form a wedge of under 85°.
 - A sound neck that's thinner than the distance is closed too, and reported as overshared. So is a slit, or the root of a wall, that's so thin. A smaller distance keeps them.
 - Solids that touch can be taken for a rim if their faces there are as flat against each other as that, as when two blades meet edge to edge. Then their cracks stay, and one can be turned inside out with no warning.
@@ -48,7 +97,7 @@ A million triangles take 2 to 10 seconds on one core, depending on the damage, a
 - A fin whose border touches the surface's isn't joined where their faces don't fan out. Rarely, nor is one that shares an edge with a crack's lip there.
 
 **Outward sides, duplicates and slivers** have these limits:
-- An open piece encloses nothing. So if a hollow model's outer skin has a hole, its cavity is turned to face outward.
+- An open piece encloses nothing. So if a hollow model's outer skin has a hole that isn't filled, its cavity is turned to face outward.
 - A closed piece inside another keeps the winding of most of its area, so scrambled windings can't say whether it's a cavity.
 - A winding doesn't spread across an overshared edge. So solids with a wall in common aren't turned outward, and nor is one that others touch all the way round a loop.
 - Faces with the same vertices are duplicates whatever their windings, so a double-sided sheet becomes single.
@@ -67,8 +116,16 @@ These are claims on `repair`, about the mesh and the report that you get. They h
 - Two faces that have an edge to themselves agree, unless they're in a piece that's reported as one-sided. Each of those is one whole piece that no flips could orient, and none of its faces is flipped.
 - The report is clean just when every edge has exactly two faces, and they agree.
 
+These are claims on `repair_and_fill`:
+- It refuses a bad distance, then a bad limit, and nothing else.
+- The vertices, the fates, and the first faces and their sources are `repair`'s, apart from which faces are flipped. Every later face is in exactly one patch, and isn't flipped.
+- Each patch's loop is within the limit. Its faces use only that loop's vertices.
+- What's said above of the report holds for the filled mesh, and there's one reason for each border.
+
+Four rules of filling are checked on every call, which would panic if one were broken. A patch lists n − 2 faces. No face repeats a vertex or another face. Every edge of a patch has exactly two faces, and they agree. The borders that are left run along just the open edges.
+
 The proofs stop in three places.
-- They rely on the floating-point functions that measure a distance, and that say whether and where a vertex lands on an edge. Those are only tested.
+- They rely on the floating-point functions that measure a distance or the length around a loop, and that say whether and where a vertex lands on an edge. Those are only tested.
 - They allow a corner to go to any vertex within the distance, and an edge to be split at any of the vertices that land on it, or at none. So they don't say that anything gets mended.
 - Winding is the order of a face's vertices. A part that's thinner than the distance can wind the right way and still be folded over in space.
 
@@ -79,4 +136,6 @@ The rest is tested, by examples and by slow, plain checks on random soups:
 - Solids that touch along an edge each face outward, and missing triangles lead to no overshared edge, within the same limits.
 - The side that a piece's faces agree on is the outward one, and a cavity is told from a solid that sticks out.
 - The report lists nothing twice, and no border visits a vertex twice.
-- `repair` ends, and without a panic. Indexes that the compiler can't prove are checked at run time.
+- Holes do get filled, each patch's loop is the hole that it fills, and each reason for leaving a border is the first that's true.
+- A patch's faces have area, cover a flat hole once, and have the least area for a bent one. Filling makes no piece one-sided.
+- `repair` and `repair_and_fill` end, and without a panic. Indexes that the compiler can't prove are checked at run time.

@@ -30,9 +30,20 @@ fn main() {
   Console.print("{mended.mesh.vertices.size} vertices and {mended.mesh.faces.size} faces")
   Console.print("watertight: {mended.report.is_clean()}")
 
-  // A hole isn't filled, but it is reported.
+  // A hole is reported, and is only filled if that's asked for.
   holed = mend.repair(triangles[..8], 0.001)
   for border in holed.report.borders {
     Console.print("without triangle 8, a border runs through vertices {border.vertices}")
+  }
+
+  for limit in [5.0, 10.0] {
+    filled = mend.repair_and_fill(triangles[..8], 0.001, limit)
+    for reason in filled.why_open {
+      Console.print("at a limit of {limit} it stays, since {reason}")
+    }
+
+    for patch in filled.patches {
+      Console.print("at a limit of {limit} it gets faces {patch.faces}")
+    }
   }
 }

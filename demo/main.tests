@@ -18,5 +18,7 @@ test "the pyramid is mended" {
     6 vertices and 8 faces
     watertight: true
     without triangle 8, a border runs through vertices [3, 4, 5]
+    at a limit of 5 it stays, since it's longer than the limit
+    at a limit of 10 it gets faces [7]
     """
 }
