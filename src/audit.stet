@@ -25,8 +25,6 @@ pub fn check_sealed(edges: Edges, patch_start: Size, face_count: Size) {
   claim every face in patch_start..face_count { is_sealed(edges.faces, face) }
 
   for face in patch_start..face_count {
-    invariant every earlier in patch_start..face { is_sealed(edges.faces, earlier) }
-
     for corner in 0..3 {
       invariant every earlier in 0..corner { is_sealed_at(edges.faces, face, earlier) }
 

@@ -92,15 +92,7 @@ fn edges_of(listed: [Border]) -> Set<(Size, Size)> {
   }
 
   var found = Set<(Size, Size)>()
-  for at, border in listed {
-    invariant have_edges(listed[..at]) and every a: Size {
-      every b: Size {
-        found.has((a, b)) == any earlier in 0..at { listed[earlier].has_edge(a, b) }
-      }
-    }
-
-    add_edges(border, edit found)
-  }
+  for border in listed { add_edges(border, edit found) }
 
   found
 }

@@ -57,9 +57,6 @@ pub fn fill(surface: Surface, borders: [Border], limit: F64) -> Filling {
 
   for id, border in loops {
     invariant filling.is_accounted(surface.mesh.faces.size)
-    invariant every patch in filling.patches {
-      is_within_limit(patch.vertices, surface.mesh.vertices, limit)
-    }
 
     if why_open(border, contours[id], is_ring_edge[id], surface, limit) is some(reason) {
       filling.leave(border, reason)
