@@ -2,8 +2,9 @@
 
 import mend { Point, Triangle, WhyOpen, point, repair_and_fill }
 import random
+import ./measures { area, surface_gap }
 import ./shapes {
-  cube, exported, flat, inverted, jittered, moved, open_box, quad, scrambled, tile, walls,
+  cube, exported, flat, grid, inverted, jittered, moved, open_box, quad, scrambled, tile, walls,
 }
 
 fn square(low: F64, high: F64) -> List<Point> {
@@ -95,4 +96,36 @@ test "so are borders with a face between them, whatever piece it's in" {
   boxes = open_box(flat(0.0, 0.0), 30.0) + open_box(point(10.0, 10.0, 20.0), 10.0)
   expect outcome(boxes) == (0, [:ring_gap, :ring_gap])
   expect outcome(boxes + cube(point(2.0, 2.0, 26.0), 4.0)) == (2, [])
+}
+
+test "whatever is missing from a pipe's end, nothing covers its bore or lies on the rest" {
+  var rng = random.new(each(0..300))
+  share = rng.float()
+  end = raised(washer(0.0, 4.0) + washer(4.0, 7.0) + washer(7.0, 10.0))
+    .filter(_ => rng.chance(share))
+  filled = repair_and_fill(scrambled(pipe() + end, edit rng), 0.01, F64.infinity())
+  top = filled.mesh.triangles().filter(face => face.all(corner => corner.z == 10.0))
+  expect top.all(face => surface_gap(point(15.0, 15.0, 10.0), face) >= 5.0)
+  for [a, b, c] in top {
+    expect top.count(face => surface_gap((a + b + c) / 3.0, face) < 1e-9) == 1
+  }
+
+  expect if filled.why_open.has(:ring_gap) {
+    area(top) < 800.0
+  } else {
+    filled.report.is_clean() and area(top) == 800.0
+  }
+}
+
+test "whatever is missing from a flat sheet, no part of it is doubled" {
+  var rng = random.new(each(0..300))
+  share = rng.float()
+  sheet = grid(flat(0.0, 0.0), flat(6.0, 0.0), flat(0.0, 6.0), 6).filter(_ => rng.chance(share))
+  filled = repair_and_fill(scrambled(exported(sheet, edit rng), edit rng), 0.01, F64.infinity())
+  faces = filled.mesh.triangles()
+  for [a, b, c] in faces {
+    expect faces.count(face => surface_gap((a + b + c) / 3.0, face) < 1e-4) == 1
+  }
+
+  expect filled.why_open.all(reason => reason is :flat_rim | :ring_gap)
 }
