@@ -1,7 +1,7 @@
 # Notes
 
 ## Open questions
-- Should a gap that touches itself at a vertex be filled, as when a scrap hangs in a hole by one corner? No loop visits a vertex twice, so it counts as two borders. If they're flat, it stays open as a ring-shaped gap. If they're bent, the outer one is patched across the scrap.
+- May the new reason cost an old program one line? `:scrap` is a case of `Reason`, so a `match` that lists every reason and has no `else` needs an arm for it, though it never gets one without a size. Avoiding that would take a second `Reason`, `Fate`, `Mended` and `Filled`.
 
 ## Rules that must always hold
 1. No corner of my model moves farther than the welding distance, even along a chain of near neighbors.
@@ -18,6 +18,8 @@
 10. Filling only adds faces. The vertices, the fates and the other faces are as without it, apart from which are flipped.
 11. Filling never makes a defect: no new open edge, overshared edge, repeated face or one-sided piece. Every edge of a patch has exactly two faces, and they agree.
 12. No hole longer than the limit is filled, and every border that's left has a true reason.
+13. If I give a scrap size, every scrap goes, even from a sound model, and no other group loses a face.
+14. A scrap size of 0 gives the same answers as giving none.
 
 ## Other rules
 - Every vertex is one of the input's corners. A corner becomes a vertex unless an earlier vertex is within the distance, inclusive. Each corner then goes to its nearest vertex, or the earlier one in a tie.
@@ -39,9 +41,14 @@
 - Outward sides are decided on the filled mesh. Where a piece keeps the winding of most of its area, patches don't count.
 - If an open piece's area is evenly divided between the windings, its first face decides.
 - A flipped face keeps its first corner, and swaps the other two.
+- Scraps go before outward sides are decided and holes are filled. So a scrap encloses nothing, and a patch adds nothing to a group's area. Nor does a duplicate.
+- A scrap still takes part in welding and closing cracks. So a vertex that stays can be a scrap's corner, and an edge that it split stays split.
+- A triangle that only repeats a scrap's faces is dropped as a scrap too, and not as a duplicate or as covered. So is a copy of a triangle that's dropped as a scrap.
+- If closing cracks pinches a thin triangle into two groups, and just one is a scrap, the triangle is split into the faces that stay.
 - No border visits a vertex twice, so holes that touch at a vertex are listed separately.
+- A face that hangs in a hole by one corner isn't joined to the patch. If the two borders are flat, they stay open as a ring-shaped gap. If they're bent, the outer one is patched across the face.
 - Where borders touch, filling takes the gaps between the faces as the holes, so it may divide the open edges into other borders than `repair` does. Bowls whose rims touch in a ring are each filled instead, if that gives at least as many holes, with less area.
 - Flat pieces in one plane that touch at vertices all round a gap count as one sheet, so the gap is filled.
-- A face is between two borders, so that they aren't a ring-shaped gap, if it lies along their plane, whatever piece it's in. One that only passes through the plane isn't, and nor is a scrap with a border of its own.
+- A face is between two borders, so that they aren't a ring-shaped gap, if it lies along their plane, whatever piece it's in. One that only passes through the plane isn't, and nor is a loose piece with a border of its own.
 - A patch isn't allowed if it would join pieces into a one-sided one. Of two holes that touch and want the same new edge, the one with fewer edges gets it.
 - A patch face has no area if its height is within rounding of 0, so it may be thinner than the distance. A flat hole's patch avoids slivers where it can.
