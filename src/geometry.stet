@@ -34,6 +34,13 @@ pub fn longest_side(triangle: Triangle) -> F64 {
   max(distance(a, b), max(distance(b, c), distance(c, a)))
 }
 
+// Halving comes first, so that the sides can't overflow. If their products do, this is infinite or
+// NaN.
+pub fn area(triangle: Triangle) -> F64 {
+  [a, b, c] = triangle
+  2.0 * length((b * 0.5 - a * 0.5).cross(c * 0.5 - a * 0.5))
+}
+
 // Whether a vertex exists, and is no farther than `reach` from a corner.
 pub spec fn is_within(corner: Point, vertex: Point?, reach: F64) -> Bool {
   vertex is some(place) and distance(corner, place) <= reach

@@ -17,3 +17,9 @@ test "a length agrees with hypot" (x: F64, y: F64, z: F64) {
     expect (length(vec3(x, y, z)) - expected).abs() <= expected * 1e-15 + 1e-323
   }
 }
+
+test "an area is exact at any scale, and for a triangle of any length" {
+  (long, short) = each((-500, -500), (0, 0), (511, 511), (1023, -1000))
+  (x, y) = (F64(1).ldexp(long), F64(1).ldexp(short))
+  expect area([vec3(-x, 0.0, 0.0), vec3(x, 0.0, 0.0), vec3(0.0, 0.75 * y, y)]) == 1.25 * (x * y)
+}
