@@ -3,6 +3,7 @@
 //
 //     mended = mend.repair(triangles, 0.001)
 //     filled = mend.repair_and_fill(triangles, 0.001, 25.0)
+//     tidied = mend.repair_without_scraps(triangles, 0.001, 0.5)
 
 pub module
 
@@ -17,6 +18,7 @@ import ./src/ledger { Ledger }
 import ./src/mesh
 import ./src/outward
 import ./src/pieces { Pieces, has_face }
+import ./src/scraps
 import ./src/surface { Surface }
 import ./src/tracing
 import ./src/weld { Welding }
@@ -75,6 +77,14 @@ pub data InvalidHoleLimit { limit: F64 }
 
 InvalidHoleLimit is Shown {
   fn text(self) -> Text { "the hole limit has to be at least 0, not {@limit}" }
+}
+
+pub data InvalidScrapSize { size: F64 }
+
+InvalidScrapSize is Shown {
+  fn text(self) -> Text {
+    "the scrap size has to be finite and at least 0, not {@size}"
+  }
 }
 
 pub fn point(x: F64, y: F64, z: F64) -> Point { Point { x, y, z } }
@@ -146,12 +156,16 @@ pub fn repair(triangles: [Triangle], weld_distance: F64) -> Mended fails Invalid
   }
 
   check_distance(weld_distance)
-  welding = Welding(triangles, weld_distance)
-  account = junctions.close(welding, weld_distance)
-  var mended = mesh.compact(welding.vertices, account.faces)
-  (flipped, report, _) = orient(edit mended, account.faces.size)
-  proof defects.clean_means_watertight(report, mended.faces)
-  Mended { mesh: mended, fates: account.fates, sources: account.sources, flipped, report }
+  mend(triangles, weld_distance, 0.0)
+}
+
+// Mends the triangles as `repair` does, and leaves out each group of faces whose area is less than
+// scrap_size. Faces that share an edge are in one group. A small part or cavity goes too.
+pub fn repair_without_scraps(triangles: [Triangle], weld_distance: F64, scrap_size: F64) -> Mended
+    fails InvalidDistance | InvalidScrapSize {
+  check_distance(weld_distance)
+  check_scrap_size(scrap_size)
+  mend(triangles, weld_distance, scrap_size)
 }
 
 // Mends the triangles as `repair` does, and fills each hole whose length around is at most
@@ -178,6 +192,20 @@ pub fn repair_and_fill(triangles: [Triangle], weld_distance: F64, hole_limit: F6
 
 fn check_distance(distance: F64) {
   if not (distance.is_finite() and distance >= 0.0) { fail InvalidDistance { distance } }
+}
+
+fn check_scrap_size(size: F64) {
+  if not (size.is_finite() and size >= 0.0) { fail InvalidScrapSize { size } }
+}
+
+fn mend(triangles: [Triangle], reach: F64, scrap_size: F64) -> Mended {
+  welding = Welding(triangles, reach)
+  account = junctions.close(welding, reach)
+  rest = scraps.drop(account, welding.vertices, scrap_size)
+  var mended = mesh.compact(welding.vertices, rest.faces)
+  (flipped, report, _) = orient(edit mended, rest.faces.size)
+  proof defects.clean_means_watertight(report, mended.faces)
+  Mended { mesh: mended, fates: rest.fates, sources: rest.sources, flipped, report }
 }
 
 fn fill(mended: Mended, reach: F64, limit: F64) -> Filled {

@@ -1,5 +1,5 @@
 // Says what each fate means, for the claims. Vertices are numbered as welding left them, and faces
-// wind as they did before any flip.
+// wind as they did before any flip. Scraps haven't been dropped yet.
 
 import ./geometry { Point }
 import ./ledger { Ledger }
@@ -25,7 +25,7 @@ pub spec fn is_true(triangle: Int, account: Ledger, welding: Welding, reach: F64
         and (every face in faces { parts.has(account.faces[face]) })
         and account.has_all_before(triangle + 1, parts)
     }
-    :dropped(:not_finite) => false
+    :dropped(:not_finite | :scrap) => false
     :dropped(:collapsed) => is_collapsed(whole) or any parts: List<Face> {
       divides_in_some_order(whole, parts, welding.vertices, reach) and parts.size == 0
     }

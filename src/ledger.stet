@@ -18,6 +18,8 @@ pub type Reason =
   | duplicate_of(Size)
   // The triangle was split, and earlier triangles already have all of its parts.
   | covered
+  // The triangle was in a group of faces with less area than the scrap size.
+  | scrap
 
 Fate is Shown {
   fn text(self) -> Text {
@@ -28,6 +30,7 @@ Fate is Shown {
       :dropped(:collapsed) => "dropped, since it collapsed"
       :dropped(:duplicate_of(original)) => "dropped, since it repeats triangle {original}"
       :dropped(:covered) => "dropped, since other triangles cover it"
+      :dropped(:scrap) => "dropped, since it's part of a scrap"
     }
   }
 }

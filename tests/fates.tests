@@ -27,6 +27,7 @@ pub fn expect_true_fates(soup: [Triangle], weld_distance: F64, mended: Mended) {
       }
       :dropped(:covered) => expect is_covered(whole, earlier, reach)
       :dropped(:not_finite) => panic("triangle {id} is finite")
+      :dropped(:scrap) => panic("no scrap size was given")
     }
   }
 }

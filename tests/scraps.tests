@@ -1,0 +1,72 @@
+// Dropping small scraps.
+
+import mend {
+  Fate, InvalidDistance, InvalidScrapSize, Mesh, Triangle, point, repair, repair_without_scraps,
+}
+import ./shapes { cube, flat, inverted, volume }
+
+const scrap = Fate.dropped(:scrap)
+
+fn block() -> List<Triangle> { cube(flat(0.0, 0.0), 10.0) }
+
+// One triangle with an area of 0.5, beside the block.
+fn crumb() -> List<Triangle> { [[flat(20.0, 0.0), flat(21.0, 0.0), flat(20.0, 1.0)]] }
+
+fn counts(mesh: Mesh) -> (Int, Int) { (mesh.vertices.size, mesh.faces.size) }
+
+test "a loose triangle is dropped, and the others' faces move up" {
+  mended = repair_without_scraps(crumb() + block(), 0.01, 0.6)
+  expect counts(mended.mesh) == (8, 12) and mended.report.is_clean()
+  expect mended.fates[..2] == [scrap, :kept(0)] and mended.sources[0] == 1
+  expect "{mended.fates[0]}" == "dropped, since it's part of a scrap"
+}
+
+test "a group with just the size's area stays" {
+  mended = repair_without_scraps(crumb() + block(), 0.01, each(0.5, 0.0, -0.0))
+  expect counts(mended.mesh) == (11, 13) and mended.report.borders.size == 1
+  expect mended == repair(crumb() + block(), 0.01)
+}
+
+test "triangles that weld together are measured together" {
+  soup = block() + crumb() + [[flat(21.001, 0.0), flat(21.0, 1.0), flat(20.0, 1.001)]]
+  expect repair_without_scraps(soup, 0.01, 0.75).mesh.faces.size == 14
+  mended = repair_without_scraps(soup, 0.01, 1.5)
+  expect mended.fates[12..] == [scrap, scrap] and mended.report.is_clean()
+}
+
+test "triangles that meet at a T-junction are measured together" {
+  (left, middle, right, bottom) = (flat(0.0, 0.0), flat(1.0, 0.0), flat(2.0, 0.0), flat(1.0, -1.0))
+  soup = [[left, right, flat(1.0, 1.0)], [left, bottom, middle], [middle, bottom, right]]
+  expect counts(repair_without_scraps(soup, 0.01, 1.5).mesh) == (5, 4)
+  mended = repair_without_scraps(soup, 0.01, 3.0)
+  expect mended.fates == [scrap, scrap, scrap] and counts(mended.mesh) == (0, 0)
+}
+
+test "a small cavity is a scrap, though it's closed" {
+  soup = block() + inverted(cube(point(4.0, 4.0, 4.0), 1.0))
+  (size, faces, expected) = each((5.0, 24, 999.0), (7.0, 12, 1000.0))
+  mesh = repair_without_scraps(soup, 0.01, size).mesh
+  expect mesh.faces.size == faces and volume(mesh.triangles()) == expected
+}
+
+test "a triangle that only touches a corner is dropped" {
+  hanging = [point(10.0, 10.0, 10.0), point(11.0, 10.0, 11.0), point(10.0, 11.0, 11.0)]
+  mended = repair_without_scraps(block() + [hanging], 0.01, 2.0)
+  expect counts(mended.mesh) == (8, 12) and mended.report.is_clean()
+}
+
+test "a small fin on an overshared edge stays" {
+  fin = [point(10.0, 10.0, 0.0), point(10.0, 10.0, 10.0), point(10.1, 10.1, 5.0)]
+  mended = repair_without_scraps(block() + [fin], 0.01, 2.0)
+  expect mended.mesh.faces.size == 13 and mended.fates.all(fate => fate is :kept(_))
+  expect mended.report.borders.size == 1 and mended.report.overshared_edges.size == 1
+}
+
+test "a negative, infinite or NaN size is refused, after the distance" {
+  size = each(-1.0, F64.infinity(), 0.0 / 0.0)
+  expect repair_without_scraps(block(), 0.01, size) fails InvalidScrapSize { .. }
+  expect repair_without_scraps(block(), -1.0, size) fails InvalidDistance { .. }
+}
+
+expect "{InvalidScrapSize { size: -1.0 }}"
+  == "the scrap size has to be finite and at least 0, not -1"
