@@ -201,7 +201,7 @@ fn check_scrap_size(size: F64) {
 fn mend(triangles: [Triangle], reach: F64, scrap_size: F64) -> Mended {
   welding = Welding(triangles, reach)
   account = junctions.close(welding, reach)
-  rest = scraps.drop(account, welding.vertices, scrap_size)
+  rest = scraps.drop(account, welding, scrap_size)
   var mended = mesh.compact(welding.vertices, rest.faces)
   (flipped, report, _) = orient(edit mended, rest.faces.size)
   proof defects.clean_means_watertight(report, mended.faces)

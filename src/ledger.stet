@@ -18,7 +18,8 @@ pub type Reason =
   | duplicate_of(Size)
   // The triangle was split, and earlier triangles already have all of its parts.
   | covered
-  // The triangle was in a group of faces with less area than the scrap size.
+  // The triangle was in a group of faces with less area than the scrap size, or only repeated such
+  // a group's faces.
   | scrap
 
 Fate is Shown {
@@ -40,6 +41,8 @@ pub type Ledger {
   // The triangle that each face came from.
   pub readonly sources: List<Size> = [],
   pub readonly fates: List<Fate> = [],
+  // The parts of each triangle that `split` dropped as covered.
+  pub readonly covered: Map<Size, List<Face>> = Map(),
   // The source of each face, by its sorted vertices.
   owners: Map<Face, Size> = Map(),
 }
@@ -96,6 +99,7 @@ pub fn Ledger.split(edit self, parts: [Face]) {
   }
 
   reason: Reason = if parts.is_empty() { :collapsed } else { :covered }
+  if added.is_empty() and reason is :covered { @covered[@fates.size] = parts }
   @fates.push(if added.is_empty() { :dropped(reason) } else { :split(added) })
 }
 

@@ -4,22 +4,24 @@ import graph { UnionFind }
 import math
 import ./edges { Edges }
 import ./geometry { Point }
-import ./ledger { Fate, Ledger }
+import ./ledger { Fate, Ledger, sorted }
 import ./mesh { Face, are_distinct }
+import ./weld { Welding }
 
 // What's left of a Ledger once its scraps are gone.
 pub data Remainder { faces: List<Face> = [], sources: List<Size> = [], fates: List<Fate> = [] }
 
-pub fn drop(take account: Ledger, vertices: [Point], scrap_size: F64) -> Remainder {
+pub fn drop(take account: Ledger, welding: Welding, scrap_size: F64) -> Remainder {
   // No area is less than 0, so a caller who gives no size doesn't wait for a search.
   if scrap_size == 0.0 {
     return Remainder { faces: account.faces, sources: account.sources, fates: account.fates }
   }
 
-  without(account, find(account.faces, vertices, scrap_size))
+  is_scrap = find(account.faces, welding.vertices, scrap_size)
+  without(account, is_scrap, lie_on_scraps(welding.wholes, account, is_scrap))
 }
 
-fn without(account: Ledger, is_scrap: [Bool]) -> Remainder {
+fn without(account: Ledger, is_scrap: [Bool], is_on_scrap: [Bool]) -> Remainder {
   var rest = Remainder {}, new_ids = List<Size?>()
   for id, face in account.faces {
     if is_scrap[id] {
@@ -31,7 +33,15 @@ fn without(account: Ledger, is_scrap: [Bool]) -> Remainder {
     }
   }
 
-  for fate in account.fates { rest.fates.push(renumbered(fate, new_ids)) }
+  for triangle, fate in account.fates {
+    // These reasons say that the mesh has the triangle already, so a scrap's copy can't keep one.
+    rest.fates.push(match fate {
+      :dropped(:duplicate_of(original)) if rest.fates[original] is :dropped(_) => :dropped(:scrap)
+      :dropped(:duplicate_of(_) | :covered) if is_on_scrap[triangle] => :dropped(:scrap)
+      else => renumbered(fate, new_ids)
+    })
+  }
+
   rest
 }
 
@@ -45,6 +55,23 @@ fn renumbered(fate: Fate, new_ids: [Size?]) -> Fate {
     }
     :dropped(reason) => :dropped(reason)
   }
+}
+
+// Returns whether each triangle has the vertices of a scrap's face, or of a triangle that such
+// faces cover.
+fn lie_on_scraps(wholes: [Face?], account: Ledger, is_scrap: [Bool]) -> List<Bool> {
+  var gone = Set<Face>()
+  for id, face in account.faces {
+    if is_scrap[id] { gone.add(sorted(face)) }
+  }
+
+  for triangle, parts in account.covered {
+    if parts.all(part => gone.has(sorted(part))) {
+      gone.add(sorted(wholes[triangle] else panic("a covered triangle is finite")))
+    }
+  }
+
+  wholes.map(whole => whole is some(face) and gone.has(sorted(face)))
 }
 
 // Returns whether each face is in a scrap.

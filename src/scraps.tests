@@ -24,3 +24,14 @@ test "an area that's too large for a float is never a scrap's, and one that's to
   expect find(faces, star(each(1.2e154, 1e200, F64.max_value())), F64.max_value()) == [false, false]
   expect find(faces, star(1e-200), 5e-324) == [true, true]
 }
+
+test "a triangle that's pinched into two groups loses only the small one" {
+  vertices = star(1.0) + [vec3(-9.0, -9.0, 0.0)]
+  var account = Ledger()
+  account.split([[0, 1, 2], [0, 4, 6]])
+  account.keep([0, 1, 2])
+  account.keep([0, 4, 6])
+  rest = drop(account, Welding { vertices, wholes: [[1, 2, 6], [0, 1, 2], [0, 4, 6]] }, 1.0)
+  expect rest.fates == [:split([0]), :dropped(:scrap), :dropped(:duplicate_of(0))]
+  expect rest.faces == [[0, 4, 6]] and rest.sources == [0]
+}

@@ -62,6 +62,43 @@ test "a small fin on an overshared edge stays" {
   expect mended.report.borders.size == 1 and mended.report.overshared_edges.size == 1
 }
 
+test "the copies of a scrap are scraps, however they're divided" {
+  (left, middle, right, top) = (flat(20.0, 0.0), flat(21.0, 0.0), flat(22.0, 0.0), flat(21.0, 1.0))
+  (whole, first, second) = ([left, right, top], [left, middle, top], [middle, right, top])
+  copies = each(
+    [whole, whole, whole, whole],
+    [whole, first, second, whole],
+    [whole, first, first, first],
+    [first, second, whole, whole],
+    [first, whole, whole, second],
+  )
+
+  expect repair_without_scraps(block() + copies, 0.01, 1.0) == repair(block() + copies, 0.01)
+  expect repair_without_scraps(block() + copies, 0.01, 1.1).fates[12..] == List.filled(4, scrap)
+}
+
+test "other dropped triangles keep their reasons" {
+  (left, middle, right, top) = (flat(0.0, 0.0), flat(1.0, 0.0), flat(2.0, 0.0), flat(1.0, 1.0))
+  soup = crumb() + [
+    [left, middle, top],
+    [middle, right, top],
+    [left, right, top],
+    [left, top, middle],
+    [flat(20.0, 0.0), flat(21.0, 0.0), flat(21.0, 0.0)],
+    [flat(20.0, 0.0), flat(21.0, 0.0), flat(F64.infinity(), 0.0)],
+  ]
+
+  expect repair_without_scraps(soup, 0.01, 0.6).fates == [
+    scrap,
+    :kept(0),
+    :kept(1),
+    :dropped(:covered),
+    :dropped(:duplicate_of(1)),
+    :dropped(:collapsed),
+    :dropped(:not_finite),
+  ]
+}
+
 test "a negative, infinite or NaN size is refused, after the distance" {
   size = each(-1.0, F64.infinity(), 0.0 / 0.0)
   expect repair_without_scraps(block(), 0.01, size) fails InvalidScrapSize { .. }
