@@ -186,12 +186,28 @@ pub fn repair_and_fill(triangles: [Triangle], weld_distance: F64, hole_limit: F6
   }
 
   check_distance(weld_distance)
-  if not (hole_limit >= 0.0) { fail InvalidHoleLimit { limit: hole_limit } }
+  check_hole_limit(hole_limit)
   fill(repair(triangles, weld_distance), weld_distance, hole_limit)
+}
+
+// Drops scraps as `repair_without_scraps` does, and then fills holes as `repair_and_fill` does.
+pub fn repair_and_fill_without_scraps(
+  triangles: [Triangle],
+  weld_distance: F64,
+  hole_limit: F64,
+  scrap_size: F64,
+) -> Filled fails InvalidDistance | InvalidHoleLimit | InvalidScrapSize {
+  check_distance(weld_distance)
+  check_hole_limit(hole_limit)
+  fill(repair_without_scraps(triangles, weld_distance, scrap_size), weld_distance, hole_limit)
 }
 
 fn check_distance(distance: F64) {
   if not (distance.is_finite() and distance >= 0.0) { fail InvalidDistance { distance } }
+}
+
+fn check_hole_limit(limit: F64) {
+  if not (limit >= 0.0) { fail InvalidHoleLimit { limit } }
 }
 
 fn check_scrap_size(size: F64) {

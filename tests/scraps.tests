@@ -1,10 +1,13 @@
 // Dropping small scraps.
 
 import mend {
-  Fate, InvalidDistance, InvalidScrapSize, Mesh, Triangle, point, repair, repair_without_scraps,
+  Fate, InvalidDistance, InvalidHoleLimit, InvalidScrapSize, Mesh, Triangle, point, repair,
+  repair_and_fill, repair_and_fill_without_scraps, repair_without_scraps,
 }
-import ./shapes { cube, flat, inverted, volume }
+import random
+import ./shapes { cube, flat, inverted, open_box, sphere, volume }
 
+const any_length = F64.infinity()
 const scrap = Fate.dropped(:scrap)
 
 fn block() -> List<Triangle> { cube(flat(0.0, 0.0), 10.0) }
@@ -107,3 +110,43 @@ test "a negative, infinite or NaN size is refused, after the distance" {
 
 expect "{InvalidScrapSize { size: -1.0 }}"
   == "the scrap size has to be finite and at least 0, not -1"
+
+test "a scrap goes before it can be patched" {
+  (corner, far) = (flat(20.0, 0.0), flat(21.0, 0.0))
+  soup = open_box(flat(0.0, 0.0), 10.0)
+    + [[corner, flat(20.0, 1.0), far], [corner, far, point(20.0, 0.0, 1.0)]]
+
+  // With its patch, the scrap's area would be over 2.
+  filled = repair_and_fill_without_scraps(soup, 0.01, any_length, each(5.0, 1.5))
+  expect counts(filled.mesh) == (8, 12) and filled.patches.size == 1 and filled.report.is_clean()
+  expect filled.fates[10..] == [scrap, scrap]
+
+  whole = repair_and_fill_without_scraps(soup, 0.01, any_length, 0.0)
+  expect counts(whole.mesh) == (12, 16) and whole.patches.size == 2
+  expect whole == repair_and_fill(soup, 0.01, any_length)
+}
+
+test "a scrap in a flat hole no longer keeps it open" {
+  corner = each(point(0.0, 0.0, 10.0), point(1.0, 1.0, 10.0))
+  soup = open_box(flat(0.0, 0.0), 10.0) + [[corner, point(2.0, 1.0, 10.0), point(1.0, 2.0, 10.0)]]
+  expect repair_and_fill(soup, 0.01, any_length).why_open.has(:ring_gap)
+  filled = repair_and_fill_without_scraps(soup, 0.01, any_length, 2.0)
+  expect filled.report.is_clean() and volume(filled.mesh.triangles()) == 1000.0
+}
+
+test "a sphere with crumbs round a ragged hole comes out clean" {
+  var rng = random.new(each(0..40))
+  ragged = sphere().filter(([a, _, _]) => a.x < 0.6 or (a.x < 0.9 and rng.chance(0.4)))
+
+  // The rim may happen to leave no crumb, so there's always one in the middle.
+  soup = ragged + sphere().filter(([a, _, _]) => a.x == 1.0)[..1]
+  expect not repair_and_fill(soup, 0.001, any_length).report.is_clean()
+  expect repair_and_fill_without_scraps(soup, 0.001, any_length, 1.0).report.is_clean()
+}
+
+test "with filling, a bad size is refused after the distance and the limit" {
+  size = each(-1.0, F64.infinity(), 0.0 / 0.0)
+  expect repair_and_fill_without_scraps(block(), 0.01, 1.0, size) fails InvalidScrapSize { .. }
+  expect repair_and_fill_without_scraps(block(), 0.01, -1.0, size) fails InvalidHoleLimit { .. }
+  expect repair_and_fill_without_scraps(block(), -1.0, -1.0, size) fails InvalidDistance { .. }
+}

@@ -80,6 +80,14 @@ pub fn torus() -> List<Triangle> {
   })
 }
 
+// A sphere of radius 1, which faces outward. Half of the triangles at its poles have no area.
+pub fn sphere() -> List<Triangle> {
+  surface(32, 16, (s, t) => {
+    (around, radius) = (tau * s, (pi * t).sin())
+    point(radius * around.cos(), radius * around.sin(), -(pi * t).cos())
+  })
+}
+
 pub fn circle(sides: Int, radius: F64) -> List<Point> {
   List.filled_by(sides, i => {
     angle = tau * F64(i) / F64(sides)
