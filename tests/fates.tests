@@ -4,8 +4,13 @@ import mend { Mended, Point, Triangle }
 import ./measures { fraction_along, outline_gap, segment_gap, surface_gap }
 import ./shapes { moved }
 
-// Every corner has to be finite, and of a modest size.
-pub fn expect_true_fates(soup: [Triangle], weld_distance: F64, mended: Mended) {
+// Every corner has to be finite, and of a modest size. `scraps` has the faces that were dropped.
+pub fn expect_true_fates(
+  soup: [Triangle],
+  weld_distance: F64,
+  mended: Mended,
+  scraps: List<Triangle> = [],
+) {
   (vertices, wholes) = plain_weld(soup, weld_distance)
   (faces, reach) = (mended.mesh.triangles(), weld_distance + 1e-12)
   expect mended.mesh.vertices.all(vertex => vertices.has(vertex))
@@ -27,7 +32,8 @@ pub fn expect_true_fates(soup: [Triangle], weld_distance: F64, mended: Mended) {
       }
       :dropped(:covered) => expect is_covered(whole, earlier, reach)
       :dropped(:not_finite) => panic("triangle {id} is finite")
-      :dropped(:scrap) => panic("no scrap size was given")
+      :dropped(:scrap) =>
+        expect scraps.any(face => face.all(corner => outline_gap(corner, whole) <= reach))
     }
   }
 }
@@ -46,7 +52,7 @@ fn plain_weld(soup: [Triangle], reach: F64) -> (List<Point>, List<Triangle>) {
 }
 
 // Returns a triangle's faces, with any flip undone.
-fn as_they_came(triangle: Size, mended: Mended) -> List<Triangle> {
+pub fn as_they_came(triangle: Size, mended: Mended) -> List<Triangle> {
   var found = List<Triangle>()
   for face, source in mended.sources {
     if source != triangle { continue }

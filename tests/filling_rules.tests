@@ -47,7 +47,7 @@ fn expect_rules(soup: [Triangle], reach: F64, limit: F64) {
   }
 }
 
-fn expect_sound(plain: Mended, filled: Filled) {
+pub fn expect_sound(plain: Mended, filled: Filled) {
   expect_only_added(plain, filled)
   expect_closed_patches(plain, filled)
   whole = Mended { ..plain, mesh: filled.mesh, flipped: filled.flipped, report: filled.report }

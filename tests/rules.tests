@@ -70,7 +70,7 @@ fn expect_rules(soup: [Triangle], reach: F64) {
   expect_reported(mended)
 }
 
-fn expect_accounted(soup: [Triangle], mended: Mended) {
+pub fn expect_accounted(soup: [Triangle], mended: Mended) {
   expect mended.fates.size == soup.size
   var faces = List<Size>(), sources = List<Size>()
   for id, fate in mended.fates {
