@@ -137,6 +137,14 @@ fn time_filling(name: Str, triangles: [Triangle]) {
   Console.print("{name.pad_end(8)} {seconds} s  {counts}, {filled.report.borders.size} borders")
 }
 
+fn time_scraps(name: Str, triangles: [Triangle], scrap_size: F64) {
+  start = Clock.monotonic()
+  mended = mend.repair_without_scraps(triangles, weld_distance, scrap_size)
+  seconds = (Clock.monotonic() - start).float_seconds().to_fixed(2)
+  dropped = mended.fates.count(fate => fate is :dropped(:scrap))
+  Console.print("{name.pad_end(8)} {seconds} s  {triangles.size} triangles, {dropped} in scraps")
+}
+
 fn main() {
   origin = point(0.0, 0.0, 0.0)
   time("cube", cube(origin, 1.0, 288))
@@ -147,6 +155,12 @@ fn main() {
   time("foam", foam(21))
   time("checkers", damaged(checkers(153)))
   time("holed", damaged(holed(checkers(157))))
+
+  Console.print("Without scraps:")
+  time_scraps("cube", cube(origin, 1.0, 288), 1.0)
+  time_scraps("damaged", damaged(cube(origin, 1.0, 288)), 7.0)
+  time_scraps("foam", foam(21), 2.0)
+  time_scraps("crumbs", damaged(holed(cube(origin, 1.0, 526), 0.3)), 5e-6)
 
   Console.print("With filling:")
   time_filling("cube", cube(origin, 1.0, 288))
