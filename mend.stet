@@ -18,7 +18,7 @@ import ./src/ledger { Ledger }
 import ./src/mesh
 import ./src/outward
 import ./src/pieces { Pieces, has_face }
-import ./src/scraps
+import ./src/scraps { Remainder }
 import ./src/surface { Surface }
 import ./src/tracing
 import ./src/weld { Welding }
@@ -93,67 +93,13 @@ pub fn point(x: F64, y: F64, z: F64) -> Point { Point { x, y, z } }
 // that's wider than the model's cracks and narrower than its smallest detail.
 pub fn repair(triangles: [Triangle], weld_distance: F64) -> Mended fails InvalidDistance {
   claim succeeds == (0.0 <= weld_distance < F64.infinity())
-
-  // Every triangle and every face is accounted for.
   claim if succeeds {
-    result.fates.size == triangles.size
-      and result.sources.size == result.mesh.faces.size
-      and result.flipped.size == result.mesh.faces.size
-      and ledger.is_accounted(result.fates, result.sources)
-  }
-
-  // No corner of a kept triangle moves farther than the welding distance.
-  claim if succeeds {
-    every id, fate in result.fates {
-      if fate is :kept(face) {
-        mesh.is_in_place(
-          triangles[id],
-          mesh.wound(result.mesh.faces[face], result.flipped[face]),
-          result.mesh.vertices,
-          weld_distance,
-        )
-      }
-    }
+    result.is_made_from(triangles, weld_distance) and result.has_true_report()
   }
 
   // Every fate is true, as src/fates.stet spells out. So a split triangle's corners are within the
   // distance of its outline's, its parts wind as `flipped` says, and each drop has its cause.
   claim if succeeds { is_explained(result, triangles, weld_distance) }
-
-  // Every vertex is one of the input's corners.
-  claim if succeeds {
-    every vertex in result.mesh.vertices { weld.is_corner(vertex, triangles) }
-  }
-
-  // No face repeats a vertex or another face, and no vertex is missing or unused.
-  claim if succeeds {
-    mesh.are_distinct(result.mesh.faces)
-      and mesh.uses_every_vertex(result.mesh.faces, result.mesh.vertices.size)
-  }
-
-  // The report lists every open edge and every overshared edge, and no others.
-  claim if succeeds {
-    defects.lists_open_edges(result.report.borders, result.mesh.faces)
-      and defects.lists_overshared_edges(result.report.overshared_edges, result.mesh.faces)
-  }
-
-  // Neighboring faces agree, except in the pieces that are reported as one-sided, and those really
-  // are.
-  claim if succeeds {
-    defects.lists_one_sided_pieces(result.report.one_sided_pieces, result.mesh.faces)
-  }
-
-  // The report is clean just when the mesh is closed and its faces agree.
-  claim if succeeds {
-    result.report.is_clean() == mesh.is_watertight(result.mesh.faces)
-  }
-
-  // A piece that's reported as one-sided is left unflipped.
-  claim if succeeds {
-    every piece in result.report.one_sided_pieces {
-      every face in piece.faces { result.flipped.get(face) == false }
-    }
-  }
 
   check_distance(weld_distance)
   mend(triangles, weld_distance, 0.0)
@@ -163,6 +109,25 @@ pub fn repair(triangles: [Triangle], weld_distance: F64) -> Mended fails Invalid
 // scrap_size. Faces that share an edge are in one group. A small part or cavity goes too.
 pub fn repair_without_scraps(triangles: [Triangle], weld_distance: F64, scrap_size: F64) -> Mended
     fails InvalidDistance | InvalidScrapSize {
+  claim if not (0.0 <= weld_distance < F64.infinity()) {
+    fails InvalidDistance
+  } else if not (0.0 <= scrap_size < F64.infinity()) {
+    fails InvalidScrapSize
+  } else {
+    succeeds
+  }
+
+  claim if succeeds {
+    result.is_made_from(triangles, weld_distance) and result.has_true_report()
+  }
+
+  claim if succeeds and scrap_size == 0.0 { identical(result, repair(triangles, weld_distance)) }
+
+  // Every scrap goes, and no other group loses a face.
+  claim if succeeds and scrap_size > 0.0 {
+    lacks_just_scraps(result, triangles, weld_distance, scrap_size)
+  }
+
   check_distance(weld_distance)
   check_scrap_size(scrap_size)
   mend(triangles, weld_distance, scrap_size)
@@ -197,6 +162,24 @@ pub fn repair_and_fill_without_scraps(
   hole_limit: F64,
   scrap_size: F64,
 ) -> Filled fails InvalidDistance | InvalidHoleLimit | InvalidScrapSize {
+  claim if not (0.0 <= weld_distance < F64.infinity()) {
+    fails InvalidDistance
+  } else if not (hole_limit >= 0.0) {
+    fails InvalidHoleLimit
+  } else if not (0.0 <= scrap_size < F64.infinity()) {
+    fails InvalidScrapSize
+  } else {
+    succeeds
+  }
+
+  claim if succeeds {
+    result.only_adds_to(repair_without_scraps(triangles, weld_distance, scrap_size))
+  }
+
+  claim if succeeds {
+    result.has_sound_patches(hole_limit) and result.has_true_report()
+  }
+
   check_distance(weld_distance)
   check_hole_limit(hole_limit)
   fill(repair_without_scraps(triangles, weld_distance, scrap_size), weld_distance, hole_limit)
@@ -215,6 +198,11 @@ fn check_scrap_size(size: F64) {
 }
 
 fn mend(triangles: [Triangle], reach: F64, scrap_size: F64) -> Mended {
+  claim result.is_made_from(triangles, reach)
+  claim result.has_true_report()
+  claim if scrap_size == 0.0 { is_explained(result, triangles, reach) }
+  claim if scrap_size > 0.0 { lacks_just_scraps(result, triangles, reach, scrap_size) }
+
   welding = Welding(triangles, reach)
   account = junctions.close(welding, reach)
   rest = scraps.drop(account, welding, scrap_size)
@@ -286,6 +274,45 @@ fn orient(edit mended: Mesh, patch_start: Size) -> (List<Bool>, Report, Edges) {
   (flipped, report, edges)
 }
 
+spec fn Mended.is_made_from(self, triangles: [Triangle], reach: F64) -> Bool {
+  // Every triangle and every face is accounted for.
+  @fates.size == triangles.size
+    and @sources.size == @mesh.faces.size
+    and @flipped.size == @mesh.faces.size
+    and ledger.is_accounted(@fates, @sources)
+    // No corner of a kept triangle moves farther than the welding distance.
+    and (every id, fate in @fates {
+      if fate is :kept(face) {
+        mesh.is_in_place(
+          triangles[id],
+          mesh.wound(@mesh.faces[face], @flipped[face]),
+          @mesh.vertices,
+          reach,
+        )
+      }
+    })
+    // Every vertex is one of the input's corners.
+    and (every vertex in @mesh.vertices { weld.is_corner(vertex, triangles) })
+    // No face repeats a vertex or another face, and no vertex is missing or unused.
+    and mesh.are_distinct(@mesh.faces)
+    and mesh.uses_every_vertex(@mesh.faces, @mesh.vertices.size)
+}
+
+spec fn Mended.has_true_report(self) -> Bool {
+  // The report lists every open edge and every overshared edge, and no others.
+  defects.lists_open_edges(@report.borders, @mesh.faces)
+    and defects.lists_overshared_edges(@report.overshared_edges, @mesh.faces)
+    // Neighboring faces agree, except in the pieces that are reported as one-sided, and those
+    // really are.
+    and defects.lists_one_sided_pieces(@report.one_sided_pieces, @mesh.faces)
+    // The report is clean just when the mesh is closed and its faces agree.
+    and @report.is_clean() == mesh.is_watertight(@mesh.faces)
+    // A piece that's reported as one-sided is left unflipped.
+    and every piece in @report.one_sided_pieces {
+      every face in piece.faces { @flipped.get(face) == false }
+    }
+}
+
 // Whether the mesh and the fates are what some welding of the triangles, and some splitting, gave.
 spec fn is_explained(mended: Mended, triangles: [Triangle], reach: F64) -> Bool {
   unflipped = mesh.all_wound(mended.mesh.faces, mended.flipped)
@@ -296,6 +323,28 @@ spec fn is_explained(mended: Mended, triangles: [Triangle], reach: F64) -> Bool 
         and account.fates == mended.fates
         and account.sources == mended.sources
         and mesh.is_same_shape(mended.mesh.vertices, unflipped, welding.vertices, account.faces)
+    }
+  }
+}
+
+// Whether they're what is left of such a welding and splitting, once its scraps are gone.
+spec fn lacks_just_scraps(
+  mended: Mended,
+  triangles: [Triangle],
+  reach: F64,
+  scrap_size: F64,
+) -> Bool {
+  unflipped = mesh.all_wound(mended.mesh.faces, mended.flipped)
+  any welding: Welding {
+    any account: Ledger {
+      any rest: Remainder {
+        welding.is_of(triangles, reach)
+          and fates.are_true(account, welding, reach)
+          and rest.is_left_of(account, welding.vertices, scrap_size)
+          and rest.fates == mended.fates
+          and rest.sources == mended.sources
+          and mesh.is_same_shape(mended.mesh.vertices, unflipped, welding.vertices, rest.faces)
+      }
     }
   }
 }
