@@ -1,5 +1,5 @@
 # mend
-Mends triangle soup, such as an exported model whose corners almost match. It welds the triangles into an indexed mesh, drops collapsed and duplicate faces, closes cracks at T-junctions, makes faces agree on their outward side and lists the defects that remain. It can fill holes too.
+Mends triangle soup, such as an exported model whose corners almost match. It welds the triangles into an indexed mesh, drops collapsed and duplicate faces, closes cracks at T-junctions, makes faces agree on their outward side and lists the defects that remain. It can fill holes and drop small scraps too.
 
 Add it to your project with `stet add PATH/TO/THIS/FOLDER local/mend`.
 
@@ -28,7 +28,7 @@ Choose a welding distance that's wider than the model's cracks and narrower than
 | The result's field | What it holds |
 |-|-|
 | `mesh` | `vertices`, and `faces` of three vertex numbers each, counterclockwise from outside |
-| `fates` | For each input triangle, `:kept(face)`, `:split(faces)` or `:dropped(reason)`. The reason is `:not_finite`, `:collapsed`, `:duplicate_of(triangle)`, or `:covered` if earlier triangles have all of its parts |
+| `fates` | For each input triangle, `:kept(face)`, `:split(faces)` or `:dropped(reason)`. The reason is `:not_finite`, `:collapsed`, `:duplicate_of(triangle)`, or `:covered` if earlier triangles have all of its parts. If you give a scrap size, it can also be `:scrap` |
 | `sources` | For each face, the triangle that it came from |
 | `flipped` | For each face, whether it winds against that triangle |
 | `report` | `borders`, `overshared_edges` and `one_sided_pieces`. `is_clean()` is true if there are none |
@@ -79,13 +79,38 @@ A hole of n edges gets n − 2 faces on its own vertices, or stays wholly open. 
 
 Filling adds 2 to 15 seconds for a million triangles, or 25 if they have 10,000 holes of 100 edges. Two holes of 5,000 edges take 0.1 seconds in all, and two of 500,000 take 8. The time is quadratic for thousands of borders that are all inside each other, and for a hole like a comb with a very thin back, where 100,000 edges take half a minute.
 
+## Dropping scraps
+`repair_without_scraps` also takes a scrap size, which is an area. Once corners are welded and cracks closed, faces that share an edge are in one group, even if the edge is overshared. Touching at a vertex doesn't join them. A group is a scrap if its area is less than the size, whether it's open or closed. Scraps are left out of the mesh, and their triangles, with any copies, are `:dropped(:scrap)`.
+
+**A small part or a small cavity can't be told from a scrap, and is dropped too.** Choose a size that's less than the surface area of the smallest one that you want to keep.
+
+```stet
+import local/mend { point }
+
+fn main() {
+  (a, b) = (point(0.0, 0.0, 0.0), point(10.0, 0.0, 0.0))
+  (c, d) = (point(0.0, 10.0, 0.0), point(0.0, 0.0, 10.0))
+  crumb = [point(20.0, 0.0, 0.0), point(21.0, 0.0, 0.0), point(20.0, 1.0, 0.0)]
+  triangles = [crumb, [a, c, b], [a, b, d], [a, d, c]]
+
+  mended = mend.repair_without_scraps(triangles, 0.01, scrap_size: 0.6)
+  Console.print("{mended.fates[0]}")  // dropped, since it's part of a scrap
+  Console.print("{mended.fates[1]}")  // kept as face 0
+
+  filled = mend.repair_and_fill_without_scraps(triangles, 0.01, hole_limit: 50.0, scrap_size: 0.6)
+  Console.print("{filled.report.is_clean()}")  // true
+}
+```
+
+`repair_and_fill_without_scraps` drops the scraps first, and then fills the holes. A size of 0 gives the answers of `repair` and `repair_and_fill`. A negative, infinite or NaN size fails with `InvalidScrapSize`, after the distance and any hole limit are checked. Dropping scraps adds about a second for a million triangles.
+
 ## Limits
 **Filling** has these limits:
 - A bowl can't be told from a solid with a hole, so its rim is filled if it's within the limit. So are both borders of a pipe's missing end, if they aren't in one plane.
 - Patches that cross other faces aren't looked for.
 - A hole of more than 100 edges is first cut down to 100, by taking off whichever corner needs the shortest new edge, again and again. Corners that would give a sliver or a fold, seen from where the hole looks largest, are taken last. So its patch needn't have the least area, a missing crease comes back rounded, and a hole that's bent far enough can get folds. Rarely, the mesh's own edges leave no way to finish, though other cuts would have.
 - Where borders touch, the holes are told apart by the angles of the faces there. On a crumpled surface, or one that's mostly missing, two holes can get one patch, or one can stay open.
-- A scrap that floats in a hole, or hangs in it by one corner, isn't joined to the patch. If the two are in one plane, that's a ring-shaped gap.
+- A face that floats in a hole, or hangs in it by one corner, isn't joined to the patch. If the two are in one plane, that's a ring-shaped gap. Give a scrap size to drop such faces first.
 
 **Solids that touch along an edge** have their cracks closed, and the stretches that they share are reported as overshared. Two such cracks look like a thin neck: two runs of edges that part, go side by side within the welding distance and meet again, with no face between them. So every such neck is closed, unless it's a sharp rim. It counts as one if two of the faces on its opposite sides stay within twice its width of each other, and the others form a wedge of under 85°.
 - A sound neck that's thinner than the distance is closed too, and reported as overshared. So is a slit, or the root of a wall, that's so thin. A smaller distance keeps them.
@@ -93,7 +118,7 @@ Filling adds 2 to 15 seconds for a million triangles, or 25 if they have 10,000 
 - Sound solids that share no edge stay apart, and aren't reported, if a corner of one only comes near the other's edge.
 
 **The narrow part of a hole** is closed as a crack, unless that would put a third face of the same surface on an edge. Then it's left open, and the border is reported. A fin or a sheet that meets another surface is joined to it. Holes can cut a solid into sheets, so sheets whose borders touch count as one surface, unless their faces fan out from the edge: each is thicker than the distance, and gets farther than that from the others.
-- A solid with holes can still get an overshared edge where it's thinner than the distance, or where the holes leave a scrap that looks like a fin or like another solid. It can also get one where a corner lies exactly on an edge, or if every hole closes.
+- A solid with holes can still get an overshared edge where it's thinner than the distance, or where the holes leave a fragment that looks like a fin or like another solid. It can also get one where a corner lies exactly on an edge, or if every hole closes.
 - A fin whose border touches the surface's isn't joined where their faces don't fan out. Rarely, nor is one that shares an edge with a crack's lip there.
 
 **Outward sides, duplicates and slivers** have these limits:
@@ -122,10 +147,17 @@ These are claims on `repair_and_fill`:
 - Each patch's loop is within the limit. Its faces use only that loop's vertices.
 - What's said above of the report holds for the filled mesh, and there's one reason for each border.
 
+These are claims on `repair_without_scraps`:
+- It refuses a bad distance, then a bad size, and nothing else. A size of 0 gives exactly `repair`'s answer.
+- Of the faces that welding and splitting gave, the mesh lacks just those whose group's area is less than the size. Two faces are in one group just when a chain of shared edges joins them.
+- What's said of `repair`'s mesh, report, sources and kept triangles holds here too. Each fate was true before the scraps went, and is still of that kind or is now `:scrap`. A `:not_finite` or `:collapsed` triangle keeps its reason, and `:duplicate_of` still names one that wasn't dropped.
+
+`repair_and_fill_without_scraps` has the claims of `repair_and_fill`, with `repair_without_scraps` in place of `repair`. It refuses a bad size too, after the limit.
+
 Four rules of filling are checked on every call, which would panic if one were broken. A patch lists n − 2 faces. No face repeats a vertex or another face. Every edge of a patch has exactly two faces, and they agree. The borders that are left run along just the open edges.
 
 The proofs stop in three places.
-- They rely on the floating-point functions that measure a distance or the length around a loop, and that say whether and where a vertex lands on an edge. Those are only tested.
+- They rely on the floating-point functions that measure a distance, a group's area or the length around a loop, and that say whether and where a vertex lands on an edge. Those are only tested.
 - They allow a corner to go to any vertex within the distance, and an edge to be split at any of the vertices that land on it, or at none. So they don't say that anything gets mended.
 - Winding is the order of a face's vertices. A part that's thinner than the distance can wind the right way and still be folded over in space.
 
@@ -138,4 +170,6 @@ The rest is tested, by examples and by slow, plain checks on random soups:
 - The report lists nothing twice, and no border visits a vertex twice.
 - Holes do get filled, each patch's loop is the hole that it fills, and each reason for leaving a border is the first that's true.
 - A patch's faces have area, cover a flat hole once, and have the least area for a bent one. Filling makes no piece one-sided.
-- `repair` and `repair_and_fill` end, and without a panic. Indexes that the compiler can't prove are checked at run time.
+- The faces that outlast the scraps are the ones that `repair` gives, and a size of 0 changes nothing about filling.
+- A duplicate or covered triangle becomes a scrap just when what it repeats has gone.
+- All four functions end, and without a panic. Indexes that the compiler can't prove are checked at run time.
