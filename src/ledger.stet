@@ -121,7 +121,7 @@ pub spec fn is_accounted(fates: [Fate], sources: [Size]) -> Bool {
     }
 }
 
-pub spec fn names(fate: Fate, face: Int) -> Bool {
+spec fn names(fate: Fate, face: Int) -> Bool {
   match fate {
     :kept(only) => only == face
     :split(faces) => any part in faces { part == face }

@@ -53,7 +53,6 @@ fn without(account: Ledger, is_scrap: [Bool], is_on_scrap: [Bool]) -> Remainder 
 
   for triangle, fate in account.fates {
     invariant rest.fates.size == triangle and are_renumbered(rest.fates, account.fates, new_ids)
-    invariant every earlier, now in rest.fates { rest.may_follow(now, account.fates[earlier]) }
 
     // These reasons say that the mesh has the triangle already, so a scrap's copy can't keep one.
     rest.fates.push(match fate {

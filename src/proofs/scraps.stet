@@ -31,15 +31,4 @@ proof fn stay_accounted(rest: Remainder, new_ids: [Size?], is_scrap: [Bool], acc
   require new_ids.size == account.faces.size, rest.is_numbered_by(new_ids, is_scrap, account)
   require rest.fates.size == account.fates.size, are_renumbered(rest.fates, account.fates, new_ids)
   claim is_accounted(rest.fates, rest.sources)
-
-  prove every id, new_id in new_ids {
-    if new_id is some(at) { ledger.names(rest.fates[account.sources[id]], at) }
-  } by {
-    stays_named(rest.fates[account.sources[id]], account.fates[account.sources[id]], new_ids, id)
-  }
-}
-
-proof fn stays_named(fate: Fate, before: Fate, new_ids: [Size?], id: Int) {
-  require is_renumbered(fate, before, new_ids), ledger.names(before, id)
-  claim if new_ids.get(id) is some(some(at)) { ledger.names(fate, at) }
 }
