@@ -102,7 +102,7 @@ fn main() {
 }
 ```
 
-`repair_and_fill_without_scraps` drops the scraps first, and then fills the holes. A size of 0 gives the answers of `repair` and `repair_and_fill`. A negative, infinite or NaN size fails with `InvalidScrapSize`, after the distance and any hole limit are checked. Dropping scraps adds about a second for a million triangles.
+`repair_and_fill_without_scraps` drops the scraps first, and then fills the holes. A size of 0 gives the answers of `repair` and `repair_and_fill`. A negative, infinite or NaN size fails with `InvalidScrapSize`, after the distance and any hole limit are checked. A million triangles take about as long with a size as without.
 
 ## Limits
 **Filling** has these limits:
