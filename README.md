@@ -130,35 +130,38 @@ fn main() {
 - Slivers among thin faces can, rarely, leave a defect, which is reported. If a sliver is left on an edge where solids touch, it shows only as more overshared edges, and one of the solids can be inside out.
 
 ## What's proved
-These are claims on `repair`, about the mesh and the report that you get. They hold for every call that returns.
+The proofs say that the fates and the report are true, for every call that returns. They don't say that anything gets mended, or that a solid faces outward, even if its report is clean.
+
+These are proved of `repair`:
 - Every finite distance from 0 up is accepted, and no other.
 - Every vertex is one of the input's corners. No face repeats a vertex, no two faces have the same vertices, and no vertex is unused.
 - Every triangle has one fate, every face has one source, and a triangle's fate names exactly the faces that have it as their source.
 - A kept triangle's corners are each within the welding distance of its face's, in the order that `flipped` says.
-- A split triangle has an outline, which runs through three vertices within the distance of its corners, and between them through vertices that land on its sides, in order. Its parts add up to that outline, and wind as it does unless `flipped` says otherwise. Each part is in the mesh, as its own face or an earlier triangle's. Where the outline goes out and back along the same edge, as at a thin tip, it needs no part.
+- A split triangle's corners each move no farther than the distance too. Its outline runs through them, and in order through vertices that land on the sides between them. Its parts add up to that outline, and wind as it does unless `flipped` says otherwise. Each part is in the mesh, as its own face or an earlier triangle's. Where the outline goes out and back along the same edge, as at a thin tip, it needs no part.
 - Every reason for a drop is true. A triangle is `:not_finite` just when a coordinate isn't finite. A `:collapsed` one has two corners at one vertex, or an outline that only goes out and back. A `:covered` one has parts, and earlier triangles have them all. `:duplicate_of` names an earlier triangle that wasn't dropped, and that has the same three vertices, or has a part that does.
 - The report's borders run along every open edge, and no other. It lists every overshared edge with its faces, and no other.
 - Two faces that have an edge to themselves agree, unless they're in a piece that's reported as one-sided. Each of those is one whole piece that no flips could orient, and none of its faces is flipped.
 - The report is clean just when every edge has exactly two faces, and they agree.
 
-These are claims on `repair_and_fill`:
+These are proved of `repair_and_fill`:
 - It refuses a bad distance, then a bad limit, and nothing else.
 - The vertices, the fates, and the first faces and their sources are `repair`'s, apart from which faces are flipped. Every later face is in exactly one patch, and isn't flipped.
 - Each patch's loop is within the limit. Its faces use only that loop's vertices.
-- What's said above of the report holds for the filled mesh, and there's one reason for each border.
-
-These are claims on `repair_without_scraps`:
-- It refuses a bad distance, then a bad size, and nothing else. A size of 0 gives exactly `repair`'s answer.
-- Of the faces that welding and splitting gave, the mesh lacks just those whose group's area is less than the size. Two faces are in one group just when a chain of shared edges joins them.
-- What's said of `repair`'s mesh, report, sources and kept triangles holds here too. Each fate was true before the scraps went, and is still of that kind or is now `:scrap`. A `:not_finite` or `:collapsed` triangle keeps its reason, and `:duplicate_of` still names one that wasn't dropped.
-
-`repair_and_fill_without_scraps` has the claims of `repair_and_fill`, with `repair_without_scraps` in place of `repair`. It refuses a bad size too, after the limit.
+- The report is as true of the filled mesh as `repair`'s is of its own, given the four checks below. There's one reason for each border.
 
 Four rules of filling are checked on every call, which would panic if one were broken. A patch lists n − 2 faces. No face repeats a vertex or another face. Every edge of a patch has exactly two faces, and they agree. The borders that are left run along just the open edges.
 
+These are proved of `repair_without_scraps`:
+- It refuses a bad distance, then a bad size, and nothing else. A size of 0 gives exactly `repair`'s answer.
+- Every scrap goes, and no other group loses a face. Two faces are in one group just when a chain of shared edges joins them. That's proved of the step that drops scraps. It's only tested that this step starts from the faces that `repair` gives, joined in the same way.
+- `repair`'s rules for the mesh, the report, the sources and kept triangles hold here too.
+- Each fate was true before the scraps went, and can only change to `:scrap`, though a split triangle may lose some of its faces. A `:not_finite` or `:collapsed` triangle keeps its reason, and `:duplicate_of` still names one that wasn't dropped.
+
+What's proved or checked of `repair_and_fill` holds for `repair_and_fill_without_scraps`, with `repair_without_scraps` in place of `repair`. It refuses a bad size too, after the limit.
+
 The proofs stop in three places.
 - They rely on the floating-point functions that measure a distance, a group's area or the length around a loop, and that say whether and where a vertex lands on an edge. Those are only tested.
-- They allow a corner to go to any vertex within the distance, and an edge to be split at any of the vertices that land on it, or at none. So they don't say that anything gets mended.
+- They allow a corner to go to any vertex within the distance, so even corners at the same point needn't merge. They allow an edge to be split at any of the vertices that land on it, or at none.
 - Winding is the order of a face's vertices. A part that's thinner than the distance can wind the right way and still be folded over in space.
 
 ## What's only tested
@@ -166,10 +169,10 @@ The rest is tested, by examples and by slow, plain checks on random soups:
 - Near corners merge, each into its nearest vertex.
 - Cracks close, and a sound model is unchanged, within the limits above.
 - Solids that touch along an edge each face outward, and missing triangles lead to no overshared edge, within the same limits.
-- The side that a piece's faces agree on is the outward one, and a cavity is told from a solid that sticks out.
+- The side that a piece's faces agree on is the outward one, and a cavity is told from a solid that sticks out. REVIEWS.md has three cases where a touching solid or a cavity is turned the wrong way.
 - The report lists nothing twice, and no border visits a vertex twice.
 - Holes do get filled, each patch's loop is the hole that it fills, and each reason for leaving a border is the first that's true.
 - A patch's faces have area, cover a flat hole once, and have the least area for a bent one. Filling makes no piece one-sided.
-- The faces that outlast the scraps are the ones that `repair` gives, and a size of 0 changes nothing about filling.
+- A scrap size of 0 changes nothing about filling.
 - A duplicate or covered triangle becomes a scrap just when what it repeats has gone.
 - All four functions end, and without a panic. Indexes that the compiler can't prove are checked at run time.
