@@ -40,3 +40,35 @@ I used a separate caller, and checks that share no code with the package.
 - Known solids that were rotated, rounded to F32, jittered, cracked, doubled, scrambled or holed. Only cracked cylinders with thin faces kept defects, and apart from the `:no_patch` above, none did once I kept distinct corners more than the distance apart.
 - Jagged flat holes of up to 600 edges.
 - Times for fans, rods, nested rings, perforated sheets, 20,000 faces on one edge and a sphere at distances from 0.001 to 1, with up to 256,000 triangles. All took under 2 seconds. Soups whose cracks were wider than the distance took up to 9, for 160,000 triangles with filling. I didn't time a million.
+
+## 2027-01-08, second review, at 1e5ea77
+I looked where the review above didn't, and didn't try its bugs again. The distance and cube A are the same.
+
+### Bugs, worst first
+**4. A height map with a "no data" region takes minutes, where seconds would do.**
+- Input: a grid of 500 × 500 unit squares, each cut from (i, j) to (i + 1, j + 1), for 500,000 triangles. The height at (i, j) is −3.4028235e38 if i < 200, and otherwise 0. That's the lowest F32, which elevation files often use for missing data.
+- Right: a few seconds. README.md gives 2 to 10 for a million triangles, unless many corners land on edges, and here none does. With −9999 for the missing heights, it takes 1.7.
+- Got: `repair` takes **407 seconds**, and then keeps every triangle as it was.
+- The time is quadratic: 1.6 seconds for 125 × 125, and 28 for 250 × 250. With heights of 1e20 over half of a 200 × 200 grid, it's 20 seconds.
+
+**5. Two holes are left open as a ring-shaped gap, though faces cover all the space between them.**
+- Input: A with a square hole in its top, from (4, 4, 10) to (6, 6, 10). The rest of the top is four trapezoids, of two triangles each. On it stands a box from (0.5, 1.5, 10) to (9.5, 8.5, 12), with no bottom. That's 28 triangles, all facing outward. Fill holes of any length.
+- Right: two patches, a clean report and a volume of 1,126. README.md gives `:ring_gap` only for borders "with no face between them", and NOTES.md counts a face that "lies along their plane, whatever piece it's in", as A's top does. Each solid alone is filled.
+- Got: no patch, and two borders whose reason is `:ring_gap`.
+- The answer depends on the size of the triangles. Cut each of A's into four at its midpoints, and the same shape gets the right answer. Likewise, a pipe with a missing end that stands on a slab is left open if the slab's top is 2 triangles, and capped if it's a 7 × 7 grid.
+
+### For the owner to decide
+README.md names each of these gaps. I tried them, and they could hurt a user.
+- **A long, narrow hole can be patched through the inside of the solid, with a clean report.** Take a closed cylinder of radius 5 and height 10, with 200 sides and 20 rows, and remove 196 neighboring cells from the eleventh row. Their area is 15, but the patch's is 82, and the volume goes from 785 to 773. With 100 sides and 98 cells, the patch is right. Spiral slits went wrong at all four sizes that I tried.
+- **A missing band cuts a solid in two, with a clean report.** Remove that whole row from a 48-sided cylinder, and each half is capped like a bowl. The volume goes from 783 to 744.
+- **A watertight isosurface can come back with defects,** since some of its vertices are very near each other. Of 120 hollow balls made by marching tetrahedra on a unit grid, 8 got overshared edges, and 3 of those got a border too. At a distance of 0.1, 30 had defects, and at 0.001 none did. The defects are reported.
+- **Slivers on an edge where two cubes touch can turn one inside out.** It happened in 13 of 6,000 trials with four cuts on that edge. In 9 of them, the report had only overshared edges, as it does when all is well.
+
+### What else I tried, and found nothing wrong with
+I used a separate caller, and checks that share no code with the package. Nothing panicked.
+- Solids that touch at just a vertex, with holes there. Cavities that touch the outer skin at a vertex or along an edge, in 1,200 rotations.
+- A cube without each set of up to five triangles, and 19 shapes with up to five missing at random. Flat sheets with up to 40% missing. The odd answers that I saw fit the rules for least area and for a hanging face.
+- Pipes, coins, lenses, cones and chamfers whose surfaces each have a different number of sides, as from CAD, with walls as thin as 0.02. All 4,650 came out clean, with no flips.
+- Cracks and slivers in Möbius strips, fins and three sheets on one edge. Only slivers left new defects or a sheet unjoined.
+- The direction and the ends of each border, on 20,000 small soups. A cracked, holed, hollow cube as far as 1e12 from the origin.
+- A million triangles, with scraps dropped and holes filled: 4 to 8 seconds. 30,000 copies of a cube, 10,000 stacked plates, 50,000 stacked sheets and one stray corner at 3e38 each took under 2. 100,000 triangles that overlap in one plane took 17, with filling.
