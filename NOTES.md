@@ -1,7 +1,7 @@
 # Notes
 
 ## Open questions
-- May the new reason cost an old program one line? `:scrap` is a case of `Reason`, so a `match` that lists every reason and has no `else` needs an arm for it, though it never gets one without a size. Avoiding that would take a second `Reason`, `Fate`, `Mended` and `Filled`.
+None.
 
 ## Rules that must always hold
 1. No corner of my model moves farther than the welding distance, even along a chain of near neighbors.

@@ -28,7 +28,7 @@ Choose a welding distance that's wider than the model's cracks and narrower than
 | The result's field | What it holds |
 |-|-|
 | `mesh` | `vertices`, and `faces` of three vertex numbers each, counterclockwise from outside |
-| `fates` | For each input triangle, `:kept(face)`, `:split(faces)` or `:dropped(reason)`. The reason is `:not_finite`, `:collapsed`, `:duplicate_of(triangle)`, or `:covered` if earlier triangles have all of its parts. If you give a scrap size, it can also be `:scrap` |
+| `fates` | For each input triangle, `:kept(face)`, `:split(faces)` or `:dropped(reason)`. The reason is `:not_finite`, `:collapsed`, `:duplicate_of(triangle)`, or `:covered` if earlier triangles have all of its parts. If you give a scrap size, it can also be `:scrap`, which a `match` on every reason has to list either way |
 | `sources` | For each face, the triangle that it came from |
 | `flipped` | For each face, whether it winds against that triangle |
 | `report` | `borders`, `overshared_edges` and `one_sided_pieces`. `is_clean()` is true if there are none |
