@@ -10,7 +10,7 @@ None.
 4. A crack at a T-junction is closed, and a sound model comes back as it was, as long as vertices that should differ are more than the welding distance apart, and with these exceptions:
    - A model isn't sound if it has a hole, a neck or a loose triangle that's no wider than the distance, two faces with the same vertices, a corner that touches an edge, or a border within the distance of another surface. Thin faces and sharp rims are sound.
    - A crack can stay where rule 9 needs that, among slivers, between solids that README.md's limits take for a sharp rim, and on an edge that's too long for an F64 or shorter than about 1e-300.
-5. Neighboring faces of a piece agree on their outward side, if the piece can be oriented.
+5. Neighboring faces of a piece agree on their outward side, if the piece can be oriented. An edge where solids only touch doesn't make them one piece, even if holes leave it with just two faces. A report is never clean while two neighbors disagree.
 6. A piece that can't be oriented is reported, and none of its faces is flipped.
 7. The report lists every open edge and every overshared edge of the mesh that I get, and no others.
 8. Solids that touch along an edge each come back facing outward, with their cracks closed, within README.md's limits.
@@ -20,6 +20,7 @@ None.
 12. No hole longer than the limit is filled, and every border that's left has a true reason.
 13. If I give a scrap size, every scrap goes, even from a sound model, and no other group loses a face.
 14. A scrap size of 0 gives the same answers as giving none.
+15. Solids and cavities that came in facing the right way aren't flipped because they touch each other, however the model is turned, within README.md's limits.
 
 ## Other rules
 - Every vertex is one of the input's corners. A corner becomes a vertex unless an earlier vertex is within the distance, inclusive. Each corner then goes to its nearest vertex, or the earlier one in a tie.

@@ -75,7 +75,7 @@ fn main() {
 5. `:ring_gap`, if it's an edge of a ring-shaped gap: flat borders in one plane, one inside another, with no face between them. Caps would seal a pipe's bore.
 6. `:no_patch`, if no allowed patch was found.
 
-A hole of n edges gets n − 2 faces on its own vertices, or stays wholly open. No patch face is without area, repeats a face, or adds an edge that's there already. A hole is flat if it's within the welding distance of one plane, and then its patch covers it with no face folded over. A bent hole of up to 100 edges gets the allowed patch of least area. Holes that touch at vertices are each filled. Outward sides are decided on the filled mesh, but patches don't count toward the winding of most of a piece's area.
+A hole of n edges gets n − 2 faces on its own vertices, or stays wholly open. No patch face is without area, repeats a face, or adds an edge that's there already. A hole is flat if it's within the welding distance of one plane, and then its patch covers it with no face folded over. A bent hole of up to 100 edges gets the allowed patch of least area. Holes that touch at vertices are each filled. No patch turns a piece against another that it touches along an edge, if they came in with no face to flip and aren't mere fragments. Outward sides are decided on the filled mesh, but patches don't count toward the winding of most of a piece's area.
 
 Filling adds 2 to 15 seconds for a million triangles, or 25 if they have 10,000 holes of 100 edges. Two holes of 5,000 edges take 0.1 seconds in all, and two of 500,000 take 8. The time is quadratic for thousands of borders that are all inside each other, and for a hole like a comb with a very thin back, where 100,000 edges take half a minute.
 
@@ -117,6 +117,12 @@ fn main() {
 - Solids that touch can be taken for a rim if their faces there are as flat against each other as that, as when two blades meet edge to edge. Then their cracks stay, and one can be turned inside out with no warning.
 - Sound solids that share no edge stay apart, and aren't reported, if a corner of one only comes near the other's edge.
 
+**Holes can leave an edge where solids touch with just two faces,** which looks like a sheet that's partly wound backward. Such an edge is taken for a *contact* if both of its ends are on borders, and those show that it has lost faces. A contact doesn't join its two faces, so they needn't agree, and the holes at its ends stay open as `:no_patch`. Either of two signs will do:
+- Open edges outline two more triangles on it, over 1° from its faces and not both within their fold. Its faces have to be in different pieces without it.
+- Its faces came in disagreeing, and one end has an overshared edge, or open edges both in front of the faces and behind them, by over 10°. The piece has to agree at all its other edges, and have at least 16 of those.
+
+Neither counts in a strip or a fragment, whose every vertex is on an open or overshared edge. So solids are still taken for one sheet, and one can be turned inside out, if most of their faces round the edge are missing, or if the holes are larger than a triangle and the windings are wrong too. A patch can also turn one where holes have left them no edge in common. With a random tenth of two cubes missing, faces are flipped in under 1 try in 1,000, and with a quarter, in 1 to 4 of 100. A sheet that does show a sign keeps its disagreement, beside a reported border.
+
 **The narrow part of a hole** is closed as a crack, unless that would put a third face of the same surface on an edge. Then it's left open, and the border is reported. A fin or a sheet that meets another surface is joined to it. Holes can cut a solid into sheets, so sheets whose borders touch count as one surface, unless their faces fan out from the edge: each is thicker than the distance, and gets farther than that from the others.
 - A solid with holes can still get an overshared edge where it's thinner than the distance, or where the holes leave a fragment that looks like a fin or like another solid. It can also get one where a corner lies exactly on an edge, or if every hole closes.
 - A fin whose border touches the surface's isn't joined where their faces don't fan out. Rarely, nor is one that shares an edge with a crack's lip there.
@@ -140,16 +146,16 @@ These are proved of `repair`:
 - A split triangle's corners each move no farther than the distance too. Its outline runs through them, and in order through vertices that land on the sides between them. Its parts add up to that outline, and wind as it does unless `flipped` says otherwise. Each part is in the mesh, as its own face or an earlier triangle's. Where the outline goes out and back along the same edge, as at a thin tip, it needs no part.
 - Every reason for a drop is true. A triangle is `:not_finite` just when a coordinate isn't finite. A `:collapsed` one has two corners at one vertex, or an outline that only goes out and back. A `:covered` one has parts, and earlier triangles have them all. `:duplicate_of` names an earlier triangle that wasn't dropped, and that has the same three vertices, or has a part that does.
 - The report's borders run along every open edge, and no other. It lists every overshared edge with its faces, and no other.
-- Two faces that have an edge to themselves agree, unless they're in a piece that's reported as one-sided. Each of those is one whole piece that no flips could orient, and none of its faces is flipped.
+- Two faces that have an edge to themselves agree, unless both of its ends are on borders, or they're in a piece that's reported as one-sided. Each of those is one piece that no flips could orient, and none of its faces is flipped. It's whole, except that it may stop at an edge with both ends on borders.
 - The report is clean just when every edge has exactly two faces, and they agree.
 
 These are proved of `repair_and_fill`:
 - It refuses a bad distance, then a bad limit, and nothing else.
 - The vertices, the fates, and the first faces and their sources are `repair`'s, apart from which faces are flipped. Every later face is in exactly one patch, and isn't flipped.
 - Each patch's loop is within the limit. Its faces use only that loop's vertices.
-- The report is as true of the filled mesh as `repair`'s is of its own, given the four checks below. There's one reason for each border.
+- The report is as true of the filled mesh as `repair`'s is of its own, given the five checks below. There's one reason for each border.
 
-Four rules of filling are checked on every call, which would panic if one were broken. A patch lists n − 2 faces. No face repeats a vertex or another face. Every edge of a patch has exactly two faces, and they agree. The borders that are left run along just the open edges.
+Five rules of filling are checked on every call, which would panic if one were broken. A patch lists n − 2 faces. No face repeats a vertex or another face. Every edge of a patch has exactly two faces, and they agree. The borders that are left run along just the open edges. Both ends of each contact are still on borders.
 
 These are proved of `repair_without_scraps`:
 - It refuses a bad distance, then a bad size, and nothing else. A size of 0 gives exactly `repair`'s answer.
@@ -169,6 +175,7 @@ The rest is tested, by examples and by slow, plain checks on random soups:
 - Near corners merge, each into its nearest vertex.
 - Cracks close, and a sound model is unchanged, within the limits above.
 - Solids that touch along an edge each face outward, and missing triangles lead to no overshared edge, within the same limits.
+- Of the edges with both ends on borders, just the contacts are let off from agreeing.
 - The side that a piece's faces agree on is the outward one, and a cavity is told from a solid that sticks out. REVIEWS.md has three cases where a touching solid or a cavity is turned the wrong way.
 - The report lists nothing twice, and no border visits a vertex twice.
 - Holes do get filled, each patch's loop is the hole that it fills, and each reason for leaving a border is the first that's true.

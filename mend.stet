@@ -8,6 +8,7 @@
 pub module
 
 import ./src/audit
+import ./src/contacts
 import ./src/defects
 import ./src/edges { Edges }
 import ./src/fates
@@ -17,7 +18,7 @@ import ./src/junctions
 import ./src/ledger { Ledger }
 import ./src/mesh
 import ./src/outward
-import ./src/pieces { Pieces, has_face }
+import ./src/pieces { Contacts, Pieces, has_face, span_borders }
 import ./src/scraps { Remainder }
 import ./src/surface { Surface }
 import ./src/tracing
@@ -207,8 +208,10 @@ fn mend(triangles: [Triangle], reach: F64, scrap_size: F64) -> Mended {
   account = junctions.close(welding, reach)
   rest = scraps.drop(account, welding, scrap_size)
   var mended = mesh.compact(welding.vertices, rest.faces)
-  (flipped, report, _) = orient(edit mended, rest.faces.size)
-  proof defects.clean_means_watertight(report, mended.faces)
+  var edges = Edges(mended.faces, mended.vertices.size)
+  touching = contacts.find(mended, List.filled(rest.faces.size, false), edges, reach)
+  (flipped, report) = orient(edit mended, edit edges, touching, rest.faces.size)
+  proof defects.clean_means_watertight(report, mended.faces, touching)
   Mended { mesh: mended, fates: rest.fates, sources: rest.sources, flipped, report }
 }
 
@@ -220,7 +223,7 @@ fn fill(mended: Mended, reach: F64, limit: F64) -> Filled {
   claim result.has_sound_patches(limit)
   claim result.has_true_report()
 
-  surface = Surface(mended.mesh, reach)
+  surface = Surface(mended.mesh, mended.flipped, reach)
   filling = holes.fill(surface, tracing.regroup(mended.report.borders, surface), limit)
 
   // Outward sides are decided afresh, from the windings that the triangles came with.
@@ -229,11 +232,13 @@ fn fill(mended: Mended, reach: F64, limit: F64) -> Filled {
   patch_start = filled.faces.size
   filled.faces += filling.faces
   audit.check_distinct(filled.faces)
-  (turned, found, edges) = orient(edit filled, patch_start)
+  var edges = Edges(filled.faces, filled.vertices.size)
+  audit.check_contacts(surface.contacts, edges)
+  (turned, found) = orient(edit filled, edit edges, surface.contacts, patch_start)
   audit.check_sealed(edges, patch_start, filled.faces.size)
 
   report = defects.with_borders(found, filling.borders.map(left => defects.aligned(left, edges)))
-  proof defects.clean_means_watertight(report, filled.faces)
+  proof defects.clean_means_watertight(report, filled.faces, surface.contacts)
   Filled {
     mesh: filled,
     fates: mended.fates,
@@ -246,32 +251,38 @@ fn fill(mended: Mended, reach: F64, limit: F64) -> Filled {
   }
 }
 
-// Turns the faces outward. Returns which were flipped, the defects that remain and the edges.
-fn orient(edit mended: Mesh, patch_start: Size) -> (List<Bool>, Report, Edges) {
-  proved require mesh.are_distinct(mended.faces)
+// Turns the faces outward. Returns which were flipped, and the defects that remain.
+fn orient(
+  edit mended: Mesh,
+  edit edges: Edges,
+  touching: Contacts,
+  patch_start: Size,
+) -> (List<Bool>, Report) {
+  proved require edges.faces == mended.faces and span_borders(touching, mended.faces)
+  claim edges.faces == mended.faces
   claim identical(mended.vertices, old mended.vertices)
   claim result.0.size == mended.faces.size
     and mended.faces == mesh.all_wound(old mended.faces, result.0)
   claim defects.lists_open_edges(result.1.borders, mended.faces)
   claim defects.lists_overshared_edges(result.1.overshared_edges, mended.faces)
-  claim defects.lists_one_sided_pieces(result.1.one_sided_pieces, mended.faces)
+  claim defects.lists_one_sided_pieces(result.1.one_sided_pieces, mended.faces, touching)
+  claim span_borders(touching, mended.faces)
   claim every piece in result.1.one_sided_pieces {
     every face in piece.faces { result.0.get(face) == false }
   }
 
-  var edges = Edges(mended.faces, mended.vertices.size)
-  pieces = Pieces(edges, mended.faces.size)
+  pieces = Pieces(edges, mended.faces.size, touching)
   flipped = outward.flips(mended, pieces, patch_start)
   mesh.flip(edit mended.faces, flipped)
   edges.flip(flipped)
   prove edges.faces == mended.faces
 
   report = defects.report(edges, pieces)
-  prove every piece in report.one_sided_pieces { piece.is_true_of(mended.faces) } by {
-    defects.stays_one_sided(piece, old mended.faces, flipped)
+  prove every piece in report.one_sided_pieces { piece.is_true_of(mended.faces, touching) } by {
+    defects.stays_one_sided(piece, old mended.faces, touching, flipped)
   }
 
-  (flipped, report, edges)
+  (flipped, report)
 }
 
 spec fn Mended.is_made_from(self, triangles: [Triangle], reach: F64) -> Bool {
@@ -302,9 +313,9 @@ spec fn Mended.has_true_report(self) -> Bool {
   // The report lists every open edge and every overshared edge, and no others.
   defects.lists_open_edges(@report.borders, @mesh.faces)
     and defects.lists_overshared_edges(@report.overshared_edges, @mesh.faces)
-    // Neighboring faces agree, except in the pieces that are reported as one-sided, and those
-    // really are.
-    and defects.lists_one_sided_pieces(@report.one_sided_pieces, @mesh.faces)
+    // Neighboring faces agree, except where solids may only touch, and in the pieces that are
+    // reported as one-sided, which really are.
+    and defects.explains_clashes(@report.one_sided_pieces, @mesh.faces)
     // The report is clean just when the mesh is closed and its faces agree.
     and @report.is_clean() == mesh.is_watertight(@mesh.faces)
     // A piece that's reported as one-sided is left unflipped.
@@ -391,7 +402,7 @@ spec fn Filled.has_true_report(self) -> Bool {
   mesh.are_distinct(@mesh.faces)
     and defects.lists_open_edges(@report.borders, @mesh.faces)
     and defects.lists_overshared_edges(@report.overshared_edges, @mesh.faces)
-    and defects.lists_one_sided_pieces(@report.one_sided_pieces, @mesh.faces)
+    and defects.explains_clashes(@report.one_sided_pieces, @mesh.faces)
     and @report.is_clean() == mesh.is_watertight(@mesh.faces)
     and @why_open.size == @report.borders.size
     and every piece in @report.one_sided_pieces {

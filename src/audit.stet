@@ -1,10 +1,10 @@
 // Checks what filling has made, on every call. Only a bug can make a check panic, and the claims
 // about a filled mesh rest on them.
 
-import ./edges { Edges }
+import ./edges { Edges, are_exact }
 import ./ledger { sorted }
-import ./mesh { Face, are_distinct, do_clash, faces_at, is_collapsed }
-import ./pieces
+import ./mesh { Face, are_distinct, do_clash, faces_at, is_collapsed, is_on_border }
+import ./pieces { Contacts, span_borders }
 
 pub fn check_distinct(faces: [Face]) {
   claim are_distinct(faces)
@@ -16,6 +16,24 @@ pub fn check_distinct(faces: [Face]) {
 
     if is_collapsed(face) or seen.has(sorted(face)) { panic("a patch repeats no face or vertex") }
     seen.add(sorted(face))
+  }
+}
+
+pub fn check_contacts(contacts: Contacts, edges: Edges) {
+  claim span_borders(contacts, edges.faces)
+
+  proof are_exact(edges)
+  var on_border = Set<Size>()
+  for edge in 0..edges.count() {
+    invariant every vertex in on_border { is_on_border(edges.faces, vertex) }
+
+    [side] = edges.sides_of(edge) else continue
+    on_border.add(side.from)
+    on_border.add(side.to)
+  }
+
+  if not contacts.all(((a, b)) => on_border.has(a) and on_border.has(b)) {
+    panic("the borders at a contact's ends stay open")
   }
 }
 

@@ -1,8 +1,11 @@
 // Lists the defects that remain in a mesh.
 
 import ./edges { Edges, are_exact }
-import ./mesh { Face, do_clash, faces_at, neighbors_at }
-import ./pieces { Pieces, cannot_agree, has_face, is_connected, would_clash }
+import ./mesh { Face, do_clash, faces_at }
+import ./pieces {
+  Contacts, Pieces, cannot_agree, has_face, is_connected, is_contact, joined_at, span_borders,
+  would_clash,
+}
 import ./sides { Side }
 import ./walks
 
@@ -304,26 +307,39 @@ fn border_of(steps: [Size], walk: [Size], is_forward: [Bool]) -> Border {
   Border { vertices, is_loop }
 }
 
-// Whether faces clash only within the listed pieces, and each of those is one whole piece that
-// can't be oriented.
-pub spec fn lists_one_sided_pieces(listed: [OneSidedPiece], faces: [Face]) -> Bool {
-  (every piece in listed { piece.is_true_of(faces) }) and every a: Size {
+// Whether the list is true for some contacts that have both ends on borders.
+pub spec fn explains_clashes(listed: [OneSidedPiece], faces: [Face]) -> Bool {
+  any contacts: Contacts {
+    span_borders(contacts, faces) and lists_one_sided_pieces(listed, faces, contacts)
+  }
+}
+
+// Whether faces clash only at contacts or within the listed pieces, and each of those is one whole
+// piece that can't be oriented.
+pub spec fn lists_one_sided_pieces(
+  listed: [OneSidedPiece],
+  faces: [Face],
+  contacts: Contacts,
+) -> Bool {
+  (every piece in listed { piece.is_true_of(faces, contacts) }) and every a: Size {
     every b: Size {
-      if do_clash(faces, a, b) {
+      if do_clash(faces, a, b) and not is_contact(contacts, a, b) {
         any piece in listed { has_face(piece.faces, faces_at(faces, a, b)[0]) }
       }
     }
   }
 }
 
-pub spec fn OneSidedPiece.is_true_of(self, faces: [Face]) -> Bool {
-  cannot_agree(@faces, faces) and is_connected(@faces, faces) and every a: Size {
-    every b: Size {
-      if neighbors_at(faces, a, b) is some((one, other)) {
-        has_face(@faces, one) == has_face(@faces, other)
+pub spec fn OneSidedPiece.is_true_of(self, faces: [Face], contacts: Contacts) -> Bool {
+  cannot_agree(@faces, faces, contacts)
+    and is_connected(@faces, faces, contacts)
+    and every a: Size {
+      every b: Size {
+        if joined_at(faces, contacts, a, b) is some((one, other)) {
+          has_face(@faces, one) == has_face(@faces, other)
+        }
       }
     }
-  }
 }
 
 pub spec fn are_the_one_sided(listed: [OneSidedPiece], pieces: Pieces) -> Bool {

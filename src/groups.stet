@@ -33,7 +33,7 @@ pub fn Groups.new(edges: Edges, face_count: Size) -> Groups {
 }
 
 // Returns the first face of each face's group.
-fn first_faces(edges: Edges, face_count: Size) -> List<Size> {
+pub fn first_faces(edges: Edges, face_count: Size) -> List<Size> {
   proved require face_count == edges.faces.size
   claim numbers_groups(result, edges.faces)
 

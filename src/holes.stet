@@ -47,7 +47,7 @@ pub fn fill(surface: Surface, borders: [Border], limit: F64) -> Filling {
     is_within_limit(patch.vertices, surface.mesh.vertices, limit)
   }
 
-  var filling = Filling {}, joins = Joins {}
+  var filling = Filling {}, joins = Joins(surface)
   loops = borders.filter(border => border.is_loop)
   contours = loops.map(border => surface.contour_of(border))
   is_ring_edge = rings.find(contours, surface.mesh)
@@ -118,9 +118,19 @@ pub fn is_within_limit(ids: [Size], vertices: [Point], limit: F64) -> Bool {
 
 // What the patches so far have joined.
 type Joins {
+  // The ends of the contacts. A patch there would join solids that only touch, or leave no border
+  // to show that their faces may disagree.
+  barred: Set<Size>,
   // Their new edges, with the lower vertex first.
   edges: Set<(Size, Size)> = Set(),
-  facings: Facings = Facings(),
+  facings: Facings,
+}
+
+fn Joins.new(surface: Surface) -> Joins {
+  Joins {
+    barred: Set.of(surface.contacts.keys().flat_map(((a, b)) => [a, b])),
+    facings: surface.settled,
+  }
 }
 
 // Returns faces for a hole that make no defect with the mesh or an earlier patch.
@@ -130,6 +140,7 @@ fn Joins.patch(edit self, hole: Border, contour: Contour, surface: Surface) -> L
   }
 
   ids = hole.vertices
+  if ids.any(id => @barred.has(id)) { return none }
   facings = surface.facings_along(hole)
   if not @facings.can_join(facings) { return none }
   parts = try patching.faces_for(contour, (a, b) => {

@@ -116,6 +116,10 @@ pub proof fn are_faces_at(ids: [Int], faces: [Face], a: Int, b: Int) {
   claim ids == faces_at(faces, a, b)
 }
 
+pub spec fn is_on_border(faces: [Face], vertex: Size) -> Bool {
+  any tip: Size { faces_at(faces, vertex, tip).size == 1 }
+}
+
 // Returns the two faces at an edge, unless it has more or fewer.
 pub spec fn neighbors_at(faces: [Face], a: Int, b: Int) -> (Int, Int)? {
   if faces_at(faces, a, b) is [one, other] { (one, other) } else { none }

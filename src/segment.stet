@@ -1,6 +1,6 @@
 // Where a point lies in relation to an edge.
 
-import math { pi }
+import math { pi, tau }
 import ./geometry { Bounds, Point, distance, length, scale_of }
 
 // `direction` is scaled by a power of two, and not to a length of 1. That way a point that's
@@ -40,9 +40,22 @@ pub fn Segment.is_shortened_by(self, point: Point) -> Bool {
 
 // Takes two faces that hinge on the line, each by its far corner. Returns the angle between them.
 pub fn Segment.angle(self, one: Point, other: Point) -> F64 {
-  (u, v) = ((one - @base).cross(@direction), (other - @base).cross(@direction))
-  (p, q) = (u / scale_of(u), v / scale_of(v))
+  (p, q) = (@normal(one), @normal(other))
   p.cross(q).length().atan2(p.dot(q))
+}
+
+// Returns how far the first of two such faces has to turn to reach the other, from 0 to a full
+// turn. It turns counterclockwise, as seen from `to`.
+pub fn Segment.turn(self, one: Point, other: Point) -> F64 {
+  (p, q) = (@normal(one), @normal(other))
+  angle = (p.cross(q).dot(@direction) / @direction_length).atan2(p.dot(q))
+  if angle < 0.0 { angle + tau } else { angle }
+}
+
+// Returns a normal of such a face, whose length is near 1.
+fn Segment.normal(self, far: Point) -> Point {
+  normal = (far - @base).cross(@direction)
+  normal / scale_of(normal)
 }
 
 // Returns how far the narrower of two such faces gets from the other, or 0 if it lies flat on it.

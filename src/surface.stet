@@ -1,24 +1,57 @@
 // A mended mesh, with what's needed to tell its holes from its other borders.
 
+import ./contacts
 import ./contour { Contour, area_of }
 import ./defects { Border }
 import ./edges { Edges }
-import ./facings { Facing }
+import ./facings { Facing, Facings }
 import ./flatness
 import ./geometry { Point }
+import ./groups
 import ./mesh { Mesh, are_distinct }
-import ./pieces { Pieces }
+import ./pieces { Contacts, Pieces }
 import ./sides { Side }
 
 // The faces of each piece agree, unless it's one-sided. `reach` is the welding distance.
-pub data Surface { mesh: Mesh, edges: Edges, pieces: Pieces, reach: F64 }
+pub data Surface {
+  mesh: Mesh,
+  edges: Edges,
+  contacts: Contacts,
+  pieces: Pieces,
+  // The facings that no patch may set against each other.
+  settled: Facings,
+  reach: F64,
+}
 
-pub fn Surface.new(take mesh: Mesh, reach: F64) -> Surface {
+pub fn Surface.new(take mesh: Mesh, flipped: [Bool], reach: F64) -> Surface {
   proved require are_distinct(mesh.faces)
 
   edges = Edges(mesh.faces, mesh.vertices.size)
-  pieces = Pieces(edges, mesh.faces.size)
-  Surface { mesh, edges, pieces, reach }
+  touching = contacts.find(mesh, flipped, edges, reach)
+  pieces = Pieces(edges, mesh.faces.size, touching)
+  settled = settled_facings(mesh, flipped, edges, pieces)
+  Surface { mesh, edges, contacts: touching, pieces, settled, reach }
+}
+
+// Joins the fronts of the open pieces that touch along edges, if they all came in agreeing and
+// aren't all fragments. A patch from one's front to another's back would turn a solid inside out.
+fn settled_facings(mesh: Mesh, flipped: [Bool], edges: Edges, pieces: Pieces) -> Facings {
+  proved require edges.faces == mesh.faces
+
+  var facings = Facings()
+  open = List<Size>.filled_by(pieces.all.size, id => id).filter(id => pieces.all[id].kind is :open)
+  if open.size < 2 { return facings }
+
+  group_of = groups.first_faces(edges, mesh.faces.size)
+  has_interior = pieces.have_interiors(mesh, edges)
+  for _, group in open.group_by(id => group_of[pieces.all[id].faces[0]]) {
+    if group.any(id => has_interior[id])
+        and not group.any(id => pieces.all[id].faces.any(face => flipped[face])) {
+      facings.join(group.map(piece => Facing { piece, is_back: false }))
+    }
+  }
+
+  facings
 }
 
 pub fn Surface.piece_of(self, side: Side) -> Size { @pieces.piece_of[side.face] }

@@ -127,15 +127,21 @@ pub fn runs_along(face: Face, edge: [Size; 2]) -> Bool {
 }
 
 // Paints each face's front and back, and lets the paint run over the edges that have two faces. A
-// face is in a one-sided piece if both its sides end up the same color.
+// face of a one-sided piece ends up with one color. Any other agrees with its neighbors, except
+// where solids may only touch, at an edge with both ends on borders.
 pub fn expect_oriented(mended: Mended) {
   faces = mended.mesh.faces
   reported = mended.report.one_sided_pieces.flat_map(piece => piece.faces)
+  on_border = Set.of(mended.report.borders.flat_map(border => border.vertices))
   var colors = List.filled_by(2 * faces.size, side => side)
   for edge, sharing in faces_by_edge(faces) {
     [one, other] = sharing else continue
     do_clash = runs_along(faces[one], edge) == runs_along(faces[other], edge)
-    expect not do_clash or reported.has(one)
+    if not edge.all(end => on_border.has(end)) {
+      expect (not do_clash or reported.has(one)) and reported.has(one) == reported.has(other)
+    }
+
+    if not (reported.has(one) and reported.has(other)) { continue }
     for back in 0..2 {
       (from, to) =
         (colors[2 * one + back], colors[2 * other + if do_clash { 1 - back } else { back }])
@@ -143,11 +149,7 @@ pub fn expect_oriented(mended: Mended) {
     }
   }
 
-  for id in 0..faces.size {
-    expect reported.has(id) == (colors[2 * id] == colors[2 * id + 1])
-  }
-
-  expect reported.all(id => not mended.flipped[id])
+  expect reported.all(id => colors[2 * id] == colors[2 * id + 1] and not mended.flipped[id])
 }
 
 pub fn expect_reported(mended: Mended) {

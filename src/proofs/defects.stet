@@ -2,26 +2,32 @@
 
 part of defects
 
-pub proof fn clean_means_watertight(listed: Report, faces: [Face]) {
+pub proof fn clean_means_watertight(listed: Report, faces: [Face], contacts: Contacts) {
   require lists_open_edges(listed.borders, faces),
     lists_overshared_edges(listed.overshared_edges, faces)
-  require lists_one_sided_pieces(listed.one_sided_pieces, faces)
+  require lists_one_sided_pieces(listed.one_sided_pieces, faces, contacts)
+  require span_borders(contacts, faces)
   claim listed.is_clean() == mesh.is_watertight(faces)
 }
 
-pub proof fn stays_one_sided(piece: OneSidedPiece, faces: [Face], flipped: [Bool]) {
-  require mesh.are_distinct(faces), piece.is_true_of(faces)
+pub proof fn stays_one_sided(
+  piece: OneSidedPiece,
+  faces: [Face],
+  contacts: Contacts,
+  flipped: [Bool],
+) {
+  require mesh.are_distinct(faces), piece.is_true_of(faces, contacts)
   require every face in piece.faces { flipped.get(face) == false }
 
   spec after = mesh.all_wound(faces, flipped)
-  claim piece.is_true_of(after)
+  claim piece.is_true_of(after, contacts)
 
   prove every a: Size {
     every b: Size { faces_at(after, a, b) == faces_at(faces, a, b) }
   }
 
-  prove is_connected(piece.faces, after)
-  prove cannot_agree(piece.faces, after)
+  prove is_connected(piece.faces, after, contacts)
+  prove cannot_agree(piece.faces, after, contacts)
 }
 
 spec fn has_side_between(sides: [Side?], a: Size, b: Size) -> Bool {
