@@ -1,7 +1,7 @@
 import math { tau }
 import mend { Triangle, point, repair }
 import random
-import ./shapes { cube, inverted, moved, surface }
+import ./shapes { cube, inverted, moved, surface, volume }
 
 fn centered_cube(size: F64, rows: Int = 1) -> List<Triangle> {
   cube(point(size, size, size) / -2.0, size, [rows; 6])
@@ -79,4 +79,28 @@ test "a cavity may touch the outside at a vertex" {
   spike = moved(centered_cube(2.0), p => if p == point(1.0, 1.0, 1.0) { p * 2.0 } else { p })
   hollow = centered_cube(4.0) + inverted(spike)
   expect repair(each(hollow, inverted(hollow)), 0.0).mesh.triangles() == hollow
+}
+
+fn block(x: F64, y: F64, z: F64) -> List<Triangle> { cube(point(x, y, z), 10.0) }
+
+// A block, and four that each touch one of its top edges.
+fn crowned_block() -> List<Triangle> {
+  [(-10.0, 0.0), (10.0, 0.0), (0.0, 10.0), (0.0, -10.0)].flat_map(((x, y)) => block(x, y, 10.0))
+    + block(0.0, 0.0, 0.0)
+}
+
+test "a cavity is kept though other solids touch its skin all round" {
+  mended = repair(crowned_block() + inverted(cube(point(3.0, 3.0, 3.0), 4.0)), 0.01)
+  expect mended.flipped == [false; 72] and volume(mended.mesh.triangles()) == 4936.0
+  expect "{mended.report}" == "0 open borders, 8 overshared edges, 0 one-sided pieces"
+}
+
+test "an inward solid beside that skin is turned outward" {
+  solid = cube(point(each(30.0, 13.0, -7.0), 3.0, 3.0), 4.0)
+  expect repair(crowned_block() + inverted(solid), 0.01).mesh.triangles() == crowned_block() + solid
+}
+
+test "a cavity is kept though its skin has a wall in common with another" {
+  soup = block(0.0, 0.0, 0.0) + inverted(cube(point(3.0, 3.0, 3.0), 4.0)) + block(0.0, 0.0, 10.0)
+  expect not repair(soup, 0.01).flipped.has(true)
 }
