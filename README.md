@@ -33,7 +33,7 @@ Choose a welding distance that's wider than the model's cracks and narrower than
 | `flipped` | For each face, whether it winds against that triangle |
 | `report` | `borders`, `overshared_edges` and `one_sided_pieces`. `is_clean()` is true if there are none |
 
-A closed piece faces outward. An open one keeps the winding of most of its area. So does a closed one that's wholly inside another closed one, such as a cavity, unless the whole object is inside out. `repair` reports holes, and doesn't fill them. Faces that cross each other, and surfaces that meet at just a vertex, aren't looked for.
+A closed piece faces outward. An open one keeps the winding of most of its area. So does a closed one that's wholly inside a closed skin, such as a cavity, unless the whole object is inside out. A skin with no hole is closed however other solids touch it, along edges or with a wall in common. `repair` reports holes, and doesn't fill them. Faces that cross each other, and surfaces that meet at just a vertex, aren't looked for.
 
 A million triangles take 2 to 10 seconds on one core, depending on the damage, and under 1 GB. Allow twice as long if they're all in small solids that touch along cracked edges. bench/main.stet times them. Both grow with the number of times that a corner lands on an edge, which is quadratic if many edges overlap along one line.
 
@@ -128,7 +128,7 @@ Neither counts in a strip or a fragment, whose every vertex is on an open or ove
 - A fin whose border touches the surface's isn't joined where their faces don't fan out. Rarely, nor is one that shares an edge with a crack's lip there.
 
 **Outward sides, duplicates and slivers** have these limits:
-- An open piece encloses nothing. So if a hollow model's outer skin has a hole that isn't filled, its cavity is turned to face outward.
+- A skin with a hole encloses nothing. So if a hollow model's hole isn't filled, its cavity is turned to face outward. A crack that stays open is such a hole, as one rarely does beside a common wall whose two copies are cut differently.
 - A closed piece inside another keeps the winding of most of its area, so scrambled windings can't say whether it's a cavity.
 - A winding doesn't spread across an overshared edge. So solids with a wall in common aren't turned outward, and nor is one that others touch all the way round a loop.
 - Faces with the same vertices are duplicates whatever their windings, so a double-sided sheet becomes single.

@@ -272,7 +272,7 @@ fn orient(
   }
 
   pieces = Pieces(edges, mended.faces.size, touching)
-  flipped = outward.flips(mended, pieces, patch_start)
+  flipped = outward.flips(mended, edges, pieces, patch_start)
   mesh.flip(edit mended.faces, flipped)
   edges.flip(flipped)
   prove edges.faces == mended.faces

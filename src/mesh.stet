@@ -1,6 +1,6 @@
 // An indexed triangle mesh.
 
-import ./geometry { Point, Triangle, is_within }
+import ./geometry { Bounds, Point, Triangle, is_within }
 
 // The positions of a face's corners in a list of vertices, counterclockwise from its outward side.
 pub type Face = [Size; 3]
@@ -14,6 +14,16 @@ pub fn Mesh.triangle(self, face: Face) -> Triangle {
 
 // Turns the mesh back into loose triangles, one for each face.
 pub fn Mesh.triangles(self) -> List<Triangle> { @faces.map(face => @triangle(face)) }
+
+// Returns the box around some of a mesh's faces. There has to be at least one.
+pub fn bounds_of(ids: [Size], mesh: Mesh) -> Bounds {
+  var bounds = Bounds.at(mesh.vertices[mesh.faces[ids[0]][0]])
+  for id in ids {
+    for vertex in mesh.faces[id] { bounds.include(mesh.vertices[vertex]) }
+  }
+
+  bounds
+}
 
 pub fn is_collapsed(face: Face) -> Bool {
   face[0] == face[1] or face[1] == face[2] or face[2] == face[0]

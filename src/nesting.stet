@@ -1,34 +1,34 @@
-// Finds which closed pieces lie inside others, by counting how often a ray crosses them.
+// Finds which closed pieces lie inside a skin, by counting how often a ray crosses them.
 
 import ./geometry { Bounds, Point, Triangle, length, point_within, scale_of }
-import ./mesh { Mesh }
-import ./pieces { Piece }
+import ./mesh { Mesh, bounds_of }
 import ./point_tree { Entry, PointTree }
 import ./segment { Segment }
+import ./skins { Skin }
 
-// Returns the outermost closed piece around each closed piece. `bounds` has each piece's box.
-pub fn outermost(mesh: Mesh, pieces: [Piece], bounds: [Bounds]) -> List<Size?> {
+// Returns the outermost skin around each closed piece. Those are the first `piece_count` skins.
+pub fn outermost(mesh: Mesh, all: [Skin], piece_count: Size) -> List<Size?> {
+  (pieces, bounds) = (all[..piece_count], all.map(skin => bounds_of(skin, mesh)))
+
   // One point of each piece is enough to rule out most pairs.
   var samples = List<Entry>()
   for id, piece in pieces {
-    if piece.kind is not :closed { continue }
-    samples.push(Entry { point: point_within(mesh.triangle(mesh.faces[piece.faces[0]])), id })
+    samples.push(Entry { point: point_within(mesh.triangle(mesh.faces[piece[0]])), id })
   }
 
   tree = PointTree(samples)
   var found = List<Size?>.filled(pieces.size, none)
 
   // With the largest first, an enclosed piece is found once, and is never searched itself.
-  ids = List<Size>.filled_by(pieces.size, id => id)
+  ids = List<Size>.filled_by(all.size, id => id)
   for outer in ids.sorted_by(id => -length(bounds[id].half_size())) {
-    piece = pieces[outer]
-    if piece.kind is not :closed or found[outer] is not none { continue }
+    if outer < piece_count and found[outer] is not none { continue }
     if not may_hold_another(bounds[outer], bounds, tree) { continue }
-    candidates = samples_inside(mesh, piece, bounds[outer], tree)
+    candidates = samples_inside(mesh, all[outer], bounds[outer], tree)
       .keys()
       .filter(inner => found[inner] is none and bounds[outer].surrounds(bounds[inner]))
 
-    for inner in wholly_inside(mesh, piece, bounds[outer], candidates, pieces) {
+    for inner in wholly_inside(mesh, all[outer], bounds[outer], candidates, pieces) {
       found[inner] = outer
     }
   }
@@ -36,13 +36,13 @@ pub fn outermost(mesh: Mesh, pieces: [Piece], bounds: [Bounds]) -> List<Size?> {
   found
 }
 
-// Returns the candidates that have all their samples inside the outer piece.
+// Returns the candidates that have all their samples inside the outer skin.
 fn wholly_inside(
   mesh: Mesh,
-  outer: Piece,
+  outer: Skin,
   bounds: Bounds,
   candidates: [Size],
-  pieces: [Piece],
+  pieces: [Skin],
 ) -> Set<Size> {
   var samples = List<Entry>(), owners = List<Size>()
   for candidate in candidates {
@@ -63,9 +63,9 @@ fn wholly_inside(
 
 // Returns a point within each face, and one beside each vertex. The vertex itself won't do, since
 // other pieces may share it.
-fn samples_of(mesh: Mesh, piece: Piece) -> List<Point> {
+fn samples_of(mesh: Mesh, piece: Skin) -> List<Point> {
   var points = List<Point>(), seen = Set<Size>()
-  for face in piece.faces {
+  for face in piece {
     within = point_within(mesh.triangle(mesh.faces[face]))
     points.push(within)
     for vertex in mesh.faces[face] {
@@ -91,12 +91,12 @@ fn may_hold_another(outer: Bounds, bounds: [Bounds], tree: PointTree) -> Bool {
   is_found
 }
 
-// Returns the samples whose rays, which run along the x axis, cross the piece an odd number of
+// Returns the samples whose rays, which run along the x axis, cross the skin an odd number of
 // times.
-fn samples_inside(mesh: Mesh, piece: Piece, bounds: Bounds, tree: PointTree) -> Set<Size> {
+fn samples_inside(mesh: Mesh, skin: Skin, bounds: Bounds, tree: PointTree) -> Set<Size> {
   scale = scale_of(bounds.half_size())
   var inside = Set<Size>()
-  for face in piece.faces {
+  for face in skin {
     [a, b, c] = mesh.triangle(mesh.faces[face])
     var shadow = Bounds.at(Point { ..a, x: bounds.low.x })
     for corner in [a, b, c] { shadow.include(corner) }
