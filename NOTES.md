@@ -38,7 +38,7 @@ None.
 - A winding doesn't spread across an overshared edge. So a solid that such edges cut into several pieces, as when it has a wall in common with another, is treated as open sheets and isn't turned outward.
 - A skin with no hole encloses its cavities however other solids touch it, along edges or with a wall in common. One with a hole encloses nothing. So if a hollow model's outer skin lacks even one triangle, and that hole isn't filled, its cavity is turned to face outward.
 - A closed piece inside another keeps the winding of most of its area, and turns only if the outermost piece is turned. So it stays as it is in a skin that touching solids cut into several pieces, or in a space that such skins close off between them.
-- A piece is inside another only if a point within each of its faces, and one beside each of its vertices, is inside. One that sticks out is a solid of its own. If it's inside two that overlap, it follows the larger.
+- A piece is inside another if each of its vertices, and a point within each of its faces, is inside or within the welding distance of the wall. If it's inside two that overlap, it follows the larger.
 - Outward sides are decided on the filled mesh. Where a piece keeps the winding of most of its area, patches don't count.
 - If an open piece's area is evenly divided between the windings, its first face decides.
 - A flipped face keeps its first corner, and swaps the other two.

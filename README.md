@@ -33,7 +33,7 @@ Choose a welding distance that's wider than the model's cracks and narrower than
 | `flipped` | For each face, whether it winds against that triangle |
 | `report` | `borders`, `overshared_edges` and `one_sided_pieces`. `is_clean()` is true if there are none |
 
-A closed piece faces outward. An open one keeps the winding of most of its area. So does a closed one that's wholly inside a closed skin, such as a cavity, unless the whole object is inside out. A skin with no hole is closed however other solids touch it, along edges or with a wall in common. `repair` reports holes, and doesn't fill them. Faces that cross each other, and surfaces that meet at just a vertex, aren't looked for.
+A closed piece faces outward. An open one keeps the winding of most of its area. So does a closed one that's wholly inside a closed skin, such as a cavity, unless the whole object is inside out. A skin with no hole is closed however other solids touch it, along edges or with a wall in common. A piece that's flush with the wall is inside, and it's flush if it sticks out by no more than the welding distance. One that sticks out farther is a solid of its own. `repair` reports holes, and doesn't fill them. Faces that cross each other, and surfaces that meet at just a vertex, aren't looked for.
 
 A million triangles take 2 to 10 seconds on one core, depending on the damage, and under 1 GB. Allow twice as long if they're all in small solids that touch along cracked edges. bench/main.stet times them. Both grow with the number of times that a corner lands on an edge, which is quadratic if many edges overlap along one line.
 

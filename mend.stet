@@ -210,7 +210,7 @@ fn mend(triangles: [Triangle], reach: F64, scrap_size: F64) -> Mended {
   var mended = mesh.compact(welding.vertices, rest.faces)
   var edges = Edges(mended.faces, mended.vertices.size)
   touching = contacts.find(mended, List.filled(rest.faces.size, false), edges, reach)
-  (flipped, report) = orient(edit mended, edit edges, touching, rest.faces.size)
+  (flipped, report) = orient(edit mended, edit edges, touching, rest.faces.size, reach)
   proof defects.clean_means_watertight(report, mended.faces, touching)
   Mended { mesh: mended, fates: rest.fates, sources: rest.sources, flipped, report }
 }
@@ -234,7 +234,7 @@ fn fill(mended: Mended, reach: F64, limit: F64) -> Filled {
   audit.check_distinct(filled.faces)
   var edges = Edges(filled.faces, filled.vertices.size)
   audit.check_contacts(surface.contacts, edges)
-  (turned, found) = orient(edit filled, edit edges, surface.contacts, patch_start)
+  (turned, found) = orient(edit filled, edit edges, surface.contacts, patch_start, reach)
   audit.check_sealed(edges, patch_start, filled.faces.size)
 
   report = defects.with_borders(found, filling.borders.map(left => defects.aligned(left, edges)))
@@ -257,6 +257,7 @@ fn orient(
   edit edges: Edges,
   touching: Contacts,
   patch_start: Size,
+  reach: F64,
 ) -> (List<Bool>, Report) {
   proved require edges.faces == mended.faces and span_borders(touching, mended.faces)
   claim edges.faces == mended.faces
@@ -272,7 +273,7 @@ fn orient(
   }
 
   pieces = Pieces(edges, mended.faces.size, touching)
-  flipped = outward.flips(mended, edges, pieces, patch_start)
+  flipped = outward.flips(mended, edges, pieces, patch_start, reach)
   mesh.flip(edit mended.faces, flipped)
   edges.flip(flipped)
   prove edges.faces == mended.faces

@@ -24,6 +24,11 @@ pub fn length(vector: Point) -> F64 {
 
 pub fn distance(a: Point, b: Point) -> F64 { length(a - b) }
 
+// Returns a bound on the rounding error along each axis, for coordinates of up to these sizes.
+pub fn rounding_errors(sizes: Point) -> Point {
+  sizes.map(size => 64.0 * F64.epsilon() * max(size, F64.smallest_normal()))
+}
+
 pub fn point_within(triangle: Triangle) -> Point {
   [a, b, c] = triangle
   a * 0.5 + b * 0.25 + c * 0.25
@@ -73,7 +78,12 @@ pub fn Bounds.is_near(self, other: Bounds, reach: F64) -> Bool {
   gap.x <= reach and gap.y <= reach and gap.z <= reach
 }
 
-// Whether this box holds all of the other, and more.
-pub fn Bounds.surrounds(self, other: Bounds) -> Bool {
-  @low.min(other.low) == @low and @high.max(other.high) == @high and self != other
+// Moves each side out by `reach`, and by the rounding error along its axis.
+pub fn Bounds.grown(self, reach: F64) -> Bounds {
+  margin = rounding_errors(@high.max(-@low)).map(error => reach + error)
+  Bounds { low: @low - margin, high: @high + margin }
+}
+
+pub fn Bounds.holds(self, other: Bounds) -> Bool {
+  @low.min(other.low) == @low and @high.max(other.high) == @high
 }

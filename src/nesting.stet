@@ -1,13 +1,15 @@
-// Finds which closed pieces lie inside a skin, by counting how often a ray crosses them.
+// Finds which closed pieces lie inside a skin, by counting how often a ray crosses it. A piece
+// that only touches the skin from within is inside, so a point within reach of it counts too.
 
-import ./geometry { Bounds, Point, Triangle, length, point_within, scale_of }
+import math { pi }
+import ./geometry { Bounds, Point, Triangle, distance, length, point_within, scale_of }
 import ./mesh { Mesh, bounds_of }
 import ./point_tree { Entry, PointTree }
 import ./segment { Segment }
 import ./skins { Skin }
 
 // Returns the outermost skin around each closed piece. Those are the first `piece_count` skins.
-pub fn outermost(mesh: Mesh, all: [Skin], piece_count: Size) -> List<Size?> {
+pub fn outermost(mesh: Mesh, all: [Skin], piece_count: Size, reach: F64) -> List<Size?> {
   (pieces, bounds) = (all[..piece_count], all.map(skin => bounds_of(skin, mesh)))
 
   // One point of each piece is enough to rule out most pairs.
@@ -23,13 +25,21 @@ pub fn outermost(mesh: Mesh, all: [Skin], piece_count: Size) -> List<Size?> {
   ids = List<Size>.filled_by(all.size, id => id)
   for outer in ids.sorted_by(id => -length(bounds[id].half_size())) {
     if outer < piece_count and found[outer] is not none { continue }
-    if not may_hold_another(bounds[outer], bounds, tree) { continue }
-    candidates = samples_inside(mesh, all[outer], bounds[outer], tree)
+    room = bounds[outer].grown(reach)
+    if not may_hold_another(outer, room, bounds, tree) { continue }
+    candidates = samples_held(mesh, all[outer], bounds[outer], tree, reach)
       .keys()
-      .filter(inner => found[inner] is none and bounds[outer].surrounds(bounds[inner]))
+      .filter(inner => inner != outer and found[inner] is none and room.holds(bounds[inner]))
 
-    for inner in wholly_inside(mesh, all[outer], bounds[outer], candidates, pieces) {
+    for inner in wholly_inside(mesh, all[outer], bounds[outer], candidates, pieces, reach) {
       found[inner] = outer
+    }
+  }
+
+  // A piece that touches its skin on every side can come before it, and be found later.
+  for inner in 0..piece_count {
+    while found[inner] is some(outer) and found.get(outer) is some(some(beyond)) {
+      found[inner] = beyond
     }
   }
 
@@ -43,6 +53,7 @@ fn wholly_inside(
   bounds: Bounds,
   candidates: [Size],
   pieces: [Skin],
+  reach: F64,
 ) -> Set<Size> {
   var samples = List<Entry>(), owners = List<Size>()
   for candidate in candidates {
@@ -52,7 +63,7 @@ fn wholly_inside(
     }
   }
 
-  inside = samples_inside(mesh, outer, bounds, PointTree(samples))
+  inside = samples_held(mesh, outer, bounds, PointTree(samples), reach)
   var enclosed = Set.of(candidates)
   for sample, owner in owners {
     if not inside.has(sample) { _ = enclosed.swap_remove(owner) }
@@ -61,34 +72,55 @@ fn wholly_inside(
   enclosed
 }
 
-// Returns a point within each face, and one beside each vertex. The vertex itself won't do, since
-// other pieces may share it.
+// Returns a piece's vertices, and a point within each face.
 fn samples_of(mesh: Mesh, piece: Skin) -> List<Point> {
-  var points = List<Point>(), seen = Set<Size>()
-  for face in piece {
-    within = point_within(mesh.triangle(mesh.faces[face]))
-    points.push(within)
-    for vertex in mesh.faces[face] {
-      if seen.has(vertex) { continue }
-      seen.add(vertex)
-      points.push(mesh.vertices[vertex].mix(within, 0.001))
+  Set.of(piece.flat_map(face => mesh.faces[face])).map(vertex => mesh.vertices[vertex])
+    + piece.map(face => point_within(mesh.triangle(mesh.faces[face])))
+}
+
+// A quick test that spares most skins a search for each of their faces.
+fn may_hold_another(outer: Size, room: Bounds, bounds: [Bounds], tree: PointTree) -> Bool {
+  tree.has(
+    box => box.is_near(room, 0.0),
+    sample => sample.id != outer and room.holds(bounds[sample.id]),
+  )
+}
+
+// Returns the samples that are inside a skin, or within reach of it.
+fn samples_held(mesh: Mesh, skin: Skin, bounds: Bounds, tree: PointTree, reach: F64) -> Set<Size> {
+  var held = samples_inside(mesh, skin, bounds, tree)
+  for face in skin {
+    triangle = mesh.triangle(mesh.faces[face])
+    room = Bounds.around(triangle).grown(reach)
+    (spine, width) = strip_around(triangle) else panic("a face's corners differ")
+    tree.search(
+      box => box.is_near(room, 0.0) and spine.may_reach(box, width + reach),
+      sample => {
+        if room.holds(Bounds.at(sample.point))
+            and not held.has(sample.id)
+            and touches(triangle, sample.point, reach + spine.rounding_error(sample.point)) {
+          held.add(sample.id)
+        }
+      },
+    )
+  }
+
+  held
+}
+
+// Whether a point is within reach of a triangle's corners, its sides or the face between them.
+fn touches(triangle: Triangle, point: Point, reach: F64) -> Bool {
+  var is_over_face = true
+  for at, from in triangle {
+    (side, far) = (Segment(from, triangle[(at + 1) % 3]), triangle[(at + 2) % 3])
+    if distance(from, point) <= reach or side.passes_by(point, reach) { return true }
+    angle = side.angle(point, far)
+    if not (angle <= pi / 2.0 and side.offset(point) * angle.sin() <= reach) {
+      is_over_face = false
     }
   }
 
-  points
-}
-
-// A quick test that spares most pieces a search for each of their faces.
-fn may_hold_another(outer: Bounds, bounds: [Bounds], tree: PointTree) -> Bool {
-  var is_found = false
-  tree.search(
-    box => box.is_near(outer, 0.0),
-    sample => {
-      if outer.surrounds(bounds[sample.id]) { is_found = true }
-    },
-  )
-
-  is_found
+  is_over_face
 }
 
 // Returns the samples whose rays, which run along the x axis, cross the skin an odd number of
@@ -100,7 +132,7 @@ fn samples_inside(mesh: Mesh, skin: Skin, bounds: Bounds, tree: PointTree) -> Se
     [a, b, c] = mesh.triangle(mesh.faces[face])
     var shadow = Bounds.at(Point { ..a, x: bounds.low.x })
     for corner in [a, b, c] { shadow.include(corner) }
-    (spine, width) = strip_around([a, b, c]) else continue
+    (spine, width) = strip_around([end_on(a), end_on(b), end_on(c)]) else continue
     tree.search(
       box => box.is_near(shadow, 0.0)
         and spine.may_reach(Bounds { low: end_on(box.low), high: end_on(box.high) }, width),
@@ -116,10 +148,10 @@ fn samples_inside(mesh: Mesh, skin: Skin, bounds: Bounds, tree: PointTree) -> Se
   inside
 }
 
-// Returns a strip that covers a triangle as the rays see it, or none if they see only a point. For
-// a thin, slanting triangle, it's far smaller than a box.
+// Returns a strip that covers a triangle, or none if it's only a point. For a thin, slanting
+// triangle, it's far smaller than a box.
 fn strip_around(triangle: Triangle) -> (Segment, F64)? {
-  (a, b, c) = (end_on(triangle[0]), end_on(triangle[1]), end_on(triangle[2]))
+  [a, b, c] = triangle
   sides = [(a, b, c), (b, c, a), (c, a, b)]
   (from, to, opposite) =
     sides.max_by(side => length(side.1 - side.0)) else panic("there are three sides")

@@ -18,7 +18,13 @@ type Survey {
 // Returns whether each face has to be flipped. A closed piece faces away from what it encloses. An
 // open one has no inside, so it keeps the winding of most of its area. The faces from `patch_start`
 // on are patches, which don't count toward that.
-pub fn flips(mesh: Mesh, edges: Edges, pieces: Pieces, patch_start: Size) -> List<Bool> {
+pub fn flips(
+  mesh: Mesh,
+  edges: Edges,
+  pieces: Pieces,
+  patch_start: Size,
+  reach: F64,
+) -> List<Bool> {
   claim result.size == pieces.piece_of.size
   claim every face, piece in pieces.piece_of {
     if pieces.all.get(piece)?.kind == :one_sided { not result[face] }
@@ -32,14 +38,20 @@ pub fn flips(mesh: Mesh, edges: Edges, pieces: Pieces, patch_start: Size) -> Lis
     }
   }
 
-  turns = first_face_flips(mesh, edges, pieces, patch_start)
+  turns = first_face_flips(mesh, edges, pieces, patch_start, reach)
   List.filled_by(pieces.piece_of.size, face => {
     piece = pieces.piece_of[face]
     pieces.all[piece].kind is not :one_sided and pieces.is_opposed[face] != turns[piece]
   })
 }
 
-fn first_face_flips(mesh: Mesh, edges: Edges, pieces: Pieces, patch_start: Size) -> List<Bool> {
+fn first_face_flips(
+  mesh: Mesh,
+  edges: Edges,
+  pieces: Pieces,
+  patch_start: Size,
+  reach: F64,
+) -> List<Bool> {
   surveys = pieces.all.map(piece => Survey(mesh, piece, pieces.is_opposed, patch_start))
   var turns = surveys.map(survey => survey.is_outvoted)
   closed = List<Size>.filled_by(surveys.size, id => id).filter(id => pieces.all[id].kind is :closed)
@@ -51,7 +63,7 @@ fn first_face_flips(mesh: Mesh, edges: Edges, pieces: Pieces, patch_start: Size)
 
   // Only its winding tells a cavity from a solid inside another. So an enclosed piece keeps that,
   // unless the whole object is turned. A skin that's made of open pieces never is.
-  for at, outer in nesting.outermost(mesh, all, closed.size) {
+  for at, outer in nesting.outermost(mesh, all, closed.size, reach) {
     if closed.get(outer else at) is some(leader) and surveys[leader].is_inside_out {
       turns[closed[at]] = not turns[closed[at]]
     }
