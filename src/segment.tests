@@ -46,3 +46,21 @@ test "two faces spread as far as the narrower one gets from the other, at any sc
   )
   expect (hinge.spread(vec3(9.0, 0.0, 0.0) * unit, far * unit) / unit - expected).abs() < 1e-12
 }
+
+test "a box beside a segment is passed over, however far out they are along another axis" (
+  mark: F64,
+  seed: u32,
+) {
+  if not mark.is_finite() { return }
+  var rng = random.new(seed)
+  axis = each(vec3(1.0, 0.0, 0.0), vec3(0.0, 1.0, 0.0), vec3(0.0, 0.0, 1.0))
+  for _ in 0..50 {
+    level = List.filled_by(3, _ => grid_point(edit rng).times(vec3(1.0, 1.0, 1.0) - axis))
+    if level[0] == level[1] { continue }
+    lifted = level.map(point => if rng.chance(0.7) { point + axis * mark } else { point })
+    segment = Segment(lifted[0], lifted[1])
+    is_searched = segment.may_reach(Bounds.at(lifted[2]), 0.01)
+    if segment.passes_by(lifted[2], 0.01) { expect is_searched }
+    if Segment(level[0], level[1]).offset(level[2]) > 0.1 { expect not is_searched }
+  }
+}
