@@ -1,7 +1,7 @@
 // Where a point lies in relation to an edge.
 
 import math { pi, tau }
-import ./geometry { Bounds, Point, distance, length, scale_of }
+import ./geometry { Bounds, Point, distance, length, rounding_errors, scale_of }
 
 // `direction` is scaled by a power of two, and not to a length of 1. That way a point that's
 // exactly on the line has an offset of exactly 0, which matters if the welding distance is 0.
@@ -65,14 +65,15 @@ pub fn Segment.spread(self, one: Point, other: Point) -> F64 {
 
 // Returns a bound on the rounding error in a point's offset.
 pub fn Segment.rounding_error(self, point: Point) -> F64 {
-  size = max(@base.max_abs_component(), point.max_abs_component())
-  64.0 * F64.epsilon() * max(size, F64.smallest_normal())
+  rounding_errors(@base.abs().max(point.abs())).max_abs_component()
 }
 
 // This is true of every box that has a point that lands, and false of most others.
 pub fn Segment.may_reach(self, box: Bounds, reach: F64) -> Bool {
-  error = @rounding_error(box.high.max(-box.low))
-  margin = Point { x: 1.0, y: 1.0, z: 1.0 } * (reach + error)
+  // Each axis has its own margin, or one huge coordinate would bring all its neighbors within
+  // reach.
+  sizes = @base.abs().max(box.high.max(-box.low)).map(size => max(size, reach))
+  margin = rounding_errors(sizes).map(error => reach + error)
   (low, high) = (box.low.max(@from.min(@to) - margin), box.high.min(@from.max(@to) + margin))
   if low.x > high.x or low.y > high.y or low.z > high.z { return false }
 
