@@ -159,3 +159,16 @@ test "both ends of a tube of 5,000 sides are filled" {
   filled = repair_and_fill(tube, 0.0001, any_length)
   expect filled.patches.map(patch => patch.faces.size) == [4998, 4998] and filled.report.is_clean()
 }
+
+test "the holes in a level part of a height map are filled, whatever its height" (mark: F64) {
+  height = each(-3.4028235e38, 1e15, F64.max_value(), mark)
+  if not height.is_finite() { return }
+  var map = surface(8, 8, (s, t) => point(8.0 * s, 8.0 * t, if s <= 0.5 { height } else { 0.0 }))
+
+  // One hole is at a height of 0, one is in the cliff and two are at the mark.
+  for id in [100, 72, 42, 20] { _ = map.remove(id) }
+  filled = repair_and_fill(map, 0.01, any_length)
+  faces = filled.mesh.triangles()
+  expect filled.patches.count(patch => area(patch.faces.map(face => faces[face])) == 0.5) >= 3
+  expect not filled.why_open.has(:ring_gap)
+}
