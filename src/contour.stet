@@ -29,7 +29,10 @@ pub fn Contour.new(ids: [Size], vertices: [Point], weld_distance: F64) -> Contou
   box = Bounds.around(corners)
   frame = Frame(corners, box)
   points = corners.map(corner => frame.place(corner))
-  magnitude = max(box.high.max(-box.low).max_abs_component(), F64.smallest_normal())
+
+  // An axis adds no error if the corners all have the same coordinate on it, however large.
+  varies = (box.high - box.low).map(extent => if extent > 0.0 { 1.0 } else { 0.0 })
+  magnitude = max(box.high.max(-box.low).times(varies).max_abs_component(), F64.smallest_normal())
   rounding = 64.0 * F64.epsilon() * (magnitude / frame.scale)
   reach = weld_distance / frame.scale + rounding
   is_flat = flatness.is_flat(points, reach)
@@ -55,6 +58,9 @@ pub fn Contour.measure(self, face: Face) -> (F64, F64)? {
   height = (if @is_flat { normal.z } else { normal.length() }) / base
   if height > @rounding { (base, height) } else { none }
 }
+
+// Whether the loop is a line, to within rounding.
+pub fn Contour.is_line(self) -> Bool { @bounds.half_size().y <= @rounding }
 
 // Returns a point of the mesh in the contour's coordinates.
 pub fn Contour.place(self, point: Point) -> Point { @frame.place(point) }

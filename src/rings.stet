@@ -23,6 +23,7 @@ pub fn find(loops: [Contour], mesh: Mesh) -> List<Bool> {
   // With the smallest first, each loop is left with just what lies directly inside it.
   for id in flat.sorted_by(id => loops[id].breadth) {
     outer = loops[id]
+    if outer.is_line() { continue }
     inner = borders.take_inside(outer, other => {
       if other != id and loops[other].is_flat { loop_samples(loops[other], outer) } else { none }
     })
