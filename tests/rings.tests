@@ -4,7 +4,8 @@ import mend { Point, Triangle, WhyOpen, point, repair_and_fill }
 import random
 import ./measures { area, surface_gap }
 import ./shapes {
-  cube, exported, flat, grid, inverted, jittered, moved, open_box, quad, scrambled, tile, walls,
+  cube, exported, flat, grid, inverted, jittered, moved, open_box, quad, scrambled, tile, volume,
+  walls,
 }
 
 fn square(low: F64, high: F64) -> List<Point> {
@@ -128,4 +129,18 @@ test "whatever is missing from a flat sheet, no part of it is doubled" {
   }
 
   expect filled.why_open.all(reason => reason is :flat_rim | :ring_gap)
+}
+
+test "a hole under a box with no bottom is filled, and so is the box" {
+  (rim, hole) = (square(0.0, 10.0), square(4.0, 6.0))
+  top = [0, 1, 2, 3].flat_map(at => quad(rim[at], rim[(at + 1) % 4], hole[(at + 1) % 4], hole[at]))
+  lid = inverted(
+    moved(
+      open_box(flat(0.0, 0.0), 1.0),
+      p => point(0.5 + 9.0 * p.x, 1.5 + 7.0 * p.y, 12.0 - 2.0 * p.z),
+    )
+  )
+  filled = repair_and_fill(open_box(flat(0.0, 0.0), 10.0) + raised(top) + lid, 0.01, F64.infinity())
+  expect filled.patches.map(patch => patch.faces) == [[28, 29], [30, 31]]
+  expect volume(filled.mesh.triangles()) == 1126.0 and filled.report.is_clean()
 }
