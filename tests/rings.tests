@@ -144,3 +144,40 @@ test "a hole under a box with no bottom is filled, and so is the box" {
   expect filled.patches.map(patch => patch.faces) == [[28, 29], [30, 31]]
   expect volume(filled.mesh.triangles()) == 1126.0 and filled.report.is_clean()
 }
+
+// A closed block whose underside is level with the pipe's open end.
+fn slab(low: Point, size: Point, rows: Int) -> List<Triangle> {
+  raised(moved(cube(flat(0.0, 0.0), 1.0, [rows; 6]), p => low + p.times(size)))
+}
+
+test "a flat side is between two borders just if it overlaps the gap, however it's cut" (
+  seed: u32,
+) {
+  var rng = random.new(seed)
+
+  // No edge of the slab runs along a border, which would be joined to it. The slab is often a bar
+  // with no corner in the gap.
+  low = flat(F64(rng.below(56)) - 19.63, F64(rng.below(40)) - 4.68)
+  size = point(F64(1 + rng.below(60)), F64(1 + rng.below(each(6, 60))), 3.0)
+  high = low + size
+  is_beside = min(high.x, high.y) < 0.0 or max(low.x, low.y) > 30.0
+  is_over_bore = min(low.x, low.y) > 10.0 and max(high.x, high.y) < 20.0
+  soup = pipe() + slab(low, size, each(1, 2, 7))
+  expect outcome(each(soup, scrambled(exported(soup, edit rng), edit rng)))
+    == if is_beside or is_over_bore { (0, [:ring_gap, :ring_gap]) } else { (2, []) }
+}
+
+test "so is a huge one, though the borders are uneven" (seed: u32) {
+  var rng = random.new(seed)
+  floor = slab(flat(-900.0, -700.0), point(2000.0, 2000.0, 3.0), each(1, 3))
+  expect outcome(exported(jittered(pipe(), 0.005, edit rng) + floor, edit rng)) == (2, [])
+}
+
+test "one that only comes up to a border isn't, however sharp the corners" (seed: u32) {
+  var rng = random.new(seed)
+  slant = each(0.0, 1.0, 5.0 * rng.float())
+  soup = moved(washer(0.0, 4.0) + washer(8.0, 12.0), p => flat(p.x + slant * p.y, p.y))
+  rough = exported(jittered(soup, 0.005, edit rng), edit rng)
+  expect outcome(each(soup, rough)) == (1, [:flat_rim, :flat_rim, :ring_gap])
+  expect repair_and_fill(soup, 0.0, F64.infinity()).why_open.has(:ring_gap)
+}
