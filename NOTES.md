@@ -50,6 +50,6 @@ None.
 - A face that hangs in a hole by one corner isn't joined to the patch. If the two borders are flat, they stay open as a ring-shaped gap. If they're bent, the outer one is patched across the face.
 - Where borders touch, filling takes the gaps between the faces as the holes, so it may divide the open edges into other borders than `repair` does. Bowls whose rims touch in a ring are each filled instead, if that gives at least as many holes, with less area.
 - Flat pieces in one plane that touch at vertices all round a gap count as one sheet, so the gap is filled.
-- A face is between two borders, so that they aren't a ring-shaped gap, if it lies along their plane, whatever piece it's in. One that only passes through the plane isn't, and nor is a loose piece with a border of its own.
+- A face is between two borders, so that they aren't a ring-shaped gap, if it lies along their plane, whatever piece it's in, and has its middle in the gap or reaches more than the distance into it. One that only passes through the plane isn't, and nor is a loose piece with a border of its own.
 - A patch isn't allowed if it would join pieces into a one-sided one. Of two holes that touch and want the same new edge, the one with fewer edges gets it.
 - A patch face has no area if its height is within rounding of 0, so it may be thinner than the distance. A flat hole's patch avoids slivers where it can.

@@ -107,6 +107,7 @@ fn main() {
 ## Limits
 **Filling** has these limits:
 - A bowl can't be told from a solid with a hole, so its rim is filled if it's within the limit. So are both borders of a pipe's missing end, if they aren't in one plane.
+- Any face that lies along the plane of a ring-shaped gap and reaches into it is between its borders, however large. So a pipe whose missing end stands on a slab gets both caps. A side that slopes gently through that plane counts only if one of its faces stays within twice the distance of it, as far as the outer border goes.
 - Patches that cross other faces aren't looked for.
 - A hole of more than 100 edges is first cut down to 100, by taking off whichever corner needs the shortest new edge, again and again. Corners that would give a sliver or a fold, seen from where the hole looks largest, are taken last. So its patch needn't have the least area, a missing crease comes back rounded, and a hole that's bent far enough can get folds. Rarely, the mesh's own edges leave no way to finish, though other cuts would have.
 - Where borders touch, the holes are told apart by the angles of the faces there. On a crumpled surface, or one that's mostly missing, two holes can get one patch, or one can stay open.
@@ -176,7 +177,7 @@ The rest is tested, by examples and by slow, plain checks on random soups:
 - Cracks close, and a sound model is unchanged, within the limits above.
 - Solids that touch along an edge each face outward, and missing triangles lead to no overshared edge, within the same limits.
 - Of the edges with both ends on borders, just the contacts are let off from agreeing.
-- The side that a piece's faces agree on is the outward one, and a cavity is told from a solid that sticks out. REVIEWS.md has three cases where a touching solid or a cavity is turned the wrong way.
+- The side that a piece's faces agree on is the outward one,. A cavity is told from a solid that sticks out, in any rotation, and whatever touches its skin.
 - The report lists nothing twice, and no border visits a vertex twice.
 - Holes do get filled, each patch's loop is the hole that it fills, and each reason for leaving a border is the first that's true.
 - A patch's faces have area, cover a flat hole once, and have the least area for a bent one. Filling makes no piece one-sided.

@@ -1,7 +1,7 @@
 // The shape of a loop of vertices, seen from where it looks largest.
 
 import ./flatness
-import ./geometry { Bounds, Point, longest_side, scale_of }
+import ./geometry { Bounds, Point, Triangle, clipped, longest_side, scale_of }
 import ./mesh { Face }
 
 // A contour has its own coordinates, which are near 1 for a loop of any size. In them the loop is
@@ -64,6 +64,34 @@ pub fn Contour.is_line(self) -> Bool { @bounds.half_size().y <= @rounding }
 
 // Returns a point of the mesh in the contour's coordinates.
 pub fn Contour.place(self, point: Point) -> Point { @frame.place(point) }
+
+pub fn Contour.unplace(self, placed: Point) -> Point {
+  @frame.center + (@frame.x * placed.x + @frame.y * placed.y + @frame.z * placed.z) * @frame.scale
+}
+
+// Returns `reach` in the mesh's coordinates.
+pub fn Contour.mesh_reach(self) -> F64 { @reach * @frame.scale }
+
+// Returns the thickness, in the mesh's coordinates, of the layer that counts as the loop's plane.
+pub fn Contour.thickness(self) -> F64 {
+  (@bounds.high.z - @bounds.low.z + 4.0 * @reach) * @frame.scale
+}
+
+// Places a face, or returns none unless it lies along the loop's plane. A low wall is near the
+// plane too, but stands across it. Only the part by the loop is judged, since the plane is too
+// rough a guess to follow far.
+pub fn Contour.place_along(self, triangle: Triangle) -> Triangle? {
+  placed = [@place(triangle[0]), @place(triangle[1]), @place(triangle[2])]
+  normal = area_of(placed)
+  if not (2.0 * normal.z * normal.z > normal.length_squared()) { return none }
+  if placed.all(corner => @is_near(corner)) { return placed }
+
+  var part = clipped(placed, point => point.x - @bounds.low.x)
+  part = clipped(part, point => @bounds.high.x - point.x)
+  part = clipped(part, point => point.y - @bounds.low.y)
+  part = clipped(part, point => @bounds.high.y - point.y)
+  if not part.is_empty() and part.all(corner => @is_near(corner)) { placed } else { none }
+}
 
 // This is true of every placed point that's inside the loop and in one plane with it.
 pub fn Contour.is_near(self, placed: Point) -> Bool {

@@ -46,6 +46,19 @@ pub fn area(triangle: Triangle) -> F64 {
   2.0 * length((b * 0.5 - a * 0.5).cross(c * 0.5 - a * 0.5))
 }
 
+// Returns the part of a convex outline where `height`, which has to be linear, is at least 0.
+pub fn clipped(outline: [Point], height: fn(Point) -> F64) -> List<Point> {
+  var kept = List<Point>()
+  for at, from in outline {
+    to = outline[(at + 1) % outline.size]
+    (start, end) = (height(from), height(to))
+    if start >= 0.0 { kept.push(from) }
+    if (start >= 0.0) != (end >= 0.0) { kept.push(from.mix(to, start / (start - end))) }
+  }
+
+  kept
+}
+
 // Whether a vertex exists, and is no farther than `reach` from a corner.
 pub spec fn is_within(corner: Point, vertex: Point?, reach: F64) -> Bool {
   vertex is some(place) and distance(corner, place) <= reach

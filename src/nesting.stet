@@ -5,7 +5,7 @@ import math { pi }
 import ./geometry { Bounds, Point, Triangle, distance, length, point_within, scale_of }
 import ./mesh { Mesh, bounds_of }
 import ./point_tree { Entry, PointTree }
-import ./segment { Segment }
+import ./segment { Segment, strip_around }
 import ./skins { Skin }
 
 // Returns the outermost skin around each closed piece. Those are the first `piece_count` skins.
@@ -146,18 +146,6 @@ fn samples_inside(mesh: Mesh, skin: Skin, bounds: Bounds, tree: PointTree) -> Se
   }
 
   inside
-}
-
-// Returns a strip that covers a triangle, or none if it's only a point. For a thin, slanting
-// triangle, it's far smaller than a box.
-fn strip_around(triangle: Triangle) -> (Segment, F64)? {
-  [a, b, c] = triangle
-  sides = [(a, b, c), (b, c, a), (c, a, b)]
-  (from, to, opposite) =
-    sides.max_by(side => length(side.1 - side.0)) else panic("there are three sides")
-  if from == to { return none }
-  spine = Segment(from, to)
-  (spine, spine.offset(opposite) + spine.rounding_error(opposite))
 }
 
 fn end_on(point: Point) -> Point { Point { ..point, x: 0.0 } }

@@ -36,6 +36,19 @@ pub fn PointTree.new(take entries: List<Entry>) -> PointTree {
   PointTree { entries, nodes }
 }
 
+// Takes a point of each box. A search of this tree visits every box that overlaps its region.
+pub fn PointTree.of_boxes(points: [Point], boxes: [Bounds]) -> PointTree {
+  var tree = PointTree(List.filled_by(boxes.size, id => Entry { point: points[id], id }))
+  for edit node in tree.nodes {
+    for entry in tree.entries[node.start..node.end] {
+      node.bounds.include(boxes[entry.id].low)
+      node.bounds.include(boxes[entry.id].high)
+    }
+  }
+
+  tree
+}
+
 // Visits every entry in a region, and some that are outside it. `may_overlap` has to be true of any
 // box that holds a point of the region.
 pub fn PointTree.search(self, may_overlap: fn(Bounds) -> Bool, visit: fn(Entry)) {

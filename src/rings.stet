@@ -1,9 +1,10 @@
 // Finds the edges of ring-shaped gaps: flat loops in one plane, one inside another, with no face
 // between them.
 
-import ./contour { Contour, area_of }
+import ./contour { Contour }
+import ./crossings { Gap }
 import ./enclosure
-import ./geometry { Point, Triangle, point_within }
+import ./geometry { Point, point_within }
 import ./mesh { Mesh }
 import ./point_tree { Entry, PointTree }
 
@@ -13,30 +14,67 @@ type Contents { tree: PointTree, is_held: List<Bool> }
 // Returns whether each loop is an edge of such a gap.
 pub fn find(loops: [Contour], mesh: Mesh) -> List<Bool> {
   var is_edge = List.filled(loops.size, false)
-  flat = List<Size>.filled_by(loops.size, id => id).filter(id => loops[id].is_flat)
-  if flat.size < 2 { return is_edge }
-
-  // Thousands of loops can share a corner, but an edge is in just one.
-  var borders = Contents(loops.map(contour => contour.corners[0] * 0.5 + contour.corners[1] * 0.5))
-  var faces = Contents(mesh.faces.map(face => point_within(mesh.triangle(face))))
+  if loops.count(contour => contour.is_flat) < 2 { return is_edge }
 
   // With the smallest first, each loop is left with just what lies directly inside it.
-  for id in flat.sorted_by(id => loops[id].breadth) {
-    outer = loops[id]
-    if outer.is_line() { continue }
-    inner = borders.take_inside(outer, other => {
-      if other != id and loops[other].is_flat { loop_samples(loops[other], outer) } else { none }
-    })
+  order = List<Size>
+    .filled_by(loops.size, id => id)
+    .filter(id => loops[id].is_flat and not loops[id].is_line())
+    .sorted_by(id => loops[id].breadth)
+  var gaps = gaps_between(loops, order)
+  if gaps.is_empty() { return is_edge }
 
-    between = faces.take_inside(outer, face => face_samples(mesh.triangle(mesh.faces[face]), outer))
-    if not between.is_empty() { continue }
-    for other in inner.filter(other => outer.is_level_with(loops[other])) {
-      is_edge[id] = true
-      is_edge[other] = true
+  // The faces' middles rule out most gaps, and cost less to find than their crossings.
+  middles = List.filled_by(mesh.faces.size, id => Entry {
+    point: point_within(mesh.triangle(mesh.faces[id])),
+    id,
+  })
+
+  gaps = uncovered(gaps, middles, loops, order, mesh)
+  gaps = uncovered(gaps, crossings.find(gaps, loops, mesh), loops, order, mesh)
+  for gap in gaps {
+    is_edge[gap.outer] = true
+    for other in gap.inner {
+      if loops[gap.outer].is_level_with(loops[other]) { is_edge[other] = true }
     }
   }
 
   is_edge
+}
+
+// Returns a gap for each loop that has another directly inside it, and in one plane with it.
+fn gaps_between(loops: [Contour], order: [Size]) -> List<Gap> {
+  // Thousands of loops can share a corner, but an edge is in just one.
+  var borders = Contents(loops.map(contour => contour.corners[0] * 0.5 + contour.corners[1] * 0.5))
+  var gaps = List<Gap>()
+  for id in order {
+    outer = loops[id]
+    inner = borders.take_inside(outer, other => {
+      if other != id and loops[other].is_flat { loop_samples(loops[other], outer) } else { none }
+    })
+
+    if inner.any(other => outer.is_level_with(loops[other])) { gaps.push(Gap { outer: id, inner }) }
+  }
+
+  gaps
+}
+
+// Each spot is a point of a face. Returns the gaps that hold no spot of a face along their plane.
+fn uncovered(
+  gaps: [Gap],
+  spots: [Entry],
+  loops: [Contour],
+  order: [Size],
+  mesh: Mesh,
+) -> List<Gap> {
+  var faces = Contents(spots.map(spot => spot.point)), is_covered = List.filled(loops.size, false)
+  for id in order {
+    outer = loops[id]
+    between = faces.take_inside(outer, at => face_samples(spots[at], mesh, outer))
+    is_covered[id] = not between.is_empty()
+  }
+
+  gaps.filter(gap => not is_covered[gap.outer])
 }
 
 fn Contents.new(points: [Point]) -> Contents {
@@ -89,15 +127,8 @@ fn loop_samples(inner: Contour, outer: Contour) -> List<Point>? {
   samples
 }
 
-// Returns a point within a face, or none unless it lies along the loop's plane. A low wall is near
-// the plane too, but stands across it.
-fn face_samples(triangle: Triangle, outer: Contour) -> List<Point>? {
-  placed = [outer.place(triangle[0]), outer.place(triangle[1]), outer.place(triangle[2])]
-  normal = area_of(placed)
-  if not (placed.all(corner => outer.is_near(corner))
-      and 2.0 * normal.z * normal.z > normal.length_squared()) {
-    return none
-  }
-
-  [point_within(placed)]
+// Returns a spot's point, or none unless its face lies along the loop's plane.
+fn face_samples(spot: Entry, mesh: Mesh, outer: Contour) -> List<Point>? {
+  if outer.place_along(mesh.triangle(mesh.faces[spot.id])) is none { return none }
+  [outer.place(spot.point)]
 }

@@ -1,7 +1,7 @@
 // Where a point lies in relation to an edge.
 
 import math { pi, tau }
-import ./geometry { Bounds, Point, distance, length, rounding_errors, scale_of }
+import ./geometry { Bounds, Point, Triangle, distance, length, rounding_errors, scale_of }
 
 // `direction` is scaled by a power of two, and not to a length of 1. That way a point that's
 // exactly on the line has an offset of exactly 0, which matters if the welding distance is 0.
@@ -15,6 +15,18 @@ pub fn Segment.new(from: Point, to: Point) -> Segment {
   direction = (to - from) / scale_of(to - from)
   base = if from.max_abs_component() <= to.max_abs_component() { from } else { to }
   Segment { from, to, base, direction, direction_length: direction.length() }
+}
+
+// Returns a strip that covers a triangle, or none if it's only a point. For a thin, slanting
+// triangle, it's far smaller than a box.
+pub fn strip_around(triangle: Triangle) -> (Segment, F64)? {
+  [a, b, c] = triangle
+  sides = [(a, b, c), (b, c, a), (c, a, b)]
+  (from, to, opposite) =
+    sides.max_by(side => length(side.1 - side.0)) else panic("there are three sides")
+  if from == to { return none }
+  spine = Segment(from, to)
+  (spine, spine.offset(opposite) + spine.rounding_error(opposite))
 }
 
 // Returns a point's distance from the line through both ends.
