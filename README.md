@@ -120,7 +120,7 @@ fn main() {
 
 **Holes can leave an edge where solids touch with just two faces,** which looks like a sheet that's partly wound backward. Such an edge is taken for a *contact* if both of its ends are on borders, and those show that it has lost faces. A contact doesn't join its two faces, so they needn't agree, and the holes at its ends stay open as `:no_patch`. Either of two signs will do:
 - Open edges outline two more triangles on it, over 1° from its faces and not both within their fold. Its faces have to be in different pieces without it.
-- Its faces came in disagreeing, and one end has an overshared edge, or open edges both in front of the faces and behind them, by over 10°. The piece has to agree at all its other edges, and have at least 16 of those.
+- Its faces came in disagreeing, and one end has an overshared edge, or open edges both in front of the faces and behind them, by over 10°. The piece has to agree at all its other edges, and have at least 16 of those for each such edge.
 
 Neither counts in a strip or a fragment, whose every vertex is on an open or overshared edge. So solids are still taken for one sheet, and one can be turned inside out, if most of their faces round the edge are missing, or if the holes are larger than a triangle and the windings are wrong too. A patch can also turn one where holes have left them no edge in common. With a random tenth of two cubes missing, faces are flipped in under 1 try in 1,000, and with a quarter, in 1 to 4 of 100. A sheet that does show a sign keeps its disagreement, beside a reported border.
 

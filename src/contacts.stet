@@ -15,7 +15,8 @@ import ./sides { Side }
 const least_border_angle = F64(10).to_radians()
 const least_triangle_angle = F64(1).to_radians()
 
-// A piece whose faces agree at fewer edges than this may do so by chance.
+// A piece whose faces agree at fewer edges than this, for each where they don't, may do so by
+// chance.
 const least_agreements = 16
 
 // The sides of an edge that has two.
@@ -137,32 +138,35 @@ fn Search.between_solids(self, hinges: [Hinge], pieces: Pieces) -> List<Hinge> {
 fn Search.explained_clashes(self, pieces: Pieces, flipped: [Bool]) -> List<Hinge> {
   claim @all_span_borders(result)
 
-  var is_trusted = pieces.have_interiors(@mesh, @edges)
   var agreements = List.filled(pieces.all.size, 0), clashes = List<Hinge>()
   for edge in 0..@edges.count() {
-    invariant @all_span_borders(clashes)
-
     hinge = @hinge(edge) else continue
-    piece = pieces.piece_of[hinge.one.face]
     if hinge.agrees_after(flipped) {
-      agreements[piece] += 1
-    } else if is_trusted[piece] and @may_be_contact(hinge) {
-      clashes.push(hinge)
+      agreements[pieces.piece_of[hinge.one.face]] += 1
     } else {
-      is_trusted[piece] = false
+      clashes.push(hinge)
     }
   }
 
-  clashes.filter(hinge => {
-    piece = pieces.piece_of[hinge.one.face]
-    is_trusted[piece] and agreements[piece] >= least_agreements
-  })
+  has_interior = pieces.have_interiors(@mesh, @edges)
+  var explained = List<Hinge>()
+  for piece, own in clashes.group_by(hinge => pieces.piece_of[hinge.one.face]) {
+    invariant @all_span_borders(explained)
+
+    if has_interior[piece]
+        and agreements[piece] >= least_agreements * own.size
+        and own.all(hinge => @spans_borders(hinge))
+        and own.all(hinge => @is_among_sheets(hinge)) {
+      explained.extend(own)
+    }
+  }
+
+  explained
 }
 
-// Whether a hinge spans borders, and there's more than one sheet at either end. An overshared edge
-// shows that, and so do open edges both in front of the faces and behind them.
-fn Search.may_be_contact(self, hinge: Hinge) -> Bool {
-  if not @spans_borders(hinge) { return false }
+// Whether there's more than one sheet at either end of a hinge. An overshared edge shows that, and
+// so do open edges both in front of the faces and behind them.
+fn Search.is_among_sheets(self, hinge: Hinge) -> Bool {
   @has_lost_two_triangles(hinge) or [hinge.one.from, hinge.one.to].any(end => {
     is_in_fold = @are_in_fold(@tips[end], hinge, least_border_angle)
     @is_crowded[end] or (is_in_fold.has(true) and is_in_fold.has(false))
@@ -170,17 +174,20 @@ fn Search.may_be_contact(self, hinge: Hinge) -> Bool {
 }
 
 // For each of the vertices that's clear of a hinge's faces, returns whether it's in the smaller of
-// the two angles between them.
+// the two angles between them. If the faces are level, the first vertex's side counts as that.
 fn Search.are_in_fold(self, vertices: [Size], hinge: Hinge, least_angle: F64) -> List<Bool> {
   line = Segment(@mesh.vertices[hinge.one.low()], @mesh.vertices[hinge.one.high()])
   (one, other) = (hinge.one.far_corner(@mesh), hinge.other.far_corner(@mesh))
   fold = line.turn(one, other)
-  vertices.filter_map(vertex => {
+  is_between = vertices.filter_map(vertex => {
     point = @mesh.vertices[vertex]
     is_clear = line.offset(point) > @reach + line.rounding_error(point)
       and min(line.angle(point, one), line.angle(point, other)) > least_angle
-    if is_clear { some((line.turn(one, point) < fold) == (fold < pi)) } else { none }
+    if is_clear { some(line.turn(one, point) < fold) } else { none }
   })
+
+  is_level = (fold - pi).abs() <= least_angle
+  is_between.map(side => side == if is_level { is_between[0] } else { fold < pi })
 }
 
 spec fn Search.has_tips(self, vertex: Size) -> Bool {

@@ -123,3 +123,14 @@ test "the faces of one surface all agree, whatever is missing or reversed" {
     expect runs_along(faces[one], edge) != runs_along(faces[other], edge)
   }
 }
+
+test "a convex solid has no contact, though two level faces are all that join its halves" (
+  seed: u32,
+) {
+  var rng = random.new(seed)
+  (a, b, c, d) = (flat(0.0, -1.0), flat(0.0, 1.0), flat(2.0, 0.0), point(1.0, 0.0, -2.0))
+  half: List<Triangle> = [[a, c, b], [a, d, c], [b, c, d]]
+  soup = scrambled(exported(half + moved(half, p => point(-p.x, -p.y, p.z)), edit rng), edit rng)
+  filled = repair_and_fill(soup, 0.01, any_length)
+  expect filled.report.is_clean() and (volume(filled.mesh.triangles()) - 4.0).abs() < 1e-3
+}
