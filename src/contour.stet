@@ -69,6 +69,9 @@ pub fn Contour.unplace(self, placed: Point) -> Point {
   @frame.center + (@frame.x * placed.x + @frame.y * placed.y + @frame.z * placed.z) * @frame.scale
 }
 
+// Returns the direction of the contour's z in the mesh.
+pub fn Contour.normal(self) -> Point { @frame.z }
+
 // Returns `reach` in the mesh's coordinates.
 pub fn Contour.mesh_reach(self) -> F64 { @reach * @frame.scale }
 

@@ -2,7 +2,7 @@
 // middle nor a corner there, but it crosses a line that runs just inside one of the gap's edges.
 
 import ./contour { Contour, area_of }
-import ./geometry { Bounds, Point, Triangle, clipped, distance }
+import ./geometry { Bounds, Point, Triangle, clipped, distance, scale_of }
 import ./mesh { Mesh }
 import ./point_tree { Entry, PointTree }
 import ./segment { Segment, strip_around }
@@ -21,8 +21,10 @@ pub fn find(gaps: [Gap], loops: [Contour], mesh: Mesh) -> List<Entry> {
   boxes =
     shores.map(shore => Bounds.around([shore.from, shore.to]).grown(loops[shore.outer].thickness()))
   tree = PointTree.of_boxes(shores.map(shore => shore.from * 0.5 + shore.to * 0.5), boxes)
+  normals = PointTree(gaps.map(gap => Entry { point: loops[gap.outer].normal(), id: gap.outer }))
   for id, face in mesh.faces {
     triangle = mesh.triangle(face)
+    if not may_lie_along(triangle, normals) { continue }
     bounds = Bounds.around(triangle)
     (spine, width) = strip_around(triangle) else panic("a face's corners differ")
     tree.search(
@@ -43,6 +45,16 @@ pub fn find(gaps: [Gap], loops: [Contour], mesh: Mesh) -> List<Entry> {
   }
 
   found
+}
+
+// Whether a face is within 60° of any gap's plane. This spares the walls round them a search.
+fn may_lie_along(triangle: Triangle, normals: PointTree) -> Bool {
+  (u, v) = (triangle[1] - triangle[0], triangle[2] - triangle[0])
+  normal = (u / scale_of(u)).cross(v / scale_of(v)).normalize_or_zero()
+  normals.has(
+    box => box.center().dot(normal).abs() + box.half_size().dot(normal.abs()) > 0.5,
+    entry => entry.point.dot(normal).abs() > 0.5,
+  )
 }
 
 fn shores_of(gap: Gap, loops: [Contour]) -> List<Shore> {
