@@ -132,6 +132,9 @@ fn samples_inside(mesh: Mesh, skin: Skin, bounds: Bounds, tree: PointTree) -> Se
     [a, b, c] = mesh.triangle(mesh.faces[face])
     var shadow = Bounds.at(Point { ..a, x: bounds.low.x })
     for corner in [a, b, c] { shadow.include(corner) }
+
+    // No ray crosses a level face, but those from every flush pocket would run along it.
+    if shadow.low.y == shadow.high.y or shadow.low.z == shadow.high.z { continue }
     (spine, width) = strip_around([end_on(a), end_on(b), end_on(c)]) else continue
     tree.search(
       box => box.is_near(shadow, 0.0)
