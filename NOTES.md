@@ -51,5 +51,6 @@ None.
 - Where borders touch, filling takes the gaps between the faces as the holes, so it may divide the open edges into other borders than `repair` does. Bowls whose rims touch in a ring are each filled instead, if that gives at least as many holes, with less area.
 - Flat pieces in one plane that touch at vertices all round a gap count as one sheet, so the gap is filled.
 - A face is between two borders, so that they aren't a ring-shaped gap, if it lies along their plane, whatever piece it's in, and has its middle in the gap or reaches more than the distance into it. One that only passes through the plane isn't, and nor is a loose piece with a border of its own.
+- A border that runs along another solid's edge is joined to it, and may then not be a loop. So it's no edge of a ring-shaped gap, and a loop inside it is filled.
 - A patch isn't allowed if it would join pieces into a one-sided one. Of two holes that touch and want the same new edge, the one with fewer edges gets it.
 - A patch face has no area if its height is within rounding of 0, so it may be thinner than the distance. A flat hole's patch avoids slivers where it can.

@@ -35,7 +35,7 @@ Choose a welding distance that's wider than the model's cracks and narrower than
 
 A closed piece faces outward. An open one keeps the winding of most of its area. So does a closed one that's wholly inside a closed skin, such as a cavity, unless the whole object is inside out. A skin with no hole is closed however other solids touch it, along edges or with a wall in common. A piece that's flush with the wall is inside, and it's flush if it sticks out by no more than the welding distance. One that sticks out farther is a solid of its own. `repair` reports holes, and doesn't fill them. Faces that cross each other, and surfaces that meet at just a vertex, aren't looked for.
 
-A million triangles take 2 to 10 seconds on one core, depending on the damage, and under 1 GB. Allow twice as long if they're all in small solids that touch along cracked edges. bench/main.stet times them. Both grow with the number of times that a corner lands on an edge, which is quadratic if many edges overlap along one line.
+A million triangles take 2 to 10 seconds on one core, depending on the damage, and under 1 GB. Allow twice as long if they're all in small solids that touch along cracked edges. bench/main.stet times them. A height map takes about as long whatever finite height marks its missing data. Time and memory grow with the number of times that a corner lands on an edge, which is quadratic if many edges overlap along one line.
 
 ## Filling holes
 `repair_and_fill` also takes a hole limit. A hole is a loop of open edges that's left after mending, and it's filled if the length around it is at most the limit. `F64.infinity()` allows any length. A negative or NaN limit fails with `InvalidHoleLimit`, after the distance is checked.
@@ -108,6 +108,7 @@ fn main() {
 **Filling** has these limits:
 - A bowl can't be told from a solid with a hole, so its rim is filled if it's within the limit. So are both borders of a pipe's missing end, if they aren't in one plane.
 - Any face that lies along the plane of a ring-shaped gap and reaches into it is between its borders, however large. So a pipe whose missing end stands on a slab gets both caps. A side that slopes gently through that plane counts only if one of its faces stays within twice the distance of it, as far as the outer border goes.
+- A loop that climbs a height map's cliff is measured only to within the rounding of its height. If the mark is huge, it can stay open as `:flat_rim` or `:no_patch`.
 - Patches that cross other faces aren't looked for.
 - A hole of more than 100 edges is first cut down to 100, by taking off whichever corner needs the shortest new edge, again and again. Corners that would give a sliver or a fold, seen from where the hole looks largest, are taken last. So its patch needn't have the least area, a missing crease comes back rounded, and a hole that's bent far enough can get folds. Rarely, the mesh's own edges leave no way to finish, though other cuts would have.
 - Where borders touch, the holes are told apart by the angles of the faces there. On a crumpled surface, or one that's mostly missing, two holes can get one patch, or one can stay open.
@@ -122,7 +123,7 @@ fn main() {
 - Open edges outline two more triangles on it, over 1° from its faces and not both within their fold. Its faces have to be in different pieces without it.
 - Its faces came in disagreeing, and one end has an overshared edge, or open edges both in front of the faces and behind them, by over 10°. The piece has to agree at all its other edges, and have at least 16 of those for each such edge.
 
-Neither counts in a strip or a fragment, whose every vertex is on an open or overshared edge. So solids are still taken for one sheet, and one can be turned inside out, if most of their faces round the edge are missing, or if the holes are larger than a triangle and the windings are wrong too. A patch can also turn one where holes have left them no edge in common. With a random tenth of two cubes missing, faces are flipped in under 1 try in 1,000, and with a quarter, in 1 to 4 of 100. A sheet that does show a sign keeps its disagreement, beside a reported border.
+Neither counts in a strip or a fragment, whose every vertex is on an open or overshared edge. Where there's no sign, solids are still taken for one sheet, and one can be turned inside out, even with a clean report after filling. That happens if most of their faces round the edge are missing, or if the holes are larger than a triangle and the windings are wrong too. A patch can also turn one where holes have left them no edge in common. With a random tenth of two cubes missing, faces are flipped in under 1 try in 1,000, and with a quarter, in a few of 100. A sheet that does show a sign keeps its disagreement, beside a reported border.
 
 **The narrow part of a hole** is closed as a crack, unless that would put a third face of the same surface on an edge. Then it's left open, and the border is reported. A fin or a sheet that meets another surface is joined to it. Holes can cut a solid into sheets, so sheets whose borders touch count as one surface, unless their faces fan out from the edge: each is thicker than the distance, and gets farther than that from the others.
 - A solid with holes can still get an overshared edge where it's thinner than the distance, or where the holes leave a fragment that looks like a fin or like another solid. It can also get one where a corner lies exactly on an edge, or if every hole closes.

@@ -1,4 +1,5 @@
 # Reviews
+Bugs 1 to 5 have been fixed since. The owner decided that the other gaps stay as limits.
 
 ## 2027-01-08, at 3b77dba
 The distance is 0.01. Cube A runs from (0, 0, 0) to (10, 10, 10). Every cube has 12 triangles, which face outward unless it's called inward.
