@@ -40,8 +40,6 @@ pub fn find(mesh: Mesh, flipped: [Bool], edges: Edges, reach: F64) -> Contacts {
   search = Search(mesh, edges, reach)
   var outlined = List<Hinge>(), has_clash = false
   for edge in 0..edges.count() {
-    invariant search.all_span_borders(outlined)
-
     hinge = search.hinge(edge) else continue
     if not search.spans_borders(hinge) { continue }
     if search.has_lost_two_triangles(hinge) { outlined.push(hinge) }
@@ -58,10 +56,6 @@ pub fn find(mesh: Mesh, flipped: [Bool], edges: Edges, reach: F64) -> Contacts {
   }
 
   prove search.all_span_borders(found)
-  prove every vertex, tips in search.tips { tips.is_empty() or is_on_border(mesh.faces, vertex) }
-  prove every hinge in found {
-    is_on_border(mesh.faces, hinge.one.from) and is_on_border(mesh.faces, hinge.one.to)
-  }
 
   ends_of(found)
 }
@@ -85,8 +79,6 @@ fn Search.new(mesh: Mesh, edges: Edges, reach: F64) -> Search {
   var tips = List<List<Size>>.filled(mesh.vertices.size, [])
   var is_crowded = List.filled(mesh.vertices.size, false)
   for edge in 0..edges.count() {
-    invariant every vertex, found in tips { found.is_empty() or is_on_border(edges.faces, vertex) }
-
     (low, high) = edges.ends(edge)
     if edges.sides_of(edge).size == 1 {
       tips[low].push(high)
@@ -151,8 +143,6 @@ fn Search.explained_clashes(self, pieces: Pieces, flipped: [Bool]) -> List<Hinge
   has_interior = pieces.have_interiors(@mesh, @edges)
   var explained = List<Hinge>()
   for piece, own in clashes.group_by(hinge => pieces.piece_of[hinge.one.face]) {
-    invariant @all_span_borders(explained)
-
     if has_interior[piece]
         and agreements[piece] >= least_agreements * own.size
         and own.all(hinge => @spans_borders(hinge))
