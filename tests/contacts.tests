@@ -41,9 +41,26 @@ test "no patch joins them if one is inside out" {
   expect filled.patches.is_empty() and Set.of(filled.why_open).keys() == [:no_patch]
 }
 
+fn five_squares() -> List<Triangle> {
+  [0.0, 1.0, 2.0, 3.0, 4.0].flat_map(x => tile(x, 0.0, x + 1.0, 1.0))
+}
+
 test "a strip that's partly reversed is still one piece" {
-  strip = [0.0, 1.0, 2.0, 3.0, 4.0].flat_map(x => tile(x, 0.0, x + 1.0, 1.0))
+  strip = five_squares()
   expect repair(strip[..6] + inverted(strip[6..]), 0.01).mesh.triangles() == strip
+}
+
+test "a strip faces one way, whichever of its triangles are reversed" {
+  var strip = five_squares()
+  choice = each(0..1024)
+  for id in 0..10 {
+    if ((choice >> id) & 1) == 1 { strip[id].swap(1, 2) }
+  }
+
+  mended = repair(strip, 0.01)
+  expect [five_squares(), inverted(five_squares())].has(mended.mesh.triangles())
+  expect mended.flipped.count(is_flipped => is_flipped) <= 5
+  expect mended.report.one_sided_pieces.is_empty()
 }
 
 test "a Möbius strip that's one square wide is still one-sided" {

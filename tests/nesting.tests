@@ -34,6 +34,19 @@ test "a solid in a cavity follows the outermost piece, in any order" (seed: u8) 
   expect repair(each(rattle, inverted(rattle)), 0.0).mesh.triangles() == rattle
 }
 
+test "a piece inside two that overlap follows the larger" {
+  (large, other) = (cube(point(0.0, 0.0, 0.0), 10.0), cube(point(5.0, 5.0, 5.0), 8.0))
+  small = inverted(cube(point(6.0, 6.0, 6.0), 2.0))
+  (soup, turned, expected) = each(
+    (large + inverted(other) + small, [false, true, false], 1504.0),
+    (inverted(large) + other + small, [true, false, true], 1520.0),
+  )
+
+  mended = repair(soup, 0.01)
+  expect mended.flipped == turned.flat_map(is_turned => [is_turned; 12])
+  expect volume(mended.mesh.triangles()) == expected
+}
+
 test "a solid that's only inside another's bounding box isn't a cavity" {
   leaning = moved(centered_cube(4.0), p => point(p.x + 3.0 * p.y, p.y, p.z))
   small = cube(point(each(-6.0, 5.0), 0.0, 0.0), 0.5)

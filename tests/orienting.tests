@@ -63,3 +63,14 @@ test "a band with a full twist has two sides and two borders" (seed: u32) {
   report = repair(scrambled(band(2), edit rng), 1e-6).report
   expect report.one_sided_pieces.is_empty() and report.borders.size == 2
 }
+
+test "if the two windings have the same area, the first face decides" {
+  up = [flat(0.0, 0.0), flat(1.0, 0.0), flat(1.0, 1.0)]
+  down = [flat(0.0, 0.0), flat(0.0, 1.0), flat(1.0, 1.0)]
+  mended = repair([up, down], 0.01)
+  expect mended.mesh.faces == [[0, 1, 2], [0, 2, 3]] and mended.flipped == [false, true]
+
+  swapped = repair([down, up], 0.01)
+  expect swapped.flipped == [false, true]
+  expect swapped.mesh.triangles().all(face => normal(face).z < 0.0)
+}

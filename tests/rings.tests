@@ -181,3 +181,15 @@ test "one that only comes up to a border isn't, however sharp the corners" (seed
   expect outcome(each(soup, rough)) == (1, [:flat_rim, :flat_rim, :ring_gap])
   expect repair_and_fill(soup, 0.0, F64.infinity()).why_open.has(:ring_gap)
 }
+
+test "a bore is capped if another solid's edge runs along the outer border" {
+  narrow = moved(pipe(10.0, 14.0), p => p - flat(10.0, 10.0))
+  filled = repair_and_fill(narrow + cube(point(10.0, 0.0, 10.0), 10.0), 0.01, F64.infinity())
+  expect filled.patches is [patch]
+    and patch.faces.size == 2
+    and patch.vertices.all(
+      id => square(4.0, 6.0).has(filled.mesh.vertices[id] - point(0.0, 0.0, 10.0))
+    )
+  expect filled.report.overshared_edges.size == 1 and filled.why_open == [:not_a_loop]
+  expect not filled.flipped.has(true)
+}

@@ -58,6 +58,22 @@ test "a triangle that only touches a corner is dropped" {
   expect counts(mended.mesh) == (8, 12) and mended.report.is_clean()
 }
 
+test "a vertex that stays can be a scrap's corner" {
+  near = flat(-0.005, 0.0)
+  mended = repair_without_scraps([[near, flat(-1.0, 0.0), flat(-1.0, -1.0)]] + block(), 0.01, 1.0)
+  expect mended.fates[0] == scrap and counts(mended.mesh) == (8, 12) and mended.report.is_clean()
+  expect mended.mesh.vertices.has(near) and not mended.mesh.vertices.has(flat(0.0, 0.0))
+}
+
+test "an edge that a scrap split stays split" {
+  stop = flat(5.0, 0.0)
+  soup = [[stop, flat(5.0, -1.0), point(5.0, -1.0, -1.0)]] + block()
+  mended = repair_without_scraps(soup, 0.01, 1.0)
+  expect mended.fates[0] == scrap and mended.fates.count(fate => fate is :split(_)) == 2
+  expect counts(mended.mesh) == (9, 14) and mended.mesh.vertices.has(stop)
+  expect volume(mended.mesh.triangles()) == 1000.0 and mended.report.is_clean()
+}
+
 test "a small fin on an overshared edge stays" {
   fin = [point(10.0, 10.0, 0.0), point(10.0, 10.0, 10.0), point(10.1, 10.1, 5.0)]
   mended = repair_without_scraps(block() + [fin], 0.01, 2.0)
