@@ -2,6 +2,7 @@
 
 import mend { Filled, Mended, Source, Triangle, repair, repair_and_fill }
 import random
+import ./contact_signs { possible_contacts }
 import ./measures { area }
 import ./rules {
   expect_oriented, expect_reported, expect_tidy, faces_by_edge, grid_soup, pair, runs_along,
@@ -52,7 +53,7 @@ pub fn expect_sound(plain: Mended, filled: Filled) {
   expect_closed_patches(plain, filled)
   whole = Mended { ..plain, mesh: filled.mesh, flipped: filled.flipped, report: filled.report }
   expect_tidy(whole)
-  expect_oriented(whole)
+  expect_oriented(whole, possible_contacts(plain))
   expect_reported(whole)
   expect filled.report.overshared_edges == plain.report.overshared_edges
   expect filled.report.one_sided_pieces == plain.report.one_sided_pieces

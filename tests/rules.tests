@@ -2,9 +2,12 @@
 
 import mend { Face, Mended, Point, Triangle, point, repair }
 import random { Rng }
+import ./contact_signs { possible_contacts }
 import ./fates { expect_true_fates }
 import ./measures { outline_gap }
-import ./shapes { band, cone, cracked, jittered, scrambled, unit_cube }
+import ./shapes {
+  band, cone, cracked, cube, exported, flat, inverted, jittered, scrambled, unit_cube,
+}
 
 // On so small a grid, most soups have duplicates, T-junctions and overshared edges.
 pub fn grid_soup(edit rng: Rng) -> List<Triangle> {
@@ -47,6 +50,15 @@ test "the rules hold for copies of a model that are cracked in different ways" (
   expect_rules(scrambled(jittered(soup, noise, edit rng), edit rng), reach)
 }
 
+test "the rules hold for solids that touch and have holes, and are partly reversed" (seed: u32) {
+  var rng = random.new(seed)
+  share = 0.4 * rng.float()
+  solids = cube(flat(0.0, 0.0), 1.0, [2; 6]) + cube(flat(1.0, 1.0), 1.0, [2; 6])
+  soup = exported(solids.filter(_ => not rng.chance(share)), edit rng)
+  at = rng.below(soup.size)
+  expect_rules(each(soup, soup[..at] + inverted(soup[at..]), scrambled(soup, edit rng)), 0.01)
+}
+
 test "any floats at all are accounted for" (soup: List<Triangle>, reach: F64) {
   if not (0.0 <= reach < F64.infinity()) {
     expect repair(soup, reach) fails mend.InvalidDistance { .. }
@@ -56,7 +68,7 @@ test "any floats at all are accounted for" (soup: List<Triangle>, reach: F64) {
   mended = repair(soup, reach)
   expect_accounted(soup, mended)
   expect_tidy(mended)
-  expect_oriented(mended)
+  expect_oriented(mended, possible_contacts(mended))
   expect_reported(mended)
 }
 
@@ -66,7 +78,7 @@ fn expect_rules(soup: [Triangle], reach: F64) {
   expect_true_fates(soup, reach, mended)
   expect_in_place(soup, reach, mended)
   expect_tidy(mended)
-  expect_oriented(mended)
+  expect_oriented(mended, possible_contacts(mended))
   expect_reported(mended)
 }
 
@@ -127,17 +139,16 @@ pub fn runs_along(face: Face, edge: [Size; 2]) -> Bool {
 }
 
 // Paints each face's front and back, and lets the paint run over the edges that have two faces. A
-// face of a one-sided piece ends up with one color. Any other agrees with its neighbors, except
-// where solids may only touch, at an edge with both ends on borders.
-pub fn expect_oriented(mended: Mended) {
+// face of a one-sided piece ends up with one color. Any other agrees with its neighbors, except at
+// the edges that may be contacts.
+pub fn expect_oriented(mended: Mended, contacts: [[Size; 2]]) {
   faces = mended.mesh.faces
   reported = mended.report.one_sided_pieces.flat_map(piece => piece.faces)
-  on_border = Set.of(mended.report.borders.flat_map(border => border.vertices))
   var colors = List.filled_by(2 * faces.size, side => side)
   for edge, sharing in faces_by_edge(faces) {
     [one, other] = sharing else continue
     do_clash = runs_along(faces[one], edge) == runs_along(faces[other], edge)
-    if not edge.all(end => on_border.has(end)) {
+    if not contacts.has(edge) {
       expect (not do_clash or reported.has(one)) and reported.has(one) == reported.has(other)
     }
 

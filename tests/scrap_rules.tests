@@ -5,6 +5,7 @@ import mend {
   repair_without_scraps,
 }
 import random
+import ./contact_signs { possible_contacts }
 import ./fates { as_they_came, expect_true_fates }
 import ./filling_rules { expect_sound }
 import ./measures { area }
@@ -57,7 +58,7 @@ fn expect_rules(soup: [Triangle], reach: F64, size: F64) {
 fn expect_whole(soup: [Triangle], mended: Mended) {
   expect_accounted(soup, mended)
   expect_tidy(mended)
-  expect_oriented(mended)
+  expect_oriented(mended, possible_contacts(mended))
   expect_reported(mended)
 }
 
