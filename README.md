@@ -185,3 +185,17 @@ The rest is tested, by examples and by slow, plain checks on random soups:
 - A scrap size of 0 changes nothing about filling.
 - A duplicate or covered triangle becomes a scrap just when what it repeats has gone.
 - All four functions end, and without a panic. Indexes that the compiler can't prove are checked at run time.
+
+## Finding your way in the code
+Each stage has a folder in src/, and they run in this order.
+
+| Stage | Start with | What it does |
+|-|-|-|
+| 1. welding/ | weld.stet | Merges nearby corners into vertices |
+| 2. cracks/ | junctions.stet | Drops collapsed and duplicate faces, splits edges and records each fate |
+| 3. scraps/ | scraps.stet | Drops scraps, if there's a scrap size |
+| 4. orienting/ | outward.stet | Finds contacts, skins and cavities, and chooses which faces to flip |
+| 5. reporting/ | defects.stet | Lists the defects that remain |
+| 6. filling/ | holes.stet | Patches holes, if that's asked for. Stages 4 and 5 then run again |
+
+The stages share space/, which measures and searches, and topology/, which says how faces are joined. specs/ has the terms that the public functions' claims use, and never runs.

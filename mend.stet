@@ -7,22 +7,22 @@
 
 pub module
 
-import ./src/audit
-import ./src/contacts
-import ./src/defects
-import ./src/edges { Edges }
-import ./src/fates
-import ./src/geometry
-import ./src/holes
-import ./src/junctions
-import ./src/ledger { Ledger }
-import ./src/mesh
-import ./src/outward
-import ./src/pieces { Contacts, Pieces, has_face, span_borders }
-import ./src/scraps { Remainder }
-import ./src/surface { Surface }
-import ./src/tracing
-import ./src/weld { Welding }
+import ./src/cracks/junctions
+import ./src/cracks/ledger { Ledger }
+import ./src/filling/audit
+import ./src/filling/holes
+import ./src/filling/surface { Surface }
+import ./src/filling/tracing
+import ./src/orienting/contacts
+import ./src/orienting/outward
+import ./src/reporting/defects
+import ./src/scraps/scraps { Remainder }
+import ./src/space/geometry
+import ./src/specs/fates
+import ./src/topology/edges { Edges }
+import ./src/topology/mesh
+import ./src/topology/pieces { Contacts, Pieces, has_face, span_borders }
+import ./src/welding/weld { Welding }
 
 pub type Point = geometry.Point
 pub type Triangle = geometry.Triangle
@@ -98,8 +98,9 @@ pub fn repair(triangles: [Triangle], weld_distance: F64) -> Mended fails Invalid
     result.is_made_from(triangles, weld_distance) and result.has_true_report()
   }
 
-  // Every fate is true, as src/fates.stet spells out. So a split triangle's corners are within the
-  // distance of its outline's, its parts wind as `flipped` says, and each drop has its cause.
+  // Every fate is true, as src/specs/fates.stet spells out. So a split triangle's corners are
+  // within the distance of its outline's, its parts wind as `flipped` says, and each drop has its
+  // cause.
   claim if succeeds { is_explained(result, triangles, weld_distance) }
 
   check_distance(weld_distance)

@@ -1,0 +1,103 @@
+// Finds the closed surfaces that open pieces make together, as where other solids touch one all
+// round a loop, or have a wall in common with it.
+//
+// Round an edge, each face looks at the next across one region of space. Following that from edge
+// to edge gathers the fronts and backs that bound each region.
+
+import graph { UnionFind }
+import math { tau }
+import ../space/segment { Segment }
+import ../topology/edges { Edges }
+import ../topology/mesh { Mesh }
+import ../topology/pieces { Pieces }
+import ../topology/sides { Side }
+
+// Faces of which each edge has an even number, so that they enclose something.
+pub type Skin = List<Size>
+
+// Each face is taken to lean back by this angle, so that two copies of a common wall face each
+// other at every edge, however they're rounded.
+const lean = F64(0.5).to_radians()
+
+// A face on an edge. Piece i's front is 2i and its back is 2i + 1, and `ahead` is the one that
+// looks toward larger angles.
+type Wing { angle: F64, ahead: Size }
+
+// `is_reversed` says which faces wind against most of their piece's area.
+pub fn find(mesh: Mesh, edges: Edges, pieces: Pieces, is_reversed: [Bool]) -> List<Skin> {
+  seams = seams_of(edges, pieces)
+  is_held = held_all_round(seams, pieces)
+  var regions = UnionFind()
+  for seam in seams {
+    held = seam.filter(side => is_held[pieces.piece_of[side.face]])
+    wings = wings_in_order(held, mesh, pieces, is_reversed)
+    for at, wing in wings {
+      _ = regions.union(wing.ahead, wings[(at + 1) % wings.size].ahead ^ 1)
+    }
+  }
+
+  // A piece with the same region on both sides is part of no skin.
+  var skins = Map<Size, Skin>()
+  for id, piece in pieces.all {
+    (front, back) = (regions.find(2 * id), regions.find(2 * id + 1))
+    if not is_held[id] or front == back { continue }
+    for region in [front, back] { skins.get_or_insert(region, []).extend(piece.faces) }
+  }
+
+  skins.values()
+}
+
+// Returns the sides of each edge where a piece may end.
+fn seams_of(edges: Edges, pieces: Pieces) -> List<[Side]> {
+  var seams = List<[Side]>()
+  for edge in 0..edges.count() {
+    sides = edges.sides_of(edge)
+    is_within = sides is [one, other] and pieces.piece_of[one.face] == pieces.piece_of[other.face]
+    if not is_within { seams.push(sides) }
+  }
+
+  seams
+}
+
+// Peels off each piece that has an open edge, or gets one as others go, and returns which of the
+// open pieces are left. So a damaged solid has no effect on a skin, even if it lies flat on it.
+fn held_all_round(seams: [[Side]], pieces: Pieces) -> List<Bool> {
+  var is_held = pieces.all.map(piece => piece.kind is :open)
+  var counts = List.filled(seams.size, 0)
+  var seams_by_piece = List<List<Size>>.filled(is_held.size, [])
+  for id, seam in seams {
+    for side in seam {
+      if not is_held[pieces.piece_of[side.face]] { continue }
+      seams_by_piece[pieces.piece_of[side.face]].push(id)
+      counts[id] += 1
+    }
+  }
+
+  var loose = List<Size>.filled_by(seams.size, id => id).filter(id => counts[id] == 1)
+  while loose.pop() is some(id) {
+    last = seams[id].first_where(side => is_held[pieces.piece_of[side.face]]) else continue
+    is_held[pieces.piece_of[last.face]] = false
+    for other in seams_by_piece[pieces.piece_of[last.face]] {
+      counts[other] -= 1
+      if counts[other] == 1 { loose.push(other) }
+    }
+  }
+
+  is_held
+}
+
+fn wings_in_order(sides: [Side], mesh: Mesh, pieces: Pieces, is_reversed: [Bool]) -> List<Wing> {
+  first = sides.first() else return []
+  line = Segment(mesh.vertices[first.low()], mesh.vertices[first.high()])
+  wings = sides.map(side => {
+    is_front_ahead = (side.from < side.to) != is_reversed[side.face]
+    angle = line.turn(first.far_corner(mesh), side.far_corner(mesh))
+      + if is_front_ahead { -lean } else { lean }
+    Wing {
+      angle: angle - tau * (angle / tau).floor(),
+      ahead: 2 * pieces.piece_of[side.face] + Int(not is_front_ahead),
+    }
+  })
+
+  wings.sorted_by(wing => wing.angle)
+}
