@@ -14,7 +14,7 @@ import ./stops { Stops, Stretch, stretch_between }
 import ./subdivide { subdivide }
 
 // A part that's on some edge, as the face that it came from and its corner that's off the edge.
-type Wing { face: Size, far: Size }
+type PartOnEdge { face: Size, far: Size }
 
 // Both lists have a label for each face that welding left.
 type Labels {
@@ -26,7 +26,7 @@ type Labels {
   open: Set<Size>,
 }
 
-type Search {
+type CrowdSearch {
   // These are sorted by vertex.
   landings: [Landing],
   faces: [Face],
@@ -38,11 +38,11 @@ type Search {
   faces_at: List<List<Size>>,
 }
 
-// `split` is what the stops make of `welded`. Returns whether any were taken back.
+// `split` is what the stops make of `unsplit`. Returns whether any were taken back.
 pub fn relieve(
   edit stops: Stops,
   landings: [Landing],
-  welded: Ledger,
+  unsplit: Ledger,
   split: Ledger,
   edges: Edges,
   vertices: [Point],
@@ -50,7 +50,7 @@ pub fn relieve(
 ) -> Bool {
   claim if (old stops).are_from(landings) { stops.are_from(landings) }
 
-  if stops.close_everything(welded.faces.size, split.faces.size, edges) { return false }
+  if stops.close_everything(unsplit.faces.size, split.faces.size, edges) { return false }
 
   // Only an edge between two suspects can be crowded.
   split_edges = Edges(split.faces, vertices.size)
@@ -61,16 +61,16 @@ pub fn relieve(
   }
 
   if suspects.is_empty() { return false }
-  labels = Labels(welded, edges, stops, split, split_edges)
+  labels = Labels(unsplit, edges, stops, split, split_edges)
 
-  faces = welded.faces
+  faces = unsplit.faces
   var faces_at = List<List<Size>>.filled(vertices.size, [])
   for id, face in faces {
     for vertex in stops.outline(face, edges.around(id)) { faces_at[vertex].push(id) }
   }
 
   // A face with fewer stops is divided differently, so its new parts are checked in turn.
-  search = Search { landings, faces, vertices, edges, reach, labels, faces_at }
+  search = CrowdSearch { landings, faces, vertices, edges, reach, labels, faces_at }
   var is_changed = false
   loop {
     culprits = search.culprits(suspects, stops)
@@ -83,7 +83,7 @@ pub fn relieve(
 }
 
 fn Labels.new(
-  welded: Ledger,
+  unsplit: Ledger,
   edges: Edges,
   stops: Stops,
   split: Ledger,
@@ -96,15 +96,15 @@ fn Labels.new(
     _ = sets.union(split.sources[one.face], split.sources[other.face])
   }
 
-  sheets = sets.labels(welded.fates.size)
+  sheets = sets.labels(unsplit.fates.size)
   for edge in 0..edges.count() {
     [one, other] = edges.sides_of(edge) else continue
 
     // An edge that's been split may have paired a crack's lip with a fin. But a face that collapsed
     // has to have a surface to come back to.
-    is_gone = [one, other].any(side => split.fates[welded.sources[side.face]] is :dropped(_))
+    is_gone = [one, other].any(side => split.fates[unsplit.sources[side.face]] is :dropped(_))
     if stops.has(edge) and not is_gone { continue }
-    _ = sets.union(welded.sources[one.face], welded.sources[other.face])
+    _ = sets.union(unsplit.sources[one.face], unsplit.sources[other.face])
   }
 
   var on_border = Map<Size, Size>()
@@ -116,25 +116,25 @@ fn Labels.new(
     }
   }
 
-  surfaces = sets.labels(welded.fates.size)
+  surfaces = sets.labels(unsplit.fates.size)
   Labels {
-    sheet_of: welded.sources.map(triangle => sheets[triangle]),
-    surface_of: welded.sources.map(triangle => surfaces[triangle]),
+    sheet_of: unsplit.sources.map(triangle => sheets[triangle]),
+    surface_of: unsplit.sources.map(triangle => surfaces[triangle]),
     open: Set.of(on_border.values().map(triangle => surfaces[triangle])),
   }
 }
 
 // Returns the stops to take back from the crowded edges between the suspects.
-fn Search.culprits(self, suspects: Set<Size>, stops: Stops) -> List<Landing> {
+fn CrowdSearch.culprits(self, suspects: Set<Size>, stops: Stops) -> List<Landing> {
   var found = List<Landing>()
-  for ends, wings in @wings_between(suspects, stops) {
-    if wings.size < 3 { continue }
-    for surface, crowd in wings.group_by(wing => @labels.surface_of[wing.face]) {
+  for ends, parts in @parts_between(suspects, stops) {
+    if parts.size < 3 { continue }
+    for surface, crowd in parts.group_by(part => @labels.surface_of[part.face]) {
       // A surface with no border has no hole, and taking a stop back would only reopen a crack.
       if crowd.size < 3 or not @labels.open.has(surface) { continue }
       widest = @widest_stop(ends, crowd, stops) else continue
       if @is_crowded(ends, crowd) {
-        found += stops.patch_of(widest, @stops_at(widest.vertex, stops), @edges)
+        found += stops.cluster_of(widest, @stops_at(widest.vertex, stops), @edges)
       }
     }
   }
@@ -142,13 +142,17 @@ fn Search.culprits(self, suspects: Set<Size>, stops: Stops) -> List<Landing> {
   found
 }
 
-fn Search.wings_between(self, suspects: Set<Size>, stops: Stops) -> Map<Stretch, List<Wing>> {
+fn CrowdSearch.parts_between(
+  self,
+  suspects: Set<Size>,
+  stops: Stops,
+) -> Map<Stretch, List<PartOnEdge>> {
   var counts = Map<Size, Int>()
   for vertex in suspects {
     for face in @faces_at[vertex] { counts.increment(face) }
   }
 
-  var found = Map<Stretch, List<Wing>>(), seen = Set<List<Size>>()
+  var found = Map<Stretch, List<PartOnEdge>>(), seen = Set<List<Size>>()
   for face in counts.keys().filter(id => counts[id] > 1).sorted() {
     added = stops.around(@faces[face], @edges.around(face))
     for part in subdivide(@faces[face], added, @vertices) {
@@ -158,7 +162,7 @@ fn Search.wings_between(self, suspects: Set<Size>, stops: Stops) -> Map<Stretch,
       for corner, far in part {
         ends = stretch_between(part[(corner + 1) % 3], part[(corner + 2) % 3])
         if suspects.has(ends.0) and suspects.has(ends.1) {
-          found.get_or_insert(ends, []).push(Wing { face, far })
+          found.get_or_insert(ends, []).push(PartOnEdge { face, far })
         }
       }
     }
@@ -169,10 +173,10 @@ fn Search.wings_between(self, suspects: Set<Size>, stops: Stops) -> Map<Stretch,
 
 // Whether a surface has too many faces on an edge. Two each from several sheets are solids that
 // touch. A fin, or a solid that touches itself, is told by its faces fanning out from the edge.
-fn Search.is_crowded(self, ends: Stretch, crowd: [Wing]) -> Bool {
-  counts = crowd.group_by(wing => @labels.sheet_of[wing.face]).map((_, of_sheet) => of_sheet.size)
+fn CrowdSearch.is_crowded(self, ends: Stretch, crowd: [PartOnEdge]) -> Bool {
+  counts = crowd.group_by(part => @labels.sheet_of[part.face]).map((_, of_sheet) => of_sheet.size)
   if counts.all(count => count == 2) { return false }
-  if counts.has(3) or crowd.any(wing => @is_thin(@faces[wing.face])) { return true }
+  if counts.has(3) or crowd.any(part => @is_thin(@faces[part.face])) { return true }
 
   line = Segment(@vertices[ends.0], @vertices[ends.1])
   crowd.any(one => crowd.any(other => {
@@ -180,7 +184,7 @@ fn Search.is_crowded(self, ends: Stretch, crowd: [Wing]) -> Bool {
   }))
 }
 
-fn Search.is_thin(self, face: Face) -> Bool {
+fn CrowdSearch.is_thin(self, face: Face) -> Bool {
   (a, b, c) = (@vertices[face[0]], @vertices[face[1]], @vertices[face[2]])
   [(a, b, c), (b, c, a), (c, a, b)].any(
     ((from, to, far)) => Segment(from, to).passes_by(far, @reach)
@@ -189,15 +193,15 @@ fn Search.is_thin(self, face: Face) -> Bool {
 
 // Returns the stop that went farthest to put one of these faces on the edge. Taking that one back
 // leaves a narrower crack closed. An edge that came in overshared keeps its stops.
-fn Search.widest_stop(self, ends: Stretch, crowd: [Wing], stops: Stops) -> Landing? {
-  around = Set.of(crowd.flat_map(wing => @edges.around(wing.face)))
+fn CrowdSearch.widest_stop(self, ends: Stretch, crowd: [PartOnEdge], stops: Stops) -> Landing? {
+  around = Set.of(crowd.flat_map(part => @edges.around(part.face)))
   (@stops_at(ends.0, stops) + @stops_at(ends.1, stops))
     .filter(stop => around.has(stop.edge) and @edges.sides_of(stop.edge).size <= 2)
     .max_by(stop => stop.offset)
 }
 
 // Returns a vertex's stops, except on the edges that it touches, which it always splits.
-fn Search.stops_at(self, vertex: Size, stops: Stops) -> List<Landing> {
+fn CrowdSearch.stops_at(self, vertex: Size, stops: Stops) -> List<Landing> {
   rest = @landings[@landings.partition_point(landing => landing.vertex < vertex)..]
   rest[..rest.partition_point(landing => landing.vertex == vertex)].filter(
     landing => not landing.is_touching and stops.stretch_at(landing, @edges) is none

@@ -20,31 +20,31 @@ pub fn close(welding: Welding, reach: F64) -> Ledger {
   claim result.fates.size == welding.wholes.size and fates.are_true(result, welding, reach)
 
   vertices = welding.vertices
-  welded = unsplit(welding)
-  edges = Edges(welded.faces, vertices.size)
-  found = landings.find(welded.faces, edges, vertices, reach)
-  proof unsplit_fates_are_true(welded, welding, reach)
-  if found.is_empty() { return welded }
+  unsplit = record_wholes(welding)
+  edges = Edges(unsplit.faces, vertices.size)
+  found = landings.find(unsplit.faces, edges, vertices, reach)
+  proof unsplit_fates_are_true(unsplit, welding, reach)
+  if found.is_empty() { return unsplit }
 
-  var stops = Stops.choose(found, welded.faces, edges, vertices.size, reach)
-  stops.add(leftovers.worth_splitting(found, stops, welded.faces, edges, vertices), edges)
-  stops.add(necks.find(found, stops, welded.faces, edges, vertices), edges)
-  account = split(welded, stops, edges, welding, reach)
-  if not crowding.relieve(edit stops, found, welded, account, edges, vertices, reach) {
+  var stops = Stops.choose(found, unsplit.faces, edges, vertices.size, reach)
+  stops.add(leftovers.worth_splitting(found, stops, unsplit.faces, edges, vertices), edges)
+  stops.add(necks.find(found, stops, unsplit.faces, edges, vertices), edges)
+  account = split(unsplit, stops, edges, welding, reach)
+  if not crowding.relieve(edit stops, found, unsplit, account, edges, vertices, reach) {
     return account
   }
 
-  split(welded, stops, edges, welding, reach)
+  split(unsplit, stops, edges, welding, reach)
 }
 
-fn split(welded: Ledger, stops: Stops, edges: Edges, welding: Welding, reach: F64) -> Ledger {
-  proved require welded.fates.size == welding.wholes.size and is_unsplit(welded, welding)
-  proved require edges.faces == welded.faces and stops.lie_along(edges, welding.vertices, reach)
+fn split(unsplit: Ledger, stops: Stops, edges: Edges, welding: Welding, reach: F64) -> Ledger {
+  proved require unsplit.fates.size == welding.wholes.size and is_unsplit(unsplit, welding)
+  proved require edges.faces == unsplit.faces and stops.lie_along(edges, welding.vertices, reach)
   claim result.fates.size == welding.wholes.size and fates.are_true(result, welding, reach)
 
   vertices = welding.vertices
   var account = Ledger()
-  for triangle, fate in welded.fates {
+  for triangle, fate in unsplit.fates {
     invariant account.fates.size == triangle and fates.are_true(account, welding, reach)
 
     spec before = account
@@ -61,7 +61,7 @@ fn split(welded: Ledger, stops: Stops, edges: Edges, welding: Welding, reach: F6
       }
       :split(_) => panic("welding doesn't split a triangle")
       :kept(id) => {
-        (face, around) = (welded.faces[id], edges.around(id))
+        (face, around) = (unsplit.faces[id], edges.around(id))
         if around.any(edge => stops.has(edge)) {
           added = stops.around(face, around)
           proof join_the_corners(edges, id)
@@ -83,7 +83,8 @@ fn split(welded: Ledger, stops: Stops, edges: Edges, welding: Welding, reach: F6
   account
 }
 
-fn unsplit(welding: Welding) -> Ledger {
+// Returns the account before splitting.
+fn record_wholes(welding: Welding) -> Ledger {
   claim result.fates.size == welding.wholes.size and is_unsplit(result, welding)
 
   var account = Ledger()

@@ -20,7 +20,7 @@ type Trail {
 
 fn Trail.latest(self) -> Size { @stops[@stops.size - 1] }
 
-type Search {
+type SeamSearch {
   // The landings that a seam could have. Vertex v has landings[starts[v]..starts[v + 1]].
   landings: [Landing],
   starts: List<Size>,
@@ -44,12 +44,12 @@ pub fn find(landings: [Landing], faces: [Face], edges: Edges, vertex_count: Size
   usable = landings.filter(
     landing => edges.lacks_neighbor(landing.edge) and not would_fold(landing, faces, edges)
   )
-  var search = Search(usable, edges, vertex_count)
+  var search = SeamSearch(usable, edges, vertex_count)
   search.run(edges)
   search.found.map(stop => usable[stop])
 }
 
-fn Search.new(landings: [Landing], edges: Edges, vertex_count: Size) -> Search {
+fn SeamSearch.new(landings: [Landing], edges: Edges, vertex_count: Size) -> SeamSearch {
   var open_at = List<List<Size>>.filled(vertex_count, []), starts = List<Size>()
   for edge in 0..edges.count() {
     if not edges.lacks_neighbor(edge) { continue }
@@ -61,7 +61,7 @@ fn Search.new(landings: [Landing], edges: Edges, vertex_count: Size) -> Search {
   for at, landing in landings { starts.grow_to(landing.vertex + 1, at) }
   starts.grow_to(vertex_count + 1, landings.size)
 
-  Search {
+  SeamSearch {
     landings,
     starts,
     is_left: List.filled(landings.size, [false; 2]),
@@ -71,7 +71,7 @@ fn Search.new(landings: [Landing], edges: Edges, vertex_count: Size) -> Search {
   }
 }
 
-fn Search.run(edit self, edges: Edges) {
+fn SeamSearch.run(edit self, edges: Edges) {
   // A border can run beside a crack from end to end, so the narrower way is tried first.
   stops = List<Size>.filled_by(@landings.size, stop => stop)
   for stop in stops.sorted_by(at => @landings[at].offset) {
@@ -98,7 +98,7 @@ fn would_fold(landing: Landing, faces: [Face], edges: Edges) -> Bool {
 }
 
 // Starts a trail at each end of the landing's edge from which an open edge leads to its vertex.
-fn Search.start(edit self, stop: Size, edges: Edges) {
+fn SeamSearch.start(edit self, stop: Size, edges: Edges) {
   landing = @landings[stop]
   (low, high) = edges.ends(landing.edge)
   for lip in @open_at[landing.vertex] {
@@ -109,7 +109,7 @@ fn Search.start(edit self, stop: Size, edges: Edges) {
   }
 }
 
-fn Search.follow_ready(edit self, edges: Edges) {
+fn SeamSearch.follow_ready(edit self, edges: Edges) {
   while take @ready.pop() is some(trail) {
     vertex = @landings[trail.latest()].vertex
     if @open_counts[vertex] > 2 {
@@ -121,7 +121,7 @@ fn Search.follow_ready(edit self, edges: Edges) {
 }
 
 // Closes the seam if its lips meet next. Otherwise the trail takes the narrowest way on, if any.
-fn Search.advance(edit self, take trail: Trail, edges: Edges) {
+fn SeamSearch.advance(edit self, take trail: Trail, edges: Edges) {
   (latest, behind) = (@landings[trail.latest()], trail.passed[trail.passed.size - 1])
   is_rising = trail.goal == edges.ends(latest.edge).1
   if @is_in_seam[behind] or replace(edit @is_left[trail.latest()][Int(is_rising)], true) { return }
@@ -154,13 +154,13 @@ fn Search.advance(edit self, take trail: Trail, edges: Edges) {
   @ready.push(trail)
 }
 
-fn Search.landing_at(self, vertex: Size, edge: Size) -> Size? {
+fn SeamSearch.landing_at(self, vertex: Size, edge: Size) -> Size? {
   of_vertex = @landings[@starts[vertex]..@starts[vertex + 1]]
   at = of_vertex.partition_point(landing => landing.edge < edge)
   if of_vertex.get(at)?.edge == edge { @starts[vertex] + at } else { none }
 }
 
-fn Search.close(edit self, stops: [Size], lips: [Size], edges: Edges) {
+fn SeamSearch.close(edit self, stops: [Size], lips: [Size], edges: Edges) {
   if lips.any(lip => @is_in_seam[lip]) { return }
   @found.extend(stops)
   for lip in lips {

@@ -26,11 +26,11 @@ pub type Stops {
 }
 
 // Landings of one vertex, on edges that are joined by the surface near it.
-type Patch {
+type Cluster {
   // The landings that aren't stops yet.
   pending: List<Landing> = [],
   has_crack: Bool = false,
-  // Whether the vertex is already a corner of this patch.
+  // Whether the vertex is already a corner of this cluster.
   is_attached: Bool = false,
 }
 
@@ -64,8 +64,8 @@ pub fn Stops.choose(
 
       if not on_border[of_vertex[0].vertex] { continue }
       near = of_vertex.filter(landing => landing.offset <= width)
-      for patch in stops.patches(near, faces, edges) {
-        if patch.has_crack { chosen += patch.pending }
+      for cluster in stops.clusters(near, faces, edges) {
+        if cluster.has_crack { chosen += cluster.pending }
       }
     }
 
@@ -75,7 +75,7 @@ pub fn Stops.choose(
     )
   }
 
-  stops.add(stops.contacts(undecided, faces, edges, vertex_count), edges)
+  stops.add(stops.meetings(undecided, faces, edges, vertex_count), edges)
   stops
 }
 
@@ -122,7 +122,7 @@ fn Stops.between(self, from: Size, to: Size, edge: Size) -> List<Size> {
 // Returns the other landings that call for a split: a vertex that touches an edge, as in a face
 // with no area, or a border that meets another surface. Closed surfaces that only come near
 // each other, like the two sides of a blade, are left apart.
-fn Stops.contacts(
+fn Stops.meetings(
   self,
   undecided: [[Landing]],
   faces: [Face],
@@ -142,15 +142,15 @@ fn Stops.contacts(
       }
     }
 
-    for patch in @patches(of_vertex, faces, edges) {
-      is_met = (on_border[of_vertex[0].vertex] or patch.has_crack) and not patch.is_attached
+    for cluster in @clusters(of_vertex, faces, edges) {
+      is_met = (on_border[of_vertex[0].vertex] or cluster.has_crack) and not cluster.is_attached
 
       // A closed crack's lips share a stretch, and splitting just one would open it again.
-      exact = patch.pending.filter(landing => landing.is_touching)
+      exact = cluster.pending.filter(landing => landing.is_touching)
       touched = Set.of(exact.map(landing => @stretch_at(landing, edges)))
-      touching += patch.pending.filter(landing => touched.has(@stretch_at(landing, edges)))
+      touching += cluster.pending.filter(landing => touched.has(@stretch_at(landing, edges)))
       if is_met {
-        near += patch.pending.filter(landing => not touched.has(@stretch_at(landing, edges)))
+        near += cluster.pending.filter(landing => not touched.has(@stretch_at(landing, edges)))
       }
     }
   }
@@ -220,46 +220,46 @@ pub fn Stops.unattached(self, landings: [Landing], faces: [Face], edges: Edges) 
     invariant are_among(found, landings)
 
     if of_vertex.all(landing => @stretch_at(landing, edges) is none) { continue }
-    for patch in @patches(of_vertex, faces, edges) {
-      if not patch.is_attached { found += patch.pending }
+    for cluster in @clusters(of_vertex, faces, edges) {
+      if not cluster.is_attached { found += cluster.pending }
     }
   }
 
   found
 }
 
-// Divides one vertex's landings into patches.
-fn Stops.patches(self, landings: [Landing], faces: [Face], edges: Edges) -> List<Patch> {
-  claim every patch in result { are_among(patch.pending, landings) }
+// Divides one vertex's landings into clusters.
+fn Stops.clusters(self, landings: [Landing], faces: [Face], edges: Edges) -> List<Cluster> {
+  claim every cluster in result { are_among(cluster.pending, landings) }
 
   stretches = landings.map(landing => @stretch_at(landing, edges))
-  var found = Map<Size, Patch>()
-  for at, label in patch_labels(landings, stretches, edges) {
+  var found = Map<Size, Cluster>()
+  for at, label in cluster_labels(landings, stretches, edges) {
     invariant every _, earlier in found { are_among(earlier.pending, landings) }
 
     landing = landings[at]
-    edit patch = found.get_or_insert(label, Patch {})
+    edit cluster = found.get_or_insert(label, Cluster {})
     is_corner = edges.sides_of(landing.edge).any(side => faces[side.face].has(landing.vertex))
-    if is_corner or stretches[at] is none { patch.is_attached = true }
+    if is_corner or stretches[at] is none { cluster.is_attached = true }
 
     stretch = stretches[at] else continue
-    if @unpaired.has(stretch) { patch.has_crack = true }
-    patch.pending.push(landing)
+    if @unpaired.has(stretch) { cluster.has_crack = true }
+    cluster.pending.push(landing)
   }
 
   found.values()
 }
 
-// Returns those of a vertex's stops that are in a patch with one of them. They have to be taken
+// Returns those of a vertex's stops that are in a cluster with one of them. They have to be taken
 // back together, or a closed crack's lips would part.
-pub fn Stops.patch_of(self, stop: Landing, others: [Landing], edges: Edges) -> List<Landing> {
-  labels = patch_labels(others, others.map(other => some(@stretch_without(other, edges))), edges)
+pub fn Stops.cluster_of(self, stop: Landing, others: [Landing], edges: Edges) -> List<Landing> {
+  labels = cluster_labels(others, others.map(other => some(@stretch_without(other, edges))), edges)
   by_edge = Map.of_pairs(List.filled_by(others.size, at => (others[at].edge, labels[at])))
   others.filter(other => by_edge[other.edge] == by_edge[stop.edge])
 }
 
 // Gives two landings the same label if their edges share a face or a stretch.
-fn patch_labels(landings: [Landing], stretches: [Stretch?], edges: Edges) -> List<Size> {
+fn cluster_labels(landings: [Landing], stretches: [Stretch?], edges: Edges) -> List<Size> {
   var sets = UnionFind(), by_face = Map<Size, Size>(), by_stretch = Map<Stretch, Size>()
   for at, landing in landings {
     for side in edges.sides_of(landing.edge) {

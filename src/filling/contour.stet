@@ -36,7 +36,7 @@ pub fn Contour.new(ids: [Size], vertices: [Point], weld_distance: F64) -> Contou
   rounding = 64.0 * F64.epsilon() * (magnitude / frame.scale)
   reach = weld_distance / frame.scale + rounding
   is_flat = flatness.is_flat(points, reach)
-  breadth = area_of(points).length().sqrt() * frame.scale
+  breadth = area_vector(points).length().sqrt() * frame.scale
   Contour {
     corners,
     box,
@@ -85,7 +85,7 @@ pub fn Contour.thickness(self) -> F64 {
 // rough a guess to follow far.
 pub fn Contour.place_along(self, triangle: Triangle) -> Triangle? {
   placed = [@place(triangle[0]), @place(triangle[1]), @place(triangle[2])]
-  normal = area_of(placed)
+  normal = area_vector(placed)
   if not (2.0 * normal.z * normal.z > normal.length_squared()) { return none }
   if placed.all(corner => @is_near(corner)) { return placed }
 
@@ -130,7 +130,7 @@ pub fn Contour.is_level_with(self, other: Contour) -> Bool {
 fn Frame.new(corners: [Point], box: Bounds) -> Frame {
   (center, scale) = (box.center(), scale_of(box.half_size()))
   points = corners.map(corner => (corner - center) / scale)
-  z = area_of(points).normalize() else Point { x: 0.0, y: 0.0, z: 1.0 }
+  z = area_vector(points).normalize() else Point { x: 0.0, y: 0.0, z: 1.0 }
   end = farthest(points, points[0], z)
   y = z.cross(farthest(points, end, z) - end).normalize()
     else z.unit_perpendicular()
@@ -149,7 +149,7 @@ fn farthest(points: [Point], start: Point, view: Point) -> Point {
 }
 
 // Returns the direction from which a loop looks largest, times the area that it has from there.
-pub fn area_of(points: [Point]) -> Point {
+pub fn area_vector(points: [Point]) -> Point {
   var sum = Point.zero()
   for at in 2..points.size {
     sum += (points[at - 1] - points[0]).cross(points[at] - points[0])

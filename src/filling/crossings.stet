@@ -5,16 +5,16 @@ import ../space/geometry { Bounds, Point, Triangle, clipped, distance, scale_of 
 import ../space/point_tree { Entry, PointTree }
 import ../space/segment { Segment, strip_around }
 import ../topology/mesh { Mesh }
-import ./contour { Contour, area_of }
+import ./contour { Contour, area_vector }
 
 // The space inside one flat loop and outside some others, by their positions in a list of loops.
-pub data Gap { outer: Size, inner: List<Size> }
+pub data RingGap { outer: Size, inner: List<Size> }
 
 // An edge of a gap, which is on its left as the outer loop sees it.
 type Shore { outer: Size, from: Point, to: Point }
 
 // Returns the points where faces cross those lines, each with its face.
-pub fn find(gaps: [Gap], loops: [Contour], mesh: Mesh) -> List<Entry> {
+pub fn find(gaps: [RingGap], loops: [Contour], mesh: Mesh) -> List<Entry> {
   var found = List<Entry>()
   if gaps.is_empty() { return found }
   shores = gaps.flat_map(gap => shores_of(gap, loops))
@@ -57,11 +57,11 @@ fn may_lie_along(triangle: Triangle, normals: PointTree) -> Bool {
   )
 }
 
-fn shores_of(gap: Gap, loops: [Contour]) -> List<Shore> {
+fn shores_of(gap: RingGap, loops: [Contour]) -> List<Shore> {
   var shores = List<Shore>()
   for id in gap.inner + [gap.outer] {
     var corners = copy loops[id].corners
-    is_counterclockwise = area_of(corners.map(corner => loops[gap.outer].place(corner))).z > 0.0
+    is_counterclockwise = area_vector(corners.map(corner => loops[gap.outer].place(corner))).z > 0.0
     if is_counterclockwise != (id == gap.outer) { corners.reverse() }
     for at, from in corners {
       shores.push(Shore { outer: gap.outer, from, to: corners[(at + 1) % corners.size] })
@@ -78,7 +78,7 @@ fn Shore.is_near(self, point: Point, reach: F64) -> Bool {
 // Returns a point that's the welding distance from a shore, and that a face is seen to cover.
 fn crossing(shore: Shore, triangle: Triangle, outer: Contour) -> Point? {
   var placed = try outer.place_along(triangle)
-  if area_of(placed).z < 0.0 { placed.reverse() }
+  if area_vector(placed).z < 0.0 { placed.reverse() }
 
   (from, to) = (outer.place(shore.from), outer.place(shore.to))
   left = try Point { x: from.y - to.y, y: to.x - from.x, z: 0.0 }.normalize()

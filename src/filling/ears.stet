@@ -13,7 +13,7 @@ type Grade = sound | thin | folded
 type Ear { face: Face, grade: Grade, width: F64 }
 
 // What's left of a hole.
-type Remainder {
+type Uncut {
   // The corners before and after each one that hasn't been cut off.
   neighbors: List<(Size, Size)?>,
   // All the corners, as the view shows them.
@@ -34,7 +34,7 @@ pub fn cut(
   var faces = List<Face>()
   if count <= goal { return (faces, corners) }
 
-  var rest = Remainder {
+  var uncut = Uncut {
     neighbors: List<(Size, Size)?>.filled_by(
       count,
       at => ((at + count - 1) % count, (at + 1) % count),
@@ -42,30 +42,30 @@ pub fn cut(
     tree: PointTree(corners.map(id => Entry { point: in_view(id, contour), id })),
   }
 
-  for corner in corners { rest.offer(corner, contour, may_join) }
+  for corner in corners { uncut.offer(corner, contour, may_join) }
   while count - faces.size > goal {
-    [a, b, c] = (try rest.ears.pop(is_better)).face
-    if rest.neighbors[b] != (a, c) { continue }
+    [a, b, c] = (try uncut.ears.pop(is_better)).face
+    if uncut.neighbors[b] != (a, c) { continue }
     faces.push([a, b, c])
-    rest.neighbors[a] = (rest.around(a).0, c)
-    rest.neighbors[b] = none
-    rest.neighbors[c] = (a, rest.around(c).1)
-    for corner in [a, c] { rest.offer(corner, contour, may_join) }
+    uncut.neighbors[a] = (uncut.around(a).0, c)
+    uncut.neighbors[b] = none
+    uncut.neighbors[c] = (a, uncut.around(c).1)
+    for corner in [a, c] { uncut.offer(corner, contour, may_join) }
   }
 
-  (faces, corners.filter(corner => rest.neighbors[corner] is not none))
+  (faces, corners.filter(corner => uncut.neighbors[corner] is not none))
 }
 
 fn is_better(one: Ear, other: Ear) -> Bool {
   (Int(one.grade), one.width) < (Int(other.grade), other.width)
 }
 
-fn Remainder.around(self, corner: Size) -> (Size, Size) {
+fn Uncut.around(self, corner: Size) -> (Size, Size) {
   @neighbors[corner] else panic("the corner hasn't been cut off")
 }
 
 // Queues the ear at a corner, if it's allowed.
-fn Remainder.offer(edit self, corner: Size, contour: Contour, may_join: fn(Size, Size) -> Bool) {
+fn Uncut.offer(edit self, corner: Size, contour: Contour, may_join: fn(Size, Size) -> Bool) {
   (before, after) = @around(corner)
   face = [before, corner, after]
   if contour.measure(face) is none or not may_join(before, after) { return }
@@ -75,7 +75,7 @@ fn Remainder.offer(edit self, corner: Size, contour: Contour, may_join: fn(Size,
   @ears.push(Ear { face, grade, width }, is_better)
 }
 
-fn Remainder.grade(self, face: Face, contour: Contour) -> Grade {
+fn Uncut.grade(self, face: Face, contour: Contour) -> Grade {
   (a, b, c) = (in_view(face[0], contour), in_view(face[1], contour), in_view(face[2], contour))
   height = (b - a).cross(c - a).z / geometry.longest_side([a, b, c])
   if not (height > contour.rounding) or @is_blocked(face, [a, b, c], contour.rounding, contour) {
@@ -88,7 +88,7 @@ fn Remainder.grade(self, face: Face, contour: Contour) -> Grade {
 }
 
 // Whether another corner is in an ear, or within `margin` beyond its new edge.
-fn Remainder.is_blocked(self, face: Face, ear: Triangle, margin: F64, contour: Contour) -> Bool {
+fn Uncut.is_blocked(self, face: Face, ear: Triangle, margin: F64, contour: Contour) -> Bool {
   @tree.has(
     box => may_overlap(box, ear, margin, contour.rounding),
     entry => @neighbors[entry.id] is not none

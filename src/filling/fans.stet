@@ -30,7 +30,7 @@ type Spoke {
 
 // Two spokes that may have a hole between them, by their positions in one hub. A hub is a list of
 // spokes at one vertex.
-type Gap { hub: Size, one: Size, other: Size, detour: F64 }
+type FanGap { hub: Size, one: Size, other: Size, detour: F64 }
 
 pub fn pair(sides: [Side], surface: Surface) -> Pairings {
   var sides_at = Map<Size, List<Side>>()
@@ -145,13 +145,13 @@ fn sorted_around(spokes: [Spoke]) -> List<Spoke> {
 }
 
 // Returns the gaps that are worth trying, with the likeliest first.
-fn likely_gaps(hubs: [List<Spoke>]) -> List<Gap> {
-  var gaps = List<Gap>()
+fn likely_gaps(hubs: [List<Spoke>]) -> List<FanGap> {
+  var gaps = List<FanGap>()
   for hub, spokes in hubs {
     for one, spoke in spokes {
       for step in 1..=min(max_partners, spokes.size / 2) {
         other = (one + step) % spokes.size
-        gaps.push(Gap { hub, one, other, detour: detour(spoke, spokes[other]) })
+        gaps.push(FanGap { hub, one, other, detour: detour(spoke, spokes[other]) })
       }
     }
   }

@@ -1,7 +1,7 @@
 import math { tau }
 import random { Rng }
 import ../space/geometry { Point }
-import ./contour { area_of }
+import ./contour { area_vector }
 
 fn contour_of(points: [Point]) -> Contour {
   Contour(List<Size>.filled_by(points.size, at => at), points, 1e-6)
@@ -57,7 +57,7 @@ fn expect_covered(points: [Point]) {
   faces = faces_for(contour_of(points), (_, _) => true) else panic("there's no patch")
   expect faces.size == points.size - 2
   expect faces.all(face => normal_of(face, points).z > 0.0)
-  expect (faces.sum(face => normal_of(face, points).z) - area_of(points).z).abs() < 1e-9
+  expect (faces.sum(face => normal_of(face, points).z) - area_vector(points).z).abs() < 1e-9
 }
 
 test "a flat hole is covered once, even if it's concave and has corners in a line" (seed: u32) {
@@ -89,7 +89,7 @@ test "a long hole that's gently bent isn't folded, and gets no edge that's banne
   points = star(12, 25, edit rng).map(point => Point { ..point, z: 0.001 * point.length_squared() })
   faces = faces_for(contour_of(points), (a, b) => (a + b) % 20 != 0) else panic("there's no patch")
   expect faces.size == 298
-  expect (faces.sum(face => normal_of(face, points).z.abs()) - area_of(points).z).abs() < 1e-12
+  expect (faces.sum(face => normal_of(face, points).z.abs()) - area_vector(points).z).abs() < 1e-12
   expect faces.all(([a, b, c]) => [a + b, b + c, c + a].all(sum => sum % 20 != 0))
 }
 

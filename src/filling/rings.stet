@@ -5,7 +5,7 @@ import ../space/geometry { Point, point_within }
 import ../space/point_tree { Entry, PointTree }
 import ../topology/mesh { Mesh }
 import ./contour { Contour }
-import ./crossings { Gap }
+import ./crossings { RingGap }
 import ./enclosure
 
 // Loops or faces, by one point of each, and which of them a loop has been found to hold.
@@ -43,17 +43,19 @@ pub fn find(loops: [Contour], mesh: Mesh) -> List<Bool> {
 }
 
 // Returns a gap for each loop that has another directly inside it, and in one plane with it.
-fn gaps_between(loops: [Contour], order: [Size]) -> List<Gap> {
+fn gaps_between(loops: [Contour], order: [Size]) -> List<RingGap> {
   // Thousands of loops can share a corner, but an edge is in just one.
   var borders = Contents(loops.map(contour => contour.corners[0] * 0.5 + contour.corners[1] * 0.5))
-  var gaps = List<Gap>()
+  var gaps = List<RingGap>()
   for id in order {
     outer = loops[id]
     inner = borders.take_inside(outer, other => {
       if other != id and loops[other].is_flat { loop_samples(loops[other], outer) } else { none }
     })
 
-    if inner.any(other => outer.is_level_with(loops[other])) { gaps.push(Gap { outer: id, inner }) }
+    if inner.any(other => outer.is_level_with(loops[other])) {
+      gaps.push(RingGap { outer: id, inner })
+    }
   }
 
   gaps
@@ -61,12 +63,12 @@ fn gaps_between(loops: [Contour], order: [Size]) -> List<Gap> {
 
 // Each spot is a point of a face. Returns the gaps that hold no spot of a face along their plane.
 fn uncovered(
-  gaps: [Gap],
+  gaps: [RingGap],
   spots: [Entry],
   loops: [Contour],
   order: [Size],
   mesh: Mesh,
-) -> List<Gap> {
+) -> List<RingGap> {
   var faces = Contents(spots.map(spot => spot.point)), is_covered = List.filled(loops.size, false)
   for id in order {
     outer = loops[id]

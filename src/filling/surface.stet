@@ -9,7 +9,7 @@ import ../topology/groups
 import ../topology/mesh { Mesh, are_distinct }
 import ../topology/pieces { Contacts, Pieces }
 import ../topology/sides { Side }
-import ./contour { Contour, area_of }
+import ./contour { Contour, area_vector }
 import ./flatness
 
 // The faces of each piece agree, unless it's one-sided. `reach` is the welding distance.
@@ -90,7 +90,7 @@ pub fn Surface.is_flat_rim(self, border: Border, contour: Contour) -> Bool {
     for face in @pieces.all[facing.piece].faces {
       corners = @mesh.triangle(@mesh.faces[face]).map(corner => contour.place(corner))
       if not corners.all(corner => contour.is_near(corner)) { return false }
-      area_inside += sign * area_of(corners).z
+      area_inside += sign * area_vector(corners).z
       points += corners
     }
   }

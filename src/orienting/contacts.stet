@@ -22,14 +22,14 @@ const least_agreements = 16
 // The sides of an edge that has two.
 type Hinge { one: Side, other: Side }
 
-type Search {
+type ContactSearch {
   mesh: read Mesh,
   edges: read Edges,
   reach: F64,
   // The other ends of each vertex's open edges, in order.
   tips: List<List<Size>>,
   // Whether each vertex is on an overshared edge.
-  is_crowded: List<Bool>,
+  is_on_overshared: List<Bool>,
 }
 
 // `flipped` says which of the mesh's faces have been flipped since they came in.
@@ -37,7 +37,7 @@ pub fn find(mesh: Mesh, flipped: [Bool], edges: Edges, reach: F64) -> Contacts {
   proved require edges.faces == mesh.faces
   claim span_borders(result, mesh.faces)
 
-  search = Search(mesh, edges, reach)
+  search = ContactSearch(mesh, edges, reach)
   var outlined = List<Hinge>(), has_clash = false
   for edge in 0..edges.count() {
     hinge = search.hinge(edge) else continue
@@ -72,37 +72,37 @@ fn Hinge.agrees_after(self, flips: [Bool]) -> Bool {
   (@one.from == @other.from) == (flips[@one.face] != flips[@other.face])
 }
 
-fn Search.new(mesh: Mesh, edges: Edges, reach: F64) -> Search {
+fn ContactSearch.new(mesh: Mesh, edges: Edges, reach: F64) -> ContactSearch {
   claim every vertex, tips in result.tips { tips.is_empty() or is_on_border(edges.faces, vertex) }
 
   proof are_exact(edges)
   var tips = List<List<Size>>.filled(mesh.vertices.size, [])
-  var is_crowded = List.filled(mesh.vertices.size, false)
+  var is_on_overshared = List.filled(mesh.vertices.size, false)
   for edge in 0..edges.count() {
     (low, high) = edges.ends(edge)
     if edges.sides_of(edge).size == 1 {
       tips[low].push(high)
       tips[high].push(low)
     } else if edges.sides_of(edge).size > 2 {
-      for end in [low, high] { is_crowded[end] = true }
+      for end in [low, high] { is_on_overshared[end] = true }
     }
   }
 
-  Search { mesh, edges, reach, tips, is_crowded }
+  ContactSearch { mesh, edges, reach, tips, is_on_overshared }
 }
 
-fn Search.hinge(self, edge: Size) -> Hinge? {
+fn ContactSearch.hinge(self, edge: Size) -> Hinge? {
   [one, other] = @edges.sides_of(edge) else return none
   Hinge { one, other }
 }
 
-fn Search.spans_borders(self, hinge: Hinge) -> Bool {
+fn ContactSearch.spans_borders(self, hinge: Hinge) -> Bool {
   not @tips[hinge.one.from].is_empty() and not @tips[hinge.one.to].is_empty()
 }
 
 // Whether open edges outline two more triangles on a hinge. Those within its fold don't show two
 // solids, since holes in one convex solid can leave them.
-fn Search.has_lost_two_triangles(self, hinge: Hinge) -> Bool {
+fn ContactSearch.has_lost_two_triangles(self, hinge: Hinge) -> Bool {
   // The tip of a cone can have thousands of open edges, so those of the other end are tried.
   var (few, many) = hinge.one.ends()
   if @tips[few].size > @tips[many].size { swap(edit few, edit many) }
@@ -117,7 +117,7 @@ fn Search.has_lost_two_triangles(self, hinge: Hinge) -> Bool {
 
 // Takes the pieces that there are without these hinges. Returns the hinges that are between two of
 // them, unless either is a mere fragment.
-fn Search.between_solids(self, hinges: [Hinge], pieces: Pieces) -> List<Hinge> {
+fn ContactSearch.between_solids(self, hinges: [Hinge], pieces: Pieces) -> List<Hinge> {
   has_interior = pieces.have_interiors(@mesh, @edges)
   hinges.filter(hinge => {
     (one, other) = (pieces.piece_of[hinge.one.face], pieces.piece_of[hinge.other.face])
@@ -127,7 +127,7 @@ fn Search.between_solids(self, hinges: [Hinge], pieces: Pieces) -> List<Hinge> {
 
 // Returns the hinges that came in disagreeing, in each piece where they may all be contacts. A
 // piece that disagrees elsewhere too is just badly wound.
-fn Search.explained_clashes(self, pieces: Pieces, flipped: [Bool]) -> List<Hinge> {
+fn ContactSearch.explained_clashes(self, pieces: Pieces, flipped: [Bool]) -> List<Hinge> {
   claim @all_span_borders(result)
 
   var agreements = List.filled(pieces.all.size, 0), clashes = List<Hinge>()
@@ -156,16 +156,16 @@ fn Search.explained_clashes(self, pieces: Pieces, flipped: [Bool]) -> List<Hinge
 
 // Whether there's more than one sheet at either end of a hinge. An overshared edge shows that, and
 // so do open edges both in front of the faces and behind them.
-fn Search.is_among_sheets(self, hinge: Hinge) -> Bool {
+fn ContactSearch.is_among_sheets(self, hinge: Hinge) -> Bool {
   @has_lost_two_triangles(hinge) or [hinge.one.from, hinge.one.to].any(end => {
     is_in_fold = @are_in_fold(@tips[end], hinge, least_border_angle)
-    @is_crowded[end] or (is_in_fold.has(true) and is_in_fold.has(false))
+    @is_on_overshared[end] or (is_in_fold.has(true) and is_in_fold.has(false))
   })
 }
 
 // For each of the vertices that's clear of a hinge's faces, returns whether it's in the smaller of
 // the two angles between them. If the faces are level, the first vertex's side counts as that.
-fn Search.are_in_fold(self, vertices: [Size], hinge: Hinge, least_angle: F64) -> List<Bool> {
+fn ContactSearch.are_in_fold(self, vertices: [Size], hinge: Hinge, least_angle: F64) -> List<Bool> {
   line = Segment(@mesh.vertices[hinge.one.low()], @mesh.vertices[hinge.one.high()])
   (one, other) = (hinge.one.far_corner(@mesh), hinge.other.far_corner(@mesh))
   fold = line.turn(one, other)
@@ -180,10 +180,10 @@ fn Search.are_in_fold(self, vertices: [Size], hinge: Hinge, least_angle: F64) ->
   is_between.map(side => side == if is_level { is_between[0] } else { fold < pi })
 }
 
-spec fn Search.has_tips(self, vertex: Size) -> Bool {
+spec fn ContactSearch.has_tips(self, vertex: Size) -> Bool {
   @tips.get(vertex) is some(tips) and tips.size > 0
 }
 
-spec fn Search.all_span_borders(self, hinges: [Hinge]) -> Bool {
+spec fn ContactSearch.all_span_borders(self, hinges: [Hinge]) -> Bool {
   every hinge in hinges { @has_tips(hinge.one.from) and @has_tips(hinge.one.to) }
 }

@@ -21,18 +21,18 @@ const lean = F64(0.5).to_radians()
 
 // A face on an edge. Piece i's front is 2i and its back is 2i + 1, and `ahead` is the one that
 // looks toward larger angles.
-type Wing { angle: F64, ahead: Size }
+type AngledFace { angle: F64, ahead: Size }
 
 // `is_reversed` says which faces wind against most of their piece's area.
 pub fn find(mesh: Mesh, edges: Edges, pieces: Pieces, is_reversed: [Bool]) -> List<Skin> {
-  seams = seams_of(edges, pieces)
-  is_held = held_all_round(seams, pieces)
+  joints = joints_of(edges, pieces)
+  is_held = held_all_round(joints, pieces)
   var regions = UnionFind()
-  for seam in seams {
-    held = seam.filter(side => is_held[pieces.piece_of[side.face]])
-    wings = wings_in_order(held, mesh, pieces, is_reversed)
-    for at, wing in wings {
-      _ = regions.union(wing.ahead, wings[(at + 1) % wings.size].ahead ^ 1)
+  for joint in joints {
+    held = joint.filter(side => is_held[pieces.piece_of[side.face]])
+    faces = faces_in_order(held, mesh, pieces, is_reversed)
+    for at, face in faces {
+      _ = regions.union(face.ahead, faces[(at + 1) % faces.size].ahead ^ 1)
     }
   }
 
@@ -47,37 +47,37 @@ pub fn find(mesh: Mesh, edges: Edges, pieces: Pieces, is_reversed: [Bool]) -> Li
   skins.values()
 }
 
-// Returns the sides of each edge where a piece may end.
-fn seams_of(edges: Edges, pieces: Pieces) -> List<[Side]> {
-  var seams = List<[Side]>()
+// Returns the sides of each joint, which is an edge where a piece may end.
+fn joints_of(edges: Edges, pieces: Pieces) -> List<[Side]> {
+  var joints = List<[Side]>()
   for edge in 0..edges.count() {
     sides = edges.sides_of(edge)
     is_within = sides is [one, other] and pieces.piece_of[one.face] == pieces.piece_of[other.face]
-    if not is_within { seams.push(sides) }
+    if not is_within { joints.push(sides) }
   }
 
-  seams
+  joints
 }
 
 // Peels off each piece that has an open edge, or gets one as others go, and returns which of the
 // open pieces are left. So a damaged solid has no effect on a skin, even if it lies flat on it.
-fn held_all_round(seams: [[Side]], pieces: Pieces) -> List<Bool> {
+fn held_all_round(joints: [[Side]], pieces: Pieces) -> List<Bool> {
   var is_held = pieces.all.map(piece => piece.kind is :open)
-  var counts = List.filled(seams.size, 0)
-  var seams_by_piece = List<List<Size>>.filled(is_held.size, [])
-  for id, seam in seams {
-    for side in seam {
+  var counts = List.filled(joints.size, 0)
+  var joints_by_piece = List<List<Size>>.filled(is_held.size, [])
+  for id, joint in joints {
+    for side in joint {
       if not is_held[pieces.piece_of[side.face]] { continue }
-      seams_by_piece[pieces.piece_of[side.face]].push(id)
+      joints_by_piece[pieces.piece_of[side.face]].push(id)
       counts[id] += 1
     }
   }
 
-  var loose = List<Size>.filled_by(seams.size, id => id).filter(id => counts[id] == 1)
+  var loose = List<Size>.filled_by(joints.size, id => id).filter(id => counts[id] == 1)
   while loose.pop() is some(id) {
-    last = seams[id].first_where(side => is_held[pieces.piece_of[side.face]]) else continue
+    last = joints[id].first_where(side => is_held[pieces.piece_of[side.face]]) else continue
     is_held[pieces.piece_of[last.face]] = false
-    for other in seams_by_piece[pieces.piece_of[last.face]] {
+    for other in joints_by_piece[pieces.piece_of[last.face]] {
       counts[other] -= 1
       if counts[other] == 1 { loose.push(other) }
     }
@@ -86,18 +86,23 @@ fn held_all_round(seams: [[Side]], pieces: Pieces) -> List<Bool> {
   is_held
 }
 
-fn wings_in_order(sides: [Side], mesh: Mesh, pieces: Pieces, is_reversed: [Bool]) -> List<Wing> {
+fn faces_in_order(
+  sides: [Side],
+  mesh: Mesh,
+  pieces: Pieces,
+  is_reversed: [Bool],
+) -> List<AngledFace> {
   first = sides.first() else return []
   line = Segment(mesh.vertices[first.low()], mesh.vertices[first.high()])
-  wings = sides.map(side => {
+  faces = sides.map(side => {
     is_front_ahead = (side.from < side.to) != is_reversed[side.face]
     angle = line.turn(first.far_corner(mesh), side.far_corner(mesh))
       + if is_front_ahead { -lean } else { lean }
-    Wing {
+    AngledFace {
       angle: angle - tau * (angle / tau).floor(),
       ahead: 2 * pieces.piece_of[side.face] + Int(not is_front_ahead),
     }
   })
 
-  wings.sorted_by(wing => wing.angle)
+  faces.sorted_by(face => face.angle)
 }

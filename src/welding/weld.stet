@@ -8,7 +8,7 @@ import ../topology/mesh { Face, is_in_place }
 pub data Welding { vertices: List<Point>, wholes: List<Face?> }
 
 // vertex_of has a position in `vertices` for each corner.
-pub data Welded { vertices: List<Point>, vertex_of: List<Size> }
+pub data MergedCorners { vertices: List<Point>, vertex_of: List<Size> }
 
 // The best vertex that a corner has been offered so far.
 type Offer { vertex: Size, gap: F64 }
@@ -38,7 +38,7 @@ pub fn Welding.new(triangles: [Triangle], reach: F64) -> Welding {
     }
   }
 
-  Welded { vertices, vertex_of } = weld(corners, reach)
+  MergedCorners { vertices, vertex_of } = merge_corners(corners, reach)
   wholes =
     starts.map(start => start.map(at => [vertex_of[at], vertex_of[at + 1], vertex_of[at + 2]]))
   Welding { vertices, wholes }
@@ -47,7 +47,7 @@ pub fn Welding.new(triangles: [Triangle], reach: F64) -> Welding {
 // A corner becomes a vertex if no earlier vertex is within reach, and each corner goes to its
 // nearest vertex. Vertices never move or merge, so a chain of neighbors can't drag a corner along.
 // Every corner has to be finite.
-pub fn weld(corners: [Point], reach: F64) -> Welded {
+pub fn merge_corners(corners: [Point], reach: F64) -> MergedCorners {
   claim result.vertex_of.size == corners.size
   claim every vertex in result.vertices {
     any corner in corners { identical(vertex, corner) }
@@ -77,7 +77,7 @@ pub fn weld(corners: [Point], reach: F64) -> Welded {
   }
 
   vertex_of = offers.map(offer => offer?.vertex else panic("a corner is within reach of itself"))
-  Welded { vertices, vertex_of }
+  MergedCorners { vertices, vertex_of }
 }
 
 // Whether each vertex is one of the corners, and each finite triangle's corners are within reach of

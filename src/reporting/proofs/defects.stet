@@ -38,13 +38,13 @@ spec fn none_leaves(sides: [Side?], vertex: Size) -> Bool {
   every slot in sides { slot is not some(side) or side.from != vertex }
 }
 
-spec fn is_remainder(after: [Side?], before: [Side?]) -> Bool {
+spec fn has_only_lost(after: [Side?], before: [Side?]) -> Bool {
   after.size == before.size and every id, slot in after { slot is none or slot == before[id] }
 }
 
 // Whether the sides that were taken are on the borders, and nothing else is.
 spec fn are_moved(before: [Side?], after: [Side?], borders: [Border]) -> Bool {
-  have_edges(borders) and is_remainder(after, before) and every a: Size {
+  have_edges(borders) and has_only_lost(after, before) and every a: Size {
     every b: Size {
       has_side_between(before, a, b)
         == (has_side_between(after, a, b) or is_on_a_border(borders, a, b))
@@ -53,7 +53,7 @@ spec fn are_moved(before: [Side?], after: [Side?], borders: [Border]) -> Bool {
 }
 
 spec fn are_walked(before: [Side?], after: [Side?], walk: [Size]) -> Bool {
-  is_remainder(after, before) and every a: Size {
+  has_only_lost(after, before) and every a: Size {
     every b: Size {
       has_side_between(before, a, b) == (has_side_between(after, a, b) or has_step(walk, a, b))
     }
