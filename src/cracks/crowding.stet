@@ -8,6 +8,7 @@ import ../space/geometry { Point }
 import ../space/segment { Segment }
 import ../topology/edges { Edges }
 import ../topology/mesh { Face }
+import ./clusters
 import ./landings { Landing }
 import ./ledger { Ledger }
 import ./stops { Stops, Stretch, stretch_between }
@@ -134,7 +135,7 @@ fn CrowdSearch.culprits(self, suspects: Set<Size>, stops: Stops) -> List<Landing
       if crowd.size < 3 or not @labels.open.has(surface) { continue }
       widest = @widest_stop(ends, crowd, stops) else continue
       if @is_crowded(ends, crowd) {
-        found += stops.cluster_of(widest, @stops_at(widest.vertex, stops), @edges)
+        found += clusters.companions(widest, @stops_at(widest.vertex, stops), stops, @edges)
       }
     }
   }

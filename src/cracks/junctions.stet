@@ -4,6 +4,7 @@ import ../specs/fates
 import ../topology/edges { Edges, join_the_corners }
 import ../topology/mesh { Face, is_collapsed, repeats }
 import ../welding/weld { Welding }
+import ./choosing { choose_stops }
 import ./crowding
 import ./landings
 import ./ledger { Ledger }
@@ -26,7 +27,7 @@ pub fn close(welding: Welding, reach: F64) -> Ledger {
   proof unsplit_fates_are_true(unsplit, welding, reach)
   if found.is_empty() { return unsplit }
 
-  var stops = Stops.choose(found, unsplit.faces, edges, vertices.size, reach)
+  var stops = choose_stops(found, unsplit.faces, edges, vertices.size, reach)
   stops.add(leftovers.worth_splitting(found, stops, unsplit.faces, edges, vertices), edges)
   stops.add(necks.find(found, stops, unsplit.faces, edges, vertices), edges)
   account = split(unsplit, stops, edges, welding, reach)

@@ -9,6 +9,7 @@ import ../space/geometry { Point }
 import ../space/segment { Segment }
 import ../topology/edges { Edges }
 import ../topology/mesh { Face }
+import ./clusters
 import ./landings { Landing, are_among }
 import ./stops { Stops, Stretch, stretch_between }
 
@@ -47,7 +48,7 @@ pub fn find(
 ) -> List<Landing> {
   claim are_among(result, landings)
 
-  loose = stops.unattached(landings, faces, edges)
+  loose = clusters.unattached(landings, stops, faces, edges)
   if loose.is_empty() { return [] }
 
   network = Network(faces, vertices, edges, stops)

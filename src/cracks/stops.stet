@@ -1,19 +1,9 @@
-// Chooses which landings become stops, the vertices at which an edge is split.
-//
-// Among thin faces, a vertex is near edges of its own surface with no crack between, and splitting
-// those would only do harm. So whole seams are closed first, and then the other cracks from the
-// narrowest up, by the vertices that are still on a border. A vertex leaves an edge alone once
-// unbroken surface joins the two.
+// Stores the stops, which are the vertices at which each edge is split.
 
-import graph { UnionFind }
 import ../space/geometry { Point }
 import ../topology/edges { Edges }
 import ../topology/mesh { Face }
 import ./landings { Landing, are_among, progress_along }
-import ./seams
-
-// Each round closes cracks up to twice as wide as the one before, and the last goes to the reach.
-const rounds = 12
 
 // The part of an edge between two neighboring stops or ends, as its vertices, lower first.
 pub type Stretch = (Size, Size)
@@ -25,61 +15,7 @@ pub type Stops {
   unpaired: Set<Stretch> = Set(),
 }
 
-// Landings of one vertex, on edges that are joined by the surface near it.
-type Cluster {
-  // The landings that aren't stops yet.
-  pending: List<Landing> = [],
-  has_crack: Bool = false,
-  // Whether the vertex is already a corner of this cluster.
-  is_attached: Bool = false,
-}
-
-// The landings have to be sorted by vertex and then by edge.
-pub fn Stops.choose(
-  landings: [Landing],
-  faces: [Face],
-  edges: Edges,
-  vertex_count: Size,
-  reach: F64,
-) -> Stops {
-  claim result.are_from(landings)
-
-  var stops = Stops(seams.find(landings, faces, edges, vertex_count), edges)
-
-  // Outside a seam, both halves have to be shorter than the whole, or two edges from one vertex
-  // could each be sent through the other's far end.
-  shortening = landings.filter(landing => landing.is_shortening)
-
-  // Each item has one vertex's landings, until all of them are stops.
-  var undecided = shortening.chunks_by(landing => landing.vertex)
-  on_border = stops.border_vertices(vertex_count)
-  for halvings in reverse 0..rounds {
-    invariant stops.are_from(landings)
-      and every of_vertex in undecided { are_among(of_vertex, landings) }
-
-    width = reach.ldexp(-halvings)
-    var chosen = List<Landing>()
-    for of_vertex in undecided {
-      invariant are_among(chosen, landings)
-
-      if not on_border[of_vertex[0].vertex] { continue }
-      near = of_vertex.filter(landing => landing.offset <= width)
-      for cluster in stops.clusters(near, faces, edges) {
-        if cluster.has_crack { chosen += cluster.pending }
-      }
-    }
-
-    stops.add(chosen, edges)
-    undecided.retain(
-      of_vertex => of_vertex.any(landing => stops.stretch_at(landing, edges) is not none)
-    )
-  }
-
-  stops.add(stops.meetings(undecided, faces, edges, vertex_count), edges)
-  stops
-}
-
-fn Stops.new(landings: [Landing], edges: Edges) -> Stops {
+pub fn Stops.new(landings: [Landing], edges: Edges) -> Stops {
   claim result.are_from(landings)
 
   var stops = Stops {}, sorted = copy landings
@@ -119,79 +55,6 @@ fn Stops.between(self, from: Size, to: Size, edge: Size) -> List<Size> {
   found
 }
 
-// Returns the other landings that call for a split: a vertex that touches an edge, as in a face
-// with no area, or a border that meets another surface. Closed surfaces that only come near
-// each other, like the two sides of a blade, are left apart.
-fn Stops.meetings(
-  self,
-  undecided: [[Landing]],
-  faces: [Face],
-  edges: Edges,
-  vertex_count: Size,
-) -> List<Landing> {
-  claim every all: List<Landing> {
-    if every of_vertex in undecided { are_among(of_vertex, all) } { are_among(result, all) }
-  }
-
-  on_border = @border_vertices(vertex_count)
-  var touching = List<Landing>(), near = List<Landing>()
-  for of_vertex in undecided {
-    invariant every all: List<Landing> {
-      if every each in undecided { are_among(each, all) } {
-        are_among(touching, all) and are_among(near, all)
-      }
-    }
-
-    for cluster in @clusters(of_vertex, faces, edges) {
-      is_met = (on_border[of_vertex[0].vertex] or cluster.has_crack) and not cluster.is_attached
-
-      // A closed crack's lips share a stretch, and splitting just one would open it again.
-      exact = cluster.pending.filter(landing => landing.is_touching)
-      touched = Set.of(exact.map(landing => @stretch_at(landing, edges)))
-      touching += cluster.pending.filter(landing => touched.has(@stretch_at(landing, edges)))
-      if is_met {
-        near += cluster.pending.filter(landing => not touched.has(@stretch_at(landing, edges)))
-      }
-    }
-  }
-
-  touching + @between_surfaces(near, faces, edges)
-}
-
-// Returns the landings whose vertex isn't on the same surface as their edge.
-fn Stops.between_surfaces(self, landings: [Landing], faces: [Face], edges: Edges) -> List<Landing> {
-  claim are_among(result, landings)
-
-  if landings.is_empty() { return [] }
-  surfaces = @surface_labels(faces.size, edges)
-  var at_vertex = Map.of(landings, landing => (landing.vertex, Set<Size>()))
-  for id, face in faces {
-    for vertex in face {
-      if edit at_vertex.get(vertex) is some(labels) { labels.add(surfaces[id]) }
-    }
-  }
-
-  landings.filter(landing => {
-    edges.sides_of(landing.edge).all(side => not at_vertex[landing.vertex].has(surfaces[side.face]))
-  })
-}
-
-// Gives two faces the same label if they're neighbors, across a sound edge or a closed crack.
-fn Stops.surface_labels(self, face_count: Size, edges: Edges) -> List<Size> {
-  var sets = UnionFind(), by_stretch = Map<Stretch, Size>()
-  for edge in 0..edges.count() {
-    match edges.sides_of(edge) {
-      [one, other] => _ = sets.union(one.face, other.face)
-      [only] => for stretch in @stretches_of(edge, edges) {
-        _ = sets.union(by_stretch.get_or_insert(stretch, only.face), only.face)
-      }
-      else => {}
-    }
-  }
-
-  sets.labels(face_count)
-}
-
 // A quick test that no border is left, given the numbers of faces before and after splitting. Each
 // face has a neighbor along every stretch, and none of the parts has been dropped.
 pub fn Stops.close_everything(self, before: Size, after: Size, edges: Edges) -> Bool {
@@ -199,8 +62,10 @@ pub fn Stops.close_everything(self, before: Size, after: Size, edges: Edges) -> 
   @unpaired.is_empty() and after == before + added
 }
 
+pub fn Stops.is_unpaired(self, stretch: Stretch) -> Bool { @unpaired.has(stretch) }
+
 // Returns whether each vertex is on a border.
-fn Stops.border_vertices(self, vertex_count: Size) -> List<Bool> {
+pub fn Stops.border_vertices(self, vertex_count: Size) -> List<Bool> {
   var on_border = List.filled(vertex_count, false)
   for (low, high) in @unpaired {
     on_border[low] = true
@@ -208,68 +73,6 @@ fn Stops.border_vertices(self, vertex_count: Size) -> List<Bool> {
   }
 
   on_border
-}
-
-// Returns the landings that aren't stops, and that no surface near their vertex joins to it. Those
-// passed in have to be sorted by vertex.
-pub fn Stops.unattached(self, landings: [Landing], faces: [Face], edges: Edges) -> List<Landing> {
-  claim are_among(result, landings)
-
-  var found = List<Landing>()
-  for of_vertex in landings.chunks_by(landing => landing.vertex) {
-    invariant are_among(found, landings)
-
-    if of_vertex.all(landing => @stretch_at(landing, edges) is none) { continue }
-    for cluster in @clusters(of_vertex, faces, edges) {
-      if not cluster.is_attached { found += cluster.pending }
-    }
-  }
-
-  found
-}
-
-// Divides one vertex's landings into clusters.
-fn Stops.clusters(self, landings: [Landing], faces: [Face], edges: Edges) -> List<Cluster> {
-  claim every cluster in result { are_among(cluster.pending, landings) }
-
-  stretches = landings.map(landing => @stretch_at(landing, edges))
-  var found = Map<Size, Cluster>()
-  for at, label in cluster_labels(landings, stretches, edges) {
-    invariant every _, earlier in found { are_among(earlier.pending, landings) }
-
-    landing = landings[at]
-    edit cluster = found.get_or_insert(label, Cluster {})
-    is_corner = edges.sides_of(landing.edge).any(side => faces[side.face].has(landing.vertex))
-    if is_corner or stretches[at] is none { cluster.is_attached = true }
-
-    stretch = stretches[at] else continue
-    if @unpaired.has(stretch) { cluster.has_crack = true }
-    cluster.pending.push(landing)
-  }
-
-  found.values()
-}
-
-// Returns those of a vertex's stops that are in a cluster with one of them. They have to be taken
-// back together, or a closed crack's lips would part.
-pub fn Stops.cluster_of(self, stop: Landing, others: [Landing], edges: Edges) -> List<Landing> {
-  labels = cluster_labels(others, others.map(other => some(@stretch_without(other, edges))), edges)
-  by_edge = Map.of_pairs(List.filled_by(others.size, at => (others[at].edge, labels[at])))
-  others.filter(other => by_edge[other.edge] == by_edge[stop.edge])
-}
-
-// Gives two landings the same label if their edges share a face or a stretch.
-fn cluster_labels(landings: [Landing], stretches: [Stretch?], edges: Edges) -> List<Size> {
-  var sets = UnionFind(), by_face = Map<Size, Size>(), by_stretch = Map<Stretch, Size>()
-  for at, landing in landings {
-    for side in edges.sides_of(landing.edge) {
-      _ = sets.union(by_face.get_or_insert(side.face, at), at)
-    }
-
-    if stretches[at] is some(stretch) { _ = sets.union(by_stretch.get_or_insert(stretch, at), at) }
-  }
-
-  sets.labels(landings.size)
 }
 
 // Returns the stretch that a landing would split, or none if it's already a stop.
@@ -291,7 +94,7 @@ pub fn Stops.stretch_beside(self, edge: Size, progress: F64, edges: Edges) -> St
 }
 
 // Returns the stretch that taking back a stop would leave.
-fn Stops.stretch_without(self, stop: Landing, edges: Edges) -> Stretch {
+pub fn Stops.stretch_without(self, stop: Landing, edges: Edges) -> Stretch {
   (low, high) = edges.ends(stop.edge)
   placed = @by_edge[stop.edge]
   at = placed.partition_point(other => other.order() < stop.order())
