@@ -77,28 +77,32 @@ pub fn Stops.border_vertices(self, vertex_count: Size) -> List<Bool> {
 
 // Returns the stretch that a landing would split, or none if it's already a stop.
 pub fn Stops.stretch_at(self, landing: Landing, edges: Edges) -> Stretch? {
-  (low, high) = edges.ends(landing.edge)
-  placed = @by_edge.get(landing.edge) else return (low, high)
-  at = placed.partition_point(stop => stop.order() < landing.order())
-  before = placed.get(at - 1)?.vertex else low
-  after = placed.get(at)?.vertex else high
-  if after == landing.vertex { none } else { stretch_between(before, after) }
+  stretch = @stretch_after(landing.edge, edges, stop => stop.order() < landing.order())
+  if stretch.0 == landing.vertex or stretch.1 == landing.vertex { none } else { stretch }
 }
 
 // Returns the stretch that's so far along an edge, by the measure that its landings use.
 pub fn Stops.stretch_beside(self, edge: Size, progress: F64, edges: Edges) -> Stretch {
-  (low, high) = edges.ends(edge)
-  placed = @by_edge.get(edge) else return (low, high)
-  at = placed.partition_point(stop => stop.progress < progress)
-  stretch_between(placed.get(at - 1)?.vertex else low, placed.get(at)?.vertex else high)
+  @stretch_after(edge, edges, stop => stop.progress < progress)
 }
 
 // Returns the stretch that taking back a stop would leave.
 pub fn Stops.stretch_without(self, stop: Landing, edges: Edges) -> Stretch {
-  (low, high) = edges.ends(stop.edge)
-  placed = @by_edge[stop.edge]
-  at = placed.partition_point(other => other.order() < stop.order())
-  stretch_between(placed.get(at - 1)?.vertex else low, placed.get(at + 1)?.vertex else high)
+  @stretch_after(stop.edge, edges, other => other.order() < stop.order(), skipped: 1)
+}
+
+// Returns the stretch that follows the stops that are passed, as if the next `skipped` were gone.
+fn Stops.stretch_after(
+  self,
+  edge: Size,
+  edges: Edges,
+  is_passed: fn(Landing) -> Bool,
+  skipped: Size = 0,
+) -> Stretch {
+  (low, high) = edges.ends(edge)
+  placed = @by_edge.get(edge) else return (low, high)
+  at = placed.partition_point(is_passed)
+  stretch_between(placed.get(at - 1)?.vertex else low, placed.get(at + skipped)?.vertex else high)
 }
 
 pub fn Stops.add(edit self, take landings: List<Landing>, edges: Edges) {
