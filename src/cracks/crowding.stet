@@ -7,11 +7,11 @@ import graph { UnionFind }
 import ../space/geometry { Point }
 import ../space/segment { Segment }
 import ../topology/edges { Edges }
-import ../topology/mesh { Face }
+import ../topology/mesh { Face, sorted_ends }
 import ./clusters
 import ./landings { Landing }
 import ./ledger { Ledger }
-import ./stops { Stops, Stretch, stretch_between }
+import ./stops { Stops, Stretch }
 import ./subdivide { subdivide }
 
 // A part that's on some edge, as the face that it came from and its corner that's off the edge.
@@ -161,7 +161,7 @@ fn CrowdSearch.parts_between(
       if seen.has(part.sorted()) { continue }
       seen.add(part.sorted())
       for corner, far in part {
-        ends = stretch_between(part[(corner + 1) % 3], part[(corner + 2) % 3])
+        ends = sorted_ends(part[(corner + 1) % 3], part[(corner + 2) % 3])
         if suspects.has(ends.0) and suspects.has(ends.1) {
           found.get_or_insert(ends, []).push(PartOnEdge { face, far })
         }

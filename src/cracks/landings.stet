@@ -4,7 +4,7 @@ import ../space/geometry { Point }
 import ../space/point_tree { Entry, PointTree }
 import ../space/segment { Segment }
 import ../topology/edges { Edges }
-import ../topology/mesh { Face }
+import ../topology/mesh { Ends, Face }
 
 pub data Landing {
   vertex: Size,
@@ -71,12 +71,7 @@ fn corner_tree(faces: [Face], vertices: [Point]) -> PointTree {
 }
 
 // Returns how far along an edge a vertex lands, or none if it doesn't.
-pub spec fn progress_along(
-  vertex: Size,
-  ends: (Size, Size),
-  vertices: [Point],
-  reach: F64,
-) -> F64? {
+pub spec fn progress_along(vertex: Size, ends: Ends, vertices: [Point], reach: F64) -> F64? {
   opaque
 
   point = try vertices.get(vertex)

@@ -6,7 +6,7 @@
 import graph { UnionFind }
 import ../space/geometry { Point }
 import ../topology/edges { Edges }
-import ../topology/mesh { Face }
+import ../topology/mesh { Face, sorted_ends }
 import ./landings { Landing, are_among }
 import ./stops { Stops, Stretch }
 import ./subdivide { subdivide }
@@ -81,7 +81,7 @@ fn Trial.twisted_among(self, near: [Size]) -> Set<Size> {
   for face in near {
     for [a, b, c] in @parts(face) {
       for (from, to) in [(a, b), (b, c), (c, a)] {
-        stretch = (min(from, to), max(from, to))
+        stretch = sorted_ends(from, to)
         if @tally.face_count(stretch) != 2 { continue }
         rising = 2 * sources.size + Int(from > to)
         if rising_at.swap_remove(stretch) is some(other) {

@@ -8,10 +8,10 @@ import graph { UnionFind }
 import ../space/geometry { Point }
 import ../space/segment { Segment }
 import ../topology/edges { Edges }
-import ../topology/mesh { Face }
+import ../topology/mesh { Ends, Face, sorted_ends }
 import ./clusters
 import ./landings { Landing, are_among }
-import ./stops { Stops, Stretch, stretch_between }
+import ./stops { Stops, Stretch }
 
 // This is short of a right angle, so that rounding can't make a box's edge sharp.
 const bluntest_rim = F64(85).to_radians()
@@ -163,7 +163,7 @@ fn Network.steps_by_spot(self, landings: [Landing]) -> Map<Spot, List<Step>> {
 // Returns the step from a spot toward a neighbor of its vertex, if the two run side by side.
 fn Network.step(self, from: Spot, neighbor: Size, spots: Set<Spot>) -> Step? {
   (vertex, stretch) = from
-  (line, lip) = (@segment(stretch), stretch_between(vertex, neighbor))
+  (line, lip) = (@segment(stretch), sorted_ends(vertex, neighbor))
   is_rising = line.progress(@vertices[neighbor]) > line.progress(@vertices[vertex])
   goal = if is_rising { stretch.1 } else { stretch.0 }
   if neighbor == goal { return Step { from, lip, is_rising, next: none } }
@@ -228,6 +228,4 @@ fn Network.far_corner(self, face: Size, line: Segment) -> Point {
 
 fn Network.gap(self, spot: Spot) -> F64 { @segment(spot.1).offset(@vertices[spot.0]) }
 
-fn Network.segment(self, ends: (Size, Size)) -> Segment {
-  Segment(@vertices[ends.0], @vertices[ends.1])
-}
+fn Network.segment(self, ends: Ends) -> Segment { Segment(@vertices[ends.0], @vertices[ends.1]) }

@@ -92,7 +92,7 @@ fn SeamSearch.run(edit self, edges: Edges) {
 // already joined to it, then the vertex is on the face's own side of the crack.
 fn would_fold(landing: Landing, faces: [Face], edges: Edges) -> Bool {
   edges.sides_of(landing.edge).any(side => {
-    opposite = faces[side.face][(side.corner + 2) % 3]
+    opposite = side.far_vertex(faces)
     opposite == landing.vertex or edges.joins(opposite, landing.vertex)
   })
 }

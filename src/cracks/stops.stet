@@ -2,11 +2,11 @@
 
 import ../space/geometry { Point }
 import ../topology/edges { Edges }
-import ../topology/mesh { Face }
+import ../topology/mesh { Ends, Face, sorted_ends }
 import ./landings { Landing, are_among, progress_along }
 
-// The part of an edge between two neighboring stops or ends, as its vertices, lower first.
-pub type Stretch = (Size, Size)
+// The part of an edge between two neighboring stops or ends.
+pub type Stretch = Ends
 
 // Stops belong to an edge and not to a face, so a split can't open a crack between its faces.
 pub type Stops {
@@ -102,7 +102,7 @@ fn Stops.stretch_after(
   (low, high) = edges.ends(edge)
   placed = @by_edge.get(edge) else return (low, high)
   at = placed.partition_point(is_passed)
-  stretch_between(placed.get(at - 1)?.vertex else low, placed.get(at + skipped)?.vertex else high)
+  sorted_ends(placed.get(at - 1)?.vertex else low, placed.get(at + skipped)?.vertex else high)
 }
 
 pub fn Stops.add(edit self, take landings: List<Landing>, edges: Edges) {
@@ -146,10 +146,8 @@ fn Stops.toggle_stretches(edit self, edge: Size, edges: Edges) {
 pub fn Stops.stretches_of(self, edge: Size, edges: Edges) -> List<Stretch> {
   (low, high) = edges.ends(edge)
   var from = low
-  (@along(edge) + [high]).map(to => stretch_between(replace(edit from, to), to))
+  (@along(edge) + [high]).map(to => sorted_ends(replace(edit from, to), to))
 }
-
-pub fn stretch_between(a: Size, b: Size) -> Stretch { (min(a, b), max(a, b)) }
 
 // Whether each edge's stops are some of its landings, in order.
 pub spec fn Stops.are_from(self, landings: [Landing]) -> Bool {
@@ -171,7 +169,7 @@ pub spec fn Stops.lie_along(self, edges: Edges, vertices: [Point], reach: F64) -
 }
 
 // Whether each of these vertices lands on an edge, and none before the one ahead of it in the list.
-pub spec fn are_along(stops: [Size], ends: (Size, Size), vertices: [Point], reach: F64) -> Bool {
+pub spec fn are_along(stops: [Size], ends: Ends, vertices: [Point], reach: F64) -> Bool {
   every j, stop in stops {
     progress_along(stop, ends, vertices, reach) is some(later) and every i in 0..j {
       progress_along(stops[i], ends, vertices, reach) is some(earlier) and earlier <= later

@@ -1,19 +1,18 @@
 // Counts a mesh's open and overshared edges, while faces come and go.
 
-import ../topology/mesh { Face }
+import ../topology/mesh { Ends, Face }
 
 pub type Tally {
   pub readonly open: Int = 0,
   pub readonly overshared: Int = 0,
   // The keys of both are sorted vertices. Copies of a face count as one, as they do in the mesh.
   copies: Map<Face, Int> = Map(),
-  face_counts: Map<(Size, Size), Int> = Map(),
+  face_counts: Map<Ends, Int> = Map(),
 }
 
 pub fn Tally.new() -> Tally { Tally {} }
 
-// The edge's lower vertex comes first.
-pub fn Tally.face_count(self, edge: (Size, Size)) -> Int { @face_counts.get(edge) else 0 }
+pub fn Tally.face_count(self, edge: Ends) -> Int { @face_counts.get(edge) else 0 }
 
 pub fn Tally.add(edit self, faces: [Face]) {
   for face in faces { @change(face, 1) }

@@ -1,6 +1,8 @@
 // The shape of a loop of vertices, seen from where it looks largest.
 
-import ../space/geometry { Bounds, Point, Triangle, clipped, longest_side, scale_of }
+import ../space/geometry {
+  Bounds, Point, Triangle, clipped, longest_side, relative_rounding_error, scale_of,
+}
 import ../topology/mesh { Face }
 import ./flatness
 
@@ -33,7 +35,7 @@ pub fn Contour.new(ids: [Size], vertices: [Point], weld_distance: F64) -> Contou
   // An axis adds no error if the corners all have the same coordinate on it, however large.
   varies = (box.high - box.low).map(extent => if extent > 0.0 { 1.0 } else { 0.0 })
   magnitude = max(box.high.max(-box.low).times(varies).max_abs_component(), F64.smallest_normal())
-  rounding = 64.0 * F64.epsilon() * (magnitude / frame.scale)
+  rounding = relative_rounding_error * (magnitude / frame.scale)
   reach = weld_distance / frame.scale + rounding
   is_flat = flatness.is_flat(points, reach)
   breadth = area_vector(points).length().sqrt() * frame.scale

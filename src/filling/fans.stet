@@ -90,9 +90,8 @@ fn end_of_fan(start: Side, vertex: Size, surface: Surface) -> Size? {
 
 fn Spoke.new(side: Side, vertex: Size, surface: Surface) -> Spoke {
   (tip, points) = (tip_of(side, vertex), surface.mesh.vertices[..])
-  third = surface.mesh.faces[side.face][(side.corner + 2) % 3]
   along = unit(points[tip] - points[vertex])
-  outward = unit(along.cross(along.cross(unit(points[third] - points[vertex]))))
+  outward = unit(along.cross(along.cross(unit(side.far_corner(surface.mesh) - points[vertex]))))
   Spoke { vertex, tip, facing: surface.facing(side, vertex), along, outward }
 }
 

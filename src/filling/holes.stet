@@ -4,7 +4,7 @@ import math
 import ../reporting/defects { Border }
 import ../space/geometry { Point, distance }
 import ../topology/facings { Facings }
-import ../topology/mesh { Face }
+import ../topology/mesh { Ends, Face, sorted_ends }
 import ../topology/pieces { has_face }
 import ./contour { Contour }
 import ./patching
@@ -121,8 +121,8 @@ type Joins {
   // The ends of the contacts. A patch there would join solids that only touch, or leave no border
   // to show that their faces may disagree.
   barred: Set<Size>,
-  // Their new edges, with the lower vertex first.
-  edges: Set<(Size, Size)> = Set(),
+  // Their new edges.
+  edges: Set<Ends> = Set(),
   facings: Facings,
 }
 
@@ -144,16 +144,17 @@ fn Joins.patch(edit self, hole: Border, contour: Contour, surface: Surface) -> L
   facings = surface.facings_along(hole)
   if not @facings.can_join(facings) { return none }
   parts = try patching.faces_for(contour, (a, b) => {
-    not surface.edges.joins(ids[a], ids[b]) and not @edges.has(ends(ids[a], ids[b]))
+    not surface.edges.joins(ids[a], ids[b]) and not @edges.has(sorted_ends(ids[a], ids[b]))
   })
 
   @facings.join(facings)
   faces: List<Face> = parts.map(([a, b, c]) => [ids[a], ids[b], ids[c]])
-  for [a, b, c] in faces { @edges.extend([ends(a, b), ends(b, c), ends(c, a)]) }
+  for [a, b, c] in faces {
+    @edges.extend([sorted_ends(a, b), sorted_ends(b, c), sorted_ends(c, a)])
+  }
+
   faces
 }
-
-fn ends(a: Size, b: Size) -> (Size, Size) { (min(a, b), max(a, b)) }
 
 pub spec fn is_on(face: Face, ids: [Size]) -> Bool {
   ids.has(face[0]) and ids.has(face[1]) and ids.has(face[2])

@@ -184,10 +184,10 @@ fn borders(edges: Edges) -> List<Border> {
 }
 
 // The open sides at a vertex, as positions in OpenSides.sides.
-type Ends { leaving: List<Size> = [], arriving: List<Size> = [] }
+type SidesAtVertex { leaving: List<Size> = [], arriving: List<Size> = [] }
 
 // A side becomes none when it's put in a border.
-type OpenSides { sides: List<Side?>, ends: Map<Size, Ends> }
+type OpenSides { sides: List<Side?>, ends: Map<Size, SidesAtVertex> }
   claim every vertex, ends in @ends {
     (every id in ends.leaving {
       id < @sides.size and (@sides[id] is not some(side) or side.from == vertex)
@@ -210,7 +210,7 @@ fn OpenSides.new(edges: Edges) -> OpenSides {
   }
 
   proof are_exact(edges)
-  var sides = List<Side?>(), ends = Map<Size, Ends>()
+  var sides = List<Side?>(), ends = Map<Size, SidesAtVertex>()
   for edge in 0..edges.count() {
     invariant every slot in sides {
       slot is some(side) and faces_at(edges.faces, side.from, side.to).size == 1
@@ -223,8 +223,8 @@ fn OpenSides.new(edges: Edges) -> OpenSides {
     }
 
     [side] = edges.sides_of(edge) else continue
-    ends.get_or_insert(side.from, Ends {}).leaving.push(sides.size)
-    ends.get_or_insert(side.to, Ends {}).arriving.push(sides.size)
+    ends.get_or_insert(side.from, SidesAtVertex {}).leaving.push(sides.size)
+    ends.get_or_insert(side.to, SidesAtVertex {}).arriving.push(sides.size)
     sides.push(side)
   }
 

@@ -7,6 +7,12 @@ pub type Point = Vec3<F64>
 // A triangle's outward side is the one from which its corners run counterclockwise.
 pub type Triangle = [Point; 3]
 
+// A bound on the rounding error in a measurement, as a share of the coordinates that it's made
+// from. An offset or a height takes a dozen or so steps, each of which can lose half an epsilon of
+// a value that's a few times a coordinate. 64 is a round number that covers that, and isn't a tight
+// bound.
+pub const relative_rounding_error = 64.0 * F64.epsilon()
+
 // Returns the power of two that brings the vector's largest component near 1. Dividing by it loses
 // no precision, and keeps products of components from overflowing or vanishing.
 pub fn scale_of(vector: Point) -> F64 {
@@ -26,7 +32,7 @@ pub fn distance(a: Point, b: Point) -> F64 { length(a - b) }
 
 // Returns a bound on the rounding error along each axis, for coordinates of up to these sizes.
 pub fn rounding_errors(sizes: Point) -> Point {
-  sizes.map(size => 64.0 * F64.epsilon() * max(size, F64.smallest_normal()))
+  sizes.map(size => relative_rounding_error * max(size, F64.smallest_normal()))
 }
 
 pub fn point_within(triangle: Triangle) -> Point {

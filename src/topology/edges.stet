@@ -1,7 +1,7 @@
 // Finds which faces meet along each edge. A side belongs to one face, and has a direction. An edge
 // is all the sides that join the same two vertices.
 
-import ./mesh { Face, faces_at, has_edge }
+import ./mesh { Ends, Face, faces_at, has_edge, sorted_ends }
 import ./sides { Side, are_sides_of, are_sorted, has_side, sorted_sides }
 
 part proofs/edges
@@ -50,8 +50,7 @@ pub fn Edges.count(self) -> Size { @starts.size - 1 }
 
 pub fn Edges.sides_of(self, edge: Size) -> [Side] { @sides[@starts[edge]..@starts[edge + 1]] }
 
-// Returns an edge's vertices, lower first.
-pub fn Edges.ends(self, edge: Size) -> (Size, Size) { @sides[@starts[edge]].ends() }
+pub fn Edges.ends(self, edge: Size) -> Ends { @sides[@starts[edge]].ends() }
 
 pub fn Edges.other_end(self, edge: Size, end: Size) -> Size {
   (low, high) = @ends(edge)
@@ -64,7 +63,7 @@ pub fn Edges.lacks_neighbor(self, edge: Size) -> Bool { @sides_of(edge).size % 2
 pub fn Edges.joins(self, a: Size, b: Size) -> Bool { @between(a, b) is not none }
 
 pub fn Edges.between(self, a: Size, b: Size) -> Size? {
-  ends = (min(a, b), max(a, b))
+  ends = sorted_ends(a, b)
   side = try @sides.get(@sides.partition_point(other => other.ends() < ends))
   if side.ends() == ends { @by_face[side.face][side.corner] } else { none }
 }

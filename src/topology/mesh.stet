@@ -5,6 +5,11 @@ import ../space/geometry { Bounds, Point, Triangle, is_within }
 // The positions of a face's corners in a list of vertices, counterclockwise from its outward side.
 pub type Face = [Size; 3]
 
+// The two vertices of an edge, with the lower first.
+pub type Ends = (Size, Size)
+
+pub fn sorted_ends(a: Size, b: Size) -> Ends { (min(a, b), max(a, b)) }
+
 pub data Mesh { vertices: List<Point>, faces: List<Face> }
 
 // Returns the corners of a face.

@@ -1,15 +1,15 @@
 // Divides a mesh into connected pieces, and spreads one winding across each.
 
 import ./edges { Edges, are_exact, join_the_corners }
-import ./mesh { Face, Mesh, do_clash, do_differ, is_on_border, neighbors_at }
+import ./mesh { Ends, Face, Mesh, do_clash, do_differ, is_on_border, neighbors_at }
 import ./sides { Side }
 
 part proofs/pieces
 
 pub type Kind = closed | open | one_sided
 
-// Edges that have two faces, but where solids only touch. The lower vertex comes first.
-pub type Contacts = Set<(Size, Size)>
+// Edges that have two faces, but where solids only touch.
+pub type Contacts = Set<Ends>
 
 // Faces that are joined by edges with exactly two faces, other than contacts. An overshared edge
 // joins nothing, since it doesn't say which of its faces belong together.

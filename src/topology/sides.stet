@@ -1,7 +1,7 @@
 // Sorts the sides of a mesh's faces, so that those of one edge come together.
 
 import ../space/geometry { Point }
-import ./mesh { Face, Mesh }
+import ./mesh { Ends, Face, Mesh, sorted_ends }
 
 part proofs/sides
 
@@ -10,12 +10,12 @@ pub data Side { face: Size, corner: Size, from: Size, to: Size }
 
 pub fn Side.low(self) -> Size { min(@from, @to) }
 pub fn Side.high(self) -> Size { max(@from, @to) }
-pub fn Side.ends(self) -> (Size, Size) { (@low(), @high()) }
+pub fn Side.ends(self) -> Ends { sorted_ends(@from, @to) }
 
-// Returns the corner of its face that a side doesn't have.
-pub fn Side.far_corner(self, owner: Mesh) -> Point {
-  owner.vertices[owner.faces[@face][(@corner + 2) % 3]]
-}
+// Returns the vertex of its face that a side doesn't have.
+pub fn Side.far_vertex(self, faces: [Face]) -> Size { faces[@face][(@corner + 2) % 3] }
+
+pub fn Side.far_corner(self, owner: Mesh) -> Point { owner.vertices[@far_vertex(owner.faces)] }
 
 // A counting sort by the lower vertex leaves only a few sides to sort by the higher one.
 pub fn sorted_sides(faces: [Face], vertex_count: Size) -> List<Side> {
