@@ -6,6 +6,7 @@
 import graph { UnionFind }
 import ../space/geometry { Point }
 import ../topology/edges { Edges }
+import ../topology/facings { Facing }
 import ../topology/mesh { Face, sorted_ends }
 import ./landings { Landing, are_among }
 import ./stops { Stops, Stretch }
@@ -75,18 +76,18 @@ fn Trial.faces_near(self, candidates: [Size]) -> List<Size> {
 // Returns those of the faces that make a one-sided surface. Slivers in a crack do, if they're
 // joined to one lip for part of the way and to the other for the rest.
 fn Trial.twisted_among(self, near: [Size]) -> Set<Size> {
-  // Part i's front is 2i and its back is 2i + 1. Each joins whatever runs the other way along a
-  // side.
-  var sets = UnionFind(), sources = List<Size>(), rising_at = Map<Stretch, Size>()
+  // Each part starts as a piece of its own. `rising` is the facing from which a side runs toward
+  // its higher vertex, and it joins the neighbor's facing from which that side runs back.
+  var sets = UnionFind(), sources = List<Size>(), rising_at = Map<Stretch, Facing>()
   for face in near {
     for [a, b, c] in @parts(face) {
       for (from, to) in [(a, b), (b, c), (c, a)] {
         stretch = sorted_ends(from, to)
         if @tally.face_count(stretch) != 2 { continue }
-        rising = 2 * sources.size + Int(from > to)
+        rising = Facing { piece: sources.size, is_back: from > to }
         if rising_at.swap_remove(stretch) is some(other) {
-          _ = sets.union(rising, other ^ 1)
-          _ = sets.union(rising ^ 1, other)
+          _ = sets.union(rising.number(), other.opposite().number())
+          _ = sets.union(rising.opposite().number(), other.number())
         } else {
           rising_at[stretch] = rising
         }
@@ -96,10 +97,11 @@ fn Trial.twisted_among(self, near: [Size]) -> Set<Size> {
     }
   }
 
-  labels = sets.labels(2 * sources.size)
   var twisted = Set<Size>()
   for part, face in sources {
-    if labels[2 * part] == labels[2 * part + 1] { twisted.add(face) }
+    front = sets.find(Facing.front(part).number())
+    back = sets.find(Facing.back(part).number())
+    if front == back { twisted.add(face) }
   }
 
   twisted

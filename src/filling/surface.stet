@@ -47,7 +47,7 @@ fn settled_facings(mesh: Mesh, flipped: [Bool], edges: Edges, pieces: Pieces) ->
   for _, group in open.group_by(id => group_of[pieces.all[id].faces[0]]) {
     if group.any(id => has_interior[id])
         and not group.any(id => pieces.all[id].faces.any(face => flipped[face])) {
-      facings.join(group.map(piece => Facing { piece, is_back: false }))
+      facings.join(group.map(piece => Facing.front(piece)))
     }
   }
 

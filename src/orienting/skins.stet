@@ -8,6 +8,7 @@ import graph { UnionFind }
 import math { tau }
 import ../space/segment { Segment }
 import ../topology/edges { Edges }
+import ../topology/facings { Facing }
 import ../topology/mesh { Mesh }
 import ../topology/pieces { Pieces }
 import ../topology/sides { Side }
@@ -19,9 +20,8 @@ pub type Skin = List<Size>
 // other at every edge, however they're rounded.
 const lean = F64(0.5).to_radians()
 
-// A face on an edge. Piece i's front is 2i and its back is 2i + 1, and `ahead` is the one that
-// looks toward larger angles.
-type AngledFace { angle: F64, ahead: Size }
+// A face on an edge. `ahead` is the facing of its piece that looks toward larger angles.
+type AngledFace { angle: F64, ahead: Facing }
 
 // `is_reversed` says which faces wind against most of their piece's area.
 pub fn find(mesh: Mesh, edges: Edges, pieces: Pieces, is_reversed: [Bool]) -> List<Skin> {
@@ -32,14 +32,16 @@ pub fn find(mesh: Mesh, edges: Edges, pieces: Pieces, is_reversed: [Bool]) -> Li
     held = joint.filter(side => is_held[pieces.piece_of[side.face]])
     faces = faces_in_order(held, mesh, pieces, is_reversed)
     for at, face in faces {
-      _ = regions.union(face.ahead, faces[(at + 1) % faces.size].ahead ^ 1)
+      next = faces[(at + 1) % faces.size]
+      _ = regions.union(face.ahead.number(), next.ahead.opposite().number())
     }
   }
 
   // A piece with the same region on both sides is part of no skin.
   var skins = Map<Size, Skin>()
   for id, piece in pieces.all {
-    (front, back) = (regions.find(2 * id), regions.find(2 * id + 1))
+    front = regions.find(Facing.front(id).number())
+    back = regions.find(Facing.back(id).number())
     if not is_held[id] or front == back { continue }
     for region in [front, back] { skins.get_or_insert(region, []).extend(piece.faces) }
   }
@@ -100,7 +102,7 @@ fn faces_in_order(
       + if is_front_ahead { -lean } else { lean }
     AngledFace {
       angle: angle - tau * (angle / tau).floor(),
-      ahead: 2 * pieces.piece_of[side.face] + Int(not is_front_ahead),
+      ahead: Facing { piece: pieces.piece_of[side.face], is_back: not is_front_ahead },
     }
   })
 

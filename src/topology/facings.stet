@@ -5,8 +5,15 @@ import graph { UnionFind }
 // The front or the back of a piece.
 pub data Facing { piece: Size, is_back: Bool }
 
+pub fn Facing.front(piece: Size) -> Facing { Facing { piece, is_back: false } }
+pub fn Facing.back(piece: Size) -> Facing { Facing { piece, is_back: true } }
+
 pub fn Facing.opposite(self) -> Facing { Facing { ..self, is_back: not @is_back } }
 
+// Numbers the facings of the first n pieces from 0 to 2n - 1, as a UnionFind needs.
+pub fn Facing.number(self) -> Size { 2 * @piece + Int(@is_back) }
+
+// This gives out its own ids, so that it stays small when it meets just a few of many pieces.
 pub type Facings { ids: Map<Facing, Size>, sets: UnionFind }
 
 pub fn Facings.new() -> Facings { Facings { ids: Map(), sets: UnionFind() } }
