@@ -5,91 +5,88 @@ import math { pi }
 import ../space/geometry { Bounds, Point, Triangle, distance, length, point_within, scale_of }
 import ../space/point_tree { Entry, PointTree }
 import ../space/segment { Segment, strip_around }
-import ../topology/mesh { Mesh, bounds_of }
+import ../topology/mesh { Mesh }
 import ./skins { Skin }
 
-// Returns the outermost skin around each closed piece. Those are the first `piece_count` skins.
-pub fn outermost(mesh: Mesh, all: [Skin], piece_count: Size, reach: F64) -> List<Size?> {
-  (pieces, bounds) = (all[..piece_count], all.map(skin => bounds_of(skin, mesh)))
-
+// Returns the outermost skin around each of the skins, by its position among them. That's the skin
+// itself if it's in no other. Only closed pieces are looked for inside others.
+pub fn outermost(mesh: Mesh, all: [Skin], reach: F64) -> List<Size> {
   // One point of each piece is enough to rule out most pairs.
   var samples = List<Entry>()
-  for id, piece in pieces {
-    samples.push(Entry { point: point_within(mesh.triangle(mesh.faces[piece[0]])), id })
+  for id, skin in all {
+    if skin.makeup is :open_pieces { continue }
+    samples.push(Entry { point: point_within(mesh.triangle(mesh.faces[skin.faces[0]])), id })
   }
 
   tree = PointTree(samples)
-  var found = List<Size?>.filled(pieces.size, none)
+  var found = List<Size?>.filled(all.size, none)
 
   // With the largest first, an enclosed piece is found once, and is never searched itself.
   ids = List<Size>.filled_by(all.size, id => id)
-  for outer in ids.sorted_by(id => -length(bounds[id].half_size())) {
-    if outer < piece_count and found[outer] is not none { continue }
-    room = bounds[outer].grown(reach)
-    if not may_hold_another(outer, room, bounds, tree) { continue }
-    candidates = samples_held(mesh, all[outer], bounds[outer], tree, reach)
+  for outer in ids.sorted_by(id => -length(all[id].bounds.half_size())) {
+    if found[outer] is not none { continue }
+    room = all[outer].bounds.grown(reach)
+    if not may_hold_another(outer, room, all, tree) { continue }
+    candidates = samples_in_or_on(mesh, all[outer], tree, reach)
       .keys()
-      .filter(inner => inner != outer and found[inner] is none and room.holds(bounds[inner]))
+      .filter(inner => inner != outer and found[inner] is none and room.holds(all[inner].bounds))
 
-    for inner in wholly_inside(mesh, all[outer], bounds[outer], candidates, pieces, reach) {
+    for inner in enclosed_candidates(mesh, all[outer], candidates, all, reach) {
       found[inner] = outer
     }
   }
 
   // A piece that touches its skin on every side can come before it, and be found later.
-  for inner in 0..piece_count {
-    while found[inner] is some(outer) and found.get(outer) is some(some(beyond)) {
-      found[inner] = beyond
-    }
+  for inner in ids {
+    while found[inner] is some(outer) and found[outer] is some(beyond) { found[inner] = beyond }
   }
 
-  found
+  ids.map(id => found[id] else id)
 }
 
-// Returns the candidates that have all their samples inside the outer skin.
-fn wholly_inside(
+// Returns the candidates that have all their samples in the outer skin or on it.
+fn enclosed_candidates(
   mesh: Mesh,
   outer: Skin,
-  bounds: Bounds,
   candidates: [Size],
-  pieces: [Skin],
+  all: [Skin],
   reach: F64,
 ) -> Set<Size> {
   var samples = List<Entry>(), owners = List<Size>()
   for candidate in candidates {
-    for point in samples_of(mesh, pieces[candidate]) {
+    for point in samples_of(mesh, all[candidate]) {
       samples.push(Entry { point, id: owners.size })
       owners.push(candidate)
     }
   }
 
-  inside = samples_held(mesh, outer, bounds, PointTree(samples), reach)
+  held = samples_in_or_on(mesh, outer, PointTree(samples), reach)
   var enclosed = Set.of(candidates)
   for sample, owner in owners {
-    if not inside.has(sample) { _ = enclosed.swap_remove(owner) }
+    if not held.has(sample) { _ = enclosed.swap_remove(owner) }
   }
 
   enclosed
 }
 
-// Returns a piece's vertices, and a point within each face.
-fn samples_of(mesh: Mesh, piece: Skin) -> List<Point> {
-  Set.of(piece.flat_map(face => mesh.faces[face])).map(vertex => mesh.vertices[vertex])
-    + piece.map(face => point_within(mesh.triangle(mesh.faces[face])))
+// Returns a skin's vertices, and a point within each face.
+fn samples_of(mesh: Mesh, skin: Skin) -> List<Point> {
+  Set.of(skin.faces.flat_map(face => mesh.faces[face])).map(vertex => mesh.vertices[vertex])
+    + skin.faces.map(face => point_within(mesh.triangle(mesh.faces[face])))
 }
 
 // A quick test that spares most skins a search for each of their faces.
-fn may_hold_another(outer: Size, room: Bounds, bounds: [Bounds], tree: PointTree) -> Bool {
+fn may_hold_another(outer: Size, room: Bounds, all: [Skin], tree: PointTree) -> Bool {
   tree.has(
     box => box.is_near(room, 0.0),
-    sample => sample.id != outer and room.holds(bounds[sample.id]),
+    sample => sample.id != outer and room.holds(all[sample.id].bounds),
   )
 }
 
 // Returns the samples that are inside a skin, or within reach of it.
-fn samples_held(mesh: Mesh, skin: Skin, bounds: Bounds, tree: PointTree, reach: F64) -> Set<Size> {
-  var held = samples_inside(mesh, skin, bounds, tree)
-  for face in skin {
+fn samples_in_or_on(mesh: Mesh, skin: Skin, tree: PointTree, reach: F64) -> Set<Size> {
+  var held = samples_with_odd_crossings(mesh, skin, tree)
+  for face in skin.faces {
     triangle = mesh.triangle(mesh.faces[face])
     room = Bounds.around(triangle).grown(reach)
     (spine, width) = strip_around(triangle) else panic("a face's corners differ")
@@ -125,12 +122,12 @@ fn touches(triangle: Triangle, point: Point, reach: F64) -> Bool {
 
 // Returns the samples whose rays, which run along the x axis, cross the skin an odd number of
 // times.
-fn samples_inside(mesh: Mesh, skin: Skin, bounds: Bounds, tree: PointTree) -> Set<Size> {
-  scale = scale_of(bounds.half_size())
+fn samples_with_odd_crossings(mesh: Mesh, skin: Skin, tree: PointTree) -> Set<Size> {
+  scale = scale_of(skin.bounds.half_size())
   var inside = Set<Size>()
-  for face in skin {
+  for face in skin.faces {
     [a, b, c] = mesh.triangle(mesh.faces[face])
-    var shadow = Bounds.at(Point { ..a, x: bounds.low.x })
+    var shadow = Bounds.at(Point { ..a, x: skin.bounds.low.x })
     for corner in [a, b, c] { shadow.include(corner) }
 
     // No ray crosses a level face, but those from every flush pocket would run along it.

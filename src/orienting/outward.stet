@@ -54,19 +54,22 @@ fn first_face_flips(
 ) -> List<Bool> {
   surveys = pieces.all.map(piece => Survey(mesh, piece, pieces.is_opposed, patch_start))
   var turns = surveys.map(survey => survey.is_outvoted)
-  closed = List<Size>.filled_by(surveys.size, id => id).filter(id => pieces.all[id].kind is :closed)
-  if closed.is_empty() { return turns }
+  if not pieces.all.any(piece => piece.kind is :closed) { return turns }
 
   is_reversed =
     List.filled_by(mesh.faces.size, face => pieces.is_opposed[face] != turns[pieces.piece_of[face]])
-  all = closed.map(id => pieces.all[id].faces) + skins.find(mesh, edges, pieces, is_reversed)
+  all = skins.find(mesh, edges, pieces, is_reversed)
 
   // Only its winding tells a cavity from a solid inside another. So an enclosed piece keeps that,
   // unless the whole object is turned. A skin that's made of open pieces never is.
-  for at, outer in nesting.outermost(mesh, all, closed.size, reach) {
-    if closed.get(outer else at) is some(leader) and surveys[leader].is_inside_out {
-      turns[closed[at]] = not turns[closed[at]]
+  for inner, outer in nesting.outermost(mesh, all, reach) {
+    :closed_piece(piece) = all[inner].makeup else continue
+    is_turned = match all[outer].makeup {
+      :closed_piece(leader) => surveys[leader].is_inside_out
+      :open_pieces => false
     }
+
+    if is_turned { turns[piece] = not turns[piece] }
   }
 
   turns

@@ -1,20 +1,24 @@
-// Finds the closed surfaces that open pieces make together, as where other solids touch one all
-// round a loop, or have a wall in common with it.
+// Finds the skins, which are the surfaces that enclose something. A closed piece is one. Open
+// pieces can make one together, as where other solids touch it all round a loop, or share one of
+// its walls.
 //
 // Round an edge, each face looks at the next across one region of space. Following that from edge
 // to edge gathers the fronts and backs that bound each region.
 
 import graph { UnionFind }
 import math { tau }
+import ../space/geometry { Bounds }
 import ../space/segment { Segment }
 import ../topology/edges { Edges }
 import ../topology/facings { Facing }
-import ../topology/mesh { Mesh }
+import ../topology/mesh { Mesh, bounds_of }
 import ../topology/pieces { Pieces }
 import ../topology/sides { Side }
 
-// Faces of which each edge has an even number, so that they enclose something.
-pub type Skin = List<Size>
+// Each edge has an even number of a skin's faces.
+pub data Skin { faces: List<Size>, bounds: Bounds, makeup: Makeup }
+
+pub type Makeup = closed_piece(Size) | open_pieces
 
 // Each face is taken to lean back by this angle, so that two copies of a common wall face each
 // other at every edge, however they're rounded.
@@ -25,6 +29,29 @@ type AngledFace { angle: F64, ahead: Facing }
 
 // `is_reversed` says which faces wind against most of their piece's area.
 pub fn find(mesh: Mesh, edges: Edges, pieces: Pieces, is_reversed: [Bool]) -> List<Skin> {
+  var found = List<Skin>()
+  for id, piece in pieces.all {
+    if piece.kind is :closed { found.push(Skin(piece.faces, :closed_piece(id), mesh)) }
+  }
+
+  for faces in take assemble_open_pieces(mesh, edges, pieces, is_reversed) {
+    found.push(Skin(faces, :open_pieces, mesh))
+  }
+
+  found
+}
+
+fn Skin.new(take faces: List<Size>, makeup: Makeup, mesh: Mesh) -> Skin {
+  Skin { bounds: bounds_of(faces, mesh), faces, makeup }
+}
+
+// Returns the faces of each skin that open pieces make.
+fn assemble_open_pieces(
+  mesh: Mesh,
+  edges: Edges,
+  pieces: Pieces,
+  is_reversed: [Bool],
+) -> List<List<Size>> {
   joints = joints_of(edges, pieces)
   is_held = held_all_round(joints, pieces)
   var regions = UnionFind()
@@ -38,7 +65,7 @@ pub fn find(mesh: Mesh, edges: Edges, pieces: Pieces, is_reversed: [Bool]) -> Li
   }
 
   // A piece with the same region on both sides is part of no skin.
-  var skins = Map<Size, Skin>()
+  var skins = Map<Size, List<Size>>()
   for id, piece in pieces.all {
     front = regions.find(Facing.front(id).number())
     back = regions.find(Facing.back(id).number())
