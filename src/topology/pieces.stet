@@ -130,7 +130,8 @@ fn Spread.add_piece(edit self, first: Size, edges: Edges, contacts: Contacts) {
         }
       }
 
-      (neighbor, is_clash) = joined_across(face, corner, edges, contacts) else continue
+      if is_at_contact(face, corner, edges, contacts) { continue }
+      (neighbor, is_clash) = across(face, corner, edges) else continue
       is_opposed = @is_opposed[face] != is_clash
       if not @is_reached[neighbor] {
         @reach(neighbor, is_opposed)
@@ -178,22 +179,14 @@ pub fn across(face: Size, corner: Size, edges: Edges) -> (Size, Bool)? {
   (if one.face == face { other.face } else { one.face }, one.from == other.from)
 }
 
-// The same, but none at a contact.
-fn joined_across(face: Size, corner: Size, edges: Edges, contacts: Contacts) -> (Size, Bool)? {
+// Whether one of a face's sides is on a contact.
+fn is_at_contact(face: Size, corner: Size, edges: Edges, contacts: Contacts) -> Bool {
   proved require face < edges.faces.size and corner < 3
-  spec a = edges.faces[face][corner]
-  spec b = edges.faces[face][(corner + 1) % 3]
-  claim if joined_at(edges.faces, contacts, a, b) is some((one, other)) {
-    result is some((neighbor, is_clash))
-      and is_clash == do_clash(edges.faces, a, b)
-      and ((one == face and other == neighbor) or (one == neighbor and other == face))
-  } else {
-    result is none
-  }
+  claim result
+    == is_contact(contacts, edges.faces[face][corner], edges.faces[face][(corner + 1) % 3])
 
   proof join_the_corners(edges, face)
-  if contacts.has(edges.ends(edges.around(face)[corner])) { return none }
-  across(face, corner, edges)
+  contacts.has(edges.ends(edges.around(face)[corner]))
 }
 
 // A piece is open if it runs along some edge more often in one direction than in the other. So a
