@@ -100,7 +100,7 @@ pub fn repair(triangles: [Triangle], weld_distance: F64) -> Mended fails Invalid
   claim if succeeds { is_explained(result, triangles, weld_distance) }
 
   check_distance(weld_distance)
-  pipeline.repair(triangles, weld_distance, 0.0)
+  pipeline.repair(triangles, weld_distance, 0.0).mended
 }
 
 // Mends the triangles as `repair` does, and leaves out each group of faces whose area is less than
@@ -129,7 +129,7 @@ pub fn repair_without_scraps(triangles: [Triangle], weld_distance: F64, scrap_si
 
   check_distance(weld_distance)
   check_scrap_size(scrap_size)
-  pipeline.repair(triangles, weld_distance, scrap_size)
+  pipeline.repair(triangles, weld_distance, scrap_size).mended
 }
 
 // Mends the triangles as `repair` does, and fills each hole whose length around is at most
@@ -149,7 +149,8 @@ pub fn repair_and_fill(triangles: [Triangle], weld_distance: F64, hole_limit: F6
 
   check_distance(weld_distance)
   check_hole_limit(hole_limit)
-  pipeline.fill(repair(triangles, weld_distance), weld_distance, hole_limit)
+  outcome = pipeline.repair(triangles, weld_distance, 0.0)
+  pipeline.fill(outcome.mended, outcome.contacts, weld_distance, hole_limit)
 }
 
 // Drops scraps as `repair_without_scraps` does, and then fills holes as `repair_and_fill` does.
@@ -177,11 +178,9 @@ pub fn repair_and_fill_without_scraps(
 
   check_distance(weld_distance)
   check_hole_limit(hole_limit)
-  pipeline.fill(
-    repair_without_scraps(triangles, weld_distance, scrap_size),
-    weld_distance,
-    hole_limit,
-  )
+  check_scrap_size(scrap_size)
+  outcome = pipeline.repair(triangles, weld_distance, scrap_size)
+  pipeline.fill(outcome.mended, outcome.contacts, weld_distance, hole_limit)
 }
 
 fn check_distance(distance: F64) {

@@ -22,31 +22,39 @@ import ./topology/mesh { Mesh }
 import ./topology/pieces { Contacts, Pieces, span_borders }
 import ./welding/weld { Welding }
 
-pub fn repair(triangles: [Triangle], reach: F64, scrap_size: F64) -> Mended {
-  claim is_made_from(result, triangles, reach)
-  claim is_true_report(result.report, result.mesh.faces, result.flipped)
-  claim if scrap_size == 0.0 { is_explained(result, triangles, reach) }
-  claim if scrap_size > 0.0 { lacks_just_scraps(result, triangles, reach, scrap_size) }
+// Filling needs the contacts too, which are found before any face is flipped.
+pub data Outcome { mended: Mended, contacts: Contacts }
+
+pub fn repair(triangles: [Triangle], reach: F64, scrap_size: F64) -> Outcome {
+  claim is_made_from(result.mended, triangles, reach)
+  claim is_true_report(result.mended.report, result.mended.mesh.faces, result.mended.flipped)
+  claim if scrap_size == 0.0 { is_explained(result.mended, triangles, reach) }
+  claim if scrap_size > 0.0 {
+    lacks_just_scraps(result.mended, triangles, reach, scrap_size)
+  }
 
   welding = Welding(triangles, reach)
   account = junctions.close(welding, reach)
   rest = scraps.drop(account, welding, scrap_size)
   var mended = mesh.compact(welding.vertices, rest.faces)
   var edges = Edges(mended.faces, mended.vertices.size)
-  touching = contacts.find(mended, List.filled(rest.faces.size, false), edges, reach)
+  touching = contacts.find(mended, edges, reach)
   (flipped, report) = orient(edit mended, edit edges, touching, rest.faces.size, reach)
   proof defects.clean_means_watertight(report, mended.faces, touching)
-  Mended { mesh: mended, fates: rest.fates, sources: rest.sources, flipped, report }
+  Outcome {
+    mended: Mended { mesh: mended, fates: rest.fates, sources: rest.sources, flipped, report },
+    contacts: touching,
+  }
 }
 
-pub fn fill(mended: Mended, reach: F64, limit: F64) -> Filled {
+pub fn fill(mended: Mended, touching: Contacts, reach: F64, limit: F64) -> Filled {
   proved require mesh.are_distinct(mended.mesh.faces)
   proved require mended.sources.size == mended.mesh.faces.size
     and mended.flipped.size == mended.mesh.faces.size
   claim only_adds_to(result, mended)
   claim is_soundly_filled(result, limit)
 
-  surface = Surface(mended.mesh, mended.flipped, reach)
+  surface = Surface(mended.mesh, mended.flipped, touching, reach)
   filling = holes.fill(surface, tracing.regroup(mended.report.borders, surface), limit)
 
   // Outward sides are decided afresh, from the windings that the triangles came with.
@@ -56,12 +64,12 @@ pub fn fill(mended: Mended, reach: F64, limit: F64) -> Filled {
   filled.faces += filling.faces
   audit.check_distinct(filled.faces)
   var edges = Edges(filled.faces, filled.vertices.size)
-  audit.check_contacts(surface.contacts, edges)
-  (turned, found) = orient(edit filled, edit edges, surface.contacts, patch_start, reach)
+  audit.check_contacts(touching, edges)
+  (turned, found) = orient(edit filled, edit edges, touching, patch_start, reach)
   audit.check_sealed(edges, patch_start, filled.faces.size)
 
   report = defects.with_borders(found, filling.borders.map(left => defects.aligned(left, edges)))
-  proof defects.clean_means_watertight(report, filled.faces, surface.contacts)
+  proof defects.clean_means_watertight(report, filled.faces, touching)
   Filled {
     mesh: filled,
     fates: mended.fates,

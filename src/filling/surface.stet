@@ -1,6 +1,5 @@
 // A mended mesh, with what's needed to tell its holes from its other borders.
 
-import ../orienting/contacts
 import ../reporting/defects { Border }
 import ../space/geometry { Point }
 import ../topology/edges { Edges }
@@ -23,14 +22,18 @@ pub data Surface {
   reach: F64,
 }
 
-pub fn Surface.new(take mesh: Mesh, flipped: [Bool], reach: F64) -> Surface {
+pub fn Surface.new(
+  take mesh: Mesh,
+  flipped: [Bool],
+  take contacts: Contacts,
+  reach: F64,
+) -> Surface {
   proved require are_distinct(mesh.faces)
 
   edges = Edges(mesh.faces, mesh.vertices.size)
-  touching = contacts.find(mesh, flipped, edges, reach)
-  pieces = Pieces(edges, mesh.faces.size, touching)
+  pieces = Pieces(edges, mesh.faces.size, contacts)
   settled = settled_facings(mesh, flipped, edges, pieces)
-  Surface { mesh, edges, contacts: touching, pieces, settled, reach }
+  Surface { mesh, edges, contacts, pieces, settled, reach }
 }
 
 // Joins the fronts of the open pieces that touch along edges, if they all came in agreeing and

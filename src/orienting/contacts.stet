@@ -32,8 +32,8 @@ type ContactSearch {
   is_on_overshared: List<Bool>,
 }
 
-// `flipped` says which of the mesh's faces have been flipped since they came in.
-pub fn find(mesh: Mesh, flipped: [Bool], edges: Edges, reach: F64) -> Contacts {
+// The mesh's faces have to wind as they came in.
+pub fn find(mesh: Mesh, edges: Edges, reach: F64) -> Contacts {
   proved require edges.faces == mesh.faces
   claim span_borders(result, mesh.faces)
 
@@ -43,7 +43,7 @@ pub fn find(mesh: Mesh, flipped: [Bool], edges: Edges, reach: F64) -> Contacts {
     hinge = search.hinge(edge) else continue
     if not search.spans_borders(hinge) { continue }
     if search.has_lost_two_triangles(hinge) { outlined.push(hinge) }
-    if not hinge.agrees_after(flipped) { has_clash = true }
+    if not hinge.agrees() { has_clash = true }
   }
 
   var found = List<Hinge>()
@@ -52,7 +52,7 @@ pub fn find(mesh: Mesh, flipped: [Bool], edges: Edges, reach: F64) -> Contacts {
   }
 
   if has_clash {
-    found += search.explained_clashes(Pieces(edges, mesh.faces.size, Contacts()), flipped)
+    found += search.explained_clashes(Pieces(edges, mesh.faces.size, Contacts()))
   }
 
   prove search.all_span_borders(found)
@@ -68,9 +68,7 @@ fn ends_of(hinges: [Hinge]) -> Contacts {
   Set.of(hinges.map(hinge => hinge.one.ends()))
 }
 
-fn Hinge.agrees_after(self, flips: [Bool]) -> Bool {
-  (@one.from == @other.from) == (flips[@one.face] != flips[@other.face])
-}
+fn Hinge.agrees(self) -> Bool { @one.from != @other.from }
 
 fn ContactSearch.new(mesh: Mesh, edges: Edges, reach: F64) -> ContactSearch {
   claim every vertex, tips in result.tips { tips.is_empty() or is_on_border(edges.faces, vertex) }
@@ -127,13 +125,13 @@ fn ContactSearch.between_solids(self, hinges: [Hinge], pieces: Pieces) -> List<H
 
 // Returns the hinges that came in disagreeing, in each piece where they may all be contacts. A
 // piece that disagrees elsewhere too is just badly wound.
-fn ContactSearch.explained_clashes(self, pieces: Pieces, flipped: [Bool]) -> List<Hinge> {
+fn ContactSearch.explained_clashes(self, pieces: Pieces) -> List<Hinge> {
   claim @all_span_borders(result)
 
   var agreements = List.filled(pieces.all.size, 0), clashes = List<Hinge>()
   for edge in 0..@edges.count() {
     hinge = @hinge(edge) else continue
-    if hinge.agrees_after(flipped) {
+    if hinge.agrees() {
       agreements[pieces.piece_of[hinge.one.face]] += 1
     } else {
       clashes.push(hinge)
