@@ -132,6 +132,8 @@ fn Spread.add_piece(edit self, first: Size, edges: Edges, contacts: Contacts) {
 
       if is_at_contact(face, corner, edges, contacts) { continue }
       (neighbor, is_clash) = across(face, corner, edges) else continue
+      spec (a, b) = (edges.faces[face][corner], edges.faces[face][(corner + 1) % 3])
+      prove joined_at(edges.faces, contacts, a, b) == neighbors_at(edges.faces, a, b)
       is_opposed = @is_opposed[face] != is_clash
       if not @is_reached[neighbor] {
         @reach(neighbor, is_opposed)
