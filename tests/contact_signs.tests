@@ -3,7 +3,7 @@
 
 import math { pi }
 import mend { Mended, Point }
-import ./rules { faces_by_edge, pair, runs_along }
+import ./measures { faces_by_edge, pair, runs_along }
 
 type Edge = [Size; 2]
 

@@ -1,18 +1,16 @@
 // Solids that touch along an edge where holes have left just two faces, and sheets that look alike.
 
-import math { pi, tau }
 import mend { Triangle, point, repair, repair_and_fill }
 import random
-import ./rules { faces_by_edge, runs_along }
+import ./measures { faces_by_edge, pair, runs_along }
 import ./shapes {
-  cone, cube, cylinder, exported, flat, inverted, moved, scrambled, surface, tile, torus, volume,
+  any_length, band, block, cone, cylinder, exported, flat, inverted, moved, scrambled, surface,
+  tile, torus, volume,
 }
 
-const any_length = F64.infinity()
-
 // Two cubes that touch along the line where x and y are both 10.
-fn first_cube(rows: Int = 1) -> List<Triangle> { cube(flat(0.0, 0.0), 10.0, [rows; 6]) }
-fn second_cube(rows: Int = 1) -> List<Triangle> { cube(flat(10.0, 10.0), 10.0, [rows; 6]) }
+fn first_cube(rows: Int = 1) -> List<Triangle> { block(rows: rows) }
+fn second_cube(rows: Int = 1) -> List<Triangle> { block(10.0, 10.0, rows: rows) }
 
 // Removes the triangle in the plane x = 10 that runs along that line at a height of 4.5.
 fn notched(solid: [Triangle]) -> List<Triangle> {
@@ -64,11 +62,7 @@ test "a strip faces one way, whichever of its triangles are reversed" {
 }
 
 test "a Möbius strip that's one square wide is still one-sided" {
-  strip = surface(each(4, 7, 24), 1, (s, t) => {
-    radius = 5.0 + (t - 0.5) * (pi * s).cos()
-    point(radius * (tau * s).cos(), radius * (tau * s).sin(), (t - 0.5) * (pi * s).sin())
-  })
-
+  strip = band(1, columns: each(4, 7, 24), rows: 1)
   mended = repair(strip, 0.01)
   expect mended.report.one_sided_pieces is [piece] and piece.faces.size == strip.size
   expect not mended.flipped.has(true)

@@ -5,11 +5,9 @@ import mend { InvalidDistance, InvalidHoleLimit, Triangle, point, repair, repair
 import random
 import ./measures { area, normal }
 import ./shapes {
-  band, cube, exported, flat, inverted, jittered, moved, open_box, quad, scrambled, surface, tile,
-  volume, walls,
+  any_length, band, block, cube, exported, flat, inverted, jittered, moved, open_box, scrambled,
+  surface, tile, volume, walls,
 }
-
-const any_length = F64.infinity()
 
 fn box() -> List<Triangle> { open_box(flat(0.0, 0.0), 10.0) }
 
@@ -135,7 +133,7 @@ test "a lone triangle, a Möbius strip and a fin stay open" {
 
   limit = each(0.0, any_length)
   expect repair_and_fill(band(1), 0.01, limit).why_open == [:one_sided]
-  expect repair_and_fill(cube(flat(0.0, 0.0), 10.0) + [fin], 0.01, limit).why_open == [:not_a_loop]
+  expect repair_and_fill(block() + [fin], 0.01, limit).why_open == [:not_a_loop]
 }
 
 test "a dish is a flat sheet if it's within the distance of a plane, and otherwise a bowl" {
@@ -146,7 +144,7 @@ test "a dish is a flat sheet if it's within the distance of a plane, and otherwi
 }
 
 test "a hole in a plate as thin as that isn't its rim" {
-  plate = moved(cube(flat(0.0, 0.0), 10.0)[..11], p => point(p.x, p.y, p.z * 0.0019))
+  plate = moved(block()[..11], p => point(p.x, p.y, p.z * 0.0019))
   expect repair_and_fill(plate, 0.01, any_length).report.is_clean()
 }
 

@@ -3,10 +3,8 @@
 import mend { Filled, Mended, Source, Triangle, repair, repair_and_fill }
 import random
 import ./contact_signs { possible_contacts }
-import ./measures { area }
-import ./rules {
-  expect_oriented, expect_reported, expect_tidy, faces_by_edge, grid_soup, pair, runs_along,
-}
+import ./measures { area, faces_by_edge, pair, runs_along }
+import ./rules { expect_oriented, expect_reported, expect_tidy, grid_soup }
 import ./shapes { band, cone, cracked, cube, flat, jittered, scrambled }
 
 test "filling keeps its rules for triangles on a small grid" (seed: u32) {

@@ -2,11 +2,9 @@
 
 import mend { Point, Triangle, point, repair }
 import random { Rng }
-import ./shapes { cube, exported, flat, inverted, moved, volume }
+import ./shapes { block, cube, exported, flat, inverted, moved, volume }
 
-fn pocketed(x: F64) -> List<Triangle> {
-  cube(flat(0.0, 0.0), 10.0) + inverted(cube(point(x, 6.0, 2.0), 2.0))
-}
+fn pocketed(x: F64) -> List<Triangle> { block() + inverted(cube(point(x, 6.0, 2.0), 2.0)) }
 
 fn half_turned(soup: [Triangle]) -> List<Triangle> {
   moved(soup, p => point(10.0 - p.x, 10.0 - p.y, p.z))
@@ -64,7 +62,7 @@ test "so is a piece that touches all six walls, and one inside it follows the ou
     diamond += [[from, to, point(4.0, 5.0, 10.0)], [to, from, point(4.0, 5.0, 0.0)]]
   }
 
-  outer = cube(flat(0.0, 0.0), 10.0)
+  outer = block()
   expect_cavity(outer, diamond, true, edit rng)
   rattle = cube(point(4.0, 4.0, 4.0), 1.0) + inverted(diamond) + outer
   expect repair(each(rattle, inverted(rattle)), 0.01).mesh.triangles() == rattle

@@ -4,7 +4,7 @@ import mend { Triangle, point, repair }
 import random { Rng }
 import ./measures { smallest_gap, vertices_of }
 import ./shapes {
-  circle, cone, cracked, cube, cylinder, exported, flat, jittered, moved, scrambled, surface,
+  block, circle, cone, cracked, cylinder, exported, flat, jittered, moved, scrambled, surface,
 }
 
 fn large_cone() -> List<Triangle> { moved(cone(200), p => p * 10.0) }
@@ -24,7 +24,7 @@ test "the whole cone comes back as it was" {
 
 test "a fin is joined to the edge of a cube" {
   fin = [point(10.001, 10.0, 2.0), point(10.001, 10.0, 8.0), point(20.0, 20.0, 5.0)]
-  mended = repair(cube(flat(0.0, 0.0), 10.0) + [fin], 0.01)
+  mended = repair(block() + [fin], 0.01)
   expect mended.fates[..12].count(fate => fate is :split(_)) == 2 and mended.fates[12] is :kept(_)
   expect (mended.mesh.vertices.size, mended.mesh.faces.size) == (11, 17)
   expect mended.report.borders.size == 1

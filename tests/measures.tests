@@ -1,6 +1,6 @@
 // Plain geometry for the tests to judge a mesh by. It shares no code with mend.
 
-import mend { Point, Triangle }
+import mend { Face, Point, Triangle }
 
 // Where the point of the segment ab that's nearest to p is, from 0 at a to 1 at b.
 pub fn fraction_along(p: Point, a: Point, b: Point) -> F64 {
@@ -60,4 +60,20 @@ pub fn smallest_gap(vertices: [Point]) -> F64 {
   }
 
   gap
+}
+
+pub fn pair(a: Size, b: Size) -> [Size; 2] { [min(a, b), max(a, b)] }
+
+pub fn faces_by_edge(faces: [Face]) -> Map<[Size; 2], List<Size>> {
+  var found = Map<[Size; 2], List<Size>>()
+  for id, [a, b, c] in faces {
+    for edge in [pair(a, b), pair(b, c), pair(c, a)] { found.get_or_insert(edge, []).push(id) }
+  }
+
+  found
+}
+
+pub fn runs_along(face: Face, edge: [Size; 2]) -> Bool {
+  [a, b, c] = face
+  edge == [a, b] or edge == [b, c] or edge == [c, a]
 }

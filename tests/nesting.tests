@@ -1,7 +1,6 @@
-import math { tau }
 import mend { Triangle, point, repair }
 import random
-import ./shapes { cube, inverted, moved, surface, volume }
+import ./shapes { block, cube, inverted, moved, torus, volume }
 
 fn centered_cube(size: F64, rows: Int = 1) -> List<Triangle> {
   cube(point(size, size, size) / -2.0, size, [rows; 6])
@@ -35,7 +34,7 @@ test "a solid in a cavity follows the outermost piece, in any order" (seed: u8) 
 }
 
 test "a piece inside two that overlap follows the larger" {
-  (large, other) = (cube(point(0.0, 0.0, 0.0), 10.0), cube(point(5.0, 5.0, 5.0), 8.0))
+  (large, other) = (block(), cube(point(5.0, 5.0, 5.0), 8.0))
   small = inverted(cube(point(6.0, 6.0, 6.0), 2.0))
   (soup, turned, expected) = each(
     (large + inverted(other) + small, [false, true, false], 1504.0),
@@ -79,11 +78,7 @@ test "a piece is only a cavity if all of it is inside, whichever face comes firs
 }
 
 test "a bar across a ring isn't a cavity, though all its corners are inside" {
-  ring = surface(16, 8, (s, t) => {
-    radius = 5.0 + (tau * t).cos()
-    point(radius * (tau * s).cos(), radius * (tau * s).sin(), (tau * t).sin())
-  })
-
+  ring = torus(5.0, columns: 16, rows: 8)
   bar = moved(centered_cube(0.5), p => point(20.0 * p.x, p.y, p.z))
   expect repair(ring + inverted(bar), 1e-9).flipped[ring.size..] == [true; 12]
 }
@@ -94,12 +89,10 @@ test "a cavity may touch the outside at a vertex" {
   expect repair(each(hollow, inverted(hollow)), 0.0).mesh.triangles() == hollow
 }
 
-fn block(x: F64, y: F64, z: F64) -> List<Triangle> { cube(point(x, y, z), 10.0) }
-
 // A block, and four that each touch one of its top edges.
 fn crowned_block() -> List<Triangle> {
   [(-10.0, 0.0), (10.0, 0.0), (0.0, 10.0), (0.0, -10.0)].flat_map(((x, y)) => block(x, y, 10.0))
-    + block(0.0, 0.0, 0.0)
+    + block()
 }
 
 test "a cavity is kept though other solids touch its skin all round" {
@@ -114,6 +107,6 @@ test "an inward solid beside that skin is turned outward" {
 }
 
 test "a cavity is kept though its skin has a wall in common with another" {
-  soup = block(0.0, 0.0, 0.0) + inverted(cube(point(3.0, 3.0, 3.0), 4.0)) + block(0.0, 0.0, 10.0)
+  soup = block() + inverted(cube(point(3.0, 3.0, 3.0), 4.0)) + block(0.0, 0.0, 10.0)
   expect not repair(soup, 0.01).flipped.has(true)
 }

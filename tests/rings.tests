@@ -4,8 +4,8 @@ import mend { Point, Triangle, WhyOpen, point, repair_and_fill }
 import random
 import ./measures { area, surface_gap }
 import ./shapes {
-  cube, exported, flat, grid, inverted, jittered, moved, open_box, quad, scrambled, tile, volume,
-  walls,
+  any_length, block, cube, exported, flat, grid, inverted, jittered, moved, open_box, quad,
+  scrambled, tile, volume, walls,
 }
 
 fn square(low: F64, high: F64) -> List<Point> {
@@ -31,7 +31,7 @@ fn raised(triangles: [Triangle], height: F64 = 10.0) -> List<Triangle> {
 
 // Returns the number of patches, and the reasons in their own order.
 fn outcome(soup: [Triangle]) -> (Int, List<WhyOpen>) {
-  filled = repair_and_fill(soup, 0.01, F64.infinity())
+  filled = repair_and_fill(soup, 0.01, any_length)
   (filled.patches.size, filled.why_open.sorted_by(reason => Int(reason)))
 }
 
@@ -63,7 +63,7 @@ test "nor if its end is as uneven as the distance allows" (seed: u32) {
 
 test "nor at any size" {
   scale = each(1e-300, 1e-150, 1e150, 1e300)
-  expect repair_and_fill(moved(pipe(), p => p * scale), 0.0, F64.infinity()).why_open
+  expect repair_and_fill(moved(pipe(), p => p * scale), 0.0, any_length).why_open
     == [:ring_gap, :ring_gap]
 }
 
@@ -104,7 +104,7 @@ test "whatever is missing from a pipe's end, nothing covers its bore or lies on 
   share = rng.float()
   end = raised(washer(0.0, 4.0) + washer(4.0, 7.0) + washer(7.0, 10.0))
     .filter(_ => rng.chance(share))
-  filled = repair_and_fill(scrambled(pipe() + end, edit rng), 0.01, F64.infinity())
+  filled = repair_and_fill(scrambled(pipe() + end, edit rng), 0.01, any_length)
   top = filled.mesh.triangles().filter(face => face.all(corner => corner.z == 10.0))
   expect top.all(face => surface_gap(point(15.0, 15.0, 10.0), face) >= 5.0)
   for [a, b, c] in top {
@@ -122,7 +122,7 @@ test "whatever is missing from a flat sheet, no part of it is doubled" {
   var rng = random.new(each(0..300))
   share = rng.float()
   sheet = grid(flat(0.0, 0.0), flat(6.0, 0.0), flat(0.0, 6.0), 6).filter(_ => rng.chance(share))
-  filled = repair_and_fill(scrambled(exported(sheet, edit rng), edit rng), 0.01, F64.infinity())
+  filled = repair_and_fill(scrambled(exported(sheet, edit rng), edit rng), 0.01, any_length)
   faces = filled.mesh.triangles()
   for [a, b, c] in faces {
     expect faces.count(face => surface_gap((a + b + c) / 3.0, face) < 1e-4) == 1
@@ -140,7 +140,7 @@ test "a hole under a box with no bottom is filled, and so is the box" {
       p => point(0.5 + 9.0 * p.x, 1.5 + 7.0 * p.y, 12.0 - 2.0 * p.z),
     )
   )
-  filled = repair_and_fill(open_box(flat(0.0, 0.0), 10.0) + raised(top) + lid, 0.01, F64.infinity())
+  filled = repair_and_fill(open_box(flat(0.0, 0.0), 10.0) + raised(top) + lid, 0.01, any_length)
   expect filled.patches.map(patch => patch.faces) == [[28, 29], [30, 31]]
   expect volume(filled.mesh.triangles()) == 1126.0 and filled.report.is_clean()
 }
@@ -179,12 +179,12 @@ test "one that only comes up to a border isn't, however sharp the corners" (seed
   soup = moved(washer(0.0, 4.0) + washer(8.0, 12.0), p => flat(p.x + slant * p.y, p.y))
   rough = exported(jittered(soup, 0.005, edit rng), edit rng)
   expect outcome(each(soup, rough)) == (1, [:flat_rim, :flat_rim, :ring_gap])
-  expect repair_and_fill(soup, 0.0, F64.infinity()).why_open.has(:ring_gap)
+  expect repair_and_fill(soup, 0.0, any_length).why_open.has(:ring_gap)
 }
 
 test "a bore is capped if another solid's edge runs along the outer border" {
   narrow = moved(pipe(10.0, 14.0), p => p - flat(10.0, 10.0))
-  filled = repair_and_fill(narrow + cube(point(10.0, 0.0, 10.0), 10.0), 0.01, F64.infinity())
+  filled = repair_and_fill(narrow + block(10.0, 0.0, 10.0), 0.01, any_length)
   expect filled.patches is [patch]
     and patch.faces.size == 2
     and patch.vertices.all(

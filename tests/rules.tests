@@ -1,10 +1,10 @@
 // Checks the rules in NOTES.md on random soups, in slow, plain ways that share no code with mend.
 
-import mend { Face, Mended, Point, Triangle, point, repair }
+import mend { Mended, Point, Triangle, point, repair }
 import random { Rng }
 import ./contact_signs { possible_contacts }
 import ./fates { expect_true_fates }
-import ./measures { outline_gap }
+import ./measures { faces_by_edge, outline_gap, pair, runs_along }
 import ./shapes {
   band, cone, cracked, cube, exported, flat, inverted, jittered, scrambled, unit_cube,
 }
@@ -120,22 +120,6 @@ pub fn expect_tidy(mended: Mended) {
   expect faces.all(face => Set.of(face).size == 3)
   expect Set.of(faces.map(face => face.sorted())).size == faces.size
   for vertex in 0..mended.mesh.vertices.size { expect faces.any(face => face.has(vertex)) }
-}
-
-pub fn pair(a: Size, b: Size) -> [Size; 2] { [min(a, b), max(a, b)] }
-
-pub fn faces_by_edge(faces: [Face]) -> Map<[Size; 2], List<Size>> {
-  var found = Map<[Size; 2], List<Size>>()
-  for id, [a, b, c] in faces {
-    for edge in [pair(a, b), pair(b, c), pair(c, a)] { found.get_or_insert(edge, []).push(id) }
-  }
-
-  found
-}
-
-pub fn runs_along(face: Face, edge: [Size; 2]) -> Bool {
-  [a, b, c] = face
-  edge == [a, b] or edge == [b, c] or edge == [c, a]
 }
 
 // Paints each face's front and back, and lets the paint run over the edges that have two faces. A

@@ -5,12 +5,9 @@ import mend {
   repair_and_fill, repair_and_fill_without_scraps, repair_without_scraps,
 }
 import random
-import ./shapes { cube, flat, inverted, open_box, sphere, volume }
+import ./shapes { any_length, block, cube, flat, inverted, open_box, sphere, volume }
 
-const any_length = F64.infinity()
 const scrap = Fate.dropped(:scrap)
-
-fn block() -> List<Triangle> { cube(flat(0.0, 0.0), 10.0) }
 
 // One triangle with an area of 0.5, beside the block.
 fn crumb() -> List<Triangle> { [[flat(20.0, 0.0), flat(21.0, 0.0), flat(20.0, 1.0)]] }

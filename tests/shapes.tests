@@ -4,6 +4,9 @@ import math { pi, tau }
 import mend { Point, Triangle, point }
 import random { Rng }
 
+// A hole limit that every hole is within.
+pub const any_length = F64.infinity()
+
 pub fn flat(x: F64, y: F64) -> Point { point(x, y, 0.0) }
 
 pub fn quad(a: Point, b: Point, c: Point, d: Point) -> List<Triangle> { [[a, b, c], [a, c, d]] }
@@ -28,6 +31,11 @@ pub fn cube(low: Point, size: F64, rows: [Int; 6] = [1; 6]) -> List<Triangle> {
 }
 
 pub fn unit_cube() -> List<Triangle> { cube(flat(0.0, 0.0), 1.0) }
+
+// A cube of side 10.
+pub fn block(x: F64 = 0.0, y: F64 = 0.0, z: F64 = 0.0, rows: Int = 1) -> List<Triangle> {
+  cube(point(x, y, z), 10.0, [rows; 6])
+}
 
 // A box that faces outward. Each side is a grid of up to `most` rows and `most` columns.
 pub fn patchwork(low: Point, size: Point, most: Int, edit rng: Rng) -> List<Triangle> {
@@ -63,19 +71,19 @@ pub fn surface(columns: Int, rows: Int, at: fn(F64, F64) -> Point) -> List<Trian
 }
 
 // A ring-shaped strip, which is one-sided if it has an odd number of half twists.
-pub fn band(half_twists: Int) -> List<Triangle> {
-  surface(24, 2, (s, t) => {
+pub fn band(half_twists: Int, columns: Int = 24, rows: Int = 2) -> List<Triangle> {
+  surface(columns, rows, (s, t) => {
     (angle, tilt) = (tau * s, pi * F64(half_twists) * s)
     radius = 5.0 + (t - 0.5) * tilt.cos()
     point(radius * angle.cos(), radius * angle.sin(), (t - 0.5) * tilt.sin())
   })
 }
 
-// A torus with radii 3 and 1, which faces outward.
-pub fn torus() -> List<Triangle> {
-  surface(20, 10, (s, t) => {
+// A torus that faces outward. Its tube has a radius of 1.
+pub fn torus(ring_radius: F64 = 3.0, columns: Int = 20, rows: Int = 10) -> List<Triangle> {
+  surface(columns, rows, (s, t) => {
     (around, tilt) = (tau * (s - s.floor()), tau * (t - t.floor()))
-    radius = 3.0 + tilt.cos()
+    radius = ring_radius + tilt.cos()
     point(radius * around.cos(), radius * around.sin(), tilt.sin())
   })
 }
@@ -165,13 +173,10 @@ pub fn cracked(
 ) -> List<Triangle> {
   for id in 0..triangles.size {
     if rng.chance(0.5) { continue }
-    first = rng.below(3)
-    (a, b, c) =
-      (triangles[id][first], triangles[id][(first + 1) % 3], triangles[id][(first + 2) % 3])
-    stop = a.mix(b, F64(1 + rng.below(3)) / 4.0)
-    triangles[id] = [a, stop, c]
-    triangles.push([stop, b, c])
-    if plug_share > 0.0 and rng.chance(plug_share) { triangles.push([a, b, stop]) }
+    side = rng.below(3)
+    fraction = F64(1 + rng.below(3)) / 4.0
+    is_plugged = plug_share > 0.0 and rng.chance(plug_share)
+    cut_in_two(edit triangles, id, side, fraction, is_plugged)
   }
 
   triangles
@@ -181,13 +186,19 @@ pub fn cracked(
 pub fn plugged(take triangles: List<Triangle>, edit rng: Rng) -> List<Triangle> {
   for id in 0..triangles.size {
     if rng.chance(0.5) { continue }
-    [a, b, c] = triangles[id]
-    stop = a.mix(b, 0.2 + 0.6 * rng.float())
-    triangles[id] = [a, stop, c]
-    triangles += [[stop, b, c], [a, b, stop]]
+    cut_in_two(edit triangles, id, side: 0, fraction: 0.2 + 0.6 * rng.float(), is_plugged: true)
   }
 
   triangles
+}
+
+// Cuts a triangle from partway along one side to the opposite corner.
+fn cut_in_two(edit triangles: List<Triangle>, id: Int, side: Int, fraction: F64, is_plugged: Bool) {
+  (a, b, c) = (triangles[id][side], triangles[id][(side + 1) % 3], triangles[id][(side + 2) % 3])
+  stop = a.mix(b, fraction)
+  triangles[id] = [a, stop, c]
+  triangles.push([stop, b, c])
+  if is_plugged { triangles.push([a, b, stop]) }
 }
 
 pub fn inverted(triangles: [Triangle]) -> List<Triangle> { triangles.map(([a, b, c]) => [a, c, b]) }

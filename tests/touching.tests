@@ -5,7 +5,7 @@ import mend { Point, Triangle, point, repair }
 import random { Rng }
 import ./measures { normal, smallest_gap, vertices_of }
 import ./shapes {
-  circle, cone, cracked, cube, exported, flat, inverted, jittered, moved, patchwork, quad,
+  block, circle, cone, cracked, cube, exported, flat, inverted, jittered, moved, patchwork, quad,
   scrambled, volume,
 }
 
@@ -31,7 +31,7 @@ fn cut_at(solid: [Triangle], middle: Point) -> List<Triangle> {
 
 test "two cubes that are cracked at the same place on their common edge both face outward" {
   (middle, is_reversed) = (point(10.001, 10.0, 5.0), each(false, true))
-  (a, b) = (cut_at(cube(flat(0.0, 0.0), 10.0), middle), cut_at(cube(bottom, 10.0), middle))
+  (a, b) = (cut_at(block(), middle), cut_at(cube(bottom, 10.0), middle))
   mended = repair(a + if is_reversed { inverted(b) } else { b }, 0.01)
   expect mended.fates.count(fate => fate is :kept(_)) == 24
   expect mended.fates.count(fate => fate is :split(_)) == 2
@@ -81,13 +81,14 @@ fn expect_mended(solids: [Solid], reach: F64, edit rng: Rng) {
   expect_each_whole(solids, order.map(id => soup[id]), order, reach)
 }
 
-fn block(x: F64, y: F64, edit rng: Rng) -> Solid {
+fn patchwork_block(x: F64, y: F64, edit rng: Rng) -> Solid {
   patchwork(flat(x, y), point(10.0, 10.0, 10.0), 3, edit rng)
 }
 
 test "two cubes whose sides are separate grids keep their volume" (seed: u32) {
   var rng = random.new(seed)
-  soup = exported(block(0.0, 0.0, edit rng) + block(10.0, 10.0, edit rng), edit rng)
+  soup =
+    exported(patchwork_block(0.0, 0.0, edit rng) + patchwork_block(10.0, 10.0, edit rng), edit rng)
   mended = repair(each(soup, scrambled(soup, edit rng)), 0.01)
   expect mended.report.borders.is_empty() and mended.report.one_sided_pieces.is_empty()
   expect (volume(mended.mesh.triangles()) - 2000.0).abs() < 1.0
@@ -99,7 +100,7 @@ test "any number of solids round an edge are each closed, and face outward" (see
   wedges = List.filled_by(count, at => {
     (from, to) = (F64(at), F64(at) + 0.1 + 0.7 * rng.float())
     (u, v) = (heading(from / F64(count)), heading(to / F64(count)))
-    moved(block(0.0, 0.0, edit rng), p => u * p.x + v * p.y + point(0.0, 0.0, p.z))
+    moved(patchwork_block(0.0, 0.0, edit rng), p => u * p.x + v * p.y + point(0.0, 0.0, p.z))
   })
 
   expect_mended(wedges, 0.01, edit rng)
@@ -111,7 +112,7 @@ test "solids that touch along part of an edge, or in a loop, are each whole" (se
   var rng = random.new(seed)
   (low, height) = (2.5 * F64(rng.below(5) - 1), 2.5 * F64(2 + rng.below(4)))
   shifted = patchwork(point(10.0, 10.0, low), point(10.0, 10.0, height), 4, edit rng)
-  others = [(0.0, 0.0), (20.0, 0.0), (10.0, -10.0)].map(((x, y)) => block(x, y, edit rng))
+  others = [(0.0, 0.0), (20.0, 0.0), (10.0, -10.0)].map(((x, y)) => patchwork_block(x, y, edit rng))
   expect_mended(others + [shifted], 0.01, edit rng)
 }
 
@@ -174,7 +175,7 @@ test "solids that touch all round a ring are each whole, though their cracks hav
 
 test "solids with a wall in common aren't turned inward" (seed: u32) {
   var rng = random.new(seed)
-  model = block(0.0, 0.0, edit rng) + block(10.0, 0.0, edit rng)
+  model = patchwork_block(0.0, 0.0, edit rng) + patchwork_block(10.0, 0.0, edit rng)
   mended = repair(exported(model, edit rng), 0.01)
   for face, source in mended.sources {
     expect not mended.flipped[face] or model[source].all(corner => corner.x == 10.0)
@@ -214,6 +215,5 @@ test "a sharp rim is unchanged, though its two sides are within the distance" (s
 test "sound solids stay apart if one only comes near the other's edge" {
   middle = point(10.001, 10.001, 5.0)
   other = inverted(cut_at(inverted(cut_at(cube(bottom, 10.0), middle)), middle))
-  expect repair(cube(flat(0.0, 0.0), 10.0) + other, 0.01).mesh.triangles()
-    == cube(flat(0.0, 0.0), 10.0) + other
+  expect repair(block() + other, 0.01).mesh.triangles() == block() + other
 }

@@ -4,10 +4,8 @@ import mend { Triangle, point, repair_and_fill }
 import random { Rng }
 import ./measures { area }
 import ./shapes {
-  cone, cube, cylinder, exported, flat, grid, moved, open_box, scrambled, torus, volume,
+  any_length, cone, cube, cylinder, exported, flat, grid, moved, open_box, scrambled, torus, volume,
 }
-
-const any_length = F64.infinity()
 
 fn share_an_edge(one: Triangle, other: Triangle) -> Bool {
   one.count(corner => other.has(corner)) == 2
