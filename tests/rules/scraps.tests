@@ -5,12 +5,12 @@ import mend {
   repair_without_scraps,
 }
 import random
+import ../helpers/measures { area }
+import ../helpers/shapes { band, cone, cracked, jittered, scrambled, unit_cube }
 import ./contact_signs { possible_contacts }
 import ./fates { as_they_came, expect_true_fates }
-import ./filling_rules { expect_sound }
-import ./measures { area }
-import ./rules { expect_accounted, expect_oriented, expect_reported, expect_tidy, grid_soup }
-import ./shapes { band, cone, cracked, jittered, scrambled, unit_cube }
+import ./filling { expect_sound }
+import ./mending { expect_accounted, expect_oriented, expect_reported, expect_tidy, grid_soup }
 
 test "just the scraps go, of triangles on a small grid" (seed: u32) {
   var rng = random.new(seed)

@@ -1,10 +1,10 @@
-// Solids that touch along an edge.
+// Cracks on an edge where solids touch, and the thin necks and sharp rims that look like them.
 
 import math { tau }
 import mend { Point, Triangle, point, repair }
 import random { Rng }
-import ./measures { normal, smallest_gap, vertices_of }
-import ./shapes {
+import ../helpers/measures { normal, smallest_gap, vertices_of }
+import ../helpers/shapes {
   block, circle, cone, cracked, cube, exported, flat, inverted, jittered, moved, patchwork, quad,
   scrambled, volume,
 }

@@ -2,7 +2,7 @@
 
 import mend { Point, Triangle, point, repair }
 import random { Rng }
-import ./shapes { block, cube, exported, flat, inverted, moved, volume }
+import ../helpers/shapes { block, cube, exported, flat, inverted, moved, volume }
 
 fn pocketed(x: F64) -> List<Triangle> { block() + inverted(cube(point(x, 6.0, 2.0), 2.0)) }
 

@@ -3,7 +3,7 @@
 
 import math { pi }
 import mend { Mended, Point }
-import ./measures { faces_by_edge, pair, runs_along }
+import ../helpers/measures { faces_by_edge, pair, runs_along }
 
 type Edge = [Size; 2]
 

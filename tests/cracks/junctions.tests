@@ -1,7 +1,11 @@
+// Closing cracks at T-junctions.
+
 import math { tau }
 import mend { Point, Triangle, point, repair }
 import random
-import ./shapes { bent, cracked, cube, flat, jittered, moved, scrambled, tile, unit_cube, volume }
+import ../helpers/shapes {
+  bent, cracked, cube, flat, jittered, moved, scrambled, tile, unit_cube, volume,
+}
 
 // One triangle above the x axis, and two below it that meet `gap` under the middle of its base.
 fn tee(gap: F64) -> List<Triangle> {

@@ -1,6 +1,8 @@
+// Cavities, and the solids that only look like them.
+
 import mend { Triangle, point, repair }
 import random
-import ./shapes { block, cube, inverted, moved, torus, volume }
+import ../helpers/shapes { block, cube, inverted, moved, torus, volume }
 
 fn centered_cube(size: F64, rows: Int = 1) -> List<Triangle> {
   cube(point(size, size, size) / -2.0, size, [rows; 6])

@@ -2,8 +2,8 @@
 
 import mend { Triangle, point, repair, repair_and_fill }
 import random
-import ./measures { faces_by_edge, pair, runs_along }
-import ./shapes {
+import ../helpers/measures { faces_by_edge, pair, runs_along }
+import ../helpers/shapes {
   any_length, band, block, cone, cylinder, exported, flat, inverted, moved, scrambled, surface,
   tile, torus, volume,
 }

@@ -1,5 +1,7 @@
+// Listing the defects that remain.
+
 import mend { Border, OversharedEdge, point, repair }
-import ./shapes { flat, tile, unit_cube }
+import ../helpers/shapes { flat, tile, unit_cube }
 
 test "a closed model has nothing to report" { expect repair(unit_cube(), 0.0).report.is_clean() }
 

@@ -1,7 +1,11 @@
+// Choosing a piece's outward side.
+
 import mend { point, repair }
 import random
-import ./measures { normal }
-import ./shapes { band, cracked, cube, flat, inverted, moved, scrambled, tile, unit_cube, volume }
+import ../helpers/measures { normal }
+import ../helpers/shapes {
+  band, cracked, cube, flat, inverted, moved, scrambled, tile, unit_cube, volume,
+}
 
 test "a closed piece faces outward however it came in" (seed: u32) {
   var rng = random.new(seed)

@@ -2,8 +2,8 @@
 
 import mend { Triangle, point, repair_and_fill }
 import random { Rng }
-import ./measures { area }
-import ./shapes {
+import ../helpers/measures { area }
+import ../helpers/shapes {
   any_length, cone, cube, cylinder, exported, flat, grid, moved, open_box, scrambled, torus, volume,
 }
 

@@ -1,7 +1,9 @@
+// Cracks and slivers among faces that are thinner than the welding distance.
+
 import mend { Point, Triangle, point, repair }
 import random
-import ./measures { outline_gap, smallest_gap, vertices_of }
-import ./shapes {
+import ../helpers/measures { outline_gap, smallest_gap, vertices_of }
+import ../helpers/shapes {
   cone, cracked, cylinder, disc, flat, jittered, moved, pinwheeled, plugged, scrambled, unit_cube,
   volume,
 }

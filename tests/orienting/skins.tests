@@ -2,7 +2,7 @@
 
 import mend { Point, Triangle, point, repair }
 import random { Rng }
-import ./shapes { cube, exported, inverted, patchwork, quad }
+import ../helpers/shapes { cube, exported, inverted, patchwork, quad }
 
 const axes = [point(1.0, 0.0, 0.0), point(0.0, 1.0, 0.0), point(0.0, 0.0, 1.0)]
 

@@ -1,8 +1,8 @@
 // Checks that each triangle's fate is true of it, by welding the soup again in a slow, plain way.
 
 import mend { Mended, Point, Triangle }
-import ./measures { fraction_along, outline_gap, segment_gap, surface_gap }
-import ./shapes { moved }
+import ../helpers/measures { fraction_along, outline_gap, segment_gap, surface_gap }
+import ../helpers/shapes { moved }
 
 // Every corner has to be finite, and of a modest size. `scraps` has the faces that were dropped.
 pub fn expect_true_fates(

@@ -2,8 +2,8 @@
 
 import mend { Point, Triangle, WhyOpen, point, repair_and_fill }
 import random
-import ./measures { area, surface_gap }
-import ./shapes {
+import ../helpers/measures { area, surface_gap }
+import ../helpers/shapes {
   any_length, block, cube, exported, flat, grid, inverted, jittered, moved, open_box, quad,
   scrambled, tile, volume, walls,
 }

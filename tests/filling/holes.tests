@@ -3,8 +3,8 @@
 import math { tau }
 import mend { InvalidDistance, InvalidHoleLimit, Triangle, point, repair, repair_and_fill }
 import random
-import ./measures { area, normal }
-import ./shapes {
+import ../helpers/measures { area, normal }
+import ../helpers/shapes {
   any_length, band, block, cube, exported, flat, inverted, jittered, moved, open_box, scrambled,
   surface, tile, volume, walls,
 }

@@ -2,10 +2,10 @@
 
 import mend { Filled, Mended, Source, Triangle, repair, repair_and_fill }
 import random
+import ../helpers/measures { area, faces_by_edge, pair, runs_along }
+import ../helpers/shapes { band, cone, cracked, cube, flat, jittered, scrambled }
 import ./contact_signs { possible_contacts }
-import ./measures { area, faces_by_edge, pair, runs_along }
-import ./rules { expect_oriented, expect_reported, expect_tidy, grid_soup }
-import ./shapes { band, cone, cracked, cube, flat, jittered, scrambled }
+import ./mending { expect_oriented, expect_reported, expect_tidy, grid_soup }
 
 test "filling keeps its rules for triangles on a small grid" (seed: u32) {
   var rng = random.new(seed)

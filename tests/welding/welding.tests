@@ -1,6 +1,8 @@
+// Merging nearby corners.
+
 import mend { InvalidDistance, point, repair }
 import random
-import ./shapes { flat, jittered, tile, unit_cube }
+import ../helpers/shapes { flat, jittered, tile, unit_cube }
 
 test "no triangles make an empty mesh" {
   mended = repair([], 0.1)

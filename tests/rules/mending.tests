@@ -2,12 +2,12 @@
 
 import mend { Mended, Point, Triangle, point, repair }
 import random { Rng }
-import ./contact_signs { possible_contacts }
-import ./fates { expect_true_fates }
-import ./measures { faces_by_edge, outline_gap, pair, runs_along }
-import ./shapes {
+import ../helpers/measures { faces_by_edge, outline_gap, pair, runs_along }
+import ../helpers/shapes {
   band, cone, cracked, cube, exported, flat, inverted, jittered, scrambled, unit_cube,
 }
+import ./contact_signs { possible_contacts }
+import ./fates { expect_true_fates }
 
 // On so small a grid, most soups have duplicates, T-junctions and overshared edges.
 pub fn grid_soup(edit rng: Rng) -> List<Triangle> {

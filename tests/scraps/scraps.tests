@@ -5,7 +5,7 @@ import mend {
   repair_and_fill, repair_and_fill_without_scraps, repair_without_scraps,
 }
 import random
-import ./shapes { any_length, block, cube, flat, inverted, open_box, sphere, volume }
+import ../helpers/shapes { any_length, block, cube, flat, inverted, open_box, sphere, volume }
 
 const scrap = Fate.dropped(:scrap)
 

@@ -2,8 +2,8 @@
 
 import mend { Triangle, point, repair }
 import random { Rng }
-import ./measures { smallest_gap, vertices_of }
-import ./shapes {
+import ../helpers/measures { smallest_gap, vertices_of }
+import ../helpers/shapes {
   block, circle, cone, cracked, cylinder, exported, flat, jittered, moved, scrambled, surface,
 }
 
