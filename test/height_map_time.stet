@@ -1,6 +1,7 @@
 // Checks that a height map is no slower for having a huge mark where its data is missing.
 
-import mend { Point, Triangle, point }
+import mend { Mended, Triangle, point }
+import ./timing
 
 // A grid of unit squares, whose first two fifths are at the height `mark`.
 fn height_map(side: Int, mark: F64) -> List<Triangle> {
@@ -17,33 +18,21 @@ fn height_map(side: Int, mark: F64) -> List<Triangle> {
   triangles
 }
 
-fn seconds_for(soup: [Triangle]) -> F64 {
-  start = Clock.monotonic()
-  mended = mend.repair(soup, 0.01)
-  seconds = (Clock.monotonic() - start).float_seconds()
+fn check_unchanged(soup: [Triangle], mended: Mended) {
   if mended.mesh.triangles() != soup
       or "{mended.report}" != "1 open border, 0 overshared edges, 0 one-sided pieces" {
     panic("the map comes back as it was")
   }
-
-  seconds
 }
 
-// The map is compared with an ordinary one, so the machine's speed doesn't matter. A busy machine
-// can spoil one try, so there are three.
-fn is_quick(side: Int, mark: F64) -> Bool {
-  for _ in 0..3 {
-    (seconds, usual) = (seconds_for(height_map(side, mark)), seconds_for(height_map(side, -9999.0)))
-    Console.print("{side} by {side}: {seconds.to_fixed(2)} s, against {usual.to_fixed(2)} s")
-    if seconds < 4.0 * usual { return true }
-  }
-
-  false
+fn is_quick_with_mark(side: Int, mark: F64) -> Bool {
+  (marked, usual) = (height_map(side, mark), height_map(side, -9999.0))
+  timing.is_quick("{side} by {side}", marked, usual, 0.01, max_ratio: 4.0, check: check_unchanged)
 }
 
 // The small map comes first, since it fails much sooner.
 fn main() -> u8 {
-  if [100, 500].all(side => [-3.4028235e38, 1e20].all(mark => is_quick(side, mark))) {
+  if [100, 500].all(side => [-3.4028235e38, 1e20].all(mark => is_quick_with_mark(side, mark))) {
     0
   } else {
     1

@@ -4,6 +4,7 @@
 import math { tau }
 import mend { Point, Triangle, point }
 import random
+import ./timing
 
 type Solid = List<Triangle>
 
@@ -38,13 +39,6 @@ fn onion() -> List<Solid> {
   List.filled_by(2000, layer => cone(point(0.0, 0.0, 0.0), F64(layer + 1) / 2000.0, 6))
 }
 
-fn seconds_for(solids: [Solid]) -> F64 {
-  soup = solids.flat_map(solid => solid)
-  start = Clock.monotonic()
-  _ = mend.repair(soup, 0.0)
-  (Clock.monotonic() - start).float_seconds()
-}
-
 fn side_by_side(take solids: List<Solid>) -> List<Solid> {
   for id in 0..solids.size {
     for edit triangle in solids[id] {
@@ -55,23 +49,18 @@ fn side_by_side(take solids: List<Solid>) -> List<Solid> {
   solids
 }
 
-// A busy machine can spoil one try, so there are three.
-fn is_quick(name: Str, solids: [Solid]) -> Bool {
-  for _ in 0..3 {
-    ratio = seconds_for(solids) / seconds_for(side_by_side(copy solids))
-    Console.print("{name}: {ratio.to_fixed(1)} times as long as side by side")
-    if ratio < 20.0 { return true }
-  }
-
-  false
+fn is_quick_when_nested(name: Str, solids: [Solid]) -> Bool {
+  nested = solids.flat_map(solid => solid)
+  apart = side_by_side(copy solids).flat_map(solid => solid)
+  timing.is_quick(name, nested, apart, 0.0, max_ratio: 20.0, check: (_, _) => {})
 }
 
 fn main() -> u8 {
   results = [
-    is_quick("bubbles", bubbly_cone()),
-    is_quick("layers, inner first", onion()),
-    is_quick("layers, outer first", onion().reversed()),
-    is_quick("hollow cone", hollow_cone()),
+    is_quick_when_nested("bubbles", bubbly_cone()),
+    is_quick_when_nested("layers, inner first", onion()),
+    is_quick_when_nested("layers, outer first", onion().reversed()),
+    is_quick_when_nested("hollow cone", hollow_cone()),
   ]
   if results.has(false) { 1 } else { 0 }
 }
