@@ -34,12 +34,11 @@ None.
 ### Scraps
 - A scrap encloses nothing, since it goes before outward sides are decided.
 - A duplicate adds nothing to a group's area.
-- A scrap still takes part in welding and closing cracks. So a vertex that stays can be a scrap's corner, and an edge that it split stays split.
 - A triangle that only a scrap's faces cover is dropped as a scrap too, and not as covered.
 - If closing cracks pinches a thin triangle into two groups, and just one is a scrap, the triangle is split into the faces that stay.
 
 ### Outward sides
-- Only an edge with exactly two faces joins them into a piece. A solid still counts as closed if a fin or another solid shares one of its edges.
+- A solid still counts as closed if a fin or another solid shares one of its edges.
 - A closed piece inside others is turned only if the outermost piece is. So it isn't turned in a skin that touching solids cut into several pieces, or in a space that such skins close off between them.
 - A piece is inside another if each of its vertices, and a point within each of its faces, is inside or within the welding distance of the wall. If it's inside two that overlap, it follows the larger.
 - If an open piece's area is evenly divided between the windings, its first face decides.

@@ -96,6 +96,15 @@ test "a missing crease comes back sharp" {
   expect area(filled.mesh.triangles()[8..]) == 200.0 and volume(filled.mesh.triangles()) == 1000.0
 }
 
+test "the least area can round a crease, in a hole of under 100 edges" {
+  soup = block(rows: 16).filter(
+    triangle => triangle.any(corner => corner.x < 10.0) and triangle.any(corner => corner.z < 10.0)
+  )
+  filled = repair_and_fill(soup, 0.01, any_length)
+  expect filled.patches is [patch] and patch.vertices.size == 96
+  expect (volume(filled.mesh.triangles()) - 950.0).abs() < 5.0
+}
+
 test "a patch adds no edge that the mesh has" {
   (a, b, c, d) = (flat(0.0, 0.0), flat(10.0, 0.0), flat(0.0, 10.0), point(0.0, 0.0, 10.0))
   hinge: List<Triangle> = [[a, c, b], [a, b, d]]

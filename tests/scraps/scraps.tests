@@ -5,7 +5,9 @@ import mend {
   repair_and_fill, repair_and_fill_without_scraps, repair_without_scraps,
 }
 import random
-import ../helpers/shapes { any_length, block, cube, flat, inverted, open_box, sphere, volume }
+import ../helpers/shapes {
+  any_length, block, cube, flat, inverted, moved, open_box, sphere, volume,
+}
 
 const scrap = Fate.dropped(:scrap)
 
@@ -60,6 +62,14 @@ test "a vertex that stays can be a scrap's corner" {
   mended = repair_without_scraps([[near, flat(-1.0, 0.0), flat(-1.0, -1.0)]] + block(), 0.01, 1.0)
   expect mended.fates[0] == scrap and counts(mended.mesh) == (8, 12) and mended.report.is_clean()
   expect mended.mesh.vertices.has(near) and not mended.mesh.vertices.has(flat(0.0, 0.0))
+}
+
+test "a scrap's corner can collapse a thin model's faces, with a clean report" {
+  plate = moved(block(), p => point(p.x, p.y, 0.0015 * p.z))
+  stray = [point(0.0, 0.0, 0.0075), flat(-1.0, 0.0), flat(0.0, -1.0)]
+  mended = repair_without_scraps([stray] + plate, 0.01, 1.0)
+  expect mended.fates[0] == scrap and mended.fates.count(fate => fate is :dropped(:collapsed)) == 2
+  expect mended.report.is_clean()
 }
 
 test "an edge that a scrap split stays split" {
