@@ -41,7 +41,7 @@ split into faces [0, 1]
 open along [2, 0, 4, 3]
 ```
 
-The second argument of `repair` is the *welding distance*. Corners that near each other can be merged, or *welded*, and no corner moves farther. Choose a distance that's wider than the model's cracks and narrower than its smallest detail. A wider one merges vertices that were meant to differ, which can leave new defects in the report. `repair` fails, with `InvalidDistance`, only if the distance is negative, infinite or NaN.
+The second argument of `repair` is the *welding distance*. Corners that are within it of each other can be merged, or *welded*, and no corner moves farther. Choose a distance that's wider than the model's cracks and narrower than its smallest detail. A wider one merges vertices that were meant to differ, which can leave new defects in the report. `repair` fails, with `InvalidDistance`, only if the distance is negative, infinite or NaN.
 
 For a longer example, run `stet run demo/main.stet` in this folder.
 
@@ -52,8 +52,9 @@ For a longer example, run `stet run demo/main.stet` in this folder.
 - An edge is **open** if it has one face, and **overshared** if it has three or more. A **border** is a run of open edges, and a **hole** is a border that forms a loop.
 - A **piece** is a set of faces that are joined by edges with exactly two faces. It's **closed** if it encloses a space, as a solid's surface does. Otherwise it's open, and is also called a **sheet**.
 - A piece is **one-sided** if no flips can make all its faces agree, as in a Möbius strip.
-- A **skin** is the whole surface of a solid. It's usually one closed piece, but solids that touch it can cut it into several. A **cavity** is a closed piece inside a skin that faces inward.
+- A **skin** is the whole surface of a solid. It's usually one closed piece, but solids that touch it can cut it into several. A **cavity** is a closed piece that faces inward, inside a skin.
 - A **fin** is a sheet that stands on another surface, along an overshared edge.
+- A **contact** is an edge where two solids only touch, but where holes have left just two faces. It doesn't join them into a piece.
 - A **fragment** is a piece whose every vertex is on an open or overshared edge. A strip that's one face wide is a fragment.
 - A **sliver** is a face that's no thicker than the welding distance.
 - A **sound** model is one that has no damage to mend.
@@ -233,11 +234,12 @@ The narrow part of a hole is closed as a crack, unless that would put a third fa
 
 ### Patches
 - A long hole is cut down by taking off whichever corner needs the shortest new edge, again and again. Corners that would give a sliver or a fold, seen from where the hole looks largest, are taken last. Rarely, the mesh's own edges leave no way to finish, though other cuts would have.
+- Where borders touch, the holes are told apart by the angles of the faces there. On a crumpled surface, or one that's mostly missing, two holes can get one patch, or one can stay open.
 - A side that slopes gently through the plane of a ring-shaped gap counts as between its borders only if one of its faces stays within twice the distance of that plane, as far as the outer border goes.
 - A loop that climbs a height map's cliff is measured only to within the rounding of its height. If the height that marks missing data is huge, the loop can stay open as `:flat_rim` or `:no_patch`.
 
 ### Contacts
-Holes can leave an edge where solids touch with just two faces, which looks like a sheet that's partly wound backward. Such an edge is taken for a *contact* if both of its ends are on borders, and those show that it has lost faces. A contact doesn't join its two faces into a piece, so they needn't agree, and the holes at its ends stay open as `:no_patch`. Either of two signs will do:
+Holes can leave an edge where solids touch with just two faces, which looks like a sheet that's partly wound backward. Such an edge is taken for a contact if both of its ends are on borders, and those show that it has lost faces. A contact doesn't join its two faces into a piece, so they needn't agree, and the holes at its ends stay open as `:no_patch`. Either of two signs will do:
 - Open edges outline two more triangles on it, which are over 1° from its faces and aren't both within their fold. Its faces have to be in different pieces without such edges.
 - Its faces came in disagreeing, and it has those two outlines, or an end with an overshared edge, or an end with open edges both in front of the faces and behind them, by over 10°. The piece has to agree at all its other edges, and have at least 16 of those for each such edge.
 
